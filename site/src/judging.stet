@@ -1,6 +1,6 @@
 // Decides which of a question's answers is right. Answers are numbered from 0.
 import ./cards { hand_size }
-import ./measures { Contest, Measure }
+import ./measures { Contest, Group, Measure }
 
 pub type Sides = Int where 2 <= it <= 4
 
@@ -22,7 +22,7 @@ pub fn Rule.answer_count(self) -> Size {
 }
 
 // What each answer says about a whole hand, without regard to the other answers.
-pub spec fn is_right(rule: Rule, row: [Int], answer: Int) -> Bool {
+pub spec fn is_right(rule: Rule, row: [Group], answer: Int) -> Bool {
   if row.size != hand_size or not 0 <= answer < rule.answer_count() { return false }
   match rule {
     :contest(contest, sides) if answer < sides => every other in 0..sides {
@@ -39,7 +39,7 @@ pub spec fn is_right(rule: Rule, row: [Int], answer: Int) -> Bool {
   }
 }
 
-pub fn Rule.judge(self, row: [Int]) -> Int {
+pub fn Rule.judge(self, row: [Group]) -> Int {
   require row.size == hand_size
 
   // Exactly one of the answers is right, and this is it.
@@ -52,7 +52,7 @@ pub fn Rule.judge(self, row: [Int]) -> Int {
   }
 }
 
-fn sole_leader(contest: Contest, sides: Sides, row: [Int]) -> Int? {
+fn sole_leader(contest: Contest, sides: Sides, row: [Group]) -> Int? {
   var leader = 0, best = contest.score(row, 0), is_tied = false
   for side in 1..sides {
     score = contest.score(row, side)
@@ -64,3 +64,10 @@ fn sole_leader(contest: Contest, sides: Sides, row: [Int]) -> Int? {
 }
 
 fn band(cuts: Cuts, number: Int) -> Int { cuts.find_where(cut => number < cut) else cuts.size }
+
+// True if the same cards have the same answer in whatever order they lie.
+pub table ignores_order(rule: Rule) -> Bool {
+  :contest(:most | :fewest, _)         => true
+  :measure(:count | :biggest_group, _) => true
+  else                                 => false
+}

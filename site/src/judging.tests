@@ -18,6 +18,6 @@ test "a suit that never turns up is the rarest, unless another doesn't either" {
 
 test "a number that's on a cut is in the band that begins there" {
   (count, answer) = each((0, 0), (1, 0), (2, 1), (3, 1), (4, 2), (10, 2))
-  row = List.filled_by(10, at => if at < count { 0 } else { 1 })
+  row: List<Group> = List.filled_by(10, at => if at < count { 0 } else { 1 })
   expect Rule.measure(:count, [2, 4]).judge(row) == answer
 }

@@ -2,6 +2,11 @@
 // groups, such as red and black, so a row here has just the number of each card's group.
 import ./cards { hand_size }
 
+// No question sorts the cards into more groups than there are suits.
+pub const group_count = 4
+
+pub type Group = Int where 0 <= it < group_count
+
 // The place given to something that doesn't happen, which is later than any card of a hand.
 pub const too_late = hand_size + 1
 
@@ -17,7 +22,7 @@ pub type Measure =
   // The place, counted from 1, of the card that brings the first group up to this many.
   | place_of(Int)
 
-pub fn Measure.of(self, row: [Int]) -> Int {
+pub fn Measure.of(self, row: [Group]) -> Int {
   match self {
     :count => group_size(row, 0)
     :biggest_group => biggest_group(row)
@@ -31,7 +36,7 @@ pub fn Measure.of(self, row: [Int]) -> Int {
 pub type Contest = most | fewest | first_run(length: Int)
 
 // A higher score is better, whatever the contest.
-pub fn Contest.score(self, row: [Int], group: Int) -> Int {
+pub fn Contest.score(self, row: [Group], group: Int) -> Int {
   match self {
     :most => group_size(row, group)
     :fewest => -group_size(row, group)
@@ -39,9 +44,9 @@ pub fn Contest.score(self, row: [Int], group: Int) -> Int {
   }
 }
 
-pub fn group_size(row: [Int], group: Int) -> Size { row.count(other => other == group) }
+pub fn group_size(row: [Group], group: Int) -> Size { row.count(other => other == group) }
 
-fn biggest_group(row: [Int]) -> Int {
+fn biggest_group(row: [Group]) -> Int {
   claim every group in row { group_size(row, group) <= result }
   claim result == 0 or any group in row { group_size(row, group) == result }
 
@@ -50,7 +55,7 @@ fn biggest_group(row: [Int]) -> Int {
   biggest
 }
 
-fn longest_run(row: [Int]) -> Int {
+fn longest_run(row: [Group]) -> Int {
   var longest = 0, start = 0
   for at, group in row {
     if group != row[start] { start = at }
@@ -60,7 +65,7 @@ fn longest_run(row: [Int]) -> Int {
   longest
 }
 
-fn changes(row: [Int]) -> Int {
+fn changes(row: [Group]) -> Int {
   var total = 0
   for at in 1..row.size {
     if row[at] != row[at - 1] { total += 1 }
@@ -69,7 +74,7 @@ fn changes(row: [Int]) -> Int {
   total
 }
 
-fn place_of(row: [Int], wanted: Int) -> Int {
+fn place_of(row: [Group], wanted: Int) -> Int {
   for place in 1..=row.size {
     if group_size(row[..place], 0) == wanted { return place }
   }
@@ -77,7 +82,7 @@ fn place_of(row: [Int], wanted: Int) -> Int {
   too_late
 }
 
-fn end_of_first_run(row: [Int], group: Int, length: Int) -> Size {
+fn end_of_first_run(row: [Group], group: Int, length: Int) -> Size {
   var run = 0
   for at, other in row {
     run = if other == group { run + 1 } else { 0 }

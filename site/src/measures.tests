@@ -1,4 +1,4 @@
-const row = [1, 0, 0, 1, 1, 1, 0, 0, 0, 0]
+const row: List<Group> = [1, 0, 0, 1, 1, 1, 0, 0, 0, 0]
 
 expect Measure.count.of(row) == 6
 expect Measure.biggest_group.of([2, 0, 2, 1, 2, 3]) == 3
