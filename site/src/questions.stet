@@ -1,0 +1,89 @@
+// The questions that the host can ask. An answer's words are made from the same rule that judges
+// it, so that no question can leave an answer out.
+import ./cards { Card, hand_size }
+import ./counting { count_deals, winning_deals }
+import ./judging { Cuts, Rule }
+import ./kinds { Kind }
+import ./measures { Contest, Group, Measure, group_count, too_late }
+import ./odds { Odds }
+
+pub type Kinds = List<Kind> where 1 <= it.size <= group_count
+
+pub type Question { pub readonly text: Text, pub readonly kinds: Kinds, pub readonly rule: Rule }
+
+const suits: Kinds = [:spades, :hearts, :diamonds, :clubs]
+const colors: Kinds = [:black, :red]
+
+pub const all_questions: List<Question> = [
+  which("Which suit will be most common?", :most, suits),
+  which("Which suit will be rarest?", :fewest, suits),
+  which("Will there be more black cards, or more red?", :most, colors),
+  which("Will there be more spades, or more hearts?", :most, [:spades, :hearts]),
+  which("Which ranks will be most common?", :most, [:low, :middle, :high]),
+  which("From ace to 10, will more be odd or even?", :most, [:odd, :even]),
+  which("Which face card will be most common?", :most, [:jacks, :queens, :kings]),
+  which("Which color will be first to get three in a row?", :first_run(3), colors),
+  how_many("How many face cards will there be?", :count, [:faces], [2, 3, 4]),
+  how_many("How many hearts will there be?", :count, [:hearts], [2, 3, 4]),
+  how_many("How many aces will there be?", :count, [:aces], [1, 2]),
+  how_many("How many red kings will there be?", :count, [:red_kings], [1, 2]),
+  how_many("How many cards will the biggest suit have?", :biggest_group, suits, [4, 5]),
+  how_many("How long will the longest run of one color be?", :longest_run, colors, [3, 4, 5]),
+  how_many("How many times will the color change?", :changes, colors, [4, 5, 6]),
+  how_many("When will the second face card turn up?", :place_of(2), [:faces], [6, 8, too_late]),
+  how_many("When will the fifth red card turn up?", :place_of(5), [:red], [8, 10, too_late]),
+]
+
+fn which(text: Str, contest: Contest, kinds: Kinds) -> Question {
+  Question { text, kinds, rule: :contest(contest, kinds.size) }
+}
+
+fn how_many(text: Str, measure: Measure, kinds: Kinds, cuts: Cuts) -> Question {
+  Question { text, kinds, rule: :measure(measure, cuts) }
+}
+
+// Each kind is a group. Cards of none of the kinds go in the last group, which is then free.
+pub fn Question.group_of(self, card: Card) -> Group {
+  @kinds.find_where(kind => kind.has(card)) else (group_count - 1)
+}
+
+pub fn Question.groups_of(self, cards: [Card]) -> List<Group> { cards.map(card => @group_of(card)) }
+
+pub fn Question.is_about(self, card: Card) -> Bool { @kinds.any(kind => kind.has(card)) }
+
+// `unseen` has the cards that are face down, along with the rest of the deck.
+pub fn Question.odds(self, face_up: [Card], unseen: [Card]) -> Odds {
+  require face_up.size <= hand_size
+  claim result.deals.size == @rule.answer_count()
+  claim every answer, deals in result.deals {
+    deals == winning_deals(@rule, @groups_of(face_up), @groups_of(unseen), answer)
+  }
+
+  Odds { deals: count_deals(@rule, @groups_of(face_up), @groups_of(unseen)) }
+}
+
+pub fn Question.label(self, answer: Int) -> Text {
+  match @rule {
+    :contest(_, sides) if answer < sides => @kinds[answer].label
+    :contest(:first_run(_), _) => "Neither"
+    :contest(_, _) => "A tie"
+    :measure(measure, cuts) => {
+      least = if answer == 0 { 0 } else { cuts[answer - 1] }
+      most = cuts.get(answer).map(cut => cut - 1)
+      if measure is :place_of(_) { places_label(least, most) } else { amount_label(least, most) }
+    }
+  }
+}
+
+fn amount_label(least: Int, limit: Int?) -> Text {
+  most = limit else return "{least} or more"
+  if most == 0 { return "None" }
+  if most == least { return "Exactly {most}" }
+  if least == 0 { "{most} or fewer" } else { "{least} to {most}" }
+}
+
+fn places_label(first: Int, limit: Int?) -> Text {
+  last = limit else return "It won't"
+  if last == first { return "Card {last}" }
+  if first == 0 { "By card {last}" } else { "Cards {first} to {last}" }
+}
