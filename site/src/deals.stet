@@ -1,0 +1,54 @@
+// A question together with the cards that it's about, and its odds at every card.
+import ./cards { Card, Deck, hand_size }
+import ./judging { is_right }
+import ./odds { Odds }
+import ./questions { Question }
+
+// How many of a hand's cards are face up.
+pub type Turned = Int where 0 <= it <= hand_size
+
+// A question is skipped if its favorite starts out above this percentage.
+pub const favorite_limit = 50
+
+// `cards` is the whole deck as it was dealt from, so the hand is its first ten.
+pub type Deal {
+  pub readonly question: Question,
+  pub readonly cards: List<Card>,
+  pub readonly odds: List<Odds>,
+}
+  claim @cards.size >= hand_size and @odds.size == hand_size + 1
+  // The odds at each card come from the cards that are then face up, and those still unseen.
+  claim every turned, odds in @odds { odds == @question.odds(@cards[..turned], @cards[turned..]) }
+  claim every odds in @odds { odds.deals.size == @question.rule.answer_count() }
+  // No answer starts out more likely than all of the others put together.
+  claim every deals in @odds[0].deals { deals <= @odds[0].deals.sum() - deals }
+
+// A question that wasn't asked, and the odds that it would have started with.
+pub data Skip { question: Question, odds: Odds }
+
+// Fails with a Skip if the question's favorite is too likely.
+pub fn Deal.new(question: Question, deck: Deck) -> Deal {
+  require deck.cards.size >= hand_size
+  spec start = question.odds(deck.cards[..0], deck.cards[0..]).deals
+  claim fails == any deals in start { deals * 2 > start.sum() }
+  claim if succeeds { result.question == question and result.cards == deck.cards }
+
+  cards = deck.cards
+  opening = question.odds(cards[..0], cards[0..])
+  if opening.chance(opening.favorite()).is_above(favorite_limit) {
+    fail Skip { question, odds: opening }
+  }
+
+  var odds: List<Odds> = [opening]
+  for turned in 1..=hand_size { odds.push(question.odds(cards[..turned], cards[turned..])) }
+  Deal { question, cards, odds }
+}
+
+pub fn Deal.hand(self) -> [Card] { @cards[..hand_size] }
+pub fn Deal.answer_count(self) -> Size { @question.rule.answer_count() }
+
+pub fn Deal.right_answer(self) -> Int {
+  claim is_right(@question.rule, @question.groups_of(@cards[..hand_size]), result)
+
+  @question.rule.judge(@question.groups_of(@hand()))
+}
