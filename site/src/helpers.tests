@@ -1,5 +1,8 @@
 // What the tests of the rules share.
-import ./cards { Card, all_cards, rank_symbol }
+import random
+import ./cards { Card, Deck, all_cards, rank_symbol }
+import ./deals { Deal }
+import ./rounds { Round }
 import ./questions { Question, all_questions }
 
 // Reads cards such as "A♠ 10♥".
@@ -16,3 +19,13 @@ pub fn question_about(words: Str) -> Question {
   all_questions.first_where(question => question.text.contains(words))
     else panic("no such question")
 }
+
+// Black, red or a tie, about a hand of 10♠ K♥ 9♦ 10♣ 8♥ 6♦ 5♦ K♣ A♥ 4♥.
+pub fn color_round() -> Round {
+  var rng = random.new(1)
+  Round(Deal(question_about("more black"), Deck.shuffled(edit rng)))
+}
+
+pub const black = 0
+pub const red = 1
+pub const tie = 2
