@@ -46,6 +46,7 @@ pub fn Deal.new(question: Question, deck: Deck) -> Deal {
 
 pub fn Deal.hand(self) -> [Card] { @cards[..hand_size] }
 pub fn Deal.answer_count(self) -> Size { @question.rule.answer_count() }
+pub fn Deal.answers(self) -> List<Int> { List.filled_by(@answer_count(), answer => answer) }
 
 pub fn Deal.right_answer(self) -> Int {
   claim is_right(@question.rule, @question.groups_of(@cards[..hand_size]), result)

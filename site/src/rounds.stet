@@ -7,6 +7,8 @@ pub const seat_count = 4
 
 pub type Seat = Int where 0 <= it < seat_count
 
+pub const all_seats: [Seat; seat_count] = [0, 1, 2, 3]
+
 pub fn prize(turned: Turned) -> Int { 100 - 10 * turned }
 pub fn penalty(turned: Turned) -> Int { prize(turned) / 2 }
 
@@ -60,6 +62,8 @@ pub fn Round.holder(self, answer: Int) -> Seat? {
 pub fn Round.is_open(self, answer: Int) -> Bool {
   0 <= answer < @deal.answer_count() and @holder(answer) is none
 }
+
+pub fn Round.open_answers(self) -> List<Int> { @deal.answers().filter(answer => @is_open(answer)) }
 
 // Whether the seat has its buzz left, and an answer to use it on.
 pub fn Round.is_in_play(self, seat: Seat) -> Bool {

@@ -1,0 +1,89 @@
+// A round as it's played against the clock: when cards turn, when rivals buzz, and how long a
+// person has to choose.
+import ./players { Players }
+import ./rounds { Round, Seat, all_seats }
+
+pub const time_to_choose = 6s
+const rival_time_to_choose = 1s
+
+// The cards speed up once no person has anything left to win.
+const hurried_card_time = 1200ms
+
+// The last card stays up for this long before the replay.
+const closing_time = 2500ms
+
+pub data Timer { length: Duration, elapsed: Duration = 0s }
+
+fn Timer.is_done(self) -> Bool { @elapsed >= @length }
+
+pub fn Timer.fraction_left(self) -> F64 { max(1.0 - F64(@elapsed.ms()) / F64(@length.ms()), 0.0) }
+
+pub type Play {
+  pub readonly round: Round,
+  pub readonly card_timer: Timer,
+  pub readonly choice_timer: Timer = Timer { length: time_to_choose },
+  players: Players,
+  card_time: Duration,
+}
+
+// The first card waits for an extra `reading_time`.
+pub fn Play.new(
+  take round: Round,
+  players: Players,
+  card_time: Duration,
+  reading_time: Duration,
+) -> Play {
+  Play { round, card_timer: Timer { length: card_time + reading_time }, players, card_time }
+}
+
+pub fn Play.is_finished(self) -> Bool { @round.is_over() and @card_timer.is_done() }
+
+pub fn Play.is_person(self, seat: Seat) -> Bool { @players[seat] is :person(_) }
+
+// These two are for people, who can neither buzz nor choose for a rival.
+pub fn Play.buzz(edit self, seat: Seat) {
+  if @is_person(seat) { @start_choosing(seat, time_to_choose) }
+}
+
+pub fn Play.choose(edit self, answer: Int) {
+  if @round.answering is some(seat) and @is_person(seat) { @round.choose(answer) }
+}
+
+// At most one thing happens in a call, so `time` should be a small step.
+pub fn Play.advance(edit self, time: Duration) {
+  if @round.answering is some(seat) {
+    @choice_timer.elapsed += time
+    if @choice_timer.is_done() { @round.choose(@rival_choice(seat)) }
+    return
+  }
+
+  @card_timer.elapsed += time
+  if all_seats.first_where(seat => @rival_choice(seat) is not none) is some(seat) {
+    @start_choosing(seat, rival_time_to_choose)
+  } else if @card_timer.is_done() and not @round.is_over() {
+    @round.turn_card()
+    @card_timer = Timer { length: @next_card_time() }
+  }
+}
+
+fn Play.start_choosing(edit self, seat: Seat, length: Duration) {
+  if not @round.can_buzz(seat) { return }
+  @round.buzz(seat)
+  @choice_timer = Timer { length }
+}
+
+// The answer that a rival in this seat has made up its mind to take.
+fn Play.rival_choice(self, seat: Seat) -> Int? {
+  :rival(rival) = @players[seat] else return none
+  has_reacted = @card_timer.elapsed * 100 >= @card_timer.length * rival.delay
+  if not has_reacted or not @round.is_in_play(seat) { return none }
+  rival.choice(@round.odds(), @round.open_answers())
+}
+
+fn Play.next_card_time(self) -> Duration {
+  if @round.is_over() { return closing_time }
+  people = all_seats.filter(seat => @is_person(seat))
+  are_people_done = not people.is_empty() and not people.any(seat => @round.is_in_play(seat))
+  is_prize_gone = @round.open_answers().all(answer => @round.odds().chance(answer).is_impossible())
+  if are_people_done or is_prize_gone { hurried_card_time } else { @card_time }
+}

@@ -1,0 +1,91 @@
+import ./helpers { black, color_round, red, tie }
+import ./players { Player }
+import ./rounds { Buzz }
+
+const ada = Player.person("Ada")
+
+fn new_play(players: Players) -> Play { Play(color_round(), players, 2s, 1s) }
+
+fn run(edit play: Play, time: Duration) {
+  for _ in 0..time.ms() / 50 { play.advance(50ms) }
+}
+
+test "the cards turn at a steady pace, after time to read the question" {
+  var play = new_play([ada; 4])
+  run(edit play, 2950ms)
+  expect play.round.turned == 0
+  run(edit play, 50ms)
+  expect play.round.turned == 1
+  run(edit play, 18s)
+  expect play.round.is_over() and not play.is_finished()
+  run(edit play, 2500ms)
+  expect play.is_finished()
+}
+
+// Black is 48% after one card. Red is 66% after six cards, and 86% after seven.
+test "each rival buzzes at the first card that's good enough for its nerve" {
+  var play = new_play([:rival(:tortoise), :rival(:hare), :rival(:fox), :rival(:owl)])
+  run(edit play, 30s)
+  expect play.round.buzzes
+    == [none, Buzz { turned: 1, answer: black }, Buzz { turned: 6, answer: red }, none]
+
+  play = new_play([:rival(:tortoise), ada, ada, ada])
+  run(edit play, 30s)
+  expect play.round.buzzes[0] == Buzz { turned: 7, answer: red }
+}
+
+test "a quick person can take the answer that a rival wants" {
+  var play = new_play([ada, :rival(:hare), ada, ada])
+  run(edit play, 3850ms)
+  play.buzz(0)
+  run(edit play, 5s)
+  play.choose(black)
+  expect play.round.buzzes[..2] == [some(Buzz { turned: 1, answer: black }), none]
+}
+
+test "people can't buzz or choose for a rival" {
+  var play = new_play([ada, :rival(:hare), ada, ada])
+  play.buzz(1)
+  expect play.round.answering is none
+  run(edit play, 3900ms)
+  play.choose(tie)
+  expect play.round.answering == 1
+}
+
+test "buzzing again doesn't buy more time to choose" {
+  var play = new_play([ada; 4])
+  play.buzz(2)
+  run(edit play, 5950ms)
+  play.buzz(each(1, 2))
+  expect play.round.answering == 2
+  run(edit play, 50ms)
+  expect play.round.buzzes[2] == Buzz { turned: 0, answer: none }
+}
+
+test "the cards hurry once every person has buzzed" {
+  var play = new_play([ada, :rival(:owl), :rival(:owl), :rival(:owl)])
+  play.buzz(0)
+  play.choose(red)
+  run(edit play, 3s + 1200ms * 9)
+  expect play.round.is_over()
+}
+
+type Step = buzz(Seat) | choose(u8) | wait(u8)
+
+test "however people mash the keys, the round ends with at most one winner" (
+  players: Players,
+  steps: List<Step>,
+) {
+  var play = new_play(players)
+  for step in steps {
+    match step {
+      :buzz(seat) => play.buzz(seat)
+      :choose(answer) => play.choose(answer % 4)
+      :wait(ticks) => run(edit play, 50ms * ticks)
+    }
+  }
+
+  run(edit play, 40s)
+  expect play.is_finished()
+  expect all_seats.count(seat => play.round.points(seat) > 0) <= 1
+}

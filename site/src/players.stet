@@ -1,0 +1,35 @@
+// Who can sit at the table, and how the page's own rivals decide.
+import ./odds { Odds }
+import ./rounds { Seat, seat_count }
+
+// A rival buzzes once an answer's chance is above its `nerve`, in percent. It knows the exact odds,
+// so to give people a chance, it first lets `delay` percent of a card's time go by.
+pub table Rival | title: Str | temper: Str | nerve: Int | delay: Int {
+  tortoise      | "Tortoise" | "Timid"     | 85         | 75
+  hare          | "Hare"     | "Reckless"  | 42         | 45
+  fox           | "Fox"      | "Bold"      | 55         | 55
+  owl           | "Owl"      | "Careful"   | 70         | 65
+}
+
+// The rival who has this seat when no person does.
+pub fn resident(seat: Seat) -> Rival { Rival.all[seat] }
+
+// A rival is given the odds and never the cards, so it can't peek.
+pub fn Rival.choice(self, odds: Odds, open_answers: [Int]) -> Int? {
+  claim if result is some(answer) {
+    open_answers.has(answer) and odds.chance(answer).is_above(@nerve)
+  }
+
+  likeliest = try open_answers.max_by(answer => odds.deals[answer])
+  if odds.chance(likeliest).is_above(@nerve) { likeliest } else { none }
+}
+
+pub type Player = person(name: Text) | rival(Rival)
+pub type Players = [Player; seat_count]
+
+pub fn Player.title(self) -> Str {
+  match self {
+    :person(name) => name
+    :rival(rival) => rival.title
+  }
+}
