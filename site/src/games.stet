@@ -1,0 +1,75 @@
+// A whole game: a series of questions, and the scores.
+import ./deals { Skip }
+import ./host { Host, Pick }
+import ./play { Play }
+import ./players { Players }
+import ./rounds { Round, Seat, all_seats }
+
+const time_to_read_question = 2500ms
+const time_to_read_skips = 2500ms
+
+pub type Game {
+  pub readonly players: Players,
+  pub readonly question_count: Int,
+  pub readonly play: Play,
+  // The questions that the host skipped just before this one.
+  pub readonly skips: List<Skip>,
+  earlier: List<Round> = [],
+  host: Host,
+  card_time: Duration,
+}
+
+pub fn Game.new(players: Players, question_count: Int, card_time: Duration, seed: Int) -> Game {
+  var host = Host(seed)
+  pick = host.pick()
+  Game {
+    players,
+    question_count,
+    play: start(pick, players, card_time),
+    skips: pick.skips,
+    host,
+    card_time,
+  }
+}
+
+fn start(pick: Pick, players: Players, card_time: Duration) -> Play {
+  extra_time = if pick.skips.is_empty() { 0s } else { time_to_read_skips }
+  Play(Round(pick.deal), players, card_time, time_to_read_question + extra_time)
+}
+
+pub fn Game.question_number(self) -> Int { @earlier.size + 1 }
+pub fn Game.is_last_question(self) -> Bool { @question_number() >= @question_count }
+pub fn Game.rounds(self) -> List<Round> { @earlier + [@play.round] }
+
+pub fn Game.advance(edit self, time: Duration) { @play.advance(time) }
+pub fn Game.buzz(edit self, seat: Seat) { @play.buzz(seat) }
+
+// Someone who plays alone needn't buzz first, since there's no doubt whose choice it is.
+pub fn Game.choose(edit self, answer: Int) {
+  if @only_person() is some(seat) and @play.round.is_open(answer) { @play.buzz(seat) }
+  @play.choose(answer)
+}
+
+// The person who would get an answer that's chosen now.
+pub fn Game.chooser(self) -> Seat? {
+  seat = @play.round.answering else (try @only_person())
+  if @play.is_person(seat) and @play.round.is_in_play(seat) { seat } else { none }
+}
+
+pub fn Game.only_person(self) -> Seat? {
+  [seat] = all_seats.filter(other => @play.is_person(other)) else return none
+  seat
+}
+
+// Does nothing until the question has been played out, or after the last one.
+pub fn Game.next_question(edit self) {
+  if not @play.is_finished() or @is_last_question() { return }
+  pick = @host.pick()
+  @earlier.push(@play.round)
+  @play = start(pick, @players, @card_time)
+  @skips = pick.skips
+}
+
+pub fn Game.score(self, seat: Seat) -> Int {
+  @earlier.sum(round => round.points(seat)) + @play.round.points(seat)
+}

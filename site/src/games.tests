@@ -1,0 +1,38 @@
+import ./players { Player }
+
+const ada = Player.person("Ada")
+const timid = Player.rival(:tortoise)
+
+fn play_out(edit game: Game) {
+  while not game.play.is_finished() { game.advance(50ms) }
+}
+
+test "the score adds up over the questions, and the game stops at the last" {
+  var game = Game([timid, ada, timid, timid], 3, 2s, 5)
+  for is_right in [true, false, true] {
+    right = game.play.round.deal.right_answer()
+    game.choose(if is_right { right } else { (right + 1) % 3 })
+    play_out(edit game)
+    game.next_question()
+    game.next_question()
+  }
+
+  expect game.score(1) == 100 - 50 + 100
+  expect game.question_number() == 3 and game.rounds().size == 3 and game.play.is_finished()
+}
+
+test "with two people, an answer counts only after a buzz" {
+  var game = Game([ada, timid, ada, timid], 4, 2s, 5)
+  game.choose(0)
+  expect game.chooser() is none and game.play.round.holder(0) is none
+  game.buzz(2)
+  expect game.chooser() == 2
+  game.choose(0)
+  expect game.play.round.holder(0) == 2
+}
+
+test "alone, reaching for an answer that isn't open doesn't use up the buzz" {
+  var game = Game([ada, timid, timid, timid], 4, 2s, 5)
+  game.choose(8)
+  expect game.play.round.can_buzz(0) and game.chooser() == 0
+}
