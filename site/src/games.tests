@@ -17,7 +17,7 @@ test "the score adds up over the questions, and the game stops at the last" {
     game.next_question()
   }
 
-  expect game.score(1) == 100 - 50 + 100
+  expect game.score(1) == 100 - 100 + 100
   expect game.question_number() == 3 and game.rounds().size == 3 and game.play.is_finished()
 }
 

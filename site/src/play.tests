@@ -27,7 +27,7 @@ test "each rival buzzes at the first card that's good enough for its nerve" {
   var play = new_play([:rival(:tortoise), :rival(:hare), :rival(:fox), :rival(:owl)])
   run(edit play, 30s)
   expect play.round.buzzes
-    == [none, Buzz { turned: 1, answer: black }, Buzz { turned: 6, answer: red }, none]
+    == [none, Buzz { turned: 1, answer: black }, none, Buzz { turned: 6, answer: red }]
 
   play = new_play([:rival(:tortoise), ada, ada, ada])
   run(edit play, 30s)
@@ -36,7 +36,7 @@ test "each rival buzzes at the first card that's good enough for its nerve" {
 
 test "a quick person can take the answer that a rival wants" {
   var play = new_play([ada, :rival(:hare), ada, ada])
-  run(edit play, 3850ms)
+  run(edit play, 4450ms)
   play.buzz(0)
   run(edit play, 5s)
   play.choose(black)
@@ -47,7 +47,7 @@ test "people can't buzz or choose for a rival" {
   var play = new_play([ada, :rival(:hare), ada, ada])
   play.buzz(1)
   expect play.round.answering is none
-  run(edit play, 3900ms)
+  run(edit play, 4500ms)
   play.choose(tie)
   expect play.round.answering == 1
 }

@@ -3,12 +3,13 @@ import ./odds { Odds }
 import ./rounds { Seat, seat_count }
 
 // A rival buzzes once an answer's chance is above its `nerve`, in percent. It knows the exact odds,
-// so to give people a chance, it first lets `delay` percent of a card's time go by.
+// so to give people a chance, it first lets `delay` percent of a card's time go by. Those who
+// wait for a surer thing are quicker to take it, or they would never get an answer at all.
 pub table Rival | title: Str | temper: Str | nerve: Int | delay: Int {
-  tortoise      | "Tortoise" | "Timid"     | 85         | 75
-  hare          | "Hare"     | "Reckless"  | 42         | 45
-  fox           | "Fox"      | "Bold"      | 55         | 55
-  owl           | "Owl"      | "Careful"   | 70         | 65
+  tortoise      | "Tortoise" | "Timid"     | 80         | 45
+  hare          | "Hare"     | "Reckless"  | 45         | 75
+  fox           | "Fox"      | "Bold"      | 55         | 65
+  owl           | "Owl"      | "Careful"   | 65         | 55
 }
 
 // The rival who has this seat when no person does.

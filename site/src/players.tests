@@ -1,10 +1,10 @@
 test "the stronger a favorite is, the more rivals go for it" {
   (percent, takers) = each(
-    (42, ""),
-    (43, "Hare"),
+    (45, ""),
+    (46, "Hare"),
     (56, "Hare Fox"),
-    (85, "Hare Fox Owl"),
-    (86, "Tortoise Hare Fox Owl"),
+    (80, "Hare Fox Owl"),
+    (81, "Tortoise Hare Fox Owl"),
   )
   odds = Odds { deals: [100 - percent, 2 * percent, 100 - percent] }
   expect Rival.all
@@ -15,7 +15,7 @@ test "the stronger a favorite is, the more rivals go for it" {
 }
 
 test "a rival takes the likeliest answer that's still open" {
-  odds = Odds { deals: [45, 50, 5] }
+  odds = Odds { deals: [46, 50, 4] }
   expect Rival.hare.choice(odds, [0, 1, 2]) == 1
   expect Rival.hare.choice(odds, [0, 2]) == 0
   expect Rival.hare.choice(odds, [2]) is none

@@ -9,15 +9,11 @@ pub type Seat = Int where 0 <= it < seat_count
 
 pub const all_seats: [Seat; seat_count] = [0, 1, 2, 3]
 
+// A right answer wins this, and a wrong one loses as much. So a buzz is worth making only at better
+// than even odds, and the host asks no question that starts with those.
 pub fn prize(turned: Turned) -> Int { 100 - 10 * turned }
-pub fn penalty(turned: Turned) -> Int { prize(turned) / 2 }
 
-// Each card makes the prize smaller, and no buzz is ever free of risk.
-claim every turned in 0..hand_size {
-  0 <= prize(turned + 1) < prize(turned)
-    and 0 < penalty(turned)
-    and 2 * penalty(turned) == prize(turned)
-}
+claim every turned in 0..hand_size { 0 <= prize(turned + 1) < prize(turned) }
 
 // `answer` is none if the player ran out of time to choose one.
 pub data Buzz { turned: Turned, answer: Int? }
@@ -118,7 +114,7 @@ pub fn Round.turn_card(edit self) {
 pub fn Round.points(self, seat: Seat) -> Int {
   claim result == match @buzzes[seat] {
     some(buzz) if @is_over() and buzz.answer == @deal.right_answer() => prize(buzz.turned)
-    some(buzz) if @is_over() => -penalty(buzz.turned)
+    some(buzz) if @is_over() => -prize(buzz.turned)
     else => 0
   }
 
@@ -127,7 +123,7 @@ pub fn Round.points(self, seat: Seat) -> Int {
 
   buzz = @buzzes[seat] else return 0
   if not @is_over() { return 0 }
-  if buzz.answer == @deal.right_answer() { prize(buzz.turned) } else { -penalty(buzz.turned) }
+  if buzz.answer == @deal.right_answer() { prize(buzz.turned) } else { -prize(buzz.turned) }
 }
 
 // The true chance of the seat's answer, at the moment of its buzz.

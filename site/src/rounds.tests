@@ -11,7 +11,7 @@ fn lock_in(edit round: Round, seat: Seat, answer: Int?) {
 
 fn all_points(round: Round) -> List<Int> { List.filled_by(4, seat => round.points(seat)) }
 
-test "a right answer wins the prize at its buzz, and a wrong or missing one loses half" {
+test "a right answer wins the prize at its buzz, and a wrong or missing one loses it" {
   var round = color_round()
   lock_in(edit round, 2, black)
   turn_to(edit round, 3)
@@ -21,7 +21,7 @@ test "a right answer wins the prize at its buzz, and a wrong or missing one lose
   expect all_points(round) == [0, 0, 0, 0]
 
   turn_to(edit round, 10)
-  expect all_points(round) == [-35, 20, -50, 0]
+  expect all_points(round) == [-70, 20, -100, 0]
 
   // With five red and three black, red fails only if two of the 23 black cards come.
   expect round.chance_taken(1) == Chance { deals: 44 * 43 - 23 * 22, out_of: 44 * 43 }
