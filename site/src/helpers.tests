@@ -1,0 +1,13 @@
+// What the page tests share.
+//
+// Tests always get the same random numbers. So the first question is "When will the second face
+// card turn up?", about 8♣ Q♠ K♥ 7♥ 4♠ 9♠ 2♦ 6♠ 7♦ J♣.
+import test_tabs { BrowserTab, css }
+
+// The names of the cards that are face up.
+pub fn face_up(tab: BrowserTab) -> List<Text> {
+  List.filled_by(
+    tab.count(css(".hand .card-face")),
+    at => tab.name_of(css(".hand li:nth-child({at + 1}) .card-face")),
+  )
+}

@@ -1,0 +1,22 @@
+// The game that's being played, and the clock that drives it.
+import ./rules/games { Game }
+
+const tick = 50ms
+
+pub var game: Game? = none
+
+live is_running = @game is some(game) and not game.play.is_finished()
+
+task keep_time {
+  run while @is_running
+
+  loop {
+    await sleep(tick)
+    if edit @game is some(game) { game.advance(tick) }
+  }
+}
+
+pub fn start() {
+  seed = Random.below(1 << 52)
+  @game = Game([:person("Player 1"), :rival(:hare), :rival(:fox), :rival(:owl)], 8, 3s, seed)
+}

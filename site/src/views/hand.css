@@ -1,0 +1,34 @@
+.hand { display: grid; grid-template-columns: repeat(10, 1fr); gap: 0.9rem 0.7rem }
+li { position: relative; perspective: 40rem }
+
+.flipper {
+  position: relative;
+  transform-style: preserve-3d;
+  transition: transform 0.5s cubic-bezier(0.2, 0.7, 0.3, 1);
+}
+
+.front, .back { border-radius: 9% / 6.5%; box-shadow: 0 0.3rem 0.8rem #0007; backface-visibility: hidden }
+.front { position: absolute; inset: 0; transform: rotateY(180deg) }
+.turned .flipper { transform: rotateY(180deg) }
+
+.next { --medal: var(--gold); --medal-ink: #4a0f1a }
+.next .flipper { transform: translateY(-0.35rem) }
+.next .back { box-shadow: 0 0 1.5rem #f6c75999 }
+
+.fuse {
+  position: absolute;
+  inset: auto 0 -0.45rem;
+  height: 0.3rem;
+  margin: auto;
+  border-radius: 1rem;
+  background: var(--gold);
+  transition: width 60ms linear;
+}
+
+@media (max-width: 700px) {
+  .hand { grid-template-columns: repeat(5, minmax(0, 3.7rem)); justify-content: center; gap: 0.75rem 0.5rem }
+}
+
+@media (prefers-reduced-motion: reduce) {
+  .flipper { transition: none }
+}

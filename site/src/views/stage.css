@@ -1,0 +1,21 @@
+.stage { display: flex; flex: 1; flex-direction: column; justify-content: space-evenly; gap: 0.9rem }
+
+header { display: flex; align-items: center; justify-content: space-between; gap: 1rem }
+h2 { font-size: clamp(1.25rem, 3vw, 2.2rem); line-height: 1.15; text-wrap: balance }
+
+.prize { display: grid; flex: none; justify-items: end; color: var(--gold) }
+.prize span { font-size: 0.75rem; letter-spacing: 0.1em; text-transform: uppercase }
+
+.prize b {
+  width: 2.2em;
+  font: 700 clamp(2.2rem, 5.5vw, 4rem) / 1 var(--font-heading);
+  text-align: end;
+}
+
+@media (prefers-reduced-motion: no-preference) {
+  .prize b { animation: drop 0.35s ease-out }
+}
+
+@keyframes drop {
+  from { opacity: 0; translate: 0 -0.25em }
+}
