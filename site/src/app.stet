@@ -1,10 +1,27 @@
+import widgets/shortcuts
+import ./keys
 import ./session
+import ./views/seats { Seats }
 import ./views/stage { Stage }
 
+var listener = shortcuts.Listener()
+
+fn hear_key(event: KeyEvent) {
+  game = session.game else return
+
+  // A key that's held down would otherwise buzz the moment that it could.
+  if event.repeat { return }
+
+  // With four hands on the keyboard, one that leans on Shift mustn't silence the others.
+  unshifted = KeyEvent { ..event, shift: false }
+  if @listener.press(unshifted, keys.commands(game)) is some(move) { session.make_move(move) }
+}
+
 view Page() {
-  <div class="page dark">
+  <div class="page dark" on.keydown={hear_key(event)}>
     if session.game is some(game) {
       <Stage game={game}/>
+      <Seats game={game}/>
     } else {
       <button class="primary" on.click={session.start()}>"Deal the cards"</button>
     }

@@ -1,11 +1,10 @@
-import test_tabs { css, open_tab, wait }
-import ./helpers { face_up }
+import test_tabs { css, role, wait }
+import ./helpers { face_up, start_game }
 
 with test_tabs
 
 test "the cards turn one by one, and the prize falls with each" {
-  tab = open_tab("/")
-  tab.click("Deal the cards")
+  tab = start_game()
   wait(5s)
   expect tab.is_visible("When will the second face card turn up?")
   expect face_up(tab).is_empty() and tab.texts(css(".prize b")) == ["100"]
@@ -14,4 +13,64 @@ test "the cards turn one by one, and the prize falls with each" {
   wait(3s)
   expect face_up(tab) == ["8 of clubs", "queen of spades"]
   expect tab.texts(css(".prize b")) == ["80"] and tab.texts(css(".next text")) == ["80"]
+}
+
+test "a right answer wins the prize that was showing, once the last card is turned" {
+  tab = start_game()
+  wait(6s)
+  tab.click(css(".answer-name", text: "By card 5"))
+  expect tab.texts(css(".holder")) == ["Player 1"] and tab.texts(css(".stake")) == ["±90"]
+  expect tab.texts(css(".score")) == ["0", "0", "0", "0"] and tab.count(css(".right")) == 0
+  wait(14s)
+  expect tab.texts(css(".right .answer-name")) == ["By card 5"]
+  expect tab.is_visible("The answer is “By card 5”. Player 1 wins 90.")
+  expect tab.texts(css(".score")) == ["90", "0", "0", "0"]
+}
+
+test "a wrong answer loses the prize, and can't be swapped for another" {
+  tab = start_game()
+  tab.press("4")
+  tab.press("q")
+  tab.press("1")
+  expect tab.texts(css(".doing"))[0] == "It won't" and tab.is_disabled("Buzz for Player 1")
+  wait(20s)
+  expect tab.texts(css(".score"))[0] == "−100"
+}
+
+test "someone who waits loses the answer to a rival" {
+  tab = start_game()
+  wait(11s)
+  expect tab.is_visible("Hare buzzes!")
+  tab.press("1")
+  wait(1s)
+  tab.press("1")
+  expect tab.texts(css(".doing")) == ["Watching", "By card 5", "Watching", "Watching"]
+  wait(20s)
+  expect tab.texts(css(".score")) == ["0", "80", "0", "0"]
+}
+
+test "a buzz stops the cards for six seconds, and costs the prize if no answer follows" {
+  tab = start_game()
+  if each(true, false) { tab.press(each("q", "Q")) } else { tab.click("Buzz for Player 1") }
+  expect tab.is_visible("Player 1, pick your answer!") and tab.texts(role(:timer)) == ["6"]
+  wait(5900ms)
+  expect tab.texts(role(:timer)) == ["1"] and face_up(tab).is_empty()
+  wait(30s)
+  expect tab.texts(css(".doing"))[0] == "Ran out of time" and tab.texts(css(".score"))[0] == "−100"
+}
+
+test "a rival's key and a number with no answer do nothing" {
+  tab = start_game()
+  tab.press("z")
+  tab.press("5")
+  expect tab.texts(css(".doing")) == ["Watching", "Watching", "Watching", "Watching"]
+}
+
+test "a key that's held down during a rival's turn doesn't buzz when that ends" {
+  tab = start_game()
+  wait(11s)
+  tab.key_down("q")
+  wait(1s)
+  tab.key_repeat("q")
+  expect tab.texts(css(".doing"))[..2] == ["Watching", "By card 5"]
 }

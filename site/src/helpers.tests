@@ -2,7 +2,7 @@
 //
 // Tests always get the same random numbers. So the first question is "When will the second face
 // card turn up?", about 8♣ Q♠ K♥ 7♥ 4♠ 9♠ 2♦ 6♠ 7♦ J♣.
-import test_tabs { BrowserTab, css }
+import test_tabs { BrowserTab, css, open_tab }
 
 // The names of the cards that are face up.
 pub fn face_up(tab: BrowserTab) -> List<Text> {
@@ -10,4 +10,11 @@ pub fn face_up(tab: BrowserTab) -> List<Text> {
     tab.count(css(".hand .card-face")),
     at => tab.name_of(css(".hand li:nth-child({at + 1}) .card-face")),
   )
+}
+
+// One person plays the Hare, the Fox and the Owl. The first card turns after 5.5 seconds.
+pub fn start_game() -> BrowserTab {
+  tab = open_tab("/")
+  tab.click("Deal the cards")
+  tab
 }

@@ -1,4 +1,5 @@
 // The game that's being played, and the clock that drives it.
+import ./keys { Move }
 import ./rules/games { Game }
 
 const tick = 50ms
@@ -19,4 +20,13 @@ task keep_time {
 pub fn start() {
   seed = Random.below(1 << 52)
   @game = Game([:person("Player 1"), :rival(:hare), :rival(:fox), :rival(:owl)], 8, 3s, seed)
+}
+
+pub fn make_move(move: Move) {
+  if edit @game is some(game) {
+    match move {
+      :buzz(seat) => game.buzz(seat)
+      :choose(answer) => game.choose(answer)
+    }
+  }
 }

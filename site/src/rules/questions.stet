@@ -62,6 +62,15 @@ pub fn Question.odds(self, face_up: [Card], unseen: [Card]) -> Odds {
   Odds { deals: count_deals(@rule, @groups_of(face_up), @groups_of(unseen)) }
 }
 
+// The kind of card that an answer backs, in a contest.
+pub fn Question.kind_for(self, answer: Int) -> Kind? {
+  if @rule is :contest(_, _) { @kinds.get(answer) } else { none }
+}
+
+pub fn Question.is_tie(self, answer: Int) -> Bool {
+  @rule is :contest(_, sides) and answer == sides
+}
+
 pub fn Question.label(self, answer: Int) -> Text {
   match @rule {
     :contest(_, sides) if answer < sides => @kinds[answer].label

@@ -12,6 +12,21 @@ h2 { font-size: clamp(1.25rem, 3vw, 2.2rem); line-height: 1.15; text-wrap: balan
   text-align: end;
 }
 
+.prompt {
+  display: flex;
+  align-items: center;
+  align-self: center;
+  gap: 0.9rem;
+  min-height: 2.3em;
+  padding: 0 1.2em;
+  border-radius: 2em;
+  font-size: clamp(0.9rem, 2vw, 1.25rem);
+  text-align: center;
+}
+
+.buzzed { color: var(--night); background: var(--seat); box-shadow: 0 0 3rem var(--seat); font-weight: 700 }
+.prompt b { flex: none; width: 1.7em; margin-right: -0.9em; border-radius: 50%; color: var(--seat); background: var(--night); line-height: 1.7 }
+
 @media (prefers-reduced-motion: no-preference) {
   .prize b { animation: drop 0.35s ease-out }
 }

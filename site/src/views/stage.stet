@@ -1,7 +1,10 @@
 // A question as it's being played.
 import ../rules/games { Game }
 import ../rules/rounds { prize }
+import ./answers { Answers }
 import ./hand { Hand }
+import ./portraits { seat_color }
+import ./words { prompt }
 
 pub view Stage(game: Game) {
   live round = game.play.round
@@ -14,5 +17,23 @@ pub view Stage(game: Game) {
       </p>
     </header>
     <Hand play={game.play}/>
+    <Prompt game={game}/>
+    <Answers game={game}/>
   </section>
+}
+
+// When someone buzzes, this takes their color and shows the time that they have left.
+view Prompt(game: Game) {
+  live answering = game.play.round.answering
+
+  <div
+    class="prompt"
+    class.buzzed={@answering is not none}
+    style.--seat={@answering.map(seat => seat_color(seat))}
+  >
+    <p role="status">{prompt(game)}</p>
+    if @answering is some(seat) and game.play.is_person(seat) {
+      <b role="timer">{game.play.choice_timer.seconds_left()}</b>
+    }
+  </div>
 }

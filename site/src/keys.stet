@@ -1,0 +1,33 @@
+// The keys that play the game.
+import widgets/shortcuts { Command, Keys }
+import ./rules/games { Game }
+import ./rules/rounds { Seat, all_seats }
+
+pub type Move = buzz(Seat) | choose(answer: Int)
+
+// These are the corners of the letter keys, which leaves room for four hands.
+pub table buzz_key(seat: Seat) -> Keys {
+  0    => "q"
+  1    => "z"
+  2    => "m"
+  else => "p"
+}
+
+pub fn answer_key(answer: Int) -> Keys { "{answer + 1}" }
+
+pub fn commands(game: Game) -> List<Command<Move>> {
+  deal = game.play.round.deal
+  buzzers = all_seats.filter(seat => game.play.is_person(seat)).map(seat => Command {
+    id: Move.buzz(seat),
+    label: "Buzz for {game.players[seat].title()}",
+    keys: buzz_key(seat),
+  })
+
+  choices = deal.answers().map(answer => Command {
+    id: Move.choose(answer),
+    label: deal.question.label(answer),
+    keys: answer_key(answer),
+  })
+
+  buzzers + choices
+}

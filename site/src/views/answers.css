@@ -1,0 +1,67 @@
+.answers { display: flex; flex-wrap: wrap; gap: 1.1rem 0.7rem; margin-top: 0.8rem }
+
+.answer {
+  position: relative;
+  display: flex;
+  flex: 1 1 6.5rem;
+  flex-direction: column;
+  justify-content: center;
+  gap: 0.1rem;
+  height: auto;
+  min-height: 5.6rem;
+  padding: 1rem 0.3rem 0.4rem;
+  border: 2px solid color-mix(in srgb, var(--tone) 65%, transparent);
+  border-radius: 0.9rem;
+  color: var(--faint);
+  background: color-mix(in srgb, var(--tone) 10%, var(--panel));
+  font-size: 0.95rem;
+  opacity: 1;
+  transition: opacity 0.3s, box-shadow 0.3s, background-color 0.15s;
+  touch-action: manipulation;
+}
+
+.answer:enabled:hover { background: color-mix(in srgb, var(--tone) 20%, var(--panel)) }
+.taken { border-style: dashed; background: var(--night) }
+.right { border: 2px solid var(--tone); box-shadow: 0 0 0 2px var(--tone), 0 0 2.5rem -0.3rem var(--tone) }
+.wrong { opacity: 0.4 }
+
+.answer-name { display: inline-flex; align-items: center; gap: 0.35em; font-weight: 700; white-space: nowrap }
+.answer .answer-name { font-size: clamp(1rem, 2.1vw, 1.5rem) }
+
+kbd, .holder {
+  position: absolute;
+  top: 0;
+  left: 50%;
+  translate: -50% -50%;
+  color: var(--night);
+  font-weight: 700;
+}
+
+kbd { width: 1.7rem; height: auto; border: 0; background: var(--tone); font-size: 1rem; line-height: 1.6 }
+
+.holder {
+  --portrait-size: 1.9em;
+  display: flex;
+  align-items: center;
+  gap: 0.35rem;
+  width: max-content;
+  max-width: 95%;
+  padding: 2px 0.7rem 2px 2px;
+  border-radius: 2rem;
+  background: var(--cream);
+}
+
+.holder span { overflow: hidden; text-overflow: ellipsis; white-space: nowrap }
+
+@media (prefers-reduced-motion: no-preference) {
+  .holder { animation: stamp 0.25s ease-out }
+}
+
+@keyframes stamp {
+  from { opacity: 0; scale: 2 }
+}
+
+@media (max-width: 700px) {
+  .answer { min-height: 3.9rem; font-size: 0.8rem }
+  .answers:has(> :nth-child(4):last-child) .answer { flex-basis: 40% }
+}

@@ -1,0 +1,58 @@
+// The answers on offer, and who has taken each.
+import ../keys { answer_key }
+import ../rules/games { Game }
+import ../rules/questions { Question }
+import ../session
+import ./card_art { SuitMark }
+import ./portraits { Portrait }
+
+// An answer keeps its color in the replay's graph. A suit's is as near its own as the table allows.
+pub fn answer_color(question: Question, answer: Int) -> Literal {
+  if question.is_tie(answer) { "#d9d2e9" } else { color_at(answer) }
+}
+
+table color_at(answer: Int) -> Literal {
+  0    => "#7cbcff"
+  1    => "#ff7f86"
+  2    => "#ffb84d"
+  else => "#7fe3a3"
+}
+
+pub view AnswerName(question: Question, answer: Int) {
+  <span class="answer-name" style.color={answer_color(question, answer)}>
+    if question.kind_for(answer)?.suit is some(suit) { <SuitMark suit={suit}/> }
+    {question.label(answer)}
+  </span>
+}
+
+pub view Answers(game: Game) {
+  <div class="answers" role="group" aria-label="Answers">
+    for answer in game.play.round.deal.answers() { <Answer game={game} answer={answer}/> }
+  </div>
+}
+
+view Answer(game: Game, answer: Int) {
+  live round = game.play.round
+  live question = @round.deal.question
+  live is_right = @round.is_over() and @round.deal.right_answer() == answer
+
+  <button
+    class="answer"
+    class.taken={not @round.is_open(answer)}
+    class.right={@is_right}
+    class.wrong={@round.is_over() and not @is_right}
+    style.--tone={answer_color(@question, answer)}
+    disabled={game.chooser() is none or not @round.is_open(answer)}
+    on.click={session.make_move(:choose(answer))}
+  >
+    if @round.holder(answer) is some(seat) {
+      <span class="holder">
+        <Portrait player={game.players[seat]} seat={seat}/>
+        <span>{game.players[seat].title()}</span>
+      </span>
+    } else {
+      <kbd>{answer_key(answer)}</kbd>
+    }
+    <AnswerName question={@question} answer={answer}/>
+  </button>
+}

@@ -1,0 +1,63 @@
+.seats { display: grid; grid-template-columns: repeat(4, minmax(0, 1fr)); gap: 0.7rem }
+
+li {
+  display: grid;
+  grid-template-columns: auto minmax(0, 1fr) auto;
+  align-items: center;
+  gap: 0.4rem 0.7rem;
+  padding: 0.6rem 0.8rem 0.45rem;
+  border-top: 0.2rem solid var(--seat);
+  border-radius: 0.3rem 0.3rem 0.9rem 0.9rem;
+  background: var(--panel);
+  transition: translate 0.15s, box-shadow 0.15s;
+}
+
+.answering { translate: 0 -0.4rem; box-shadow: 0 0 0 2px var(--seat), 0 0 2.5rem -0.3rem var(--seat) }
+
+.who { display: grid }
+.name, .doing { overflow: hidden; text-overflow: ellipsis; white-space: nowrap }
+.name { color: var(--seat); font-weight: 600 }
+.score { font: 700 1.7rem / 1.1 var(--font-heading) }
+.temper { align-self: start; color: var(--faint); font-size: 0.8rem; font-style: italic }
+
+p {
+  display: flex;
+  grid-column: 1 / -1;
+  justify-content: space-between;
+  gap: 0.5rem;
+  padding-top: 0.35rem;
+  border-top: 1px solid var(--edge);
+  color: var(--faint);
+}
+
+.stake { color: var(--gold) }
+.gain { color: var(--gain) }
+.loss { color: var(--loss) }
+
+.buzzer {
+  width: 3.2rem;
+  height: 3rem;
+  padding: 0;
+  border: 0;
+  border-radius: 50%;
+  color: white;
+  background: radial-gradient(circle at 40% 25%, #f2564d, #b81f2a 70%);
+  box-shadow: 0 0.25rem 0 #66111a;
+  font-size: 1.3rem;
+  font-weight: 700;
+  touch-action: manipulation;
+}
+
+.buzzer:disabled { translate: 0 0.2rem; box-shadow: none; opacity: 0.45 }
+
+@media (max-width: 900px) {
+  .seats { --portrait-size: 2rem; gap: 0.45rem; font-size: 0.85rem }
+  li { gap: 0.25rem 0.4rem; padding: 0.35rem 0.5rem 0.25rem }
+  .score { font-size: 1.15rem }
+  .temper { font-size: 0.7rem }
+  .buzzer { width: 2.75rem; height: 2.6rem }
+}
+
+@media (max-width: 700px) {
+  .seats { grid-template-columns: repeat(2, minmax(0, 1fr)) }
+}
