@@ -74,3 +74,12 @@ test "a key that's held down during a rival's turn doesn't buzz when that ends" 
   tab.key_repeat("q")
   expect tab.texts(css(".doing"))[..2] == ["Watching", "By card 5"]
 }
+
+test "the chart of unseen cards loses just those that are face up" {
+  tab = start_game()
+  wait(9s)
+  expect tab.texts(css(".unseen p")) == ["50 cards unseen"]
+  expect tab.texts(css(".unseen li:first-child .gone")) == ["Q"]
+  expect tab.texts(css(".unseen li:last-child .gone")) == ["8"] and tab.count(css(".gone")) == 2
+  expect tab.is_visible("Face cards so far: 1")
+}

@@ -5,6 +5,7 @@ import ../rules/questions { Question }
 import ../session
 import ./card_art { SuitMark }
 import ./portraits { Portrait }
+import ./words { side_progress }
 
 // An answer keeps its color in the replay's graph. A suit's is as near its own as the table allows.
 pub fn answer_color(question: Question, answer: Int) -> Literal {
@@ -54,5 +55,6 @@ view Answer(game: Game, answer: Int) {
       <kbd>{answer_key(answer)}</kbd>
     }
     <AnswerName question={@question} answer={answer}/>
+    if side_progress(@round, answer) is some(count) { <span class="so-far">{count}</span> }
   </button>
 }

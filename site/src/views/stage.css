@@ -2,6 +2,8 @@
 
 header { display: flex; align-items: center; justify-content: space-between; gap: 1rem }
 h2 { font-size: clamp(1.25rem, 3vw, 2.2rem); line-height: 1.15; text-wrap: balance }
+.host { margin-bottom: 0.2rem; color: var(--faint); font-size: clamp(0.8rem, 2vw, 1rem); font-style: italic }
+.so-far { margin-top: 0.2rem; color: var(--gold); font-size: clamp(0.9rem, 2vw, 1.15rem) }
 
 .prize { display: grid; flex: none; justify-items: end; color: var(--gold) }
 .prize span { font-size: 0.75rem; letter-spacing: 0.1em; text-transform: uppercase }

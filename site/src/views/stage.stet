@@ -4,14 +4,19 @@ import ../rules/rounds { prize }
 import ./answers { Answers }
 import ./hand { Hand }
 import ./portraits { seat_color }
-import ./words { prompt }
+import ./unseen { Unseen }
+import ./words { host_note, progress, prompt }
 
 pub view Stage(game: Game) {
   live round = game.play.round
 
   <section class="stage">
     <header>
-      <h2>{@round.deal.question.text}</h2>
+      <div>
+        <p class="host">{host_note(game)}</p>
+        <h2>{@round.deal.question.text}</h2>
+        if progress(@round) is some(count) { <p class="so-far">{count}</p> }
+      </div>
       <p class="prize">
         <span>"Win or lose"</span> <b key={@round.turned}>{prize(@round.turned)}</b>
       </p>
@@ -19,6 +24,7 @@ pub view Stage(game: Game) {
     <Hand play={game.play}/>
     <Prompt game={game}/>
     <Answers game={game}/>
+    <Unseen cards={@round.unseen()}/>
   </section>
 }
 

@@ -1,4 +1,5 @@
 // The sentences that describe a game.
+import ../rules/cards { all_cards }
 import ../rules/games { Game }
 import ../rules/players { Players }
 import ../rules/rounds { Round, Seat, all_seats }
@@ -47,4 +48,42 @@ pub fn seat_status(round: Round, seat: Seat) -> Text {
   buzz = round.buzzes[seat] else return "No buzz"
   answer = buzz.answer else return "Ran out of time"
   round.deal.question.label(answer)
+}
+
+// What the host did before asking this question.
+pub fn host_note(game: Game) -> Text {
+  deck_size = game.play.round.deal.cards.size
+  deck = if deck_size == all_cards.size {
+    "A fresh deck."
+  } else {
+    "Same deck, down to {deck_size} cards."
+  }
+
+  skip = game.skips.first() else return deck
+  favorite = skip.odds.favorite()
+  reason =
+    "“{skip.question.label(favorite)}” was already {skip.odds.chance(favorite).text()} likely"
+  others = game.skips.size - 1
+  more = if others == 0 { "" } else { " And {others} more like it." }
+  "{deck} I skipped “{skip.question.text}” since {reason}.{more}"
+}
+
+// The running count for a question that asks for a number.
+pub fn progress(round: Round) -> Text? {
+  question = round.deal.question
+  :measure(measure, _) = question.rule else return none
+  row = question.groups_of(round.face_up())
+  match measure {
+    :count | :place_of(_) => "{question.kinds[0].label} so far: {row.count(group => group == 0)}"
+    :biggest_group => "Biggest suit so far: {measure.of(row)}"
+    :longest_run => "Longest run so far: {measure.of(row)}"
+    :changes => "Changes so far: {measure.of(row)}"
+  }
+}
+
+// The running count for one side of a contest that's decided by counting.
+pub fn side_progress(round: Round, answer: Int) -> Text? {
+  if round.deal.question.rule is :contest(:first_run(_), _) { return none }
+  kind = try round.deal.question.kind_for(answer)
+  "{round.face_up().count(card => kind.has(card))} so far"
 }

@@ -1,0 +1,35 @@
+import random
+import ../rules/cards { Deck }
+import ../rules/deals { Deal }
+import ../rules/helpers { question_about }
+
+// The cards face up are 4♠ K♥ K♠ 6♣ A♦ 7♣ 6♥ 2♦. The two to come are clubs.
+fn after_eight_cards(words: Str) -> Round {
+  var rng = random.new(4)
+  var round = Round(Deal(question_about(words), Deck.shuffled(edit rng)))
+  for _ in 0..8 { round.turn_card() }
+  round
+}
+
+test "running counts take in only the cards that are face up" {
+  expect progress(after_eight_cards("second face")) == "Face cards so far: 2"
+  expect progress(after_eight_cards("many aces")) == "Aces so far: 1"
+  expect progress(after_eight_cards("longest run")) == "Longest run so far: 2"
+  expect progress(after_eight_cards("color change")) == "Changes so far: 5"
+  expect progress(after_eight_cards("rarest")) is none
+
+  rarest = after_eight_cards("rarest")
+  expect rarest.deal.answers().filter_map(answer => side_progress(rarest, answer))
+    == ["2 so far", "2 so far", "2 so far", "2 so far"]
+  expect side_progress(after_eight_cards("Which ranks"), 1) == "3 so far"
+  expect side_progress(after_eight_cards("three in a row"), 0) is none
+}
+
+test "the host says which question was skipped, and why" {
+  var notes = Set<Text>()
+  for seed in 0..40 { notes.add(host_note(Game([:rival(:owl); 4], 4, 1s, seed))) }
+  expect notes.has("A fresh deck.")
+  expect notes.has(
+    "A fresh deck. I skipped “How many red kings will there be?” since “None” was already 65% likely."
+  )
+}
