@@ -31,3 +31,7 @@ h1, h2, h3, p, ol, ul, figure { margin: 0 }
 ol, ul { padding: 0; list-style: none }
 li { margin: 0 }
 h1, h2, h3 { font-family: var(--font-heading) }
+
+button.primary { color: var(--night); background: var(--gold); font-weight: 700 }
+button.primary:hover { filter: brightness(1.08) }
+button.big { height: auto; padding: 0.65em 1.4em; border-radius: 2em; font-size: 1.1rem }

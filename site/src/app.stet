@@ -1,8 +1,7 @@
 import widgets/shortcuts
 import ./keys
 import ./session
-import ./views/seats { Seats }
-import ./views/stage { Stage }
+import ./views/card_table { CardTable }
 
 var listener = shortcuts.Listener()
 
@@ -20,8 +19,7 @@ fn hear_key(event: KeyEvent) {
 view Page() {
   <div class="page dark" on.keydown={hear_key(event)}>
     if session.game is some(game) {
-      <Stage game={game}/>
-      <Seats game={game}/>
+      <CardTable game={game}/>
     } else {
       <button class="primary" on.click={session.start()}>"Deal the cards"</button>
     }

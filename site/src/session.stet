@@ -30,3 +30,7 @@ pub fn make_move(move: Move) {
     }
   }
 }
+
+pub fn go_on() {
+  if edit @game is some(game) { game.next_question() }
+}

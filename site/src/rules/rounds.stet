@@ -131,3 +131,10 @@ pub fn Round.chance_taken(self, seat: Seat) -> Chance? {
   buzz = try @buzzes[seat]
   @deal.odds[buzz.turned].chance(try buzz.answer)
 }
+
+// The seats that have buzzed, from the earliest card to the latest.
+pub fn Round.buzz_order(self) -> List<Seat> {
+  all_seats
+    .filter(seat => @buzzes[seat] is not none)
+    .sorted_by(seat => @buzzes[seat]?.turned else 0)
+}

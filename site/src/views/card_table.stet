@@ -1,0 +1,17 @@
+// A game under way: each question, and then its replay, with the players below.
+import ../rules/games { Game }
+import ../session
+import ./replay { Replay }
+import ./seats { Seats }
+import ./stage { Stage }
+
+pub view CardTable(game: Game) {
+  if game.play.is_finished() {
+    <Replay round={game.play.round} players={game.players}>
+      <button class="primary big" autofocus on.click={session.go_on()}>"Next question"</button>
+    </Replay>
+  } else {
+    <Stage game={game}/>
+  }
+  <Seats game={game}/>
+}

@@ -1,0 +1,147 @@
+// A graph of each answer's true chance at every card. The lines are SVG that stretches to fit, and
+// the labels over them are HTML, which keeps its shape.
+import ../rules/cards { hand_size }
+import ../rules/deals { Deal, Turned }
+import ../rules/players { Players }
+import ../rules/rounds { Round, all_seats }
+import ./answers { answer_color }
+import ./card_art { CardFace }
+import ./portraits { Portrait }
+
+// There's a column for the start, and one for each card.
+const columns = F64(hand_size + 1)
+
+// These are percentages of the graph's width and height.
+fn x_at(turned: Int) -> F64 { (F64(turned) + 0.5) * 100.0 / columns }
+
+fn y_at(deal: Deal, turned: Int, answer: Int) -> F64 {
+  100.0 - 100.0 * deal.odds[turned].chance(answer).fraction()
+}
+
+fn line_points(deal: Deal, answer: Int) -> Text {
+  List
+    .filled_by(
+      hand_size + 1,
+      turned => "{x_at(turned).to_fixed(1)},{y_at(deal, turned, answer).to_fixed(1)}",
+    )
+    .join(" ")
+}
+
+// Answers often have equal chances, so the thin lines are drawn a hair apart to keep each in sight.
+fn line_offset(deal: Deal, answer: Int) -> F64 {
+  wrong = deal.answers().filter(other => other != deal.right_answer())
+  place = wrong.find(answer) else return 0.0
+  0.3 * F64(2 * place + 1 - wrong.size)
+}
+
+fn column_under(pointer: PointerEvent) -> Turned {
+  (pointer.x / pointer.width * columns).floor().to_int_clamped(0, hand_size)
+}
+
+pub view Graph(round: Round, players: Players, edit moment: Turned) {
+  <figure>
+    <div
+      class="plot"
+      on.pointermove={@moment = column_under(event)}
+      on.pointerdown={@moment = column_under(event)}
+    >
+      <div class="worthwhile">"Worth a buzz"</div>
+      for percent in 0..=100 by 25 {
+        <div class="level" style.bottom="{percent}%"><span>"{percent}%"</span></div>
+      }
+      <div class="cursor" style.left="{x_at(@moment)}%"></div>
+      <div class="drawn">
+        <Lines deal={round.deal}/>
+        <Dots deal={round.deal} moment={@moment}/>
+        <BuzzMarks round={round} players={players}/>
+      </div>
+    </div>
+    <CardAxis deal={round.deal} moment={edit @moment}/>
+  </figure>
+}
+
+view Lines(deal: Deal) {
+  live right = deal.right_answer()
+
+  <svg
+    viewBox="0 0 100 100"
+    preserveAspectRatio="none"
+    role="img"
+    aria-label="Each answer's chance at every card"
+  >
+    <polygon
+      points="{x_at(0)},100 {line_points(deal, @right)} {x_at(hand_size)},100"
+      fill={answer_color(deal.question, @right)}
+    />
+    // The right answer's line is the widest, so it goes underneath.
+    for answer in deal.answers().sorted_by(other => other != @right) {
+      <polyline
+        class.right={answer == @right}
+        data-answer={deal.question.label(answer)}
+        points={line_points(deal, answer)}
+        transform="translate(0 {line_offset(deal, answer)})"
+        stroke={answer_color(deal.question, answer)}
+      />
+    }
+  </svg>
+}
+
+view Dots(deal: Deal, moment: Turned) {
+  for answer in deal.answers() {
+    <div
+      class="dot"
+      style.left="{x_at(moment)}%"
+      style.top="{y_at(deal, moment, answer)}%"
+      style.background-color={answer_color(deal.question, answer)}
+    ></div>
+  }
+}
+
+view BuzzMarks(round: Round, players: Players) {
+  for seat in all_seats {
+    buzz = round.buzzes[seat] else continue
+    answer = buzz.answer else continue
+    <div
+      class="buzz-mark"
+      style.left="{x_at(buzz.turned)}%"
+      style.top="{y_at(round.deal, buzz.turned, answer)}%"
+      style.background-color={answer_color(round.deal.question, answer)}
+      style.--shift={mark_shift(round, buzz.turned, answer)}
+    >
+      <Portrait player={players[seat]} seat={seat}/>
+    </div>
+  }
+}
+
+// Marks that would cover each other are set side by side. The shift is in widths of a mark.
+fn mark_shift(round: Round, turned: Turned, answer: Int) -> F64 {
+  height = y_at(round.deal, turned, answer)
+  var shift = 0.0
+  for buzz in round.buzzes {
+    if buzz?.turned != turned { continue }
+    other = buzz?.answer else continue
+    if other == answer or (y_at(round.deal, turned, other) - height).abs() > 12.0 { continue }
+    shift += if other < answer { 0.5 } else { -0.5 }
+  }
+
+  shift
+}
+
+view CardAxis(deal: Deal, edit moment: Turned) {
+  <ol class="axis">
+    for turned in 0..=hand_size {
+      <li
+        class.later={turned > @moment}
+        on.pointermove={@moment = turned}
+        on.pointerup={@moment = turned}
+      >
+        if turned == 0 {
+          <span class="start">"Start"</span>
+        } else {
+          <CardFace card={deal.hand()[turned - 1]}/>
+        }
+      </li>
+    }
+  </ol>
+  <input type="range" aria-label="Cards turned" min="0" max={hand_size} value={edit @moment}/>
+}

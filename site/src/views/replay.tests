@@ -1,0 +1,71 @@
+import test_tabs { BrowserTab, css, wait }
+import ../helpers { start_game }
+
+with test_tabs
+
+// The person takes "It won't" after one card, and the Hare takes "By card 5" after two.
+fn open_replay() -> BrowserTab {
+  tab = start_game()
+  wait(6s)
+  tab.press("4")
+  wait(20s)
+  tab
+}
+
+test "the replay opens at the person's buzz, and judges each buzz in order" {
+  tab = open_replay()
+  expect tab.texts(css("h3")) == ["Card 1: the 8 of clubs"]
+  expect tab.texts(css(".verdicts li")) == [
+    "Against the odds. Player 1 took “It won't” after card 1, at 31%.",
+    "Well judged. Hare took “By card 5” after card 2, at 53%.",
+  ]
+  expect tab.texts(css(".stake")) == ["−90", "+80"]
+}
+
+// After 8♣ Q♠, 39 of the 50 unseen cards aren't face cards. "It won't" has 39 × 38 × … × 32 ways,
+// and "By card 5" has (50 × 49 × 48 − 39 × 38 × 37) × 47 × … × 43.
+test "the slider shows the exact counts at any card" {
+  tab = open_replay()
+  tab.type("Cards turned", "2")
+  expect tab.is_visible("8 more cards from the 50 unseen can fall in 21,646,947,168,000 ways.")
+  expect tab.texts(css(".ways"))
+    == ["11,553,505,832,880", "4,211,047,217,520", "3,401,756,598,240", "2,480,637,519,360"]
+  expect tab.texts(css(".chance")) == ["53%", "19%", "16%", "11%"]
+  tab.type("Cards turned", "10")
+  expect tab.texts(css(".chance")) == ["100%", "0%", "0%", "0%"]
+}
+
+test "each line goes through its own answer's chances" {
+  tab = open_replay()
+  expect heights(tab, "By card 5") == "67.5 76.8 46.6 0.0 0.0 0.0 0.0 0.0 0.0 0.0 0.0"
+  expect heights(tab, "It won't")
+    == "73.9 68.8 88.5 100.0 100.0 100.0 100.0 100.0 100.0 100.0 100.0"
+  expect tab.attribute(css("polyline.right"), "data-answer") == "By card 5"
+}
+
+// How far down the graph each point of a line is, in percent.
+fn heights(tab: BrowserTab, answer: Str) -> Text {
+  points = tab.attribute(css("[data-answer=\"{answer}\"]"), "points") else ""
+  points.words().list().filter_map(point => point.cut(',').1).join(" ")
+}
+
+test "a buzz is marked above its card, at the height of its chance" {
+  tab = open_replay()
+  plot = tab.bounding_box(css(".plot"))
+  card = tab.bounding_boxes(css(".axis .card-face"))[1]
+  mark = tab.bounding_boxes(css(".buzz-mark"))[1]
+  expect (mark.x + mark.width / 2.0 - card.x - card.width / 2.0).abs() < 1.0
+  expect (mark.y + mark.height / 2.0 - plot.y - plot.height * 0.466).abs() < 1.0
+
+  tab.point_at(css(".plot"), card.x - plot.x, 10.0)
+  expect tab.texts(css("h3")) == ["Card 2: the queen of spades"]
+}
+
+test "Enter goes on to the next question, which is dealt from the same deck" {
+  tab = open_replay()
+  tab.press("enter")
+  tab.press("enter")
+  expect tab.has_text(css(".host"), "Same deck, down to 42 cards.")
+  expect tab.texts(css(".gone")) == ["4", "6", "9", "Q", "7", "K", "2", "7", "8", "J"]
+  expect tab.texts(css(".score")) == ["−90", "80", "0", "0"] and tab.count(css(".stake")) == 0
+}
