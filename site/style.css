@@ -6,6 +6,8 @@
 :root {
   color-scheme: dark;
   --font-heading: "Iowan Old Style", "Palatino Linotype", Palatino, Georgia, "DejaVu Serif", serif;
+  --font-size: 1rem;
+  --spacing: 0.25rem;
   --radius: 10px;
   --night: #071a1e;
   --felt: #14474a;
@@ -32,6 +34,9 @@ ol, ul { padding: 0; list-style: none }
 li { margin: 0 }
 h1, h2, h3 { font-family: var(--font-heading) }
 
+button { border-color: var(--edge); color: var(--cream); background: #ffffff0d }
+button:hover { background: #ffffff1f }
+kbd kbd { color: var(--night); background: var(--cream); font-weight: 700 }
 button.primary { color: var(--night); background: var(--gold); font-weight: 700 }
-button.primary:hover { filter: brightness(1.08) }
+button.primary:hover { background: #ffd97d }
 button.big { height: auto; padding: 0.65em 1.4em; border-radius: 2em; font-size: 1.1rem }

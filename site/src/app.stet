@@ -1,4 +1,5 @@
 import widgets/shortcuts
+import ./views/lobby { Lobby }
 import ./keys
 import ./session
 import ./views/card_table { CardTable }
@@ -21,7 +22,7 @@ view Page() {
     if session.game is some(game) {
       <CardTable game={game}/>
     } else {
-      <button class="primary" on.click={session.start()}>"Deal the cards"</button>
+      <Lobby/>
     }
   </div>
 }

@@ -1,5 +1,6 @@
 // The game that's being played, and the clock that drives it.
 import ./keys { Move }
+import ./preferences
 import ./rules/games { Game }
 
 const tick = 50ms
@@ -19,7 +20,8 @@ task keep_time {
 
 pub fn start() {
   seed = Random.below(1 << 52)
-  @game = Game([:person("Player 1"), :rival(:hare), :rival(:fox), :rival(:owl)], 8, 3s, seed)
+  setup = preferences.chosen
+  @game = Game(setup.players(), setup.length.questions, setup.pace.card_time, seed)
 }
 
 pub fn make_move(move: Move) {

@@ -24,6 +24,7 @@
 .taken { border-style: dashed; background: var(--night) }
 .right { border: 2px solid var(--tone); box-shadow: 0 0 0 2px var(--tone), 0 0 2.5rem -0.3rem var(--tone) }
 .wrong { opacity: 0.4 }
+.chance { color: var(--cream) }
 
 .answer-name { display: inline-flex; align-items: center; gap: 0.35em; font-weight: 700; white-space: nowrap }
 .answer .answer-name { font-size: clamp(1rem, 2.1vw, 1.5rem) }

@@ -1,5 +1,6 @@
 // The answers on offer, and who has taken each.
 import ../keys { answer_key }
+import ../preferences
 import ../rules/games { Game }
 import ../rules/questions { Question }
 import ../session
@@ -56,5 +57,8 @@ view Answer(game: Game, answer: Int) {
     }
     <AnswerName question={@question} answer={answer}/>
     if side_progress(@round, answer) is some(count) { <span class="so-far">{count}</span> }
+    if preferences.chosen.shows_chances {
+      <b class="chance">{@round.odds().chance(answer).text()}</b>
+    }
   </button>
 }

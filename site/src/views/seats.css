@@ -6,6 +6,7 @@ li {
   align-items: center;
   gap: 0.4rem 0.7rem;
   padding: 0.6rem 0.8rem 0.45rem;
+  border: 1px solid #ffffff14;
   border-top: 0.2rem solid var(--seat);
   border-radius: 0.3rem 0.3rem 0.9rem 0.9rem;
   background: var(--panel);

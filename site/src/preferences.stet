@@ -1,0 +1,16 @@
+// The setup, which the browser remembers for next time.
+import storage
+import ./rules/rounds { Seat }
+import ./rules/setup { Length, Pace, Setup }
+
+live saved = storage.slot("setup", Setup {})
+pub live chosen = @saved.value
+
+pub fn set_person(seat: Seat, is_person: Bool) {
+  @saved.change(it => it.chairs[seat].is_person = is_person)
+}
+
+pub fn set_name(seat: Seat, name: Str) { @saved.change(it => it.chairs[seat].name = name) }
+pub fn set_pace(pace: Pace) { @saved.change(it => it.pace = pace) }
+pub fn set_length(length: Length) { @saved.change(it => it.length = length) }
+pub fn set_shows_chances(shows: Bool) { @saved.change(it => it.shows_chances = shows) }
