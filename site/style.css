@@ -19,6 +19,16 @@
   --gain: #7fe3a3;
   --loss: #ff958a;
 
+  /* Stet's own parts take their colors from these. */
+  --background: #071a1e;
+  --card: #0b272c;
+  --popover: #0b272c;
+  --muted: #173a3f;
+  --accent: #173a3f;
+  --secondary: #173a3f;
+  --border: #2c5559;
+  --muted-foreground: #a5c3c0;
+
   /* Everything grows with the window, for players who sit well back from it. */
   font-size: clamp(100%, min(1.25vw, 2.15vh), 175%);
 }
@@ -34,8 +44,6 @@ ol, ul { padding: 0; list-style: none }
 li { margin: 0 }
 h1, h2, h3 { font-family: var(--font-heading) }
 
-button { border-color: var(--edge); color: var(--cream); background: #ffffff0d }
-button:hover { background: #ffffff1f }
 kbd kbd { color: var(--night); background: var(--cream); font-weight: 700 }
 button.primary { color: var(--night); background: var(--gold); font-weight: 700 }
 button.primary:hover { background: #ffd97d }

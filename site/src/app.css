@@ -6,6 +6,4 @@
   min-height: 100dvh;
   margin: 0 auto;
   padding: 0.6rem clamp(0.6rem, 2.5vw, 2rem) 1rem;
-  color: var(--cream);
-  background: none;
 }

@@ -1,4 +1,5 @@
 import widgets/shortcuts
+import ./views/results { Results }
 import ./views/lobby { Lobby }
 import ./keys
 import ./session
@@ -18,9 +19,9 @@ fn hear_key(event: KeyEvent) {
 }
 
 view Page() {
-  <div class="page dark" on.keydown={hear_key(event)}>
+  <div class="page" on.keydown={hear_key(event)}>
     if session.game is some(game) {
-      <CardTable game={game}/>
+      if game.is_over { <Results game={game}/> } else { <CardTable game={game}/> }
     } else {
       <Lobby/>
     }

@@ -2,7 +2,7 @@
 //
 // Tests always get the same random numbers. So the first question is "When will the second face
 // card turn up?", about 8♣ Q♠ K♥ 7♥ 4♠ 9♠ 2♦ 6♠ 7♦ J♣.
-import test_tabs { BrowserTab, css, open_tab }
+import test_tabs { BrowserTab, css, open_tab, wait }
 
 // The names of the cards that are face up.
 pub fn face_up(tab: BrowserTab) -> List<Text> {
@@ -17,4 +17,19 @@ pub fn start_game() -> BrowserTab {
   tab = open_tab("/")
   tab.click("Deal the cards")
   tab
+}
+
+// Plays four questions, and presses these keys as the first ones are asked.
+pub fn finish_game(tab: BrowserTab, keys: [Str]) {
+  tab.click("4")
+  tab.click("Brisk")
+  tab.click("Deal the cards")
+  for at in 0..4 {
+    if keys.get(at) is some(pressed) {
+      for key in pressed.words() { tab.press(key) }
+    }
+
+    wait(32s)
+    tab.click(if at < 3 { "Next question" } else { "Final scores" })
+  }
 }

@@ -34,5 +34,7 @@ pub fn make_move(move: Move) {
 }
 
 pub fn go_on() {
-  if edit @game is some(game) { game.next_question() }
+  if edit @game is some(game) { game.go_on() }
 }
+
+pub fn leave() { @game = none }

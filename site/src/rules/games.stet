@@ -14,6 +14,8 @@ pub type Game {
   pub readonly play: Play,
   // The questions that the host skipped just before this one.
   pub readonly skips: List<Skip>,
+  // Whether the players have gone on from the last question.
+  pub readonly is_over: Bool = false,
   earlier: List<Round> = [],
   host: Host,
   card_time: Duration,
@@ -61,9 +63,13 @@ pub fn Game.only_person(self) -> Seat? {
   seat
 }
 
-// Does nothing until the question has been played out, or after the last one.
-pub fn Game.next_question(edit self) {
-  if not @play.is_finished() or @is_last_question() { return }
+// Does nothing until the question has been played out.
+pub fn Game.go_on(edit self) {
+  if not @play.is_finished() { return }
+  if @is_last_question() { @is_over = true } else { @ask_next() }
+}
+
+fn Game.ask_next(edit self) {
   pick = @host.pick()
   @earlier.push(@play.round)
   @play = start(pick, @players, @card_time)

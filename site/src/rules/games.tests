@@ -13,12 +13,12 @@ test "the score adds up over the questions, and the game stops at the last" {
     right = game.play.round.deal.right_answer()
     game.choose(if is_right { right } else { (right + 1) % 3 })
     play_out(edit game)
-    game.next_question()
-    game.next_question()
+    game.go_on()
+    game.go_on()
   }
 
   expect game.score(1) == 100 - 100 + 100
-  expect game.question_number() == 3 and game.rounds().size == 3 and game.play.is_finished()
+  expect game.question_number() == 3 and game.rounds().size == 3 and game.is_over
 }
 
 test "with two people, an answer counts only after a buzz" {

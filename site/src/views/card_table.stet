@@ -8,7 +8,9 @@ import ./stage { Stage }
 pub view CardTable(game: Game) {
   if game.play.is_finished() {
     <Replay round={game.play.round} players={game.players}>
-      <button class="primary big" autofocus on.click={session.go_on()}>"Next question"</button>
+      <button class="primary big" autofocus on.click={session.go_on()}>
+        if game.is_last_question() { "Final scores" } else { "Next question" }
+      </button>
     </Replay>
   } else {
     <Stage game={game}/>

@@ -1,0 +1,50 @@
+import test_tabs { css, open_tab }
+import ../helpers { finish_game }
+
+with test_tabs
+
+// The person guesses right three times for 100, at 32.5%, 43% and 25.5%. The Owl wins 20 at
+// 143 in 182, and the Hare loses 70 at 46.4%.
+test "the results rank the players, and split each score into judgment and luck" {
+  tab = open_tab("/")
+  finish_game(tab, ["1", "4", "1"])
+  tab.press("enter")
+  expect tab.is_visible("Player 1 wins!")
+  expect tab.texts(css(".podium .name")) == ["Player 1", "Owl", "Fox", "Hare"]
+  expect tab.texts(css(".podium .score")) == ["300", "20", "0", "−70"]
+  expect tab.texts(css("td")).chunks(4).list().map(row => row.join(", ")) == [
+    "Player 1, 3 of 3, −98, +398",
+    "Owl, 1 of 1, +11, +9",
+    "Fox, 0 of 0, 0, 0",
+    "Hare, 0 of 1, −5, −65",
+  ]
+}
+
+test "any question can be replayed from the results" {
+  tab = open_tab("/")
+  finish_game(tab, [])
+  tab.click("Question 4")
+  expect tab.is_visible("The answer is “Exactly 5”. Owl wins 20.")
+
+  // After four changes and a red card, 11 black cards and 3 red ones are unseen.
+  expect tab.is_visible("Card 8: the 4 of hearts")
+  expect tab.texts(css(".ways")) == ["0", "{3 * 2}", "{11 * 10 + 3 * 11}", "{11 * 3}"]
+}
+
+test "players who are level share the win" {
+  tab = open_tab("/")
+  for rival in ["Hare", "Fox", "Owl"] { tab.click("Take {rival}'s seat") }
+  finish_game(tab, ["z 1", "p 4"])
+  expect tab.is_visible("Player 2 and Player 4 share the win!") and tab.count(css(".winner")) == 2
+  tab.click("Change seats")
+  finish_game(tab, [])
+  expect tab.is_visible("It's a four-way tie!")
+}
+
+test "playing again starts from nothing" {
+  tab = open_tab("/")
+  finish_game(tab, ["1"])
+  tab.click("Play again")
+  expect tab.texts(css(".score")) == ["0", "0", "0", "0"]
+  expect tab.texts(css(".unseen p")) == ["52 cards unseen"]
+}
