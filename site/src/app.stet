@@ -1,5 +1,6 @@
 import widgets/shortcuts
 import ./views/results { Results }
+import ./views/top_bar { TopBar }
 import ./views/lobby { Lobby }
 import ./keys
 import ./session
@@ -19,11 +20,12 @@ fn hear_key(event: KeyEvent) {
 }
 
 view Page() {
-  <div class="page" on.keydown={hear_key(event)}>
+  <main class="page" on.keydown={hear_key(event)}>
     if session.game is some(game) {
+      <TopBar game={game}/>
       if game.is_over { <Results game={game}/> } else { <CardTable game={game}/> }
     } else {
       <Lobby/>
     }
-  </div>
+  </main>
 }

@@ -15,8 +15,16 @@ pub fn face_up(tab: BrowserTab) -> List<Text> {
 // One person plays the Hare, the Fox and the Owl. The first card turns after 5.5 seconds.
 pub fn start_game() -> BrowserTab {
   tab = open_tab("/")
-  tab.click("Deal the cards")
+  deal(tab)
   tab
+}
+
+// The table takes no moves for this long after it appears.
+pub const settling_time = 500ms
+
+pub fn deal(tab: BrowserTab) {
+  tab.click("Deal the cards")
+  wait(settling_time)
 }
 
 // Plays four questions, and presses these keys as the first ones are asked.
@@ -25,6 +33,8 @@ pub fn finish_game(tab: BrowserTab, keys: [Str]) {
   tab.click("Brisk")
   tab.click("Deal the cards")
   for at in 0..4 {
+    wait(settling_time)
+    expect tab.is_visible("Question {at + 1} of 4")
     if keys.get(at) is some(pressed) {
       for key in pressed.words() { tab.press(key) }
     }

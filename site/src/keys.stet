@@ -3,7 +3,7 @@ import widgets/shortcuts { Command, Keys }
 import ./rules/games { Game }
 import ./rules/rounds { Seat, all_seats }
 
-pub type Move = buzz(Seat) | choose(answer: Int)
+pub type Move = buzz(Seat) | choose(answer: Int) | pause
 
 // These are the corners of the letter keys, which leaves room for four hands.
 pub table buzz_key(seat: Seat) -> Keys {
@@ -29,5 +29,5 @@ pub fn commands(game: Game) -> List<Command<Move>> {
     keys: answer_key(answer),
   })
 
-  buzzers + choices
+  buzzers + choices + [Command { id: Move.pause, label: "Pause or resume", keys: "escape" }]
 }

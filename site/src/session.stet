@@ -6,8 +6,10 @@ import ./rules/games { Game }
 const tick = 50ms
 
 pub var game: Game? = none
+pub var is_paused = false
 
-live is_running = @game is some(game) and not game.play.is_finished()
+live is_question_open = @game is some(game) and not game.play.is_finished()
+live is_running = @is_question_open and not @is_paused and not settle.running
 
 task keep_time {
   run while @is_running
@@ -18,23 +20,51 @@ task keep_time {
   }
 }
 
+// Keys don't reach a window that has lost the focus, so the rivals would have the table alone.
+task pause_when_away {
+  loop {
+    await Window.wait_for(["blur", "visibilitychange"])
+    if @is_question_open { pause() }
+  }
+}
+
+// Holds the game for a moment as the table appears. Otherwise the second half of a double click
+// could land on an answer or a buzzer, and cost someone the prize.
+action settle() {
+  restart if running
+
+  await sleep(500ms)
+}
+
 pub fn start() {
   seed = Random.below(1 << 52)
   setup = preferences.chosen
   @game = Game(setup.players(), setup.length.questions, setup.pace.card_time, seed)
+  settle()
 }
 
 pub fn make_move(move: Move) {
+  if move is :pause { pause() }
+  if not @is_running { return }
   if edit @game is some(game) {
-    match move {
-      :buzz(seat) => game.buzz(seat)
-      :choose(answer) => game.choose(answer)
-    }
+    if move is :buzz(seat) { game.buzz(seat) }
+    if move is :choose(answer) { game.choose(answer) }
   }
 }
 
 pub fn go_on() {
   if edit @game is some(game) { game.go_on() }
+  settle()
 }
 
-pub fn leave() { @game = none }
+pub fn pause() { @is_paused = @game is some(game) and not game.is_over }
+
+pub fn resume() {
+  @is_paused = false
+  settle()
+}
+
+pub fn leave() {
+  @game = none
+  @is_paused = false
+}

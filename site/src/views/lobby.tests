@@ -1,5 +1,5 @@
 import test_tabs { css, open_tab, wait }
-import ../helpers { face_up }
+import ../helpers { deal, face_up }
 
 with test_tabs
 
@@ -8,7 +8,7 @@ test "four people each have a key, and the first to press theirs picks the answe
   for rival in ["Hare", "Fox", "Owl"] { tab.click("Take {rival}'s seat") }
   tab.type("Name for seat 3", " Ada ")
   tab.type("Name for seat 4", "  ")
-  tab.click("Deal the cards")
+  deal(tab)
   expect tab.texts(css(".name")) == ["Player 1", "Player 2", "Ada", "Player 4"]
 
   // Nobody has buzzed for the first 4, and the second 1 is already taken.
@@ -23,7 +23,7 @@ test "four people each have a key, and the first to press theirs picks the answe
 test "rivals fill every seat that people leave" {
   tab = open_tab("/")
   tab.click("Let Tortoise play")
-  tab.click("Deal the cards")
+  deal(tab)
   tab.press("1")
   expect tab.texts(css(".name")) == ["Tortoise", "Hare", "Fox", "Owl"]
   wait(40s)
@@ -36,7 +36,7 @@ test "the setup is remembered, and sets the pace" {
   tab.click("Brisk")
   tab.reload()
   expect tab.value("Name for seat 1") == "Quinn"
-  tab.click("Deal the cards")
+  deal(tab)
 
   // The reload brings other cards, and a skipped question, which takes 2.5 seconds more to read.
   expect tab.has_text(css(".host"), "since “Exactly 4” was already 51% likely.")
@@ -48,7 +48,7 @@ test "a saved setup that can't be read gives way to the usual one" {
   tab = open_tab("/")
   tab.store(:local, "setup", `{"chairs": [], "pace": "warp"}`)
   tab.reload()
-  tab.click("Deal the cards")
+  deal(tab)
   expect tab.texts(css(".name")) == ["Player 1", "Hare", "Fox", "Owl"]
 }
 
@@ -56,7 +56,7 @@ test "chances are shown during play only if they're asked for" {
   is_asked = each(true, false)
   tab = open_tab("/")
   if is_asked { tab.click("Show the chances as we play") }
-  tab.click("Deal the cards")
+  deal(tab)
   wait(9s)
   expect tab.texts(css(".chance")).join(" ") == if is_asked { "53% 19% 16% 11%" } else { "" }
 }

@@ -6,6 +6,7 @@ with test_tabs
 // The person guesses right three times for 100, at 32.5%, 43% and 25.5%. The Owl wins 20 at
 // 143 in 182, and the Hare loses 70 at 46.4%.
 test "the results rank the players, and split each score into judgment and luck" {
+  set_time_limit(120s)
   tab = open_tab("/")
   finish_game(tab, ["1", "4", "1"])
   tab.press("enter")
@@ -21,6 +22,7 @@ test "the results rank the players, and split each score into judgment and luck"
 }
 
 test "any question can be replayed from the results" {
+  set_time_limit(120s)
   tab = open_tab("/")
   finish_game(tab, [])
   tab.click("Question 4")
@@ -32,6 +34,7 @@ test "any question can be replayed from the results" {
 }
 
 test "players who are level share the win" {
+  set_time_limit(120s)
   tab = open_tab("/")
   for rival in ["Hare", "Fox", "Owl"] { tab.click("Take {rival}'s seat") }
   finish_game(tab, ["z 1", "p 4"])
@@ -42,6 +45,7 @@ test "players who are level share the win" {
 }
 
 test "playing again starts from nothing" {
+  set_time_limit(120s)
   tab = open_tab("/")
   finish_game(tab, ["1"])
   tab.click("Play again")

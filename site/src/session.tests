@@ -1,0 +1,78 @@
+import test_tabs { css, open_tab, role, wait }
+import ./helpers { deal, face_up, settling_time, start_game }
+
+with test_tabs
+
+test "a pause stops the cards and the keys, and play goes on from the same moment" {
+  tab = start_game()
+  wait(5s)
+  match each("key", "button", "another tab") {
+    "key" => tab.press("escape")
+    "button" => tab.click("Pause")
+    else => {
+      tab.hide()
+      wait(1m)
+      tab.show()
+    }
+  }
+
+  tab.press("1")
+  wait(1m)
+  tab.click("Resume")
+  wait(settling_time + 400ms)
+  expect face_up(tab).is_empty() and tab.texts(css(".doing"))[0] == "Watching"
+  wait(200ms)
+  expect face_up(tab) == ["8 of clubs"]
+}
+
+test "a pause in the middle of choosing keeps the turn, and the time that was left" {
+  tab = start_game()
+  tab.press("q")
+  wait(4100ms)
+  tab.press("escape")
+  wait(1m)
+  tab.press("escape")
+  wait(settling_time)
+  expect tab.texts(role(:timer)) == ["2"]
+  tab.press("3")
+  expect tab.texts(css(".doing"))[0] == "Cards 8 to 10"
+}
+
+test "quitting leaves nothing behind for the next game" {
+  tab = start_game()
+  tab.press("q")
+  tab.click("Pause")
+  tab.click("Quit this game")
+  deal(tab)
+  expect tab.texts(css(".doing"))[0] == "Watching"
+  wait(12s)
+  expect not face_up(tab).is_empty()
+}
+
+test "the second half of a double click on the deal button doesn't pick an answer" {
+  tab = open_tab("/")
+  tab.click("Deal the cards")
+  wait(200ms)
+  tab.click(css(".answer-name", text: "It won't"))
+  expect tab.texts(css(".doing"))[0] == "Watching"
+}
+
+test "keys still work after a click on a button that's then disabled" {
+  tab = open_tab("/")
+  tab.click("Take Hare's seat")
+  deal(tab)
+  tab.click("Buzz for Player 1")
+  tab.click(css(".answer-name", text: "It won't"))
+  wait(100ms)
+  for key in ["z", "1"] { tab.press(key) }
+  expect tab.texts(css(".doing"))[..2] == ["It won't", "By card 5"]
+}
+
+test "clicking and typing at random never breaks the page" {
+  set_time_limit(120s)
+  tab = start_game()
+  for _ in 0..8 {
+    tab.run_random_steps(10)
+    wait(15s)
+  }
+}
