@@ -30,7 +30,11 @@
   --muted-foreground: #a5c3c0;
 
   /* Everything grows with the window, for players who sit well back from it. */
-  font-size: clamp(100%, min(1.25vw, 2.15vh), 175%);
+  font-size: clamp(85%, min(1.3vw, 2.1vh), 175%);
+}
+
+@media (max-width: 900px) {
+  :root { font-size: 100% }
 }
 
 body {

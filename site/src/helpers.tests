@@ -12,9 +12,16 @@ pub fn face_up(tab: BrowserTab) -> List<Text> {
   )
 }
 
+// The page is muted, since sound would move the test to a real browser, which is much slower.
+pub fn open_page() -> BrowserTab {
+  tab = open_tab("/")
+  tab.store(:local, "muted", "true")
+  tab
+}
+
 // One person plays the Hare, the Fox and the Owl. The first card turns after 5.5 seconds.
 pub fn start_game() -> BrowserTab {
-  tab = open_tab("/")
+  tab = open_page()
   deal(tab)
   tab
 }

@@ -1,10 +1,13 @@
-// The setup, which the browser remembers for next time.
+// The choices that the browser remembers for next time.
 import storage
 import ./rules/rounds { Seat }
 import ./rules/setup { Length, Pace, Setup }
 
 live saved = storage.slot("setup", Setup {})
 pub live chosen = @saved.value
+
+live muting = storage.slot("muted", false)
+pub live is_muted = @muting.value
 
 pub fn set_person(seat: Seat, is_person: Bool) {
   @saved.change(it => it.chairs[seat].is_person = is_person)
@@ -14,3 +17,4 @@ pub fn set_name(seat: Seat, name: Str) { @saved.change(it => it.chairs[seat].nam
 pub fn set_pace(pace: Pace) { @saved.change(it => it.pace = pace) }
 pub fn set_length(length: Length) { @saved.change(it => it.length = length) }
 pub fn set_shows_chances(shows: Bool) { @saved.change(it => it.shows_chances = shows) }
+pub fn set_muted(is_off: Bool) { @muting.set(is_off) }

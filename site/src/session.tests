@@ -1,5 +1,5 @@
-import test_tabs { css, open_tab, role, wait }
-import ./helpers { deal, face_up, settling_time, start_game }
+import test_tabs { css, role, wait }
+import ./helpers { open_page, deal, face_up, settling_time, start_game }
 
 with test_tabs
 
@@ -50,7 +50,7 @@ test "quitting leaves nothing behind for the next game" {
 }
 
 test "the second half of a double click on the deal button doesn't pick an answer" {
-  tab = open_tab("/")
+  tab = open_page()
   tab.click("Deal the cards")
   wait(200ms)
   tab.click(css(".answer-name", text: "It won't"))
@@ -58,7 +58,7 @@ test "the second half of a double click on the deal button doesn't pick an answe
 }
 
 test "keys still work after a click on a button that's then disabled" {
-  tab = open_tab("/")
+  tab = open_page()
   tab.click("Take Hare's seat")
   deal(tab)
   tab.click("Buzz for Player 1")

@@ -1,10 +1,10 @@
-import test_tabs { css, open_tab, wait }
-import ../helpers { deal, face_up }
+import test_tabs { css, wait }
+import ../helpers { open_page, deal, face_up }
 
 with test_tabs
 
 test "four people each have a key, and the first to press theirs picks the answer" {
-  tab = open_tab("/")
+  tab = open_page()
   for rival in ["Hare", "Fox", "Owl"] { tab.click("Take {rival}'s seat") }
   tab.type("Name for seat 3", " Ada ")
   tab.type("Name for seat 4", "  ")
@@ -21,7 +21,7 @@ test "four people each have a key, and the first to press theirs picks the answe
 }
 
 test "rivals fill every seat that people leave" {
-  tab = open_tab("/")
+  tab = open_page()
   tab.click("Let Tortoise play")
   deal(tab)
   tab.press("1")
@@ -31,7 +31,7 @@ test "rivals fill every seat that people leave" {
 }
 
 test "the setup is remembered, and sets the pace" {
-  tab = open_tab("/")
+  tab = open_page()
   tab.type("Name for seat 1", "Quinn")
   tab.click("Brisk")
   tab.reload()
@@ -45,7 +45,7 @@ test "the setup is remembered, and sets the pace" {
 }
 
 test "a saved setup that can't be read gives way to the usual one" {
-  tab = open_tab("/")
+  tab = open_page()
   tab.store(:local, "setup", `{"chairs": [], "pace": "warp"}`)
   tab.reload()
   deal(tab)
@@ -54,7 +54,7 @@ test "a saved setup that can't be read gives way to the usual one" {
 
 test "chances are shown during play only if they're asked for" {
   is_asked = each(true, false)
-  tab = open_tab("/")
+  tab = open_page()
   if is_asked { tab.click("Show the chances as we play") }
   deal(tab)
   wait(9s)

@@ -1,5 +1,5 @@
-import test_tabs { css, open_tab }
-import ../helpers { finish_game }
+import test_tabs { css }
+import ../helpers { open_page, finish_game }
 
 with test_tabs
 
@@ -7,7 +7,7 @@ with test_tabs
 // 143 in 182, and the Hare loses 70 at 46.4%.
 test "the results rank the players, and split each score into judgment and luck" {
   set_time_limit(120s)
-  tab = open_tab("/")
+  tab = open_page()
   finish_game(tab, ["1", "4", "1"])
   tab.press("enter")
   expect tab.is_visible("Player 1 wins!")
@@ -23,7 +23,7 @@ test "the results rank the players, and split each score into judgment and luck"
 
 test "any question can be replayed from the results" {
   set_time_limit(120s)
-  tab = open_tab("/")
+  tab = open_page()
   finish_game(tab, [])
   tab.click("Question 4")
   expect tab.is_visible("The answer is “Exactly 5”. Owl wins 20.")
@@ -35,7 +35,7 @@ test "any question can be replayed from the results" {
 
 test "players who are level share the win" {
   set_time_limit(120s)
-  tab = open_tab("/")
+  tab = open_page()
   for rival in ["Hare", "Fox", "Owl"] { tab.click("Take {rival}'s seat") }
   finish_game(tab, ["z 1", "p 4"])
   expect tab.is_visible("Player 2 and Player 4 share the win!") and tab.count(css(".winner")) == 2
@@ -46,7 +46,7 @@ test "players who are level share the win" {
 
 test "playing again starts from nothing" {
   set_time_limit(120s)
-  tab = open_tab("/")
+  tab = open_page()
   finish_game(tab, ["1"])
   tab.click("Play again")
   expect tab.texts(css(".score")) == ["0", "0", "0", "0"]

@@ -5,6 +5,7 @@ import widgets/shortcuts
 import ../keys
 import ../rules/games { Game }
 import ../session
+import ../sound { Speaker }
 
 pub view TopBar(game: Game) {
   <header>
@@ -17,6 +18,7 @@ pub view TopBar(game: Game) {
       }
     </p>
     <div class="tools">
+      <Speaker/>
       <button class="ghost small" disabled={game.is_over} on.click={session.pause()}>
         <Icon name={icons.pause}/>"Pause"
       </button>
