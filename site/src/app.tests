@@ -1,5 +1,5 @@
 import test_tabs { css, role, wait }
-import ./helpers { face_up, start_game }
+import ./helpers { deal, face_up, open_page, start_game }
 
 with test_tabs
 
@@ -82,4 +82,16 @@ test "the chart of unseen cards loses just those that are face up" {
   expect tab.texts(css(".unseen li:first-child .gone")) == ["Q"]
   expect tab.texts(css(".unseen li:last-child .gone")) == ["8"] and tab.count(css(".gone")) == 2
   expect tab.is_visible("Face cards so far: 1")
+}
+
+test "the whole table is in view on a phone and on a small laptop" {
+  set_time_limit(120s)
+  (width, height) = each((390, 740), (1366, 650))
+  tab = open_page()
+  tab.resize(width, height)
+  expect not tab.overflows_horizontally(css("html"))
+  deal(tab)
+  expect tab.bounding_box(css(".page")).height <= F64(height)
+  expect not tab.overflows_horizontally(css("html"))
+  expect tab.texts(css(".place")).join(" ") == "1 2 3 4 5 6 7 8 9 10"
 }

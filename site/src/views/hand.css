@@ -15,6 +15,19 @@ li { position: relative; perspective: 40rem }
 .next .flipper { transform: translateY(-0.35rem) }
 .next .back { box-shadow: 0 0 1.5rem #f6c75999 }
 
+.place {
+  position: absolute;
+  top: -0.6em;
+  left: 50%;
+  width: 1.5em;
+  translate: -50%;
+  border-radius: 50%;
+  background: var(--night);
+  font-size: clamp(0.65rem, 1.5vw, 0.9rem);
+  line-height: 1.5;
+  text-align: center;
+}
+
 .fuse {
   position: absolute;
   inset: auto 0 -0.45rem;
@@ -26,7 +39,7 @@ li { position: relative; perspective: 40rem }
 }
 
 @media (max-width: 700px) {
-  .hand { grid-template-columns: repeat(5, minmax(0, 3.7rem)); justify-content: center; gap: 0.75rem 0.5rem }
+  .hand { grid-template-columns: repeat(5, minmax(0, 3.3rem)); justify-content: center; gap: 0.75rem 0.5rem }
 }
 
 @media (prefers-reduced-motion: reduce) {

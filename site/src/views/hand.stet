@@ -5,6 +5,8 @@ import ../rules/rounds { prize }
 import ./card_art { CardBack, CardFace }
 
 pub view Hand(play: Play) {
+  live is_about_places = play.round.deal.question.rule is :measure(:place_of(_), _)
+
   <ol class="hand" aria-label="The ten cards">
     for place in 0..hand_size {
       is_next = place == play.round.turned
@@ -20,6 +22,7 @@ pub view Hand(play: Play) {
             <CardBack prize={prize(place)}/>
           </div>
         </div>
+        if @is_about_places { <span class="place">{place + 1}</span> }
         if is_next {
           <div class="fuse" style.width="{play.card_timer.fraction_left() * 100.0}%"></div>
         }

@@ -3,7 +3,7 @@
 header { display: flex; align-items: center; justify-content: space-between; gap: 0.5rem 1rem }
 h1 { font-size: clamp(1.9rem, 5vw, 3.2rem); line-height: 1.05 }
 h1 em { display: block; color: var(--gold); font-size: 1.6em; text-shadow: 0 0 2.5rem #f6c75966 }
-header p { margin-top: 0.6rem; color: var(--faint); font-size: clamp(1rem, 2vw, 1.25rem) }
+header p { text-wrap: balance; margin-top: 0.6rem; color: var(--faint); font-size: clamp(1rem, 2vw, 1.25rem) }
 
 .fan { display: grid; flex: none; justify-content: center; width: min(28rem, 44%); grid-template-columns: 27%; padding-bottom: 2rem }
 
@@ -36,7 +36,7 @@ label { font-size: 1rem }
 
 @media (max-width: 700px) {
   header { flex-direction: column-reverse; padding-top: 1rem; text-align: center }
-  .fan { width: 15rem; padding-bottom: 0.6rem }
+  .fan { width: 15rem; padding-bottom: 1.2rem }
   .how { grid-template-columns: 1fr; font-size: 0.9rem }
 
   /* The button stays in reach, though the page is longer than the screen. */

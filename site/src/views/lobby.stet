@@ -18,7 +18,7 @@ pub view Lobby() {
     <header>
       <div>
         <h1><em>"Buzz"</em> " Before You Know"</h1>
-        <p>"Ten hidden cards. One question. How long dare you wait?"</p>
+        <p>"A card quiz for one to four people at one keyboard."</p>
       </div>
       <Fan/>
     </header>

@@ -4,7 +4,7 @@ header { display: flex; flex-wrap: wrap; grid-column: 1 / -1; align-items: cente
 h2 { font-size: clamp(1.2rem, 3vw, 1.7rem); line-height: 1.2 }
 .outcome { color: var(--gold); font-size: clamp(1rem, 2vw, 1.2rem) }
 
-.notes { display: flex; flex-direction: column; gap: 0.9rem; padding: 0.9rem 1rem; border-radius: 0.9rem; background: var(--panel) }
+.notes { display: flex; flex-direction: column; gap: 0.9rem; padding: 0.9rem 1rem; border: 1px solid #ffffff14; border-radius: 0.9rem; background: var(--panel) }
 h3 { font-size: 1.05rem }
 .counts p { min-height: 2lh; color: var(--faint); font-size: 0.85rem }
 

@@ -61,4 +61,7 @@ p {
 
 @media (max-width: 700px) {
   .seats { grid-template-columns: repeat(2, minmax(0, 1fr)) }
+
+  /* There's no room for this line, and the answers already show who holds them. */
+  p { display: none }
 }

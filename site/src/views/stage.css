@@ -36,3 +36,8 @@ h2 { font-size: clamp(1.25rem, 3vw, 2.2rem); line-height: 1.15; text-wrap: balan
 @keyframes drop {
   from { opacity: 0; translate: 0 -0.25em }
 }
+
+@media (max-width: 700px) {
+  .stage { gap: 0.45rem }
+  .prize span { font-size: 0.6rem }
+}
