@@ -21,6 +21,8 @@
 
   /* Stet's own parts take their colors from these. */
   --background: #071a1e;
+  --foreground: #fbf5e6;
+  --sidebar: #0b272c;
   --card: #0b272c;
   --popover: #0b272c;
   --muted: #173a3f;
@@ -35,6 +37,11 @@
 
 @media (max-width: 900px) {
   :root { font-size: 100% }
+}
+
+/* This is for a phone on its side. */
+@media (max-height: 450px) {
+  :root { font-size: 70% }
 }
 
 body {

@@ -20,7 +20,7 @@ fn hear_key(event: KeyEvent) {
 }
 
 view Page() {
-  <main class="page" on.keydown={hear_key(event)}>
+  <main id="top" class="page" on.keydown={hear_key(event)}>
     if session.game is some(game) {
       <TopBar game={game}/>
       if game.is_over { <Results game={game}/> } else { <CardTable game={game}/> }

@@ -84,9 +84,9 @@ test "the chart of unseen cards loses just those that are face up" {
   expect tab.is_visible("Face cards so far: 1")
 }
 
-test "the whole table is in view on a phone and on a small laptop" {
+test "the whole table is in view on a phone, a tablet and a small laptop" {
   set_time_limit(120s)
-  (width, height) = each((390, 740), (1366, 650))
+  (width, height) = each((390, 740), (844, 390), (820, 1100), (1366, 650))
   tab = open_page()
   tab.resize(width, height)
   expect not tab.overflows_horizontally(css("html"))

@@ -66,3 +66,7 @@ kbd { width: 1.7rem; height: auto; border: 0; background: var(--tone); font-size
   .answer { min-height: 3.9rem; font-size: 0.8rem }
   .answers:has(> :nth-child(4):last-child) .answer { flex-basis: 40% }
 }
+
+@media (max-height: 450px) {
+  .answer { min-height: 3.9rem }
+}

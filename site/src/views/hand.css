@@ -1,4 +1,4 @@
-.hand { display: grid; grid-template-columns: repeat(10, 1fr); gap: 0.9rem 0.7rem }
+.hand { display: grid; grid-template-columns: repeat(10, minmax(0, 14vh)); justify-content: center; gap: 0.9rem 0.7rem }
 li { position: relative; perspective: 40rem }
 
 .flipper {
@@ -38,8 +38,11 @@ li { position: relative; perspective: 40rem }
   transition: width 60ms linear;
 }
 
-@media (max-width: 700px) {
-  .hand { grid-template-columns: repeat(5, minmax(0, 3.3rem)); justify-content: center; gap: 0.75rem 0.5rem }
+@media (orientation: portrait) {
+  .hand {
+    grid-template-columns: repeat(5, minmax(0, max(3.3rem, 22vh - 7rem)));
+    gap: 0.75rem 0.5rem;
+  }
 }
 
 @media (prefers-reduced-motion: reduce) {

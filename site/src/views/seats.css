@@ -61,7 +61,9 @@ p {
 
 @media (max-width: 700px) {
   .seats { grid-template-columns: repeat(2, minmax(0, 1fr)) }
+}
 
-  /* There's no room for this line, and the answers already show who holds them. */
+/* There's no room for this line, and the answers already show who holds them. */
+@media (max-width: 700px), (max-height: 450px) {
   p { display: none }
 }

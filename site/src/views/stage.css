@@ -37,7 +37,7 @@ h2 { font-size: clamp(1.25rem, 3vw, 2.2rem); line-height: 1.15; text-wrap: balan
   from { opacity: 0; translate: 0 -0.25em }
 }
 
-@media (max-width: 700px) {
+@media (max-width: 700px), (max-height: 450px) {
   .stage { gap: 0.45rem }
   .prize span { font-size: 0.6rem }
 }

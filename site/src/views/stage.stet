@@ -10,6 +10,9 @@ import ./words { host_note, progress, prompt }
 pub view Stage(game: Game) {
   live round = game.play.round
 
+  // On a small screen, the lobby or a replay may have been scrolled past where the question goes.
+  task show_question { Window.scroll_to("top") }
+
   <section class="stage">
     <header>
       <div>
