@@ -22,11 +22,23 @@
 
 .answer:enabled:hover { background: color-mix(in srgb, var(--tone) 20%, var(--panel)) }
 .taken { border-style: dashed; background: var(--night) }
-.right { border: 2px solid var(--tone); box-shadow: 0 0 0 2px var(--tone), 0 0 2.5rem -0.3rem var(--tone) }
+
+.right {
+  border: 2px solid var(--tone);
+  box-shadow: 0 0 0 2px var(--tone), 0 0 2.5rem -0.3rem var(--tone);
+}
+
 .wrong { opacity: 0.4 }
 .chance { color: var(--cream) }
 
-.answer-name { display: inline-flex; align-items: center; gap: 0.35em; font-weight: 700; white-space: nowrap }
+.answer-name {
+  display: inline-flex;
+  align-items: center;
+  gap: 0.35em;
+  font-weight: 700;
+  white-space: nowrap;
+}
+
 .answer .answer-name { font-size: clamp(1rem, 2.1vw, 1.5rem) }
 
 kbd, .holder {
@@ -38,7 +50,14 @@ kbd, .holder {
   font-weight: 700;
 }
 
-kbd { width: 1.7rem; height: auto; border: 0; background: var(--tone); font-size: 1rem; line-height: 1.6 }
+kbd {
+  width: 1.7rem;
+  height: auto;
+  border: 0;
+  background: var(--tone);
+  font-size: 1rem;
+  line-height: 1.6;
+}
 
 .holder {
   --portrait-size: 1.9em;

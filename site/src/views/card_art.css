@@ -1,6 +1,12 @@
 .suit-mark { display: inline-block; flex: none; width: 0.9em; height: 0.9em; fill: currentColor }
 
-.card-face, .card-back { display: block; width: 100%; font-family: var(--font-heading); font-weight: 700 }
+.card-face, .card-back {
+  display: block;
+  width: 100%;
+  font-family: var(--font-heading);
+  font-weight: 700;
+}
+
 .paper { fill: var(--cream) }
 
 .card-face { fill: #16222e; font-size: 33px }

@@ -1,4 +1,9 @@
-.chairs { --portrait-size: 4.8rem; display: grid; grid-template-columns: repeat(4, minmax(0, 1fr)); gap: 0.7rem }
+.chairs {
+  --portrait-size: 4.8rem;
+  display: grid;
+  grid-template-columns: repeat(4, minmax(0, 1fr));
+  gap: 0.7rem;
+}
 
 li {
   display: flex;
@@ -13,7 +18,14 @@ li {
   text-align: center;
 }
 
-h3, input { height: 2.3rem; min-height: 0; color: var(--seat); font: 700 1.2rem / 2.3rem var(--font-heading); white-space: nowrap }
+h3, input {
+  height: 2.3rem;
+  min-height: 0;
+  color: var(--seat);
+  font: 700 1.2rem / 2.3rem var(--font-heading);
+  white-space: nowrap;
+}
+
 h3 small { color: var(--faint); font-size: 0.75em; font-style: italic; font-weight: 400 }
 input { width: 100%; border-color: var(--edge); background: var(--night); text-align: center }
 input::placeholder { color: var(--seat); opacity: 0.7 }

@@ -1,31 +1,85 @@
-figure { display: flex; flex-direction: column; gap: 0.5rem; min-width: 0; padding: 1.1rem 0 0 2.4rem }
+figure {
+  display: flex;
+  flex-direction: column;
+  gap: 0.5rem;
+  min-width: 0;
+  padding: 1.1rem 0 0 2.4rem;
+}
 
 .plot { position: relative; flex: 1; min-height: 12rem; margin-bottom: 0.4rem; touch-action: pan-y }
 .plot * { pointer-events: none }
 
-.worthwhile { height: 50%; padding: 0.3rem 0.5rem; border-bottom: 1px dashed var(--gold); color: var(--gold); background: #f6c7590d; font-size: 0.8rem }
+.worthwhile {
+  height: 50%;
+  padding: 0.3rem 0.5rem;
+  border-bottom: 1px dashed var(--gold);
+  color: var(--gold);
+  background: #f6c7590d;
+  font-size: 0.8rem;
+}
 
 .level { position: absolute; inset-inline: 0; border-top: 1px solid #ffffff1a }
-.level span { position: absolute; right: calc(100% + 0.4rem); translate: 0 -50%; color: var(--faint); font-size: 0.75rem; white-space: nowrap }
 
-.cursor { position: absolute; inset-block: 0; width: 6%; translate: -50%; background: #ffffff14; transition: left 0.12s }
+.level span {
+  position: absolute;
+  right: calc(100% + 0.4rem);
+  translate: 0 -50%;
+  color: var(--faint);
+  font-size: 0.75rem;
+  white-space: nowrap;
+}
+
+.cursor {
+  position: absolute;
+  inset-block: 0;
+  width: 6%;
+  translate: -50%;
+  background: #ffffff14;
+  transition: left 0.12s;
+}
 
 .drawn, .drawn > svg { position: absolute; inset: 0; width: 100%; height: 100%; overflow: visible }
 polygon { opacity: 0.1 }
-polyline { fill: none; stroke-width: 2; stroke-linecap: round; stroke-linejoin: round; vector-effect: non-scaling-stroke }
+
+polyline {
+  fill: none;
+  stroke-width: 2;
+  stroke-linecap: round;
+  stroke-linejoin: round;
+  vector-effect: non-scaling-stroke;
+}
+
 .right { stroke-width: 6 }
 
 .dot, .buzz-mark { position: absolute; border-radius: 50%; box-shadow: 0 0 0 2px var(--night) }
 .dot { width: 0.65rem; height: 0.65rem; translate: -50% -50%; transition: left 0.12s, top 0.12s }
-.buzz-mark { --portrait-size: clamp(1.4rem, 3vw, 2.2rem); padding: 3px; translate: calc(var(--shift) * 80% - 50%) -50% }
+
+.buzz-mark {
+  --portrait-size: clamp(1.4rem, 3vw, 2.2rem);
+  padding: 3px;
+  translate: calc(var(--shift) * 80% - 50%) -50%;
+}
 
 .axis { display: grid; grid-template-columns: repeat(11, minmax(0, 1fr)); align-items: center }
 .axis li { padding: 0 10%; transition: opacity 0.12s }
 .later { opacity: 0.4 }
-.start { display: flex; justify-content: center; color: var(--faint); font-size: 0.8rem; white-space: nowrap }
+
+.start {
+  display: flex;
+  justify-content: center;
+  color: var(--faint);
+  font-size: 0.8rem;
+  white-space: nowrap;
+}
 
 /* The thumb's center has to reach the middle of the first and last columns. */
-input { width: auto; height: 1.2rem; min-height: 0; margin: 0 calc(100% / 22 - 8px); accent-color: var(--gold) }
+input {
+  width: auto;
+  height: 1.2rem;
+  min-height: 0;
+  margin: 0 calc(100% / 22 - 8px);
+  accent-color: var(--gold);
+}
 
 @media (prefers-reduced-motion: no-preference) {
   .drawn { animation: draw 2s linear }

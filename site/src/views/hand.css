@@ -1,4 +1,10 @@
-.hand { display: grid; grid-template-columns: repeat(10, minmax(0, 14vh)); justify-content: center; gap: 0.9rem 0.7rem }
+.hand {
+  display: grid;
+  grid-template-columns: repeat(10, minmax(0, 14vh));
+  justify-content: center;
+  gap: 0.9rem 0.7rem;
+}
+
 li { position: relative; perspective: 40rem }
 
 .flipper {
@@ -7,7 +13,12 @@ li { position: relative; perspective: 40rem }
   transition: transform 0.5s cubic-bezier(0.2, 0.7, 0.3, 1);
 }
 
-.front, .back { border-radius: 9% / 6.5%; box-shadow: 0 0.3rem 0.8rem #0007; backface-visibility: hidden }
+.front, .back {
+  border-radius: 9% / 6.5%;
+  box-shadow: 0 0.3rem 0.8rem #0007;
+  backface-visibility: hidden;
+}
+
 .front { position: absolute; inset: 0; transform: rotateY(180deg) }
 .turned .flipper { transform: rotateY(180deg) }
 

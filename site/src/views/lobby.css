@@ -1,11 +1,30 @@
-.lobby { display: flex; flex: 1; flex-direction: column; justify-content: space-evenly; gap: 1.2rem }
+.lobby {
+  display: flex;
+  flex: 1;
+  flex-direction: column;
+  justify-content: space-evenly;
+  gap: 1.2rem;
+}
 
 header { display: flex; align-items: center; justify-content: space-between; gap: 0.5rem 1rem }
 h1 { font-size: clamp(1.9rem, 5vw, 3.2rem); line-height: 1.05 }
 h1 em { display: block; color: var(--gold); font-size: 1.6em; text-shadow: 0 0 2.5rem #f6c75966 }
-header p { text-wrap: balance; margin-top: 0.6rem; color: var(--faint); font-size: clamp(1rem, 2vw, 1.25rem) }
 
-.fan { display: grid; flex: none; justify-content: center; width: min(28rem, 44%); grid-template-columns: 27%; padding-bottom: 2rem }
+header p {
+  text-wrap: balance;
+  margin-top: 0.6rem;
+  color: var(--faint);
+  font-size: clamp(1rem, 2vw, 1.25rem);
+}
+
+.fan {
+  display: grid;
+  flex: none;
+  justify-content: center;
+  width: min(28rem, 44%);
+  grid-template-columns: 27%;
+  padding-bottom: 2rem;
+}
 
 .fan > div {
   grid-area: 1 / 1;
@@ -15,10 +34,25 @@ header p { text-wrap: balance; margin-top: 0.6rem; color: var(--faint); font-siz
   box-shadow: -0.2rem 0.2rem 0.8rem #0008;
 }
 
-.how { display: grid; grid-template-columns: repeat(3, 1fr); gap: 0.8rem 2rem; color: var(--faint); line-height: 1.4; text-wrap: pretty }
+.how {
+  display: grid;
+  grid-template-columns: repeat(3, 1fr);
+  gap: 0.8rem 2rem;
+  color: var(--faint);
+  line-height: 1.4;
+  text-wrap: pretty;
+}
+
 h2 { margin-bottom: 0.2rem; color: var(--cream); font-size: 1.15rem }
 
-footer { display: flex; flex-wrap: wrap; align-items: center; justify-content: space-between; gap: 0.9rem 1.2rem }
+footer {
+  display: flex;
+  flex-wrap: wrap;
+  align-items: center;
+  justify-content: space-between;
+  gap: 0.9rem 1.2rem;
+}
+
 .option { display: flex; align-items: center; gap: 0.6rem }
 label { font-size: 1rem }
 

@@ -1,15 +1,44 @@
-.results { display: grid; grid-template-columns: repeat(2, minmax(0, 1fr)); align-items: end; gap: 1.2rem 3rem; padding: 1rem 0 }
+.results {
+  display: grid;
+  grid-template-columns: repeat(2, minmax(0, 1fr));
+  align-items: end;
+  gap: 1.2rem 3rem;
+  padding: 1rem 0;
+}
 
 .summary { display: flex; flex-direction: column; gap: 0.7rem }
 .summary :global(:is(table, tr, th, td)), .summary :global(:has(> table)) { background: none }
 h2 { outline: none; color: var(--gold); font-size: clamp(1.7rem, 4vw, 2.8rem); line-height: 1.1 }
 .summary p { color: var(--faint); font-size: 0.85rem }
 
-.podium { display: grid; grid-template-columns: repeat(4, minmax(0, 1fr)); align-items: end; gap: 0.5rem; font-size: clamp(0.7rem, 1.6vw, 1rem) }
-.podium li { --portrait-size: 4.5em; display: flex; flex-direction: column; align-items: center; gap: 0.4em }
+.podium {
+  display: grid;
+  grid-template-columns: repeat(4, minmax(0, 1fr));
+  align-items: end;
+  gap: 0.5rem;
+  font-size: clamp(0.7rem, 1.6vw, 1rem);
+}
+
+.podium li {
+  --portrait-size: 4.5em;
+  display: flex;
+  flex-direction: column;
+  align-items: center;
+  gap: 0.4em;
+}
+
 .podium .winner { --portrait-size: 7em }
 .winner :global(svg) { box-shadow: 0 0 3.5em var(--seat) }
-.name { max-width: 100%; overflow: hidden; color: var(--seat); font-size: 1.15em; font-weight: 700; text-overflow: ellipsis; white-space: nowrap }
+
+.name {
+  max-width: 100%;
+  overflow: hidden;
+  color: var(--seat);
+  font-size: 1.15em;
+  font-weight: 700;
+  text-overflow: ellipsis;
+  white-space: nowrap;
+}
 
 .score {
   width: 100%;

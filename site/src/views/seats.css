@@ -13,7 +13,10 @@ li {
   transition: translate 0.15s, box-shadow 0.15s;
 }
 
-.answering { translate: 0 -0.4rem; box-shadow: 0 0 0 2px var(--seat), 0 0 2.5rem -0.3rem var(--seat) }
+.answering {
+  translate: 0 -0.4rem;
+  box-shadow: 0 0 0 2px var(--seat), 0 0 2.5rem -0.3rem var(--seat);
+}
 
 .who { display: grid }
 .name, .doing { overflow: hidden; text-overflow: ellipsis; white-space: nowrap }

@@ -1,8 +1,21 @@
-.stage { display: flex; flex: 1; flex-direction: column; justify-content: space-evenly; gap: 0.9rem }
+.stage {
+  display: flex;
+  flex: 1;
+  flex-direction: column;
+  justify-content: space-evenly;
+  gap: 0.9rem;
+}
 
 header { display: flex; align-items: center; justify-content: space-between; gap: 1rem }
 h2 { font-size: clamp(1.25rem, 3vw, 2.2rem); line-height: 1.15; text-wrap: balance }
-.host { margin-bottom: 0.2rem; color: var(--faint); font-size: clamp(0.8rem, 2vw, 1rem); font-style: italic }
+
+.host {
+  margin-bottom: 0.2rem;
+  color: var(--faint);
+  font-size: clamp(0.8rem, 2vw, 1rem);
+  font-style: italic;
+}
+
 .so-far { margin-top: 0.2rem; color: var(--gold); font-size: clamp(0.9rem, 2vw, 1.15rem) }
 
 .prize { display: grid; flex: none; justify-items: end; color: var(--gold) }
@@ -26,8 +39,22 @@ h2 { font-size: clamp(1.25rem, 3vw, 2.2rem); line-height: 1.15; text-wrap: balan
   text-align: center;
 }
 
-.buzzed { color: var(--night); background: var(--seat); box-shadow: 0 0 3rem var(--seat); font-weight: 700 }
-.prompt b { flex: none; width: 1.7em; margin-right: -0.9em; border-radius: 50%; color: var(--seat); background: var(--night); line-height: 1.7 }
+.buzzed {
+  color: var(--night);
+  background: var(--seat);
+  box-shadow: 0 0 3rem var(--seat);
+  font-weight: 700;
+}
+
+.prompt b {
+  flex: none;
+  width: 1.7em;
+  margin-right: -0.9em;
+  border-radius: 50%;
+  color: var(--seat);
+  background: var(--night);
+  line-height: 1.7;
+}
 
 @media (prefers-reduced-motion: no-preference) {
   .prize b { animation: drop 0.35s ease-out }

@@ -1,4 +1,11 @@
-.unseen { display: flex; align-items: center; gap: 0.2rem 0.8rem; color: var(--faint); font-size: 0.8rem }
+.unseen {
+  display: flex;
+  align-items: center;
+  gap: 0.2rem 0.8rem;
+  color: var(--faint);
+  font-size: 0.8rem;
+}
+
 p { flex: none }
 b { color: var(--cream) }
 
@@ -6,7 +13,17 @@ ul { display: grid; flex: 1; grid-template-columns: repeat(4, minmax(0, 1fr)); g
 li { display: flex; align-items: center; gap: 1px; color: #dbe7f2 }
 .red { color: #ffa3a0 }
 
-.rank { flex: 1; min-width: 0; border-radius: 2px; background: #ffffff17; font-size: 0.9em; line-height: 1.9; text-align: center; white-space: nowrap }
+.rank {
+  flex: 1;
+  min-width: 0;
+  border-radius: 2px;
+  background: #ffffff17;
+  font-size: 0.9em;
+  line-height: 1.9;
+  text-align: center;
+  white-space: nowrap;
+}
+
 .sr-only + .rank { margin-left: 0.2em }
 .gone { background: none; opacity: 0.2 }
 
