@@ -67,7 +67,6 @@ fn count_by_group(
 
   for group in 0..group_count {
     invariant every key, counts in known { are_counts(rule, supply, key, counts) }
-    invariant deals.size == rule.answer_count()
     invariant every answer, count in deals {
       count == by_first_groups(rule, supply, row, answer, group)
     }

@@ -100,9 +100,5 @@ proof fn sum_by_group(
     last = end - 1
     sum_by_group(rule, row, unseen, answer, worth, last)
     prove unseen[..end] == unseen[..last] + [unseen[last]]
-    prove weighted(unseen[..end], worth)
-        == weighted(unseen[..last], worth) + worth[unseen[last]] by {
-      cases unseen[last]
-    }
   }
 }
