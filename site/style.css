@@ -29,6 +29,8 @@
   --accent: #173a3f;
   --secondary: #173a3f;
   --border: #2c5559;
+  --selected: #173a3f;
+  --primary-text: #f6c759;
   --muted-foreground: #a5c3c0;
 
   /* Everything grows with the window, for players who sit well back from it. */
