@@ -71,3 +71,11 @@ test "at every card, the answers share out all of the possible deals" {
     }
   }
 }
+
+test "the odds give away nothing about which unseen cards are in the hand" {
+  var rng = random.new(each(0..3))
+  cards = Deck.shuffled(edit rng).cards
+  for question in all_questions {
+    expect question.odds(cards[..4], cards[4..]) == question.odds(cards[..4], cards[4..].reversed())
+  }
+}
