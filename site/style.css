@@ -19,19 +19,15 @@
   --gain: #7fe3a3;
   --loss: #ff958a;
 
-  /* Stet's own parts take their colors from these. */
-  --background: #071a1e;
-  --foreground: #fbf5e6;
-  --sidebar: #0b272c;
-  --card: #0b272c;
-  --popover: #0b272c;
-  --muted: #173a3f;
-  --accent: #173a3f;
-  --secondary: #173a3f;
+  /* Stet's own parts take their colors from these, and only the dark ones are ever shown. */
+  --background: light-dark(#fff, #071a1e);
+  --card: light-dark(#fff, #0b272c);
+  --popover: light-dark(#fff, #0b272c);
+  --muted: light-dark(#fff, #123136);
+  --accent: light-dark(#fff, #123136);
+  --secondary: light-dark(#fff, #123136);
   --border: #2c5559;
-  --selected: #173a3f;
-  --primary-text: #f6c759;
-  --muted-foreground: #a5c3c0;
+  --muted-foreground: light-dark(#2c5559, #a5c3c0);
 
   /* Everything grows with the window, for players who sit well back from it. */
   font-size: clamp(85%, min(1.3vw, 2.1vh), 175%);
@@ -60,4 +56,5 @@ h1, h2, h3 { font-family: var(--font-heading) }
 kbd kbd { color: var(--night); background: var(--cream); font-weight: 700 }
 button.primary { color: var(--night); background: var(--gold); font-weight: 700 }
 button.primary:hover { background: #ffd97d }
+button.big, dialog button, .chairs button { box-shadow: inset 0 0 0 1px #ffffff26 }
 button.big { height: auto; padding: 0.65em 1.4em; border-radius: 2em; font-size: 1.1rem }
