@@ -95,3 +95,13 @@ test "the whole table is in view on a phone, a tablet and a small laptop" {
   expect not tab.overflows_horizontally(css("html"))
   expect tab.texts(css(".place")).join(" ") == "1 2 3 4 5 6 7 8 9 10"
 }
+
+// The second question asks which face card is most common, and its hand begins 9♥ K♠ 9♣.
+test "each side shows its own count, and cards that don't count are dimmed" {
+  tab = start_game()
+  wait(30s)
+  tab.click("Next question")
+  wait(13s)
+  expect tab.texts(css(".answer .so-far")) == ["0 so far", "0 so far", "1 so far"]
+  expect tab.texts(css(".dim text")) == ["9", "9"]
+}

@@ -36,3 +36,15 @@ test "alone, reaching for an answer that isn't open doesn't use up the buzz" {
   game.choose(8)
   expect game.play.round.can_buzz(0) and game.chooser() == 0
 }
+
+test "each question comes with the skips that led to it" {
+  var game = Game([timid; 4], 12, 2s, 5), host = Host(5), skipped = 0
+  while not game.is_over {
+    expect game.skips == host.pick().skips
+    skipped += game.skips.size
+    play_out(edit game)
+    game.go_on()
+  }
+
+  expect skipped > 0
+}

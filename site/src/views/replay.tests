@@ -69,3 +69,22 @@ test "Enter goes on to the next question, which is dealt from the same deck" {
   expect tab.texts(css(".gone")) == ["4", "6", "9", "Q", "7", "K", "2", "7", "8", "J"]
   expect tab.texts(css(".score")) == ["−90", "80", "0", "0"] and tab.count(css(".stake")) == 0
 }
+
+test "the graph's cards are the hand, and each line has a color of its own" {
+  tab = open_replay()
+  expect tab.texts(css(".axis text")).join(" ") == "8 Q K 7 4 9 2 6 7 J"
+  colors = tab.texts(css(".answer-name"))
+    .filter_map(answer => tab.attribute(css("[data-answer=\"{answer}\"]"), "stroke"))
+  expect colors == ["#7cbcff", "#ff7f86", "#ffb84d", "#7fe3a3"]
+}
+
+test "the bars and the dots follow the slider" {
+  tab = open_replay()
+  tab.type("Cards turned", "2")
+  wait(1s)
+  row = tab.bounding_boxes(css(".counts li"))[0]
+  expect (tab.bounding_boxes(css(".bar"))[0].width - row.width * 0.534).abs() < 1.0
+  plot = tab.bounding_box(css(".plot"))
+  dot = tab.bounding_boxes(css(".dot"))[0]
+  expect (dot.y + dot.height / 2.0 - plot.y - plot.height * 0.466).abs() < 1.0
+}

@@ -52,3 +52,10 @@ test "playing again starts from nothing" {
   expect tab.texts(css(".score")) == ["0", "0", "0", "0"]
   expect tab.texts(css(".unseen p")) == ["52 cards unseen"]
 }
+
+test "a buzz with no answer is put down to judgment, and not to luck" {
+  set_time_limit(120s)
+  tab = open_page()
+  finish_game(tab, ["q"])
+  expect tab.texts(css("td"))[12..] == ["Player 1", "0 of 1", "−100", "0"]
+}
