@@ -1,5 +1,5 @@
 import ./helpers { black, color_round, red, tie }
-import ./players { Player }
+import ./players { Player, Rival }
 import ./rounds { Buzz }
 
 const ada = Player.person("Ada")
@@ -18,7 +18,9 @@ test "the cards turn at a steady pace, after time to read the question" {
   expect play.round.turned == 1
   run(edit play, 18s)
   expect play.round.is_over() and not play.is_finished()
-  run(edit play, 2500ms)
+  run(edit play, 2450ms)
+  expect not play.is_finished()
+  run(edit play, 50ms)
   expect play.is_finished()
 }
 
@@ -32,6 +34,25 @@ test "each rival buzzes at the first card that's good enough for its nerve" {
   play = new_play([:rival(:tortoise), ada, ada, ada])
   run(edit play, 30s)
   expect play.round.buzzes[0] == Buzz { turned: 7, answer: red }
+}
+
+// Each card is up for two seconds.
+test "a rival lets its share of a card's time go by, and then takes a second to choose" {
+  (rival, turned, delay) = each(
+    (Rival.hare, 1, 1500ms),
+    (Rival.fox, 6, 1300ms),
+    (Rival.owl, 6, 1100ms),
+    (Rival.tortoise, 7, 900ms),
+  )
+  var play = new_play([ada, :rival(rival), ada, ada])
+  run(edit play, 1s + 2s * turned + delay - 50ms)
+  expect play.round.turned == turned and play.round.can_buzz(1)
+  run(edit play, 50ms)
+  expect play.round.answering == 1
+  run(edit play, 950ms)
+  expect play.round.answering == 1
+  run(edit play, 50ms)
+  expect play.round.buzzes[1]?.answer is not none
 }
 
 test "a quick person can take the answer that a rival wants" {
@@ -66,7 +87,21 @@ test "the cards hurry once every person has buzzed" {
   var play = new_play([ada, :rival(:owl), :rival(:owl), :rival(:owl)])
   play.buzz(0)
   play.choose(red)
-  run(edit play, 3s + 1200ms * 9)
+  run(edit play, 3s + 1200ms * 9 - 50ms)
+  expect not play.round.is_over()
+  run(edit play, 50ms)
+  expect play.round.is_over()
+}
+
+// Red is certain after nine cards.
+test "with a buzz still to make, the cards hurry only once no open answer can win" {
+  (taken, last_card_time) = each((red, 1200ms), (black, 2s))
+  var play = new_play([ada; 4])
+  play.buzz(0)
+  play.choose(taken)
+  run(edit play, 3s + 2s * 8 + last_card_time - 50ms)
+  expect play.round.turned == 9
+  run(edit play, 50ms)
   expect play.round.is_over()
 }
 

@@ -2,7 +2,10 @@ test "the stronger a favorite is, the more rivals go for it" {
   (percent, takers) = each(
     (45, ""),
     (46, "Hare"),
+    (55, "Hare"),
     (56, "Hare Fox"),
+    (65, "Hare Fox"),
+    (66, "Hare Fox Owl"),
     (80, "Hare Fox Owl"),
     (81, "Tortoise Hare Fox Owl"),
   )

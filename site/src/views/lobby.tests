@@ -44,6 +44,37 @@ test "the setup is remembered, and sets the pace" {
   expect face_up(tab).size == 2
 }
 
+test "the lobby gives each rival's nerve" {
+  tab = open_page()
+  tab.click("Let Tortoise play")
+  expect tab.texts(css(".chairs h3"))
+    == ["Tortoise the Timid", "Hare the Reckless", "Fox the Bold", "Owl the Careful"]
+  expect tab.texts(css(".chairs b")) == ["80%", "45%", "55%", "65%"]
+}
+
+test "each pace gives a card its own time, after 2.5 seconds to read the question" {
+  (pace, card_time) = each(("Gentle", 5s), ("Steady", 3s), ("Brisk", 2s))
+  tab = open_page()
+  tab.click(pace)
+  deal(tab)
+  wait(2500ms)
+  for turned in 0..2 {
+    wait(card_time - 50ms)
+    expect face_up(tab).size == turned
+    wait(50ms)
+    expect face_up(tab).size == turned + 1
+  }
+}
+
+test "a game has 4, 8 or 12 questions" {
+  tab = open_page()
+  expect tab.texts(css(`[aria-label="Questions"] button`)) == ["4", "8", "12"]
+  length = each("4", "8", "12")
+  tab.click(length)
+  deal(tab)
+  expect tab.is_visible("Question 1 of {length}")
+}
+
 test "a saved setup that can't be read gives way to the usual one" {
   tab = open_page()
   tab.store(:local, "setup", `{"chairs": [], "pace": "warp"}`)
