@@ -25,6 +25,34 @@ test "a pause stops the cards and the keys, and play goes on from the same momen
   expect face_up(tab) == ["8 of clubs"]
 }
 
+// Tabbing past the last control takes the focus out of the window, which stays in view.
+test "a window that loses the focus pauses the game" {
+  set_time_limit(120s)
+  tab = start_game()
+
+  // Only Chromium's window can lose the focus, and asking about layout moves the test there.
+  _ = tab.bounding_box(css(".page"))
+  tab.focus("Buzz for Player 1")
+  expect not tab.is_visible("Resume")
+  tab.press("tab")
+  wait(1m)
+  expect tab.is_visible("Resume") and tab.count(css(".hand .card-face")) == 0
+  tab.click("Resume")
+  wait(settling_time + 6s)
+  expect face_up(tab) == ["8 of clubs"]
+}
+
+test "leaving the lobby or a replay pauses nothing, since no cards are turning" {
+  tab = open_page()
+  tab.hide()
+  tab.show()
+  deal(tab)
+  wait(30s)
+  tab.hide()
+  tab.show()
+  expect tab.is_visible("Next question") and not tab.is_visible("Resume")
+}
+
 test "a pause in the middle of choosing keeps the turn, and the time that was left" {
   tab = start_game()
   tab.press("q")
