@@ -4,11 +4,13 @@ import ./judging { Rule, ignores_order, is_right }
 import ./measures { Group, group_count, group_size }
 
 part proofs/counting
+part proofs/totals
 
 // What "an exact count" means. This tries each unseen card in the next place, until the hand is
 // full. From a fresh deck that's 57 million billion deals, so the page has to be cleverer.
 pub spec fn winning_deals(rule: Rule, row: [Group], unseen: [Group], answer: Int) -> Int {
   decreases (unseen.size, unseen.size + 1)
+  claim result >= 0
 
   if row.size >= hand_size {
     return if is_right(rule, row, answer) { 1 } else { 0 }
@@ -20,11 +22,20 @@ pub spec fn winning_deals(rule: Rule, row: [Group], unseen: [Group], answer: Int
 // The winning deals in which the next card is one of the first `end` unseen cards.
 spec fn deals_from(rule: Rule, row: [Group], unseen: [Group], answer: Int, end: Int) -> Int {
   decreases (unseen.size, max(end, 0))
+  claim result >= 0
 
   if not 0 < end <= unseen.size { return 0 }
   next = end - 1
   winning_deals(rule, row + [unseen[next]], unseen.without(next), answer)
     + deals_from(rule, row, unseen, answer, next)
+}
+
+// The ways to fill `places` places from `cards` cards, such as 52 × 51 × 50 for three places.
+pub spec fn possible_deals(cards: Int, places: Int) -> Int {
+  decreases max(places, 0)
+  claim if places <= cards { result > 0 }
+
+  if places <= 0 { 1 } else { cards * possible_deals(cards - 1, places - 1) }
 }
 
 // For each answer, the number of deals that make it right. `row` has the groups of the cards that
@@ -34,6 +45,10 @@ pub fn count_deals(rule: Rule, row: [Group], unseen: [Group]) -> List<Int> {
   claim result.size == rule.answer_count()
   claim every answer, deals in result { deals == winning_deals(rule, row, unseen, answer) }
 
+  // The answers share out all of the possible deals.
+  claim every deals in result { deals >= 0 }
+  claim result.sum() == possible_deals(unseen.size, hand_size - row.size)
+
   supply = List.filled_by(group_count, group => group_size(row, group) + group_size(unseen, group))
   prove every answer in 0..rule.answer_count() {
     winning_deals(rule, row, unseen, answer) == by_group(rule, supply, row, answer)
@@ -42,7 +57,9 @@ pub fn count_deals(rule: Rule, row: [Group], unseen: [Group]) -> List<Int> {
   }
 
   var known = Map<List<Group>, List<Int>>()
-  count_by_group(rule, supply, row, edit known)
+  counts = count_by_group(rule, supply, row, edit known)
+  proof counts_add_up(rule, row, unseen, counts)
+  counts
 }
 
 // Cards of one group are alike to the rule, so this tries one of them and multiplies. `supply` has

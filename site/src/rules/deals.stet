@@ -1,5 +1,6 @@
 // A question together with the cards that it's about, and its odds at every card.
 import ./cards { Card, Deck, hand_size }
+import ./counting { possible_deals }
 import ./judging { is_right }
 import ./odds { Odds }
 import ./questions { Question }
@@ -20,6 +21,11 @@ pub type Deal {
   // The odds at each card come from the cards that are then face up, and those still unseen.
   claim every turned, odds in @odds { odds == @question.odds(@cards[..turned], @cards[turned..]) }
   claim every odds in @odds { odds.deals.size == @question.rule.answer_count() }
+  // At every card, the answers share out all of the deals that are still possible.
+  claim every turned, odds in @odds {
+    odds.deals.sum() == possible_deals(@cards.size - turned, hand_size - turned)
+      and every deals in odds.deals { deals >= 0 }
+  }
   // No answer starts out more likely than all of the others put together.
   claim every deals in @odds[0].deals { deals <= @odds[0].deals.sum() - deals }
 

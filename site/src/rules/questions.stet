@@ -1,7 +1,7 @@
 // The questions that the host can ask. An answer's words are made from the same rule that judges
 // it, so that no question can leave an answer out.
 import ./cards { Card, hand_size }
-import ./counting { count_deals, winning_deals }
+import ./counting { count_deals, possible_deals, winning_deals }
 import ./judging { Cuts, Rule }
 import ./kinds { Kind }
 import ./measures { Contest, Group, Measure, group_count, too_late }
@@ -58,6 +58,9 @@ pub fn Question.odds(self, face_up: [Card], unseen: [Card]) -> Odds {
   claim every answer, deals in result.deals {
     deals == winning_deals(@rule, @groups_of(face_up), @groups_of(unseen), answer)
   }
+
+  claim every deals in result.deals { deals >= 0 }
+  claim result.deals.sum() == possible_deals(unseen.size, hand_size - face_up.size)
 
   Odds { deals: count_deals(@rule, @groups_of(face_up), @groups_of(unseen)) }
 }
