@@ -26,8 +26,19 @@ pub type Deal {
     odds.deals.sum() == possible_deals(@cards.size - turned, hand_size - turned)
       and every deals in odds.deals { deals >= 0 }
   }
+  // Once every card is face up, the one deal that's left belongs to the right answer.
+  claim every answer, deals in @odds[hand_size].deals {
+    deals
+      == if is_right(@question.rule, @question.groups_of(@cards[..hand_size]), answer) {
+        1
+      } else {
+        0
+      }
+  }
   // No answer starts out more likely than all of the others put together.
   claim every deals in @odds[0].deals { deals <= @odds[0].deals.sum() - deals }
+  // So a blind buzz wins in at most half of the possible deals.
+  claim every deals in @odds[0].deals { deals * 2 <= possible_deals(@cards.size, hand_size) }
 
 // A question that wasn't asked, and the odds that it would have started with.
 pub data Skip { question: Question, odds: Odds }

@@ -10,6 +10,19 @@ pub fn Chance.fraction(self) -> F64 { F64(@deals) / F64(@out_of) }
 
 // Rounding never makes a long shot look impossible, or a near thing look certain.
 pub fn Chance.text(self) -> Text {
+  // The figure is the nearest whole percentage, and a half rounds up.
+  claim every shown in 1..100 {
+    if @out_of > 0 and (2 * shown - 1) * @out_of <= 200 * @deals < (2 * shown + 1) * @out_of {
+      result == "{shown}%"
+    }
+  }
+
+  claim if 0 < 200 * @deals < @out_of { result == "<1%" }
+  claim if 0 < 200 * (@out_of - @deals) <= @out_of { result == ">99%" }
+  claim if 0 <= @deals <= @out_of {
+    (result == "0%") == (@deals == 0) and (result == "100%") == (@deals == @out_of)
+  }
+
   percent = (@deals * 100 + @out_of / 2) / @out_of
   if percent == 0 and not @is_impossible() { return "<1%" }
   if percent == 100 and not @is_certain() { return ">99%" }
@@ -22,6 +35,9 @@ pub data Odds { deals: List<Int> }
 pub fn Odds.total(self) -> Int { @deals.sum() }
 
 pub fn Odds.chance(self, answer: Int) -> Chance {
+  require 0 <= answer < @deals.size
+  claim result.deals == @deals[answer] and result.out_of == @deals.sum()
+
   Chance { deals: @deals[answer], out_of: @total() }
 }
 
