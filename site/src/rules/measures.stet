@@ -55,10 +55,47 @@ fn biggest_group(row: [Group]) -> Int {
   biggest
 }
 
+// True if the row has cards from `start` up to `end`, and they're all in this group.
+pub spec fn is_run(row: [Group], group: Int, start: Int, end: Int) -> Bool {
+  0 <= start < end <= row.size and every at in start..end { row[at] == group }
+}
+
 fn longest_run(row: [Group]) -> Int {
+  // There's a run of this length, and none that's longer.
+  claim if row.is_empty() {
+    result == 0
+  } else {
+    any start in 0..row.size { is_run(row, row[start], start, start + result) }
+  }
+
+  claim every start in 0..row.size {
+    every end in start..=row.size {
+      if is_run(row, row[start], start, end) { end - start <= result }
+    }
+  }
+
   var longest = 0, start = 0
+  spec var longest_start = 0
   for at, group in row {
+    invariant if at == 0 {
+      longest == 0 and start == 0
+    } else {
+      0 <= start < at
+        and is_run(row, row[start], start, at)
+        and at - start <= longest
+        and (start == 0 or row[start - 1] != row[start])
+        and 0 <= longest_start < at
+        and is_run(row, row[longest_start], longest_start, longest_start + longest)
+    }
+
+    invariant every from in 0..at {
+      every end in from..=at {
+        if is_run(row, row[from], from, end) { end - from <= longest }
+      }
+    }
+
     if group != row[start] { start = at }
+    spec longest_start = if at + 1 - start > longest { start } else { longest_start }
     longest = max(longest, at + 1 - start)
   }
 
@@ -66,6 +103,8 @@ fn longest_run(row: [Group]) -> Int {
 }
 
 fn changes(row: [Group]) -> Int {
+  claim result == range_list(1, row.size).count(at => row[at] != row[at - 1])
+
   var total = 0
   for at in 1..row.size {
     if row[at] != row[at - 1] { total += 1 }
@@ -75,6 +114,13 @@ fn changes(row: [Group]) -> Int {
 }
 
 fn place_of(row: [Group], wanted: Int) -> Int {
+  // It has happened by a card just when the cards up to there have enough.
+  claim if wanted > 0 and row.size <= hand_size {
+    1 <= result <= too_late and every place in 0..=row.size {
+      (result <= place) == (group_size(row[..place], 0) >= wanted)
+    }
+  }
+
   for place in 1..=row.size {
     if group_size(row[..place], 0) == wanted { return place }
   }
@@ -83,8 +129,19 @@ fn place_of(row: [Group], wanted: Int) -> Int {
 }
 
 fn end_of_first_run(row: [Group], group: Int, length: Int) -> Size {
+  // A run of that length ends here, and none ends earlier.
+  claim if length > 0 and row.size <= hand_size {
+    (result == too_late or is_run(row, group, result - length, result))
+      and every end in 0..result { not is_run(row, group, end - length, end) }
+  }
+
   var run = 0
   for at, other in row {
+    invariant 0 <= run <= at and (run == at or row[at - run - 1] != group)
+    invariant run == 0 or is_run(row, group, at - run, at)
+    invariant every end in 0..=at { not is_run(row, group, end - length, end) }
+    invariant if length > 0 { run < length }
+
     run = if other == group { run + 1 } else { 0 }
     if run == length { return at + 1 }
   }
