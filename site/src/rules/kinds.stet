@@ -1,5 +1,6 @@
 // The kinds of card that questions ask about.
 import ./cards { Card, Suit }
+import ./meanings { is_called }
 
 pub table Kind | label: Str   | suit: Suit? {
   spades       | "Spades"     | :spades
@@ -22,6 +23,8 @@ pub table Kind | label: Str   | suit: Suit? {
 }
 
 pub fn Kind.has(self, card: Card) -> Bool {
+  claim result == is_called(@label, card)
+
   match self {
     :spades | :hearts | :diamonds | :clubs => @suit == card.suit
     :black => not card.suit.is_red

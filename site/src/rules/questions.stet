@@ -2,14 +2,20 @@
 // it, so that no question can leave an answer out.
 import ./cards { Card, hand_size }
 import ./counting { count_deals, possible_deals, winning_deals }
-import ./judging { Cuts, Rule }
+import ./judging { Cuts, Rule, is_right }
 import ./kinds { Kind }
-import ./measures { Contest, Group, Measure, group_count, too_late }
+import ./meanings { is_true }
+import ./measures { Contest, Group, Measure, group_count, group_size, too_late }
 import ./odds { Odds }
+
+part proofs/groups
+part proofs/words
 
 pub type Kinds = List<Kind> where 1 <= it.size <= group_count
 
 pub type Question { pub readonly text: Text, pub readonly kinds: Kinds, pub readonly rule: Rule }
+  // Each side of a contest has a kind of card to be named after.
+  claim if @rule is :contest(_, sides) { sides == @kinds.size }
 
 const suits: Kinds = [:spades, :hearts, :diamonds, :clubs]
 const colors: Kinds = [:black, :red]
@@ -84,6 +90,22 @@ pub fn Question.label(self, answer: Int) -> Text {
       most = cuts.get(answer).map(cut => cut - 1)
       if measure is :place_of(_) { places_label(least, most) } else { amount_label(least, most) }
     }
+  }
+}
+
+// On every hand, the answer that the rule finds right is the only one whose words are true.
+pub proof fn words_are_true(question: Question, hand: [Card], answer: Int) {
+  require all_questions.has(question), hand.size == hand_size
+  require 0 <= answer < question.rule.answer_count()
+  claim is_true(question.text, question.label(answer), hand)
+    == is_right(question.rule, question.groups_of(hand), answer)
+
+  match question.rule {
+    :contest(:first_run(_), _) => race_words(question, hand, answer)
+    :contest(_, _) => contest_words(question, hand, answer)
+    :measure(:longest_run, _) => run_words(question, hand, answer)
+    :measure(:place_of(_), _) => place_words(question, hand, answer)
+    :measure(_, _) => amount_words(question, hand, answer)
   }
 }
 
