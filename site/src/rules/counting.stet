@@ -62,6 +62,21 @@ pub fn count_deals(rule: Rule, row: [Group], unseen: [Group]) -> List<Int> {
   counts
 }
 
+pub proof fn unseen_order_is_ignored(
+  rule: Rule,
+  row: [Group],
+  a: [Group],
+  b: [Group],
+  answer: Int,
+) {
+  require is_permutation(a, b)
+  claim winning_deals(rule, row, a, answer) == winning_deals(rule, row, b, answer)
+
+  supply = range_list(0, group_count).map(group => row.count_of(group) + a.count_of(group))
+  grouping_is_exact(rule, supply, row, a, answer)
+  grouping_is_exact(rule, supply, row, b, answer)
+}
+
 // Cards of one group are alike to the rule, so this tries one of them and multiplies. `supply` has
 // the size of each group before any card was turned, and `known` has the rows counted so far.
 fn count_by_group(

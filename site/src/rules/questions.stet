@@ -71,6 +71,27 @@ pub fn Question.odds(self, face_up: [Card], unseen: [Card]) -> Odds {
   Odds { deals: count_deals(@rule, @groups_of(face_up), @groups_of(unseen)) }
 }
 
+// The odds give away nothing about where in the deck each unseen card lies.
+pub proof fn odds_hide_the_order(question: Question, face_up: [Card], a: [Card], b: [Card]) {
+  require face_up.size <= hand_size, is_permutation(a, b)
+  claim question.odds(face_up, a) == question.odds(face_up, b)
+
+  (rule, row) = (question.rule, question.groups_of(face_up))
+  permutation_map(a, b, card => question.group_of(card))
+  prove every answer in 0..rule.answer_count() {
+    winning_deals(rule, row, question.groups_of(a), answer)
+      == winning_deals(rule, row, question.groups_of(b), answer)
+  } by {
+    counting.unseen_order_is_ignored(
+      rule,
+      row,
+      question.groups_of(a),
+      question.groups_of(b),
+      answer,
+    )
+  }
+}
+
 // The kind of card that an answer backs, in a contest.
 pub fn Question.kind_for(self, answer: Int) -> Kind? {
   if @rule is :contest(_, _) { @kinds.get(answer) } else { none }
