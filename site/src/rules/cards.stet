@@ -38,8 +38,11 @@ pub fn cards_of(suit: Suit) -> List<Card> { List.filled_by(13, i => Card { rank:
 
 pub const all_cards: List<Card> = Suit.all.flat_map(cards_of)
 
+claim all_cards.size == 52 and all_cards.all_distinct(card => card)
+
 // The cards that haven't been dealt since the last shuffle, with the top one first.
 pub type Deck { pub readonly cards: List<Card> }
+  claim @cards.size <= all_cards.size and @cards.all_distinct(card => card)
 
 pub fn Deck.shuffled(edit rng: Rng) -> Deck {
   claim is_permutation(result.cards, all_cards)

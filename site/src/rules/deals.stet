@@ -1,5 +1,5 @@
 // A question together with the cards that it's about, and its odds at every card.
-import ./cards { Card, Deck, hand_size }
+import ./cards { Card, Deck, all_cards, hand_size }
 import ./counting { possible_deals }
 import ./judging { is_right }
 import ./odds { Odds }
@@ -18,6 +18,7 @@ pub type Deal {
   pub readonly odds: List<Odds>,
 }
   claim @cards.size >= hand_size and @odds.size == hand_size + 1
+  claim @cards.size <= all_cards.size and @cards.all_distinct(card => card)
   // The odds at each card come from the cards that are then face up, and those still unseen.
   claim every turned, odds in @odds { odds == @question.odds(@cards[..turned], @cards[turned..]) }
   claim every odds in @odds { odds.deals.size == @question.rule.answer_count() }

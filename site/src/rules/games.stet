@@ -1,8 +1,10 @@
 // A whole game: a series of questions, and the scores.
+import ./cards { Card, all_cards, hand_size }
 import ./deals { Skip }
 import ./host { Host, Pick }
 import ./play { Play }
 import ./players { Players }
+import ./questions { all_questions }
 import ./rounds { Round, Seat, all_seats }
 
 const time_to_read_question = 2500ms
@@ -19,6 +21,37 @@ pub type Game {
   earlier: List<Round> = [],
   host: Host,
   card_time: Duration,
+}
+  // Each question is from the list, and none is asked twice.
+  claim every round in @earlier + [@play.round] { all_questions.has(round.deal.question) }
+  claim (@earlier + [@play.round]).all_distinct(round => round.deal.question.text)
+  claim every round in @earlier + [@play.round] {
+    every question in @host.waiting { question.text != round.deal.question.text }
+  }
+  // Each hand comes from a whole deck, or from just the cards that the hand before it left.
+  claim are_dealt_in_turn(@earlier + [@play.round])
+  claim @host.deck.cards == @play.round.deal.cards[hand_size..]
+
+spec fn follows_shuffle(round: Round) -> Bool { is_permutation(round.deal.cards, all_cards) }
+
+spec fn are_dealt_in_turn(rounds: [Round]) -> Bool {
+  every at, round in rounds {
+    follows_shuffle(round)
+      or (at > 0 and round.deal.cards == rounds[at - 1].deal.cards[hand_size..])
+  }
+}
+
+// Until the next shuffle, a card that has been dealt isn't dealt again, or counted as unseen.
+pub proof fn no_card_comes_back(game: Game, first: Int, later: Int, card: Card) {
+  spec rounds = game.earlier + [game.play.round]
+
+  require 0 <= first < later < rounds.size, rounds[first].deal.hand().has(card)
+  require every at in first + 1..=later { not follows_shuffle(rounds[at]) }
+  decreases later
+
+  claim not rounds[later].deal.cards.has(card)
+
+  if later > first + 1 { no_card_comes_back(game, first, later - 1, card) }
 }
 
 pub fn Game.new(players: Players, question_count: Int, card_time: Duration, seed: Int) -> Game {

@@ -40,6 +40,8 @@ pub const all_questions: List<Question> = [
   how_many("When will the fifth red card turn up?", :place_of(5), [:red], [8, 10, too_late]),
 ]
 
+claim all_questions.all_distinct(question => question.text)
+
 fn which(text: Str, contest: Contest, kinds: Kinds) -> Question {
   Question { text, kinds, rule: :contest(contest, kinds.size) }
 }
