@@ -1,6 +1,6 @@
 // A question together with the cards that it's about, and its odds at every card.
 import ./cards { Card, Deck, all_cards, hand_size }
-import ./counting { possible_deals }
+import ./counting { possible_deals, winning_deals }
 import ./judging { is_right }
 import ./odds { Odds }
 import ./questions { Question }
@@ -44,18 +44,49 @@ pub type Deal {
 // A question that wasn't asked, and the odds that it would have started with.
 pub data Skip { question: Question, odds: Odds }
 
+// True if no answer would be right in more than half of the deals from these cards.
+pub spec fn suits_deck(question: Question, cards: [Card]) -> Bool {
+  opaque
+
+  unseen = cards.map(card => question.group_of(card))
+  every answer in 0..question.rule.answer_count() {
+    winning_deals(question.rule, [], unseen, answer) * 2 <= possible_deals(cards.size, hand_size)
+  }
+}
+
+pub fn suits_fresh_deck(question: Question) -> Bool {
+  claim result == suits_deck(question, all_cards)
+
+  not is_too_likely(question.odds([], all_cards))
+}
+
+pub proof fn shuffling_is_ignored(question: Question, a: [Card], b: [Card]) {
+  require is_permutation(a, b)
+  claim suits_deck(question, a) == suits_deck(question, b)
+
+  (first, second) = (a.map(card => question.group_of(card)), b.map(card => question.group_of(card)))
+  permutation_map(a, b, card => question.group_of(card))
+  prove every answer in 0..question.rule.answer_count() {
+    winning_deals(question.rule, [], first, answer)
+      == winning_deals(question.rule, [], second, answer)
+  } by {
+    counting.unseen_order_is_ignored(question.rule, [], first, second, answer)
+  }
+}
+
+fn is_too_likely(odds: Odds) -> Bool { odds.chance(odds.favorite()).is_above(favorite_limit) }
+
 // Fails with a Skip if the question's favorite is too likely.
 pub fn Deal.new(question: Question, deck: Deck) -> Deal {
   require deck.cards.size >= hand_size
   spec start = question.odds(deck.cards[..0], deck.cards[0..]).deals
   claim fails == any deals in start { deals * 2 > start.sum() }
+  claim succeeds == suits_deck(question, deck.cards)
   claim if succeeds { result.question == question and result.cards == deck.cards }
 
   cards = deck.cards
   opening = question.odds(cards[..0], cards[0..])
-  if opening.chance(opening.favorite()).is_above(favorite_limit) {
-    fail Skip { question, odds: opening }
-  }
+  if is_too_likely(opening) { fail Skip { question, odds: opening } }
 
   var odds: List<Odds> = [opening]
   for turned in 1..=hand_size { odds.push(question.odds(cards[..turned], cards[turned..])) }

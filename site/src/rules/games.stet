@@ -1,7 +1,7 @@
 // A whole game: a series of questions, and the scores.
 import ./cards { Card, all_cards, hand_size }
 import ./deals { Skip }
-import ./host { Host, Pick }
+import ./host { Host, Pick, is_longest_game_counted, longest_game, sure_count }
 import ./play { Play }
 import ./players { Players }
 import ./questions { all_questions }
@@ -10,9 +10,12 @@ import ./rounds { Round, Seat, all_seats }
 const time_to_read_question = 2500ms
 const time_to_read_skips = 2500ms
 
+// No game is longer than the host is sure to have questions for.
+pub type QuestionCount = Int where 1 <= it <= longest_game
+
 pub type Game {
   pub readonly players: Players,
-  pub readonly question_count: Int,
+  pub readonly question_count: QuestionCount,
   pub readonly play: Play,
   // The questions that the host skipped just before this one.
   pub readonly skips: List<Skip>,
@@ -31,6 +34,11 @@ pub type Game {
   // Each hand comes from a whole deck, or from just the cards that the hand before it left.
   claim are_dealt_in_turn(@earlier + [@play.round])
   claim @host.deck.cards == @play.round.deal.cards[hand_size..]
+  // The host never runs out of questions, since each one uses up at most one that it was sure of.
+  claim every pub method {
+    if is_longest_game_counted() { host.run_out_of_questions never called }
+  }
+  claim sure_count(@host.waiting) + @earlier.size + 1 >= sure_count(all_questions)
 
 spec fn follows_shuffle(round: Round) -> Bool { is_permutation(round.deal.cards, all_cards) }
 
@@ -54,7 +62,14 @@ pub proof fn no_card_comes_back(game: Game, first: Int, later: Int, card: Card) 
   if later > first + 1 { no_card_comes_back(game, first, later - 1, card) }
 }
 
-pub fn Game.new(players: Players, question_count: Int, card_time: Duration, seed: Int) -> Game {
+pub fn Game.new(
+  players: Players,
+  question_count: QuestionCount,
+  card_time: Duration,
+  seed: Int,
+) -> Game {
+  claim if is_longest_game_counted() { host.run_out_of_questions never called }
+
   var host = Host(seed)
   pick = host.pick()
   Game {

@@ -1,12 +1,35 @@
 // The host chooses each question, and looks after the deck.
 import random { Rng }
 import ./cards { Deck, all_cards, hand_size }
-import ./deals { Deal, Skip }
+import ./deals { Deal, Skip, suits_deck, suits_fresh_deck }
 import ./questions { Question, all_questions }
 
 // Used cards stay out, so the odds drift from one question to the next. A deck lasts for four
 // hands, since a fifth would leave only two cards unaccounted for.
 const smallest_deck = 2 * hand_size
+
+// The host can always shuffle, so it's sure of being able to ask this many questions.
+pub const longest_game = count_sure(all_questions)
+
+// A proof knows that constant's value, but not how the build came by it. So a claim that needs to
+// know has this as its condition, which the claim on count_sure makes true.
+pub spec fn is_longest_game_counted() -> Bool { longest_game == sure_count(all_questions) }
+
+fn count_sure(questions: [Question]) -> Int {
+  claim result == sure_count(questions)
+
+  var count = 0
+  for question in questions {
+    if suits_fresh_deck(question) { count += 1 }
+  }
+
+  count
+}
+
+// How many of these questions suit a fresh deck.
+pub spec fn sure_count(questions: [Question]) -> Int {
+  questions.count(question => suits_deck(question, all_cards))
+}
 
 pub type Host { rng: Rng, pub readonly deck: Deck, pub readonly waiting: List<Question> }
   claim @waiting.all_distinct(question => question.text)
@@ -26,6 +49,9 @@ pub fn Host.new(seed: Int) -> Host {
 }
 
 pub fn Host.pick(edit self) -> Pick {
+  claim if sure_count(old @waiting) > 0 { run_out_of_questions never called }
+  claim sure_count(@waiting) >= sure_count(old @waiting) - 1
+
   // The question that's asked leaves the queue, and no other does.
   claim is_permutation(@waiting + [result.deal.question], old @waiting)
   claim (old @waiting).has(result.deal.question)
@@ -37,9 +63,26 @@ pub fn Host.pick(edit self) -> Pick {
   claim result.deal.cards == old @deck.cards or is_permutation(result.deal.cards, all_cards)
   claim @deck.cards == result.deal.cards[hand_size..]
 
+  // A deck lasts for four hands, unless none of the waiting questions suits it.
+  claim result.deal.cards.size >= 20
+  claim if old @deck.cards.size >= 20
+      and any question in old @waiting { suits_deck(question, old @deck.cards) } {
+    result.deal.cards == old @deck.cards
+  }
+
   if @deck.cards.size >= smallest_deck and @pick_for_deck() is some(pick) { return pick }
   @deck = Deck.shuffled(edit @rng)
-  @pick_for_deck() else panic("a game is longer than the list of questions that suit a fresh deck")
+  prove every question in @waiting {
+    suits_deck(question, @deck.cards) == suits_deck(question, all_cards)
+  } by {
+    deals.shuffling_is_ignored(question, @deck.cards, all_cards)
+  }
+
+  @pick_for_deck() else run_out_of_questions()
+}
+
+fn run_out_of_questions() -> never {
+  panic("a game is longer than the list of questions that suit a fresh deck")
 }
 
 // Skipped questions go to the back of the queue, since they may suit a later deck.
@@ -50,11 +93,13 @@ fn Host.pick_for_deck(edit self) -> Pick? {
       and pick.deal.cards == old @deck.cards
       and @deck.cards == pick.deal.cards[hand_size..]
     none => @waiting == old @waiting
+      and every question in @waiting { not suits_deck(question, old @deck.cards) }
   }
 
   var skips = List<Skip>()
   for tried in 0..@waiting.size {
     invariant @waiting == (old @waiting)[tried..] + (old @waiting)[..tried]
+    invariant every question in (old @waiting)[..tried] { not suits_deck(question, @deck.cards) }
 
     question = @waiting.remove(0)
     deal = Deal(question, @deck) catch skip {

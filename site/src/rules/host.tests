@@ -1,5 +1,6 @@
 import ./cards { Card, all_cards }
 import ./helpers { question_about }
+import ./setup { Length }
 
 fn largest_share(deals: [Int]) -> F64 { F64(deals.max() else 0) / F64(deals.sum()) }
 
@@ -28,6 +29,7 @@ test "the host shuffles early when no question suits the deck" {
 test "fifteen questions suit a fresh deck, which is enough for the longest game" {
   expect all_questions.count(question => largest_share(question.odds([], all_cards).deals) <= 0.5)
     == 15
+  expect longest_game == 15 and Length.all.all(length => length.questions <= 15)
 }
 
 test "a long game repeats no question, and no card until the deck is shuffled" {

@@ -1,5 +1,6 @@
 // What people choose before a game.
 import json { Json }
+import ./host { longest_game }
 import ./players { Player, Players, resident }
 import ./rounds { Seat, seat_count }
 
@@ -14,6 +15,9 @@ pub table Length | questions: Int {
   medium         | 8
   long           | 12
 }
+
+// The lobby offers no game that the host might run out of questions for.
+claim every length: Length { 1 <= length.questions <= longest_game }
 
 // A name is kept while a rival has the seat, for when its owner comes back.
 pub data Chair { is_person: Bool = false, name: Text = "" }
