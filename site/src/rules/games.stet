@@ -39,6 +39,18 @@ pub type Game {
     if is_longest_game_counted() { host.run_out_of_questions never called }
   }
   claim sure_count(@host.waiting) + @earlier.size + 1 >= sure_count(all_questions)
+  // Each question is played to its last card, and the game ends after just as many as it should.
+  claim every round in @earlier { round.is_over() }
+  claim @earlier.size < @question_count
+  claim if @is_over {
+    @earlier.size + 1 == @question_count and @play.round.is_over()
+  }
+  // Once a question is over, nothing changes it or takes it off the record.
+  claim every pub method {
+    every at, round in old @earlier + [old @play.round] {
+      if round.is_over() { (@earlier + [@play.round]).get(at) == round }
+    }
+  }
 
 spec fn follows_shuffle(round: Round) -> Bool { is_permutation(round.deal.cards, all_cards) }
 
@@ -89,7 +101,13 @@ fn start(pick: Pick, players: Players, card_time: Duration) -> Play {
 
 pub fn Game.question_number(self) -> Int { @earlier.size + 1 }
 pub fn Game.is_last_question(self) -> Bool { @question_number() >= @question_count }
-pub fn Game.rounds(self) -> List<Round> { @earlier + [@play.round] }
+
+pub fn Game.rounds(self) -> List<Round> {
+  // These are the questions that the results replay, and each score is the sum of them.
+  claim every seat: Seat { result.sum(round => round.points(seat)) == @score(seat) }
+
+  @earlier + [@play.round]
+}
 
 pub fn Game.advance(edit self, time: Duration) { @play.advance(time) }
 pub fn Game.buzz(edit self, seat: Seat) { @play.buzz(seat) }
@@ -113,11 +131,26 @@ pub fn Game.only_person(self) -> Seat? {
 
 // Does nothing until the question has been played out.
 pub fn Game.go_on(edit self) {
+  spec is_finished = old @play.is_finished()
+  spec is_last = (old @earlier).size + 1 == (old @question_count)
+  claim if not is_finished { identical(self, old self) }
+  claim if is_finished and is_last { identical(self, Game { ..old self, is_over: true }) }
+
+  // The next question starts with nothing turned and nobody in, so no score changes.
+  claim if is_finished and not is_last {
+    @earlier == old @earlier + [old @play.round]
+      and @play.round.turned == 0
+      and @play.round.answering is none
+      and every buzz in @play.round.buzzes { buzz is none }
+  }
+
   if not @play.is_finished() { return }
   if @is_last_question() { @is_over = true } else { @ask_next() }
 }
 
 fn Game.ask_next(edit self) {
+  proved require @play.round.is_over() and not @is_last_question()
+
   pick = @host.pick()
   @earlier.push(@play.round)
   @play = start(pick, @players, @card_time)
@@ -125,5 +158,7 @@ fn Game.ask_next(edit self) {
 }
 
 pub fn Game.score(self, seat: Seat) -> Int {
+  claim result == (@earlier + [@play.round]).sum(round => round.points(seat))
+
   @earlier.sum(round => round.points(seat)) + @play.round.points(seat)
 }

@@ -20,10 +20,27 @@ pub Standing is fields.Fields
 
 // The best comes first.
 pub fn standings(game: Game) -> List<Standing> {
+  claim is_permutation(result.map(row => row.seat), all_seats)
+  claim every row in result {
+    row.score == game.score(row.seat) and row.judgment + row.luck == row.score
+  }
+
+  claim every at in 1..result.size { result[at - 1].score >= result[at].score }
+
+  // The winners are just those whom nobody has beaten.
+  claim every row in result {
+    (row.place == 1) == every other in all_seats { game.score(other) <= row.score }
+  }
+
   all_seats.map(seat => standing(game, seat)).sorted_by(row => row.place)
 }
 
 fn standing(game: Game, seat: Seat) -> Standing {
+  claim result.seat == seat and result.score == game.score(seat)
+  claim result.judgment + result.luck == result.score
+  claim result.place == 1 + all_seats.count(other => game.score(other) > result.score)
+  claim (result.place == 1) == every other in all_seats { game.score(other) <= result.score }
+
   rounds = game.rounds()
   score = game.score(seat)
   var expected = 0.0
