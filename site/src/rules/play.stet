@@ -1,7 +1,7 @@
 // A round as it's played against the clock: when cards turn, when rivals buzz, and how long a
 // person has to choose.
 import ./players { Players }
-import ./rounds { Round, Seat, all_seats }
+import ./rounds { Buzz, Round, Seat, all_seats }
 
 pub const time_to_choose = 6s
 const rival_time_to_choose = 1s
@@ -12,7 +12,7 @@ const hurried_card_time = 1200ms
 // The last card stays up for this long before the replay.
 const closing_time = 2500ms
 
-pub data Timer { length: Duration, elapsed: Duration = 0s }
+pub data Timer { length: Duration, elapsed: Duration = 0s } where length > 0s
 
 fn Timer.is_done(self) -> Bool { @elapsed >= @length }
 
@@ -26,6 +26,25 @@ pub type Play {
   pub readonly choice_timer: Timer = Timer { length: time_to_choose },
   players: Players,
   card_time: Duration,
+}
+  // Cards turn one at a time and wait for whoever is choosing, and no buzz is taken back.
+  claim every method {
+    identical(@round.deal, old @round.deal)
+      and 0
+        <= @round.turned - old @round.turned
+        <= (if old @round.answering is none { 1 } else { 0 })
+      and every seat, buzz in old @round.buzzes { buzz is none or @round.buzzes[seat] == buzz }
+  }
+
+// True if this seat has a rival, and the answer is open with a chance that's above its nerve.
+spec fn Play.tempts(self, seat: Seat, answer: Int) -> Bool {
+  :rival(rival) = @players[seat] else return false
+  deals = @round.deal.odds[@round.turned].deals
+  @round.is_open(answer) and deals[answer] * 100 > deals.sum() * rival.nerve
+}
+
+spec fn Play.is_tempted(self, seat: Seat) -> Bool {
+  @round.is_in_play(seat) and any answer in 0..@round.deal.answer_count() { @tempts(seat, answer) }
 }
 
 // The first card waits for an extra `reading_time`.
@@ -44,15 +63,45 @@ pub fn Play.is_person(self, seat: Seat) -> Bool { @players[seat] is :person(_) }
 
 // These two are for people, who can neither buzz nor choose for a rival.
 pub fn Play.buzz(edit self, seat: Seat) {
+  claim if @players[seat] is :person(_) and old @round.can_buzz(seat) {
+    @round.answering == seat and @choice_timer == Timer { length: 6s }
+  } else {
+    identical(self, old self)
+  }
+
   if @is_person(seat) { @start_choosing(seat, time_to_choose) }
 }
 
 pub fn Play.choose(edit self, answer: Int) {
+  claim if old @round.answering is some(seat)
+      and @players[seat] is :person(_)
+      and old @round.is_open(answer) {
+    @round.buzzes[seat] == Buzz { turned: old @round.turned, answer }
+  } else {
+    identical(self, old self)
+  }
+
   if @round.answering is some(seat) and @is_person(seat) { @round.choose(answer) }
 }
 
 // At most one thing happens in a call, so `time` should be a small step.
 pub fn Play.advance(edit self, time: Duration) {
+  // Time makes only a tempted rival buzz, and no card turns until every such rival has.
+  claim if old @round.answering is none and @round.answering is some(seat) {
+    (old self).is_tempted(seat)
+  }
+
+  claim if @round.turned > old @round.turned {
+    every seat: Seat { not (old self).is_tempted(seat) }
+  }
+
+  // It gives a seat no answer but one that tempts its rival, so it never chooses for a person.
+  claim every seat: Seat {
+    if (old @round.buzzes)[seat] is none and @round.buzzes[seat]?.answer is some(answer) {
+      (old self).tempts(seat, answer)
+    }
+  }
+
   if @round.answering is some(seat) {
     @choice_timer.elapsed += time
     if @choice_timer.is_done() { @round.choose(@rival_choice(seat)) }

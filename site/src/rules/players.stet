@@ -17,8 +17,17 @@ pub fn resident(seat: Seat) -> Rival { Rival.all[seat] }
 
 // A rival is given the odds and never the cards, so it can't peek.
 pub fn Rival.choice(self, odds: Odds, open_answers: [Int]) -> Int? {
+  proved require every answer in open_answers { 0 <= answer < odds.deals.size }
   claim if result is some(answer) {
     open_answers.has(answer) and odds.chance(answer).is_above(@nerve)
+  }
+
+  // It lets no such answer go by, and takes the likeliest.
+  claim every answer in open_answers {
+    match result {
+      some(chosen) => odds.deals[answer] <= odds.deals[chosen]
+      none => odds.deals[answer] * 100 <= odds.deals.sum() * @nerve
+    }
   }
 
   likeliest = try open_answers.max_by(answer => odds.deals[answer])

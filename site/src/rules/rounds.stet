@@ -14,6 +14,7 @@ pub const all_seats: [Seat; seat_count] = [0, 1, 2, 3]
 pub fn prize(turned: Turned) -> Int { 100 - 10 * turned }
 
 claim every turned in 0..hand_size { 0 <= prize(turned + 1) < prize(turned) }
+claim prize(0) == 100 and every turned in 0..hand_size { prize(turned) - prize(turned + 1) == 10 }
 
 // `answer` is none if the player ran out of time to choose one.
 pub data Buzz { turned: Turned, answer: Int? }
@@ -30,6 +31,9 @@ pub type Round {
     every b in 0..a {
       answer_of(@buzzes[a]) is none or answer_of(@buzzes[a]) != answer_of(@buzzes[b])
     }
+  }
+  claim every buzz in @buzzes {
+    if answer_of(buzz) is some(answer) { 0 <= answer < @deal.answer_count() }
   }
   // Nobody buzzes twice, or after the last card.
   claim if @answering is some(seat) { @buzzes[seat] is none and @turned < hand_size }
@@ -59,7 +63,11 @@ pub fn Round.is_open(self, answer: Int) -> Bool {
   0 <= answer < @deal.answer_count() and @holder(answer) is none
 }
 
-pub fn Round.open_answers(self) -> List<Int> { @deal.answers().filter(answer => @is_open(answer)) }
+pub fn Round.open_answers(self) -> List<Int> {
+  claim every answer: Int { result.has(answer) == @is_open(answer) }
+
+  @deal.answers().filter(answer => @is_open(answer))
+}
 
 // Whether the seat has its buzz left, and an answer to use it on.
 pub fn Round.is_in_play(self, seat: Seat) -> Bool {
@@ -77,7 +85,30 @@ pub fn Round.buzz(edit self, seat: Seat) {
   // Whoever buzzed first keeps the turn.
   claim if old @answering is some(first) { @answering == first }
 
+  // A seat's first buzz gets the turn if a card is still hidden, and an answer is still free.
+  claim if old @answering is none {
+    (@answering == seat)
+      == (@turned < hand_size
+        and @buzzes[seat] is none
+        and any answer in 0..@deal.answer_count() { is_free(@buzzes, answer) })
+  }
+
+  proof few_holders_leave_an_answer(self)
   if @can_buzz(seat) { @answering = seat }
+}
+
+proof fn few_holders_leave_an_answer(round: Round) {
+  spec count = round.deal.answer_count()
+  claim (round.buzzes.count(buzz => answer_of(buzz) is not none) < count)
+    == any answer in 0..count { is_free(round.buzzes, answer) }
+
+  // There are at most five answers, so the prover can try each.
+  prove (round.buzzes.count(buzz => answer_of(buzz) is not none) < count)
+    == any answer in [0, 1, 2, 3, 4] { answer < count and is_free(round.buzzes, answer) }
+}
+
+spec fn is_free(buzzes: [Buzz?; seat_count], answer: Int) -> Bool {
+  every buzz in buzzes { answer_of(buzz) != answer }
 }
 
 // Gives the answer to whoever has buzzed, or with none, ends their turn without one. Does nothing
