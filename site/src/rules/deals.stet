@@ -1,9 +1,9 @@
 // A question together with the cards that it's about, and its odds at every card.
 import ./cards { Card, Deck, all_cards, hand_size }
-import ./counting { possible_deals, winning_deals }
+import ./counting { possible_deals }
 import ./judging { is_right }
 import ./odds { Odds }
-import ./questions { Question }
+import ./questions { Question, counts_hide_the_order }
 
 // How many of a hand's cards are face up.
 pub type Turned = Int where 0 <= it <= hand_size
@@ -22,6 +22,11 @@ pub type Deal {
   // The odds at each card come from the cards that are then face up, and those still unseen.
   claim every turned, odds in @odds { odds == @question.odds(@cards[..turned], @cards[turned..]) }
   claim every odds in @odds { odds.deals.size == @question.rule.answer_count() }
+  claim every turned, odds in @odds {
+    every answer, deals in odds.deals {
+      deals == @question.exact_count(@cards[..turned], @cards[turned..], answer)
+    }
+  }
   // At every card, the answers share out all of the deals that are still possible.
   claim every turned, odds in @odds {
     odds.deals.sum() == possible_deals(@cards.size - turned, hand_size - turned)
@@ -48,9 +53,8 @@ pub data Skip { question: Question, odds: Odds }
 pub spec fn suits_deck(question: Question, cards: [Card]) -> Bool {
   opaque
 
-  unseen = cards.map(card => question.group_of(card))
   every answer in 0..question.rule.answer_count() {
-    winning_deals(question.rule, [], unseen, answer) * 2 <= possible_deals(cards.size, hand_size)
+    question.exact_count([], cards, answer) * 2 <= possible_deals(cards.size, hand_size)
   }
 }
 
@@ -64,14 +68,7 @@ pub proof fn shuffling_is_ignored(question: Question, a: [Card], b: [Card]) {
   require is_permutation(a, b)
   claim suits_deck(question, a) == suits_deck(question, b)
 
-  (first, second) = (a.map(card => question.group_of(card)), b.map(card => question.group_of(card)))
-  permutation_map(a, b, card => question.group_of(card))
-  prove every answer in 0..question.rule.answer_count() {
-    winning_deals(question.rule, [], first, answer)
-      == winning_deals(question.rule, [], second, answer)
-  } by {
-    counting.unseen_order_is_ignored(question.rule, [], first, second, answer)
-  }
+  counts_hide_the_order(question, [], a, b)
 }
 
 fn is_too_likely(odds: Odds) -> Bool { odds.chance(odds.favorite()).is_above(favorite_limit) }

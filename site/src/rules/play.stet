@@ -1,7 +1,12 @@
 // A round as it's played against the clock: when cards turn, when rivals buzz, and how long a
 // person has to choose.
+import ./cards { hand_size }
+import ./deals { Deal, Turned }
 import ./players { Players }
+import ./questions
 import ./rounds { Buzz, Round, Seat, all_seats }
+
+part proofs/no_peeking
 
 pub const time_to_choose = 6s
 const rival_time_to_choose = 1s
@@ -137,4 +142,61 @@ fn Play.next_card_time(self) -> Duration {
   are_people_done = not people.is_empty() and not people.any(seat => @round.is_in_play(seat))
   is_prize_gone = @round.open_answers().all(answer => @round.odds().chance(answer).is_impossible())
   if are_people_done or is_prize_gone { hurried_card_time } else { @card_time }
+}
+
+// Two tables that nobody could tell apart, since they differ only in where the unseen cards lie.
+spec fn look_alike(a: Play, b: Play) -> Bool {
+  have_same_moves(a, b) and show_same_cards(a.round, b.round) and a.card_timer == b.card_timer
+}
+
+spec fn have_same_moves(a: Play, b: Play) -> Bool {
+  (a.players, a.card_time, a.choice_timer) == (b.players, b.card_time, b.choice_timer)
+    and (a.round.turned, a.round.answering, a.round.buzzes)
+      == (b.round.turned, b.round.answering, b.round.buzzes)
+}
+
+spec fn show_same_cards(a: Round, b: Round) -> Bool {
+  a.deal.question == b.deal.question
+    and a.face_up() == b.face_up()
+    and is_permutation(a.unseen(), b.unseen())
+}
+
+// Neither a rival's buzz nor the pace gives away a hidden card. As time passes, the same things
+// happen at two tables that look alike, and they go on looking alike until different cards turn up.
+// Nothing calls this, or the next function. They're here to be proved.
+pub fn time_hides_the_cards(edit a: Play, edit b: Play, time: Duration) -> ProofOnly<Bool> {
+  claim result
+
+  spec were_alike = look_alike(a, b)
+  proof odds_go_on_agreeing(a, b)
+  a.advance(time)
+  b.advance(time)
+  proof_only(
+    if were_alike {
+      have_same_moves(a, b) and (look_alike(a, b) or a.round.face_up() != b.round.face_up())
+    }
+  )
+}
+
+// Nor can a person learn anything from whether a buzz or an answer is accepted.
+pub fn moves_hide_the_cards(
+  edit a: Play,
+  edit b: Play,
+  seat: Seat?,
+  answer: Int?,
+) -> ProofOnly<Bool> {
+  claim result
+
+  spec were_alike = look_alike(a, b)
+  if seat is some(buzzer) {
+    a.buzz(buzzer)
+    b.buzz(buzzer)
+  }
+
+  if answer is some(chosen) {
+    a.choose(chosen)
+    b.choose(chosen)
+  }
+
+  proof_only(if were_alike { look_alike(a, b) })
 }

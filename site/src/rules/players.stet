@@ -17,7 +17,7 @@ pub fn resident(seat: Seat) -> Rival { Rival.all[seat] }
 
 // A rival is given the odds and never the cards, so it can't peek.
 pub fn Rival.choice(self, odds: Odds, open_answers: [Int]) -> Int? {
-  proved require every answer in open_answers { 0 <= answer < odds.deals.size }
+  require every answer in open_answers { 0 <= answer < odds.deals.size }
   claim if result is some(answer) {
     open_answers.has(answer) and odds.chance(answer).is_above(@nerve)
   }

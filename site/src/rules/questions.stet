@@ -67,31 +67,46 @@ pub fn Question.odds(self, face_up: [Card], unseen: [Card]) -> Odds {
     deals == winning_deals(@rule, @groups_of(face_up), @groups_of(unseen), answer)
   }
 
+  claim every answer, deals in result.deals { deals == @exact_count(face_up, unseen, answer) }
   claim every deals in result.deals { deals >= 0 }
   claim result.deals.sum() == possible_deals(unseen.size, hand_size - face_up.size)
 
   Odds { deals: count_deals(@rule, @groups_of(face_up), @groups_of(unseen)) }
 }
 
-// The odds give away nothing about where in the deck each unseen card lies.
+// The number of deals from these cards that make the answer right.
+pub spec fn Question.exact_count(self, face_up: [Card], unseen: [Card], answer: Int) -> Int {
+  winning_deals(
+    @rule,
+    face_up.map(card => @group_of(card)),
+    unseen.map(card => @group_of(card)),
+    answer,
+  )
+}
+
+// The counts give away nothing about where in the deck each unseen card lies.
+pub proof fn counts_hide_the_order(question: Question, face_up: [Card], a: [Card], b: [Card]) {
+  require is_permutation(a, b)
+  claim every answer in 0..question.rule.answer_count() {
+    question.exact_count(face_up, a, answer) == question.exact_count(face_up, b, answer)
+  } by {
+    counting.unseen_order_is_ignored(
+      question.rule,
+      face_up.map(card => question.group_of(card)),
+      a.map(card => question.group_of(card)),
+      b.map(card => question.group_of(card)),
+      answer,
+    )
+  }
+
+  permutation_map(a, b, card => question.group_of(card))
+}
+
 pub proof fn odds_hide_the_order(question: Question, face_up: [Card], a: [Card], b: [Card]) {
   require face_up.size <= hand_size, is_permutation(a, b)
   claim question.odds(face_up, a) == question.odds(face_up, b)
 
-  (rule, row) = (question.rule, question.groups_of(face_up))
-  permutation_map(a, b, card => question.group_of(card))
-  prove every answer in 0..rule.answer_count() {
-    winning_deals(rule, row, question.groups_of(a), answer)
-      == winning_deals(rule, row, question.groups_of(b), answer)
-  } by {
-    counting.unseen_order_is_ignored(
-      rule,
-      row,
-      question.groups_of(a),
-      question.groups_of(b),
-      answer,
-    )
-  }
+  counts_hide_the_order(question, face_up, a, b)
 }
 
 // The kind of card that an answer backs, in a contest.
