@@ -3,8 +3,11 @@ import ./views/results { Results }
 import ./views/top_bar { TopBar }
 import ./views/lobby { Lobby }
 import ./keys
+import ./seeds { RandomSeeds, Seeds }
 import ./session
 import ./views/card_table { CardTable }
+
+with Seeds = RandomSeeds {}
 
 var listener = shortcuts.Listener()
 

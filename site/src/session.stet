@@ -2,6 +2,7 @@
 import ./keys { Move }
 import ./preferences
 import ./rules/games { Game }
+import ./seeds { Seeds }
 
 const tick = 50ms
 
@@ -37,7 +38,7 @@ action settle() {
 }
 
 pub fn start() {
-  seed = Random.below(1 << 52)
+  seed = Seeds.next()
   setup = preferences.chosen
   @game = Game(setup.players(), setup.length.questions, setup.pace.card_time, seed)
   settle()

@@ -1,0 +1,143 @@
+// The page mustn't give away a hidden card. So these tests play twin games, which have the same
+// question and the same first cards but different answers, and compare all that's drawn.
+import test_tabs { BrowserTab, css, wait }
+import ../helpers { deal, face_up, open_page }
+import ../rules/cards { Card }
+import ../rules/deals { suits_fresh_deck }
+import ../rules/helpers as rule_helpers
+import ../rules/host { Host }
+import ../rules/questions { Question, all_questions }
+import ../seeds { Seeds }
+
+with test_tabs
+
+// Each further card would take a search that's seven times as long.
+const shared_cards = 4
+
+type NoSeeds {}
+
+NoSeeds is Seeds {
+  fn next(self) -> Int { panic("the test didn't choose a seed") }
+}
+
+// Finds a pair of seeds for each question.
+fn find_twins(questions: [Question]) -> List<(Int, Int)> {
+  var twins = Map<Text, (Int, Int)>(), seen = Map<(Text, List<Card>), Int>(), seed = 0
+  while twins.size < questions.size {
+    seed += 1
+    host = Host(seed)
+    question = host.waiting[0]
+    if not questions.has(question) { continue }
+    twin = seen.get_or_insert((question.text, host.deck.cards[..shared_cards]), seed)
+    if twin != seed and part_ways(question, host.deck.cards, Host(twin).deck.cards) {
+      twins[question.text] = (twin, seed)
+    }
+  }
+
+  twins.values()
+}
+
+fn part_ways(question: Question, a: [Card], b: [Card]) -> Bool {
+  (first, second) = (question.groups_of(a[..10]), question.groups_of(b[..10]))
+  a[shared_cards] != b[shared_cards] and question.rule.judge(first) != question.rule.judge(second)
+}
+
+// Two people play the Hare and the Fox, with the chances on show.
+fn open_table() -> BrowserTab {
+  tab = open_page()
+  for control in ["Take Owl's seat", "Brisk", "Show the chances as we play"] { tab.click(control) }
+  tab
+}
+
+fn deal_with(tab: BrowserTab, seed: Int) {
+  Seeds.next.answer_next(seed)
+  deal(tab)
+}
+
+fn quit(tab: BrowserTab) {
+  tab.click("Pause")
+  tab.click("Quit this game")
+}
+
+// The screen at every half second, until the first card that the twins don't share. One person
+// buzzes, pauses and answers along the way.
+fn film(tab: BrowserTab, seed: Int) -> List<Text> {
+  deal_with(tab, seed)
+  var frames = List<Text>()
+  while tab.count(css(".hand .turned")) <= shared_cards {
+    frames.push(tab.screen())
+    match frames.size {
+      10 => tab.press("q")
+      11 | 12 => tab.press("escape")
+      14 => tab.press("1")
+      else => {}
+    }
+
+    wait(500ms)
+  }
+
+  expect face_up(tab) == Host(seed).deck.cards[..=shared_cards].map(card => card.name())
+  quit(tab)
+  frames
+}
+
+test "for every question, twins show the same things at the same times" with Seeds = NoSeeds {} {
+  set_time_limit(240s)
+  tab = open_table()
+  var frames = List<Text>()
+  for (first, second) in find_twins(all_questions.filter(suits_fresh_deck)) {
+    shown = film(tab, first)
+    expect shown == film(tab, second)
+    frames.extend(shown)
+  }
+
+  for words in ["Hare buzzes!", "Fox buzzes!", "Player 1, pick your answer!", "Paused", "±90"] {
+    expect frames.any(frame => frame.contains(words))
+  }
+}
+
+// Every element at or under `path`, with the attributes that could mark it out.
+fn markup(tab: BrowserTab, path: Str) -> List<Text> {
+  values = ["class", "style", "title"].map(name => tab.attribute(css(path), name) else "")
+  var lines: List<Text> = ["{path}: {values.join(", ")}"]
+  for child in 1..=tab.count(css("{path} > *")) {
+    lines.append(markup(tab, "{path} > :nth-child({child})"))
+  }
+
+  lines
+}
+
+// One person takes an answer that's right in just one of the games.
+fn markup_at_last_shared_card(tab: BrowserTab, seed: Int, answer: Int) -> List<Text> {
+  deal_with(tab, seed)
+  for key in ["q", "{answer + 1}"] { tab.press(key) }
+  while tab.count(css(".hand .turned")) < shared_cards { wait(500ms) }
+  lines = markup(tab, "main")
+  expect lines.size == 1 + tab.count(css("main *")) and tab.count(css(".card-face")) == shared_cards
+  quit(tab)
+  lines
+}
+
+test "twins have the same elements, classes and styles" with Seeds = NoSeeds {} {
+  set_time_limit(240s)
+  question = rule_helpers.question_about(each("most common", "second face"))
+  (first, second) = find_twins([question])[0]
+  answer = question.rule.judge(question.groups_of(Host(first).deck.cards[..10]))
+  tab = open_table()
+  expect markup_at_last_shared_card(tab, first, answer)
+    == markup_at_last_shared_card(tab, second, answer)
+}
+
+// The twins can't reach this far. The answer has been certain since the third card.
+test "even after nine cards, nothing is marked right or wrong, and the tenth isn't drawn" {
+  tab = open_page()
+  deal(tab)
+  tab.press("1")
+  while tab.count(css(".hand .turned")) < 9 { wait(500ms) }
+  expect tab.count(css(".right, .wrong, .gain, .loss")) == 0
+    and tab.texts(css(".score")) == ["0"; 4]
+  expect tab.count(css(".card-face")) == 9 and tab.count(css(".gone")) == 9
+  expect tab.is_visible("Let's see how the cards fall.")
+  wait(1200ms)
+  expect tab.count(css(".right, .wrong, .gain, .loss")) == 5
+}
