@@ -75,6 +75,13 @@ test "a key that's held down during a rival's turn doesn't buzz when that ends" 
   expect tab.texts(css(".doing"))[..2] == ["Watching", "By card 5"]
 }
 
+test "someone who leans on Shift doesn't silence the keys" {
+  tab = start_game()
+  tab.key_down("shift")
+  tab.press("q")
+  expect tab.is_visible("Player 1, pick your answer!")
+}
+
 test "the chart of unseen cards loses just those that are face up" {
   tab = start_game()
   wait(9s)

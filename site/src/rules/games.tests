@@ -37,6 +37,13 @@ test "alone, reaching for an answer that isn't open doesn't use up the buzz" {
   expect game.play.round.can_buzz(0) and game.chooser() == 0
 }
 
+// The host skips two questions before the first with seed 39, and none with seed 5.
+test "the first card waits 2.5 seconds for the question to be read, and as long again for a skip" {
+  (seed, skips, time) = each((5, 0, 4500ms), (39, 2, 7s))
+  game = Game([timid; 4], 4, 2s, seed)
+  expect game.skips.size == skips and game.play.card_timer.length == time
+}
+
 test "each question comes with the skips that led to it" {
   var game = Game([timid; 4], 12, 2s, 5), host = Host(5), skipped = 0
   while not game.is_over {

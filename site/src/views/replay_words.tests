@@ -1,4 +1,6 @@
-import ../rules/helpers { black, color_round, red, tie }
+import random
+import ../rules/cards { Deck }
+import ../rules/helpers { black, color_round, question_about, red, tie }
 
 test "a buzz is judged by its chance, and by whether it won" {
   (turned, answer, expected) = each(
@@ -16,4 +18,15 @@ test "a buzz is judged by its chance, and by whether it won" {
   round.choose(none)
   for _ in turned..10 { round.turn_card() }
   expect verdict(round, 0) == expected and verdict(round, 1) == "Too slow."
+}
+
+// The suits are ♦ ♠ ♥ ♦ ♣ ♣ ♦ ♠ ♦ ♣, so red leads by three to one, and then it's a tie.
+test "a likely answer that loses is unlucky" {
+  var rng = random.new(2)
+  var round = Round(Deal(question_about("more black"), Deck.shuffled(edit rng)))
+  for _ in 0..4 { round.turn_card() }
+  round.buzz(0)
+  round.choose(red)
+  for _ in 4..10 { round.turn_card() }
+  expect verdict(round, 0) == "Unlucky."
 }

@@ -1,5 +1,5 @@
-import test_tabs { css }
-import ../helpers { open_page, finish_game }
+import test_tabs { css, role, wait }
+import ../helpers { open_page, finish_game, settling_time }
 
 with test_tabs
 
@@ -59,3 +59,26 @@ test "a buzz with no answer is put down to judgment, and not to luck" {
   finish_game(tab, ["q"])
   expect tab.texts(css("td"))[12..] == ["Player 1", "0 of 1", "−100", "0"]
 }
+
+// The proofs don't rule out a panic, and only a page test runs the code that's shipped.
+test "the longest game plays to its end, and each score is the sum of the stakes that were shown" {
+  set_time_limit(240s)
+  tab = open_page()
+  for control in ["12", "Brisk", "Deal the cards"] { tab.click(control) }
+  var asked = Set<Text>(), total = 0
+  for number in 1..=12 {
+    wait(settling_time)
+    tab.press("1")
+    wait(25s)
+    asked.add(tab.texts(css("h2"))[0])
+    total += points_in(tab.texts(css(".stake"))[0])
+    expect points_in(tab.texts(css(".score"))[0]) == total
+    tab.click(if number < 12 { "Next question" } else { "Final scores" })
+  }
+
+  expect asked.size == 12 and tab.count(role(:tab)) == 12
+  row = tab.texts(css(".podium .name")).find("Player 1") else panic("not on the podium")
+  expect points_in(tab.texts(css(".podium .score"))[row]) == total
+}
+
+fn points_in(text: Str) -> Int { text.replace("−", "-").to_int() else panic("not a number") }

@@ -25,6 +25,16 @@ test "running counts take in only the cards that are face up" {
   expect side_progress(after_eight_cards("three in a row"), 0) is none
 }
 
+// This question suits only some used decks. The hand begins 7♥ A♦ 10♥ 10♦ 10♠ 7♠ 2♦ 6♦.
+test "the biggest suit so far takes in only the cards that are face up" {
+  var rng = random.new(5)
+  var deck = Deck.shuffled(edit rng)
+  deck.discard_hand()
+  var round = Round(Deal(question_about("biggest suit"), deck))
+  for _ in 0..7 { round.turn_card() }
+  expect progress(round) == "Biggest suit so far: 3"
+}
+
 test "the host says which question was skipped, and why" {
   var notes = Set<Text>()
   for seed in 0..40 { notes.add(host_note(Game([:rival(:owl); 4], 4, 1s, seed))) }
@@ -32,4 +42,10 @@ test "the host says which question was skipped, and why" {
   expect notes.has(
     "A fresh deck. I skipped “How many red kings will there be?” since “None” was already 65% likely."
   )
+}
+
+test "the host names the first skip, and counts the others" {
+  game = Game([:rival(:owl); 4], 4, 1s, 39)
+  expect game.skips.size == 2
+  expect host_note(game).ends_with("“Exactly 4” was already 51% likely. And 1 more like it.")
 }
