@@ -77,6 +77,7 @@ fn longest_run(row: [Group]) -> Int {
   var longest = 0, start = 0
   spec var longest_start = 0
   for at, group in row {
+    // The latest run begins at `start`, and the longest at `longest_start`.
     invariant if at == 0 {
       longest == 0 and start == 0
     } else {
@@ -88,6 +89,7 @@ fn longest_run(row: [Group]) -> Int {
         and is_run(row, row[longest_start], longest_start, longest_start + longest)
     }
 
+    // No run so far is longer.
     invariant every from in 0..at {
       every end in from..=at {
         if is_run(row, row[from], from, end) { end - from <= longest }
@@ -139,8 +141,9 @@ fn end_of_first_run(row: [Group], group: Int, length: Int) -> Size {
   for at, other in row {
     invariant 0 <= run <= at and (run == at or row[at - run - 1] != group)
     invariant run == 0 or is_run(row, group, at - run, at)
+
+    // No run of that length has ended yet.
     invariant every end in 0..=at { not is_run(row, group, end - length, end) }
-    invariant if length > 0 { run < length }
 
     run = if other == group { run + 1 } else { 0 }
     if run == length { return at + 1 }

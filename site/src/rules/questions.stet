@@ -98,8 +98,6 @@ pub proof fn counts_hide_the_order(question: Question, face_up: [Card], a: [Card
       answer,
     )
   }
-
-  permutation_map(a, b, card => question.group_of(card))
 }
 
 pub proof fn odds_hide_the_order(question: Question, face_up: [Card], a: [Card], b: [Card]) {

@@ -99,6 +99,5 @@ proof fn sum_by_group(
   if end > 0 {
     last = end - 1
     sum_by_group(rule, row, unseen, answer, worth, last)
-    prove unseen[..end] == unseen[..last] + [unseen[last]]
   }
 }

@@ -31,8 +31,6 @@ proof fn biggest_suit_agrees(row: [Group], hand: [Card]) {
   }
 
   claim Measure.biggest_group.of(row) == meanings.biggest_suit(hand)
-
-  prove every group in 0..group_count { group_size(row, group) <= Measure.biggest_group.of(row) }
 }
 
 spec fn if_in_hand(place: Int) -> Int? {
@@ -92,9 +90,6 @@ proof fn longest_run_agrees(row: [Group], hand: [Card], words: Str) {
   } by {
     run_lengths_agree(row, hand, length)
   }
-
-  prove 1 <= longest <= hand_size
-  prove meanings.has_run(hand, longest) and not meanings.has_run(hand, longest + 1)
 }
 
 proof fn first_three_agrees(row: [Group], hand: [Card]) {

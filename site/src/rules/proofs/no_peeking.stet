@@ -26,9 +26,5 @@ proof fn odds_go_on_agreeing(a: Play, b: Play) {
   }
 
   if look_alike(a, b) { odds_agree(first, second, a.round.turned) }
-  if is_next_alike {
-    prove first.cards[next - 1..] == [first.cards[next - 1]] + first.cards[next..]
-    prove second.cards[next - 1..] == [first.cards[next - 1]] + second.cards[next..]
-    odds_agree(first, second, next)
-  }
+  if is_next_alike { odds_agree(first, second, next) }
 }

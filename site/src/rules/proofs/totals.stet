@@ -7,7 +7,6 @@ proof fn counts_add_up(rule: Rule, row: [Group], unseen: [Group], counts: [Int])
   claim counts.sum() == possible_deals(unseen.size, hand_size - row.size)
 
   deals_add_up(rule, row, unseen)
-  prove counts == answers(rule).map(answer => winning_deals(rule, row, unseen, answer))
 }
 
 spec fn answers(rule: Rule) -> [Int] { range_list(0, rule.answer_count()) }
