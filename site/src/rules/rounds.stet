@@ -46,7 +46,15 @@ fn answer_of(buzz: Buzz?) -> Int? { (try buzz).answer }
 pub fn Round.new(take deal: Deal) -> Round { Round { deal } }
 
 pub fn Round.is_over(self) -> Bool { @turned == hand_size }
-pub fn Round.face_up(self) -> [Card] { @deal.cards[..@turned] }
+
+pub fn Round.face_up(self) -> [Card] {
+  // Just the cards that have been turned are on show, and every other counts as unseen.
+  claim result.size == @turned and result + @unseen() == @deal.cards
+  claim if @is_over() { result == @deal.hand() }
+
+  @deal.cards[..@turned]
+}
+
 pub fn Round.unseen(self) -> [Card] { @deal.cards[@turned..] }
 pub fn Round.odds(self) -> read Odds { @deal.odds[@turned] }
 
