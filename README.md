@@ -11,8 +11,9 @@ It's a web page written in Stet. Stet's pages are experimental, and this one has
 
 ## How to play
 
-Take your seats and deal. Buzz with **Q**, **Z**, **M** or **P**, and then press your answer's number within six seconds. You can also click or tap, and someone who plays alone can pick an answer without buzzing first. **Esc** pauses.
+Take your seats and deal. Buzz with **Q**, **Z**, **M** or **P**, and then press your answer's number within six seconds. You can also click or tap, and someone who plays alone can pick an answer without buzzing first. **Esc** pauses, and so does leaving the window during a question.
 
+- A game has 4, 8 or 12 questions. A card turns every five seconds at the Gentle pace, three at Steady and two at Brisk, or sooner once no person has anything left to win.
 - The prize starts at 100, and each card takes 10 off it.
 - You have one buzz for each question. A right answer wins the prize that was showing when you buzzed. A wrong answer, or none, loses as much.
 - Only one player can have each answer, so whoever waits may find it taken.
@@ -23,29 +24,52 @@ In a replay, point at the graph or move the slider to see the counts at any card
 
 ## The rules that it keeps
 
-**Chances come from exact counts of the cards still unseen.** It's proved that each answer's count, at every card, is what you'd get by dealing the unseen cards in every possible order. From a fresh deck that's 57,407,703,889,536,000 deals, so the page takes shortcuts, and the proof is that they change nothing. That the counts add up to all the deals, and how they're rounded to percentages, are only tested.
+**Chances come from exact counts of the cards still unseen.** These are proved:
 
-**Every question has exactly one right answer, with a tie offered where it's needed.** It's proved that for any ten cards, exactly one of a question's answers is true, and that it's the one that scores.
+- Each answer's count, at every card, is what you'd get by dealing the unseen cards in every possible order. From a fresh deck that's 57,407,703,889,536,000 deals, so the page takes shortcuts, and the proof is that they change nothing.
+- The counts add up to all of the possible deals, and none is negative. After the last card, the one deal that's left is the right answer's.
+- A chance is written as the nearest whole percentage, except that only the impossible is "0%" and only the certain is "100%". The others at each end are "<1%" and ">99%".
 
-Both of those proofs take for granted what a question measures. Which cards are "face cards", how long "the longest run" is and the words on each answer are only tested, against hands worked out by hand.
+**Every question has exactly one right answer, with a tie offered where it's needed.** It's proved that for each of the 17 questions and any ten cards, the words of exactly one answer are true, and that it's the one that scores. What the words mean is written out in rules/meanings.stet, apart from the code that judges them. The proof takes that file on trust, so a new question needs an entry there, and a careful reading.
 
-**The host skips a question whose favorite starts out too likely.** Here that means above 50%, the point at which a blind buzz would pay. It's proved that such a question can't be dealt, and that no other is refused. That the host always finds one to ask, and repeats no question in a game and no card between shuffles, is only tested.
+**The host skips a question whose favorite starts out too likely.** Here that means above 50%, the point at which a blind buzz would pay. It's proved that such a question can't be dealt, and that no other is refused. What the host says about its skips is only tested.
+
+**The host always has a question to ask.** The build counts the questions that suit a fresh deck, which is 15 today. It's proved that the lobby offers no longer game, and that the host can't run out in a game of up to that length. That proof takes the build's count on trust, though the function that counts is proved, and a test checks the number. A game's length is also checked at run time, as it starts.
+
+**A game keeps track of its cards, questions and scores.** These are proved for every game:
+
+- No question is asked twice, and the game ends only after the chosen number have been played to their last cards.
+- Each hand comes from all 52 cards, or from just those that the hand before it left. So no card comes back before a shuffle.
+- A deck lasts for four questions, or fewer if no waiting question suits it.
+- A score is the sum of its questions' points, and a question that's over never changes.
+- The final standings have each seat once, with its score, from highest to lowest. The winners are those whom nobody has beaten.
+
+That a shuffle mixes the cards is only tested. So is how much of a score is judgment, though it's proved that judgment and luck add up to it.
 
 **Buzzing early is a risk, and waiting lets someone else take the answer.** These are proved:
 
-- The prize falls with every card.
+- The prize starts at 100, and falls by 10 with every card.
+- A person's first buzz gets the turn if nobody is choosing, a card is hidden and an answer is free. They can then have any free answer.
 - Whoever buzzes first keeps the turn, and no card turns while they choose.
 - Nobody buzzes twice, buzzes after the last card, changes an answer or shares one.
 - The seat with the right answer gains the prize at its buzz, and any other buzz loses its own.
+- A rival buzzes for, and takes, only a free answer whose chance is above its nerve. No card turns while a rival with a buzz left has such an answer.
 
-Everything else is only tested: that a fair buzz is accepted, the clocks, when rivals buzz, the totals, the keys and all that the page draws. The tests check that sounds play without an error, and not how they sound. The proofs are about calls that return, so they don't rule out a panic.
+The four nerves, and how long each card, choice and rival's reaction lasts, are only tested, on both sides of each limit.
+
+**Nothing gives away a hidden card.** Take two tables that differ only in where the unseen cards lie. It's proved that until different cards turn up, they have the same odds, their rivals buzz at the same moments for the same answers, their cards turn at the same pace, and they accept the same buzzes and answers.
+
+That the page gives nothing away is only tested, on twin games that share their first four cards and have different answers. Their screens are compared every half second for 15 questions, and their elements, classes and styles once for two. The fifth card to the ninth, a used deck and the sounds have no such comparison.
+
+**Where the proofs stop.** They cover site/src/rules and nothing else. The keys, answering alone without a buzz, pausing, the clock, what's remembered and all that the page draws are only tested. The tests check that sounds play without an error, and not how they sound. Apart from the host's running out, the proofs are about calls that return, so they don't rule out a panic, such as an overflow. A test plays the longest game on the page to look for one.
 
 ## The code
 
 | In site/src | What it has |
 |-|-|
 | rules/ | The game, with no vars or views. Start with questions.stet, counting.stet and rounds.stet |
-| session.stet, preferences.stet | The game in progress, and what's remembered |
+| rules/meanings.stet, rules/proofs/ | What each question's words mean, and the lemmas. These never run |
+| session.stet, seeds.stet, preferences.stet | The game in progress, where its shuffles come from, and what's remembered |
 | keys.stet, sound.stet | The keyboard and the sounds |
 | views/ | The screens, with each one's styles beside it |
 
