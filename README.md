@@ -34,7 +34,7 @@ In a replay, point at the graph or move the slider to see the counts at any card
 
 **The host skips a question whose favorite starts out too likely.** Here that means above 50%, the point at which a blind buzz would pay. It's proved that such a question can't be dealt, and that no other is refused. What the host says about its skips is only tested.
 
-**The host always has a question to ask.** The build counts the questions that suit a fresh deck, which is 15 today. It's proved that the lobby offers no longer game, and that the host can't run out in a game of up to that length. That proof takes the build's count on trust, though the function that counts is proved, and a test checks the number. A game's length is also checked at run time, as it starts.
+**The host always has a question to ask.** The build counts the questions that suit a fresh deck, which is 15 today. It's proved that the lobby offers no longer game, and that the host can't run out in a game of up to that length. That proof takes the build's count on trust, though the function that counts is proved, and a test checks the number. The type of a game's length has the same limit, which is checked at run time wherever it isn't proved.
 
 **A game keeps track of its cards, questions and scores.** These are proved for every game:
 
