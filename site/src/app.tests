@@ -82,6 +82,14 @@ test "someone who leans on Shift doesn't silence the keys" {
   expect tab.is_visible("Player 1, pick your answer!")
 }
 
+test "someone who leans on Shift doesn't keep a player from answering" {
+  tab = start_game()
+  tab.press("q")
+  tab.key_down("shift")
+  tab.press("!")
+  expect tab.texts(css(".doing"))[0] == "By card 5"
+}
+
 test "the chart of unseen cards loses just those that are face up" {
   tab = start_game()
   wait(9s)
