@@ -17,9 +17,8 @@ fn hear_key(event: KeyEvent) {
   // A key that's held down would otherwise buzz the moment that it could.
   if event.repeat { return }
 
-  // With four hands on the keyboard, one that leans on Shift mustn't silence the others.
-  unshifted = KeyEvent { ..event, shift: false }
-  if @listener.press(unshifted, keys.commands(game)) is some(move) { session.make_move(move) }
+  move = @listener.press(keys.as_meant(event), keys.commands(game)) else return
+  session.make_move(move)
 }
 
 view Page() {

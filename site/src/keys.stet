@@ -31,3 +31,6 @@ pub fn commands(game: Game) -> List<Command<Move>> {
 
   buzzers + choices + [Command { id: Move.pause, label: "Pause or resume", keys: "escape" }]
 }
+
+// With four hands on the keyboard, one that leans on Shift mustn't silence the others.
+pub fn as_meant(press: KeyEvent) -> KeyEvent { KeyEvent { ..press, shift: false } }
