@@ -32,5 +32,10 @@ pub fn commands(game: Game) -> List<Command<Move>> {
   buzzers + choices + [Command { id: Move.pause, label: "Pause or resume", keys: "escape" }]
 }
 
-// With four hands on the keyboard, one that leans on Shift mustn't silence the others.
-pub fn as_meant(press: KeyEvent) -> KeyEvent { KeyEvent { ..press, shift: false } }
+// Neither a hand that leans on Shift nor another language's layout should silence a key. So one
+// that types no Latin letter or digit, such as "!" or "я", goes by its place on the keyboard.
+pub fn as_meant(press: KeyEvent) -> KeyEvent {
+  is_plain = press.key.size == 1 and press.key[0] is 'a'..='z' | 'A'..='Z' | '0'..='9'
+  by_place = press.code.strip_prefix("Key") else press.code.strip_prefix("Digit") else press.key
+  KeyEvent { ..press, key: if is_plain { press.key } else { by_place }, shift: false }
+}
