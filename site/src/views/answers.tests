@@ -20,3 +20,39 @@ test "an answer can be tapped while a finger is still on the buzzer" {
   tab.finger_up(finger: 2)
   expect tab.texts(css(".doing"))[0] == "By card 5"
 }
+
+test "a tap takes its answer, wherever and whenever another finger lands" {
+  set_time_limit(120s)
+  elsewhere = each(css(".seats li:nth-child(2)"), css(".stage h2"))
+  tab = start_with_two_people()
+  tab.tap("Buzz for Player 1")
+  for step in each("rest press", "press rest", "rest press leave").words() {
+    match step {
+      "press" => tab.finger_down(css(first_answer), 40.0, 40.0)
+      "rest" => tab.finger_down(elsewhere, 20.0, 20.0, finger: 2)
+      else => tab.finger_up(finger: 2)
+    }
+  }
+
+  expect tab.texts(css(".doing"))[0] == "Choosing…"
+  tab.finger_up()
+  expect tab.texts(css(".doing"))[..2] == ["By card 5", "Watching"]
+}
+
+test "a finger that slides off, is interrupted or was there before the buzz picks nothing" {
+  set_time_limit(120s)
+  tab = start_with_two_people()
+  steps = each("buzz press slide lift", "buzz press cancel", "rest press buzz lift")
+  for step in steps.words() {
+    match step {
+      "buzz" => tab.press("q")
+      "rest" => tab.finger_down(css(".stage h2"), 20.0, 20.0, finger: 2)
+      "press" => tab.finger_down(css(".answers"), 40.0, 40.0)
+      "slide" => tab.finger_move(css(first_answer), 40.0, -100.0)
+      "cancel" => tab.cancel_touch()
+      else => tab.finger_up()
+    }
+  }
+
+  expect tab.texts(css(".doing"))[0] == "Choosing…"
+}
