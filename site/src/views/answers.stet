@@ -3,6 +3,7 @@ import ../keys { answer_key }
 import ../preferences
 import ../rules/games { Game }
 import ../rules/questions { Question }
+import ../rules/rounds { Seat }
 import ../session
 import ./card_art { SuitMark }
 import ./portraits { Portrait }
@@ -38,6 +39,15 @@ view Answer(game: Game, answer: Int) {
   live question = @round.deal.question
   live is_right = @round.is_over() and @round.deal.right_answer() == answer
 
+  // A browser sends no click while another finger is on the screen, as it often is at a shared one.
+  // So this has the finger that pressed the answer, and who could choose at that moment.
+  var touch: (Int, Seat?)? = none
+
+  fn lift(finger: PointerEvent) {
+    is_inside = 0.0 <= finger.x <= finger.width and 0.0 <= finger.y <= finger.height
+    if is_inside and @touch == (finger.id, game.chooser()) { session.make_move(:choose(answer)) }
+  }
+
   <button
     class="answer"
     class.taken={not @round.is_open(answer)}
@@ -46,6 +56,8 @@ view Answer(game: Game, answer: Int) {
     style.--tone={answer_color(@question, answer)}
     disabled={game.chooser() is none or not @round.is_open(answer)}
     on.click={session.make_move(:choose(answer))}
+    on.pointerdown={if event.touch { @touch = (event.id, game.chooser()) }}
+    on.pointerup={lift(event)}
   >
     if @round.holder(answer) is some(seat) {
       <span class="holder">
