@@ -25,6 +25,15 @@ test "a pause stops the cards and the keys, and play goes on from the same momen
   expect face_up(tab) == ["8 of clubs"]
 }
 
+test "holding Esc down leaves the game paused" {
+  tab = start_game()
+  tab.key_down("escape")
+  tab.key_repeat("escape")
+  tab.key_up("escape")
+  wait(1m)
+  expect tab.is_visible("Resume") and tab.count(css(".hand .card-face")) == 0
+}
+
 // Tabbing past the last control takes the focus out of the window, which stays in view.
 test "a window that loses the focus pauses the game" {
   set_time_limit(120s)
