@@ -34,6 +34,20 @@ test "holding Esc down leaves the game paused" {
   expect tab.is_visible("Resume") and tab.count(css(".hand .card-face")) == 0
 }
 
+test "a key that's held down does no more than a single press" {
+  tab = start_game()
+  wait(each(0s, 30s))
+  if each(false, true) { tab.focus("Pause") }
+  if each(false, true) { tab.press("escape") }
+  held = each("enter", "escape", "q", "1")
+  tab.key_down(held)
+  shown = tab.screen()
+  for _ in 0..3 {
+    tab.key_repeat(held)
+    expect tab.screen() == shown
+  }
+}
+
 // Tabbing past the last control takes the focus out of the window, which stays in view.
 test "a window that loses the focus pauses the game" {
   set_time_limit(120s)
