@@ -27,8 +27,14 @@ pub view TopBar(game: Game) {
   if session.is_paused { <Paused game={game}/> }
 }
 
+// The Esc that opened this may still be down, and its repeats mustn't close it.
 view Paused(game: Game) {
-  <dialog.AlertDialog class="paused" aria-label="Paused" on.close={session.resume()}>
+  <dialog.AlertDialog
+    class="paused"
+    aria-label="Paused"
+    on.close={session.resume()}
+    on.keydown={if event.repeat and event.key == "Escape" { event.prevent_default() }}
+  >
     <h2>"Paused"</h2>
     <shortcuts.Sheet commands={keys.commands(game)}/>
     <footer>
