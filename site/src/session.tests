@@ -89,6 +89,13 @@ test "a pause in the middle of choosing keeps the turn, and the time that was le
   expect tab.texts(css(".doing"))[0] == "Cards 8 to 10"
 }
 
+test "someone who was choosing can answer as soon as the pause ends" {
+  tab = start_game()
+  for key in ["q", "escape", "escape", "3"] { tab.press(key) }
+  wait(7s)
+  expect tab.texts(css(".doing"))[0] == "Cards 8 to 10"
+}
+
 test "quitting leaves nothing behind for the next game" {
   tab = start_game()
   tab.press("q")
