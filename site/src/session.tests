@@ -96,6 +96,30 @@ test "someone who was choosing can answer as soon as the pause ends" {
   expect tab.texts(css(".doing"))[0] == "Cards 8 to 10"
 }
 
+test "however play resumes, a key works whenever the page asks for an answer" {
+  tab = start_game()
+  for key in ["q", "escape", each("escape", "enter")] { tab.press(key) }
+  wait(each(50ms, settling_time - 50ms, settling_time, settling_time + 5900ms))
+  expect tab.is_visible("Player 1, pick your answer!")
+  tab.press("2")
+  expect tab.texts(css(".doing"))[0] == "Cards 6 to 7"
+}
+
+test "whoever ends a pause gets no head start on the buzzers" {
+  tab = start_game()
+  for key in ["escape", "escape", each("q", "1")] { tab.press(key) }
+  expect tab.texts(css(".doing"))[0] == "Watching"
+}
+
+test "the second half of a double click on Resume doesn't pick an answer" {
+  tab = start_game()
+  for key in ["q", "escape"] { tab.press(key) }
+  tab.click("Resume")
+  wait(200ms)
+  tab.click(css(".answer-name", text: "It won't"))
+  expect tab.texts(css(".doing"))[0] == "Choosing…"
+}
+
 test "quitting leaves nothing behind for the next game" {
   tab = start_game()
   tab.press("q")
