@@ -18,7 +18,7 @@ fn hear_key(event: KeyEvent) {
   if event.repeat { return }
 
   move = @listener.press(keys.as_meant(event), keys.commands(game)) else return
-  session.make_move(move)
+  session.make_move(move, is_by_key: true)
 }
 
 view Page() {

@@ -12,6 +12,9 @@ pub var is_paused = false
 live is_question_open = @game is some(game) and not game.play.is_finished()
 live is_running = @is_question_open and not @is_paused and not settle.running
 
+live is_answer_due =
+  not @is_paused and @game is some(game) and game.play.round.answering is not none
+
 task keep_time {
   run while @is_running
 
@@ -44,9 +47,11 @@ pub fn start() {
   settle()
 }
 
-pub fn make_move(move: Move) {
+pub fn make_move(move: Move, is_by_key: Bool = false) {
   if move is :pause { pause() }
-  if not @is_running { return }
+
+  // A key can't be half of a double click, so whoever has the turn needn't wait to answer by one.
+  if not (@is_running or (is_by_key and @is_answer_due)) { return }
   if edit @game is some(game) {
     if move is :buzz(seat) { game.buzz(seat) }
     if move is :choose(answer) { game.choose(answer) }

@@ -81,6 +81,7 @@ test "a pause in the middle of choosing keeps the turn, and the time that was le
   tab.press("q")
   wait(4100ms)
   tab.press("escape")
+  tab.press("1")
   wait(1m)
   tab.press("escape")
   wait(settling_time)
