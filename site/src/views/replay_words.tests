@@ -1,6 +1,7 @@
 import random
 import ../rules/cards { Deck }
 import ../rules/helpers { black, color_round, question_about, red, tie }
+import ../rules/host { Host }
 
 test "a buzz is judged by its chance, and by whether it won" {
   (turned, answer, expected) = each(
@@ -29,4 +30,16 @@ test "a likely answer that loses is unlucky" {
   round.choose(red)
   for _ in 4..10 { round.turn_card() }
   expect verdict(round, 0) == "Unlucky."
+}
+
+// After seven cards, hearts is the most common suit in just half of the deals. It goes on to lose.
+test "a buzz at exactly even odds isn't called a bad one" {
+  hearts = 1
+  var round = Round(Host(37).pick().deal)
+  for _ in 0..7 { round.turn_card() }
+  expect round.odds().deals[hearts] * 2 == round.odds().total()
+  round.buzz(0)
+  round.choose(hearts)
+  for _ in 7..10 { round.turn_card() }
+  expect verdict(round, 0) == "A coin toss."
 }
