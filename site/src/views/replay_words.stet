@@ -24,6 +24,11 @@ pub fn deals_summary(deal: Deal, moment: Turned) -> Text {
 
 // Judges a buzz by its odds as well as by how it turned out.
 pub fn verdict(round: Round, seat: Seat) -> Str {
+  claim if round.chance_taken(seat) is some(taken) and 0 < taken.deals < taken.out_of {
+    (result is "Well judged." | "Unlucky.") == (2 * taken.deals > taken.out_of)
+      and (result is "Lucky!" | "Against the odds.") == (2 * taken.deals < taken.out_of)
+  }
+
   chance = round.chance_taken(seat) else return "Too slow."
   if chance.is_certain() { return "A sure thing." }
   if chance.is_impossible() { return "No hope." }
