@@ -5,6 +5,7 @@ pub data Chance { deals: Int, out_of: Int }
 
 pub fn Chance.is_above(self, percent: Int) -> Bool { @deals * 100 > @out_of * percent }
 pub fn Chance.is_impossible(self) -> Bool { @deals == 0 }
+pub fn Chance.is_even(self) -> Bool { @deals * 2 == @out_of }
 pub fn Chance.is_certain(self) -> Bool { @deals == @out_of }
 pub fn Chance.fraction(self) -> F64 { F64(@deals) / F64(@out_of) }
 

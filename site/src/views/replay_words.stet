@@ -32,6 +32,7 @@ pub fn verdict(round: Round, seat: Seat) -> Str {
   chance = round.chance_taken(seat) else return "Too slow."
   if chance.is_certain() { return "A sure thing." }
   if chance.is_impossible() { return "No hope." }
+  if chance.is_even() { return "A coin toss." }
   gamble_verdict(chance.is_above(50), round.points(seat) > 0)
 }
 
