@@ -121,6 +121,14 @@ test "the second half of a double click on Resume doesn't pick an answer" {
   expect tab.texts(css(".doing"))[0] == "Choosing…"
 }
 
+test "a reload asks before it ends a game" {
+  tab = start_game()
+  tab.press("1")
+  wait(30s)
+  tab.reload()
+  expect tab.browser_messages() == ["Leave site?"]
+}
+
 test "quitting leaves nothing behind for the next game" {
   tab = start_game()
   tab.press("q")
