@@ -20,7 +20,7 @@ Take your seats and deal. Buzz with **Q**, **Z**, **M** or **P**, and then press
 - Used cards stay out for up to four questions, so it pays to watch the chart of unseen cards.
 - Rivals know the exact odds, but never the hidden cards. Each buzzes when an answer's chance passes its nerve: Hare 45%, Fox 55%, Owl 65% and Tortoise 80%.
 
-In a replay, point at the graph or move the slider to see the counts at any card. The final scores are split into judgment and luck. The browser remembers the seats and options, but a reload ends the game.
+In a replay, point at the graph or move the slider to see the counts at any card. The final scores are split into judgment and luck. The browser remembers the seats and options, but not the game, so it asks before you reload or leave in the middle of one.
 
 ## The rules that it keeps
 

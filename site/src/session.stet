@@ -1,4 +1,5 @@
 // The game that's being played, and the clock that drives it.
+import router
 import ./keys { Move }
 import ./preferences
 import ./rules/games { Game }
@@ -30,6 +31,13 @@ task pause_when_away {
     await Window.wait_for(["blur", "visibilitychange"])
     if @is_question_open { pause() }
   }
+}
+
+// A game isn't saved, so one slip onto F5 would end it for everyone.
+task ask_before_leaving {
+  run while @game is some(game) and not game.is_over
+
+  await router.ask_before_leaving("Leave, and end this game?")
 }
 
 // Holds the game for a moment as the table appears. Otherwise the second half of a double click

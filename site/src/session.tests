@@ -1,5 +1,5 @@
 import test_tabs { css, role, wait }
-import ./helpers { open_page, deal, face_up, settling_time, start_game }
+import ./helpers { open_page, deal, face_up, finish_game, settling_time, start_game }
 
 with test_tabs
 
@@ -127,6 +127,15 @@ test "a reload asks before it ends a game" {
   wait(30s)
   tab.reload()
   expect tab.browser_messages() == ["Leave site?"]
+}
+
+test "a reload asks nothing once a game has been quit or finished" {
+  set_time_limit(120s)
+  tab = start_game()
+  for control in ["Pause", "Quit this game"] { tab.click(control) }
+  if each(false, true) { finish_game(tab, []) }
+  tab.reload()
+  expect tab.browser_messages() == []
 }
 
 test "quitting leaves nothing behind for the next game" {
