@@ -82,3 +82,13 @@ test "the longest game plays to its end, and each score is the sum of the stakes
 }
 
 fn points_in(text: Str) -> Int { text.replace("−", "-").to_int() else panic("not a number") }
+
+test "the widest name doesn't push the results off a phone's screen" {
+  set_time_limit(240s)
+  tab = open_page()
+  tab.resize(390, 740)
+  tab.type("Name for seat 1", "W".repeat(14))
+  finish_game(tab, ["1", "4", "1", "1"])
+  expect tab.texts(css(".winner .name")) == ["W".repeat(14)]
+  expect not tab.overflows_horizontally(css("html"))
+}
