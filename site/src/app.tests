@@ -1,5 +1,5 @@
-import test_tabs { css, role, wait }
-import ./helpers { deal, face_up, open_page, start_game }
+import test_tabs { BrowserTab, css, role, wait }
+import ./helpers { deal, face_up, open_page, settling_time, start_game }
 
 with test_tabs
 
@@ -109,6 +109,38 @@ test "the whole table is in view on a phone, a tablet and a small laptop" {
   expect tab.bounding_box(css(".page")).height <= F64(height)
   expect not tab.overflows_horizontally(css("html"))
   expect tab.texts(css(".place")).join(" ") == "1 2 3 4 5 6 7 8 9 10"
+}
+
+// The widths of window at which this element has to be scrolled sideways.
+fn too_narrow(tab: BrowserTab, selector: Str = "html") -> List<Int> {
+  var widths = List<Int>()
+  for width in [320, 390, 820, 1280] {
+    tab.resize(width, 800)
+    if tab.overflows_horizontally(css(selector)) { widths.push(width) }
+  }
+
+  widths
+}
+
+test "every screen has room for the widest name" {
+  set_time_limit(240s)
+  tab = open_page()
+  tab.type("Name for seat 1", "W".repeat(14))
+  expect too_narrow(tab) == []
+  for control in ["4", "Brisk", "Deal the cards", "Pause"] { tab.click(control) }
+  expect too_narrow(tab, selector: "dialog") == []
+  tab.click("Resume")
+  for at, answer in ["1", "4", "1", "1"] {
+    wait(settling_time)
+    tab.press("q")
+    expect too_narrow(tab) == []
+    tab.press(answer)
+    wait(25s)
+    expect too_narrow(tab) == []
+    tab.click(if at < 3 { "Next question" } else { "Final scores" })
+  }
+
+  expect too_narrow(tab) == [] and too_narrow(tab, selector: ":has(> table)") == []
 }
 
 // The second question asks which face card is most common, and its hand begins 9♥ K♠ 9♣.
