@@ -11,6 +11,9 @@
 h2 { outline: none; color: var(--gold); font-size: clamp(1.7rem, 4vw, 2.8rem); line-height: 1.1 }
 .summary p { color: var(--faint); font-size: 0.85rem }
 
+/* A name may be one long word. */
+h2, .summary b { overflow-wrap: anywhere; white-space: normal }
+
 .podium {
   display: grid;
   grid-template-columns: repeat(4, minmax(0, 1fr));
@@ -70,4 +73,8 @@ h2 { outline: none; color: var(--gold); font-size: clamp(1.7rem, 4vw, 2.8rem); l
 
 @media (max-width: 700px) {
   .results { grid-template-columns: minmax(0, 1fr) }
+}
+
+@media (max-width: 400px) {
+  .summary :global(:is(th, td)) { padding-inline: 0 }
 }
