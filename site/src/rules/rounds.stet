@@ -68,6 +68,8 @@ pub fn Round.holder(self, answer: Int) -> Seat? {
 }
 
 pub fn Round.is_open(self, answer: Int) -> Bool {
+  claim result == (0 <= answer < @deal.question.rule.answer_count() and is_free(@buzzes, answer))
+
   0 <= answer < @deal.answer_count() and @holder(answer) is none
 }
 
