@@ -5,7 +5,7 @@ import ./host { Host, Pick, is_longest_game_counted, longest_game, sure_count }
 import ./play { Play }
 import ./players { Players }
 import ./questions { all_questions }
-import ./rounds { Round, Seat, all_seats }
+import ./rounds { Buzz, Round, Seat, all_seats }
 
 const time_to_read_question = 2500ms
 const time_to_read_skips = 2500ms
@@ -25,6 +25,11 @@ pub type Game {
   host: Host,
   card_time: Duration,
 }
+  // Every question has the players and the pace that the game began with, and its length is fixed.
+  claim @play.players == @players and @play.card_time == @card_time
+  claim every pub method {
+    (@players, @question_count, @card_time) == old (@players, @question_count, @card_time)
+  }
   // Each question is from the list, and none is asked twice.
   claim every round in @earlier + [@play.round] { all_questions.has(round.deal.question) }
   claim (@earlier + [@play.round]).all_distinct(round => round.deal.question.text)
@@ -51,6 +56,10 @@ pub type Game {
       if round.is_over() { (@earlier + [@play.round]).get(at) == round }
     }
   }
+
+spec fn is_untouched(round: Round) -> Bool {
+  round.turned == 0 and round.answering is none and every buzz in round.buzzes { buzz is none }
+}
 
 spec fn follows_shuffle(round: Round) -> Bool { is_permutation(round.deal.cards, all_cards) }
 
@@ -81,6 +90,9 @@ pub fn Game.new(
   seed: Int,
 ) -> Game {
   claim if is_longest_game_counted() { host.run_out_of_questions never called }
+  claim (result.players, result.question_count, result.card_time)
+    == (players, question_count, card_time)
+  claim result.earlier.is_empty() and is_untouched(result.play.round)
 
   var host = Host(seed)
   pick = host.pick()
@@ -110,16 +122,43 @@ pub fn Game.rounds(self) -> List<Round> {
 }
 
 pub fn Game.advance(edit self, time: Duration) { @play.advance(time) }
-pub fn Game.buzz(edit self, seat: Seat) { @play.buzz(seat) }
+
+pub fn Game.buzz(edit self, seat: Seat) {
+  claim if @players[seat] is :person(_) and old @play.round.can_buzz(seat) {
+    @play.round.answering == seat
+  } else {
+    identical(self, old self)
+  }
+
+  @play.buzz(seat)
+}
 
 // Someone who plays alone needn't buzz first, since there's no doubt whose choice it is.
 pub fn Game.choose(edit self, answer: Int) {
+  // An open answer goes to the person who may choose, and nobody else's buzz is touched.
+  claim every seat: Seat {
+    @play.round.buzzes[seat]
+      == if (old self).may_choose(seat) and old @play.round.is_open(answer) {
+        some(Buzz { turned: old @play.round.turned, answer })
+      } else {
+        (old @play.round.buzzes)[seat]
+      }
+  }
+
   if @only_person() is some(seat) and @play.round.is_open(answer) { @play.buzz(seat) }
   @play.choose(answer)
 }
 
+spec fn Game.may_choose(self, seat: Seat) -> Bool {
+  is_alone = every other: Seat { other == seat or @players[other] is :rival(_) }
+  @players[seat] is :person(_)
+    and (@play.round.answering == seat or (is_alone and @play.round.can_buzz(seat)))
+}
+
 // The person who would get an answer that's chosen now.
 pub fn Game.chooser(self) -> Seat? {
+  claim every other: Seat { (result == other) == @may_choose(other) }
+
   seat = @play.round.answering else (try @only_person())
   if @play.is_person(seat) and @play.round.is_in_play(seat) { seat } else { none }
 }
@@ -138,10 +177,7 @@ pub fn Game.go_on(edit self) {
 
   // The next question starts with nothing turned and nobody in, so no score changes.
   claim if is_finished and not is_last {
-    @earlier == old @earlier + [old @play.round]
-      and @play.round.turned == 0
-      and @play.round.answering is none
-      and every buzz in @play.round.buzzes { buzz is none }
+    @earlier == old @earlier + [old @play.round] and is_untouched(@play.round)
   }
 
   if not @play.is_finished() { return }

@@ -29,8 +29,8 @@ pub type Play {
   pub readonly round: Round,
   pub readonly card_timer: Timer,
   pub readonly choice_timer: Timer = Timer { length: time_to_choose },
-  players: Players,
-  card_time: Duration,
+  pub readonly players: Players,
+  pub readonly card_time: Duration,
 }
   // Cards turn one at a time and wait for whoever is choosing, and no buzz is taken back.
   claim every method {

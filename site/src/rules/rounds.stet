@@ -35,6 +35,9 @@ pub type Round {
   claim every buzz in @buzzes {
     if answer_of(buzz) is some(answer) { 0 <= answer < @deal.answer_count() }
   }
+  // Whoever has the turn has an answer left to choose.
+  claim @answering is none
+    or @buzzes.count(buzz => answer_of(buzz) is not none) < @deal.answer_count()
   // Nobody buzzes twice, or after the last card.
   claim if @answering is some(seat) { @buzzes[seat] is none and @turned < hand_size }
   claim every buzz in @buzzes {
