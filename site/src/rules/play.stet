@@ -107,6 +107,23 @@ pub fn Play.advance(edit self, time: Duration) {
     }
   }
 
+  // A turn lasts until its time is up, and no longer.
+  claim if old @round.answering is not none {
+    @choice_timer == Timer { ..old @choice_timer, elapsed: old @choice_timer.elapsed + time }
+      and (@round.answering is none) == (@choice_timer.elapsed >= @choice_timer.length)
+      and @card_timer == old @card_timer
+  }
+
+  // Unless someone buzzes, a hidden card turns just when its time is up.
+  claim if old @round.answering is none and @round.answering is none and not old @round.is_over() {
+    (@round.turned > old @round.turned)
+      == (old @card_timer.elapsed + time >= old @card_timer.length)
+  }
+
+  claim if old @round.answering is none and @round.turned == old @round.turned {
+    @card_timer == Timer { ..old @card_timer, elapsed: old @card_timer.elapsed + time }
+  }
+
   if @round.answering is some(seat) {
     @choice_timer.elapsed += time
     if @choice_timer.is_done() { @round.choose(@rival_choice(seat)) }
