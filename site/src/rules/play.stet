@@ -32,6 +32,10 @@ pub type Play {
   pub readonly players: Players,
   pub readonly card_time: Duration,
 }
+  // A rival that has buzzed still has its answer in mind.
+  claim if @round.answering is some(seat) and @players[seat] is :rival(_) {
+    @rival_choice(seat) is not none
+  }
   // Cards turn one at a time and wait for whoever is choosing, and no buzz is taken back.
   claim every method {
     identical(@round.deal, old @round.deal)
@@ -59,6 +63,8 @@ pub fn Play.new(
   card_time: Duration,
   reading_time: Duration,
 ) -> Play {
+  require round.answering is none
+
   Play { round, card_timer: Timer { length: card_time + reading_time }, players, card_time }
 }
 
@@ -107,6 +113,11 @@ pub fn Play.advance(edit self, time: Duration) {
     }
   }
 
+  // A rival never throws its buzz away by giving no answer.
+  claim if old @round.answering is some(seat) and @players[seat] is :rival(_) {
+    @round.answering == seat or @round.buzzes[seat]?.answer is not none
+  }
+
   // A turn lasts until its time is up, and no longer.
   claim if old @round.answering is not none {
     @choice_timer == Timer { ..old @choice_timer, elapsed: old @choice_timer.elapsed + time }
@@ -140,6 +151,8 @@ pub fn Play.advance(edit self, time: Duration) {
 }
 
 fn Play.start_choosing(edit self, seat: Seat, length: Duration) {
+  proved require @is_person(seat) or @rival_choice(seat) is not none
+
   if not @round.can_buzz(seat) { return }
   @round.buzz(seat)
   @choice_timer = Timer { length }
