@@ -25,6 +25,7 @@ pub fn standings(game: Game) -> List<Standing> {
     row.score == game.score(row.seat) and row.judgment + row.luck == row.score
   }
 
+  claim every row in result { row.name == game.players[row.seat].title() }
   claim every at in 1..result.size { result[at - 1].score >= result[at].score }
 
   // The winners are just those whom nobody has beaten.
@@ -37,6 +38,7 @@ pub fn standings(game: Game) -> List<Standing> {
 
 fn standing(game: Game, seat: Seat) -> Standing {
   claim result.seat == seat and result.score == game.score(seat)
+  claim result.name == game.players[seat].title()
   claim result.judgment + result.luck == result.score
   claim result.place == 1 + all_seats.count(other => game.score(other) > result.score)
   claim (result.place == 1) == every other in all_seats { game.score(other) <= result.score }
