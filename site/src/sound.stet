@@ -2,6 +2,7 @@
 import browser
 import icons { Icon }
 import ./preferences
+import ./rules/cards { hand_size }
 import ./rules/rounds { Round, Seat }
 import ./session
 
@@ -26,6 +27,12 @@ fn latest_cue(round: Round) -> Cue {
   } else {
     :card(round.turned)
   }
+}
+
+// Until the last card, the choice of sound depends only on the moves, and so gives no card away.
+pub proof fn sounds_hide_the_cards(a: Round, b: Round) {
+  require (a.turned, a.answering, a.buzzes) == (b.turned, b.answering, b.buzzes)
+  claim a.turned == hand_size or latest_cue(a) == latest_cue(b)
 }
 
 // The button that mutes the game. Sounds play for as long as this is on the page.
