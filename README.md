@@ -11,12 +11,13 @@ It's a web page written in Stet. Stet's pages are experimental, and this one has
 
 ## How to play
 
-Take your seats and deal. Buzz with **Q**, **Z**, **M** or **P**, and then press your answer's number within six seconds. You can also click or tap, and someone who plays alone can pick an answer without buzzing first. **Esc** pauses, and so does leaving the window during a question.
+Take your seats and deal. Buzz with **Q**, **Z**, **M** or **P**, and then press your answer's number within six seconds. You can also click or tap, and someone who plays alone can pick an answer without buzzing first. **Esc** pauses, and so does leaving the window during a question. A key that types no Latin letter or digit, under Shift or in another alphabet, goes by its place on a US keyboard.
 
 - A game has 4, 8 or 12 questions. A card turns every five seconds at the Gentle pace, three at Steady and two at Brisk, or sooner once no person has anything left to win.
 - The prize starts at 100, and each card takes 10 off it.
 - You have one buzz for each question. A right answer wins the prize that was showing when you buzzed. A wrong answer, or none, loses as much.
 - Only one player can have each answer, so whoever waits may find it taken.
+- As a question appears, and after a pause, the clock and the buzzers wait for half a second, so that a double click costs nothing. Someone who was choosing can answer by key at once.
 - Used cards stay out for up to four questions, so it pays to watch the chart of unseen cards.
 - Rivals know the exact odds, but never the hidden cards. Each buzzes when an answer's chance passes its nerve: Hare 45%, Fox 55%, Owl 65% and Tortoise 80%.
 
@@ -38,30 +39,31 @@ In a replay, point at the graph or move the slider to see the counts at any card
 
 **A game keeps track of its cards, questions and scores.** These are proved for every game:
 
+- Its players, pace and length stay as they were given.
 - No question is asked twice, and the game ends only after the chosen number have been played to their last cards.
 - Each hand comes from all 52 cards, or from just those that the hand before it left. So no card comes back before a shuffle.
 - A deck lasts for four questions, or fewer if no waiting question suits it.
 - A score is the sum of its questions' points, and a question that's over never changes.
-- The final standings have each seat once, with its score, from highest to lowest. The winners are those whom nobody has beaten.
+- The final standings have each seat once, with its name and score, from highest to lowest. The winners are those whom nobody has beaten.
 
 That a shuffle mixes the cards is only tested. So is how much of a score is judgment, though it's proved that judgment and luck add up to it.
 
 **Buzzing early is a risk, and waiting lets someone else take the answer.** These are proved:
 
 - The prize starts at 100, and falls by 10 with every card.
-- A person's first buzz gets the turn if nobody is choosing, a card is hidden and an answer is free. They can then have any free answer.
-- Whoever buzzes first keeps the turn, and no card turns while they choose.
+- A person's first buzz gets the turn if nobody is choosing, a card is hidden and an answer is free. They can then have any free answer, and someone who plays alone can have one without buzzing first.
+- Whoever buzzes first keeps the turn until they answer or their time is up, and no card turns meanwhile. Unless someone buzzes, a card turns just when its time is up.
 - Nobody buzzes twice, buzzes after the last card, changes an answer or shares one.
 - The seat with the right answer gains the prize at its buzz, and any other buzz loses its own.
-- A rival buzzes for, and takes, only a free answer whose chance is above its nerve. No card turns while a rival with a buzz left has such an answer.
+- A rival buzzes for, and takes, only a free answer whose chance is above its nerve. It never buzzes and then gives no answer. No card turns while a rival with a buzz left has such an answer.
 
 The four nerves, and how long each card, choice and rival's reaction lasts, are only tested, on both sides of each limit.
 
-**Nothing gives away a hidden card.** Take two tables that differ only in where the unseen cards lie. It's proved that until different cards turn up, they have the same odds, their rivals buzz at the same moments for the same answers, their cards turn at the same pace, and they accept the same buzzes and answers.
+**Nothing gives away a hidden card.** Take two tables that differ only in where the unseen cards lie. It's proved that until different cards turn up, they have the same odds, their rivals buzz at the same moments for the same answers, their cards turn at the same pace, and they accept the same buzzes and answers. The same sounds are chosen too.
 
-That the page gives nothing away is only tested, on twin games that share their first four cards and have different answers. Their screens are compared every half second for 15 questions, and their elements, classes and styles once for two. The fifth card to the ninth, a used deck and the sounds have no such comparison.
+That the page gives nothing away is only tested, on twin games that share their first four cards and have different answers. Their screens are compared every half second for 15 questions, and their elements, classes and styles once for two. The fifth card to the ninth and a used deck have no such comparison.
 
-**Where the proofs stop.** They cover site/src/rules and nothing else. The keys, answering alone without a buzz, pausing, the clock, what's remembered and all that the page draws are only tested. The tests check that sounds play without an error, and not how they sound. Apart from the host's running out, the proofs are about calls that return, so they don't rule out a panic, such as an overflow. A test plays the longest game on the page to look for one.
+**Where the proofs stop.** They cover site/src/rules, the choice of sound, and that a replay's verdict on a gamble is for the right side of even odds. The keys, touch, pausing, the clock that feeds the timers, passing the lobby's choices to a game, what's remembered and all that the page draws are only tested. The tests check that sounds play without an error, and not how they sound. Apart from the host's running out, the proofs are about calls that return, so they don't rule out a panic, such as an overflow. A test plays the longest game on the page to look for one.
 
 ## The code
 

@@ -13,5 +13,5 @@ em { color: var(--gold) }
 
 .paused { width: min(24rem, 92vw) }
 
-/* The table is covered, so that a pause gives nobody longer to study the cards. */
+/* The table is covered, so that nobody can study the cards during a pause. */
 .paused::backdrop { background: var(--night) }
