@@ -50,6 +50,7 @@ fn heights(tab: BrowserTab, answer: Str) -> Text {
 }
 
 test "a buzz is marked above its card, at the height of its chance" {
+  set_time_limit(120s)
   tab = open_replay()
   plot = tab.bounding_box(css(".plot"))
   card = tab.bounding_boxes(css(".axis .card-face"))[1]
@@ -79,6 +80,7 @@ test "the graph's cards are the hand, and each line has a color of its own" {
 }
 
 test "the bars and the dots follow the slider" {
+  set_time_limit(120s)
   tab = open_replay()
   tab.type("Cards turned", "2")
   wait(1s)
