@@ -9,6 +9,12 @@ It's a web page written in Stet. Stet's pages are experimental, and this one has
     stet test           # runs the tests, some of which need Chromium
     stet release        # writes the site to site/dist
 
+## Open questions
+
+- **Should each player have their own answer keys?** The numbers are shared, so someone who just loses a race to buzz, and presses a number anyway, picks the winner's answer for them.
+- **Should pausing be limited?** Each pause ends with half a second in which the table shows and the clock waits, so tapping Esc again and again buys time to think. The table could stay covered until the clock starts.
+- **Should a game be saved?** It's lost if a phone discards the tab, and "Quit this game" doesn't ask twice. The final scores and replays go with any reload.
+
 ## How to play
 
 Take your seats and deal. Buzz with **Q**, **Z**, **M** or **P**, and then press your answer's number within six seconds. You can also click or tap, and someone who plays alone can pick an answer without buzzing first. **Esc** pauses, and so does leaving the window during a question. A key that types no Latin letter or digit, under Shift or in another alphabet, goes by its place on a US keyboard.
