@@ -3,6 +3,8 @@
 // Tests always get the same random numbers. So the first question is "When will the second face
 // card turn up?", about 8♣ Q♠ K♥ 7♥ 4♠ 9♠ 2♦ 6♠ 7♦ J♣.
 import test_tabs { BrowserTab, css, open_tab, wait }
+import ./rules/players { resident }
+import ./rules/rounds { Seat }
 
 // The names of the cards that are face up.
 pub fn face_up(tab: BrowserTab) -> List<Text> {
@@ -26,6 +28,21 @@ pub fn start_game() -> BrowserTab {
   tab
 }
 
+// The lobby, with people in just these seats.
+pub fn seat_people(seats: [Seat]) -> BrowserTab {
+  tab = open_page()
+  if not seats.has(0) { tab.click("Let Tortoise play") }
+  for seat in seats {
+    if seat != 0 { tab.click("Take {resident(seat).title}'s seat") }
+  }
+
+  tab
+}
+
+pub fn press_keys(tab: BrowserTab, keys: Str) {
+  for key in keys.words() { tab.press(key) }
+}
+
 // The table takes no moves for this long after it appears.
 pub const settling_time = 500ms
 
@@ -42,10 +59,7 @@ pub fn finish_game(tab: BrowserTab, keys: [Str]) {
   for at in 0..4 {
     wait(settling_time)
     expect tab.is_visible("Question {at + 1} of 4")
-    if keys.get(at) is some(pressed) {
-      for key in pressed.words() { tab.press(key) }
-    }
-
+    if keys.get(at) is some(pressed) { press_keys(tab, pressed) }
     wait(32s)
     tab.click(if at < 3 { "Next question" } else { "Final scores" })
   }
