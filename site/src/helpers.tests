@@ -3,8 +3,10 @@
 // Tests always get the same random numbers. So the first question is "When will the second face
 // card turn up?", about 8♣ Q♠ K♥ 7♥ 4♠ 9♠ 2♦ 6♠ 7♦ J♣.
 import test_tabs { BrowserTab, css, open_tab, wait }
+import ./rules/host { Host }
 import ./rules/players { resident }
 import ./rules/rounds { Seat }
+import ./seeds { Seeds }
 
 // The names of the cards that are face up.
 pub fn face_up(tab: BrowserTab) -> List<Text> {
@@ -49,6 +51,24 @@ pub const settling_time = 500ms
 pub fn deal(tab: BrowserTab) {
   tab.click("Deal the cards")
   wait(settling_time)
+}
+
+pub data NoSeeds {}
+
+pub NoSeeds is Seeds {
+  fn next(self) -> Int { panic("the test didn't choose a seed") }
+}
+
+pub fn deal_with(tab: BrowserTab, seed: Int) {
+  Seeds.next.answer_next(seed)
+  deal(tab)
+}
+
+// A seed whose first question has these words.
+pub fn seed_for(words: Str) -> Int {
+  var seed = 0
+  while not Host(seed).waiting[0].text.contains(words) { seed += 1 }
+  seed
 }
 
 // Plays four questions, and presses these keys as the first ones are asked.

@@ -1,5 +1,12 @@
 import test_tabs { css, wait }
-import ./helpers { deal, press_keys, seat_people }
+import ./helpers { NoSeeds, deal, deal_with, press_keys, seat_people, seed_for }
+import ./seeds { Seeds }
+
+// Each seat's buzzer, and then its keys for the five answers.
+const rows = ["q12345", "zxcvbn", "mghjkl", "p67890"]
+
+const suit_question = "Which suit will be most common?"
+const suit_answers = ["Spades", "Hearts", "Diamonds", "Clubs", "A tie"]
 
 fn heard(code: Str, key: Str, shift: Bool = false) -> Keys? {
   shortcuts.keys_of(as_meant(KeyEvent { code, key, shift }))
@@ -50,4 +57,62 @@ test "the loser of a race to buzz doesn't answer for the winner" with test_tabs 
   expect tab.texts(css(".answer kbd")) == ["C", "V", "B"]
   tab.press("shift+c")
   expect tab.texts(css(".doing"))[..2] == ["By card 5", "Cards 6 to 7"]
+}
+
+// Who has the turn and each answer, going by whose hand each press came from.
+type Model { turn: Seat? = none, held: [Int?; 4] = [none; 4] }
+
+fn Model.buzz(edit self, seat: Seat) {
+  if @turn is none and @held[seat] is none { @turn = seat }
+}
+
+fn Model.answer(edit self, seat: Seat, answer: Int) {
+  if @turn != seat or @held.has(answer) { return }
+  @held[seat] = answer
+  @turn = none
+}
+
+fn Model.doing(self, seat: Seat) -> Text {
+  if @held[seat] is some(answer) { return suit_answers[answer] }
+  if @turn == seat { "Choosing…" } else { "Watching" }
+}
+
+type Answer = Int where 0 <= it < 5
+data Reach { seat: Seat, buzzes_first: Bool, answer: Answer }
+type Scramble = List<Reach> where it.size <= 20
+
+test "however people scramble for their keys, each answers only for themselves" (scramble: Scramble)
+    with test_tabs, Seeds = NoSeeds {} {
+  set_time_limit(120s)
+  people: List<Seat> = each([0, 1, 2, 3], [1, 3])
+  tab = seat_people(people)
+  deal_with(tab, seed_for(suit_question))
+  var model = Model {}
+  for reach in scramble {
+    row = rows[reach.seat]
+    if reach.buzzes_first { tab.press(row[..1]) }
+    tab.press(row[reach.answer + 1..][..1])
+    wait(100ms)
+
+    if reach.buzzes_first and people.has(reach.seat) { model.buzz(reach.seat) }
+    model.answer(reach.seat, reach.answer)
+    expect tab.texts(css(".doing")) == all_seats.map(seat => model.doing(seat))
+  }
+}
+
+test "no key but a seat's own counts in its turn, or later" with test_tabs, Seeds = NoSeeds {} {
+  first = each(0..4)
+  tab = seat_people(all_seats)
+  deal_with(tab, seed_for(suit_question))
+  for answer, seat in [first, (first + 1) % 4] {
+    tab.press(rows[seat][..1])
+    for other, row in rows {
+      if other == seat { continue }
+      for key in row.chars { tab.press("{key}") }
+    }
+
+    expect tab.texts(css(".doing"))[seat] == "Choosing…"
+    tab.press(rows[seat][answer + 1..][..1])
+    expect tab.texts(css(".doing"))[seat] == suit_answers[answer]
+  }
 }

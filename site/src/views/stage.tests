@@ -1,7 +1,7 @@
 // The page mustn't give away a hidden card. So these tests play twin games, which have the same
 // question and the same first cards but different answers, and compare all that's drawn.
 import test_tabs { BrowserTab, css, wait }
-import ../helpers { deal, face_up, open_page }
+import ../helpers { NoSeeds, deal, deal_with, face_up, open_page }
 import ../rules/cards { Card }
 import ../rules/deals { suits_fresh_deck }
 import ../rules/helpers as rule_helpers
@@ -13,12 +13,6 @@ with test_tabs
 
 // Each further card would take a search that's seven times as long.
 const shared_cards = 4
-
-type NoSeeds {}
-
-NoSeeds is Seeds {
-  fn next(self) -> Int { panic("the test didn't choose a seed") }
-}
 
 // Finds a pair of seeds for each question.
 fn find_twins(questions: [Question]) -> List<(Int, Int)> {
@@ -47,11 +41,6 @@ fn open_table() -> BrowserTab {
   tab = open_page()
   for control in ["Take Owl's seat", "Brisk", "Show the chances as we play"] { tab.click(control) }
   tab
-}
-
-fn deal_with(tab: BrowserTab, seed: Int) {
-  Seeds.next.answer_next(seed)
-  deal(tab)
 }
 
 fn quit(tab: BrowserTab) {
