@@ -11,13 +11,23 @@ It's a web page written in Stet. Stet's pages are experimental, and this one has
 
 ## Open questions
 
-- **Should each player have their own answer keys?** The numbers are shared, so someone who just loses a race to buzz, and presses a number anyway, picks the winner's answer for them.
 - **Should pausing be limited?** Each pause ends with half a second in which the table shows and the clock waits, so tapping Esc again and again buys time to think. The table could stay covered until the clock starts.
 - **Should a game be saved?** It's lost if a phone discards the tab, and "Quit this game" doesn't ask twice. The final scores and replays go with any reload.
 
 ## How to play
 
-Take your seats and deal. Buzz with **Q**, **Z**, **M** or **P**, and then press your answer's number within six seconds. You can also click or tap, and someone who plays alone can pick an answer without buzzing first. **Esc** pauses, and so does leaving the window during a question. A key that types no Latin letter or digit, under Shift or in another alphabet, goes by its place on a US keyboard.
+Take your seats and deal. Buzz, and then press your answer's key within six seconds.
+
+| Seat | Buzz | First answer to fifth |
+|-|-|-|
+| 1 | **Q** | 1 2 3 4 5 |
+| 2 | **Z** | X C V B N |
+| 3 | **M** | G H J K L |
+| 4 | **P** | 6 7 8 9 0 |
+
+An answer key works only during its own seat's turn, and otherwise does nothing, then or later. Someone who plays alone has 1 to 5 from any seat, and needn't buzz first. You can also click or tap, and that answers for whoever has the turn, whoever's hand it is.
+
+**Esc** pauses, and so does leaving the window during a question. A key that types no Latin letter or digit, under Shift or in another alphabet, goes by its place on a US keyboard.
 
 - A game has 4, 8 or 12 questions. A card turns every five seconds at the Gentle pace, three at Steady and two at Brisk, or sooner once no person has anything left to win.
 - The prize starts at 100, and each card takes 10 off it.

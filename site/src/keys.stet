@@ -1,6 +1,7 @@
 // The keys that play the game.
 import widgets/shortcuts { Command, Keys }
 import ./rules/games { Game }
+import ./rules/players { Players }
 import ./rules/rounds { Seat, all_seats }
 
 pub type Move = buzz(Seat) | choose(answer: Int) | pause
@@ -13,7 +14,24 @@ pub table buzz_key(seat: Seat) -> Keys {
   else => "p"
 }
 
-pub fn answer_key(answer: Int) -> Keys { "{answer + 1}" }
+table answer_row(seat: Seat) -> List<Keys> {
+  0    => ["1", "2", "3", "4", "5"]
+  1    => ["x", "c", "v", "b", "n"]
+  2    => ["g", "h", "j", "k", "l"]
+  else => ["6", "7", "8", "9", "0"]
+}
+
+// A person's keys for the first answer to the fifth. Alone, they have 1 to 5 from any seat.
+pub fn answer_keys(players: Players, seat: Seat) -> List<Keys> {
+  is_alone = players.count(player => player is :person(_)) == 1
+  answer_row(if is_alone { 0 } else { seat })
+}
+
+// The key that picks this answer now. When several people play, there's none until one has buzzed.
+pub fn answer_key(game: Game, answer: Int) -> Keys? {
+  seat = game.only_person() else (try game.chooser())
+  answer_keys(game.players, seat)[answer]
+}
 
 pub fn commands(game: Game) -> List<Command<Move>> {
   deal = game.play.round.deal
@@ -23,10 +41,10 @@ pub fn commands(game: Game) -> List<Command<Move>> {
     keys: buzz_key(seat),
   })
 
-  choices = deal.answers().map(answer => Command {
+  choices = deal.answers().filter_map(answer => Command {
     id: Move.choose(answer),
     label: deal.question.label(answer),
-    keys: answer_key(answer),
+    keys: try answer_key(game, answer),
   })
 
   buzzers + choices + [Command { id: Move.pause, label: "Pause or resume", keys: "escape" }]

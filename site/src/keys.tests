@@ -1,3 +1,4 @@
+import random
 import test_tabs { css, wait }
 import ./helpers { NoSeeds, deal, deal_with, press_keys, seat_people, seed_for }
 import ./seeds { Seeds }
@@ -17,12 +18,9 @@ test "each of the game's keys works, whatever sign or other alphabet it types" (
   shift: Bool,
 ) {
   if typed is 'a'..='z' | 'A'..='Z' | '0'..='9' { return }
-  for seat in all_seats {
-    expect heard("Key{buzz_key(seat).upper_ascii()}", "{typed}", shift: shift) == buzz_key(seat)
-  }
-
-  for answer in 0..5 {
-    expect heard("Digit{answer + 1}", "{typed}", shift: shift) == answer_key(answer)
+  for key in rows.join("").chars {
+    code = if key.is_digit() { "Digit{key}" } else { "Key" + "{key}".upper_ascii() }
+    expect heard(code, "{typed}", shift: shift) == "{key}"
   }
 }
 
@@ -77,26 +75,24 @@ fn Model.doing(self, seat: Seat) -> Text {
   if @turn == seat { "Choosing…" } else { "Watching" }
 }
 
-type Answer = Int where 0 <= it < 5
-data Reach { seat: Seat, buzzes_first: Bool, answer: Answer }
-type Scramble = List<Reach> where it.size <= 20
-
-test "however people scramble for their keys, each answers only for themselves" (scramble: Scramble)
-    with test_tabs, Seeds = NoSeeds {} {
-  set_time_limit(120s)
+test "in a scramble for the keys, nobody answers for another" with test_tabs, Seeds = NoSeeds {} {
   people: List<Seat> = each([0, 1, 2, 3], [1, 3])
+  var rng = random.new(each(0..4)), model = Model {}
   tab = seat_people(people)
   deal_with(tab, seed_for(suit_question))
-  var model = Model {}
-  for reach in scramble {
-    row = rows[reach.seat]
-    if reach.buzzes_first { tab.press(row[..1]) }
-    tab.press(row[reach.answer + 1..][..1])
-    wait(100ms)
+  for _ in 0..50 {
+    seat: Seat = rng.below(4)
+    if rng.below(3) == 0 {
+      tab.press(rows[seat][..1])
+      if people.has(seat) { model.buzz(seat) }
+    } else {
+      answer = rng.below(5)
+      tab.press(rows[seat][answer + 1..][..1])
+      model.answer(seat, answer)
+    }
 
-    if reach.buzzes_first and people.has(reach.seat) { model.buzz(reach.seat) }
-    model.answer(reach.seat, reach.answer)
-    expect tab.texts(css(".doing")) == all_seats.map(seat => model.doing(seat))
+    wait(50ms)
+    expect tab.texts(css(".doing")) == all_seats.map(other => model.doing(other))
   }
 }
 
@@ -115,4 +111,43 @@ test "no key but a seat's own counts in its turn, or later" with test_tabs, Seed
     tab.press(rows[seat][answer + 1..][..1])
     expect tab.texts(css(".doing"))[seat] == suit_answers[answer]
   }
+}
+
+test "with four people, an answer has no key until someone has buzzed" with test_tabs {
+  tab = seat_people(all_seats)
+  deal(tab)
+  press_keys(tab, "1 x g 6")
+  expect tab.texts(css(".doing")) == ["Watching"; 4] and tab.count(css(".answer kbd")) == 0
+  press_keys(tab, "p 1 x g")
+  expect tab.texts(css(".answer kbd")) == ["6", "7", "8", "9"]
+  press_keys(tab, "9 m 8")
+  expect tab.texts(css(".answer kbd")) == ["G", "H", "J"]
+  tab.press("h")
+  expect tab.texts(css(".doing")) == ["Watching", "Watching", "Cards 6 to 7", "It won't"]
+}
+
+test "each seat's fifth key takes the fifth answer" with test_tabs, Seeds = NoSeeds {} {
+  (seat, keys) = each((0, "q 5"), (1, "z n"), (2, "m l"), (3, "p 0"), (3, "p )"))
+  tab = seat_people(all_seats)
+  deal_with(tab, seed_for(suit_question))
+  press_keys(tab, keys)
+  expect tab.texts(css(".doing"))[seat] == "A tie"
+}
+
+test "someone who plays alone has 1 to 5 from any seat, and needn't buzz" with test_tabs {
+  seat = each(1..4)
+  tab = seat_people([seat])
+  deal(tab)
+  expect tab.texts(css(".answer kbd")) == ["1", "2", "3", "4"]
+  tab.press(rows[seat][2..3])
+  expect tab.texts(css(".doing"))[seat] == "Watching"
+  tab.press("2")
+  expect tab.texts(css(".doing"))[seat] == "Cards 6 to 7" and tab.texts(css(".stake")) == ["±100"]
+}
+
+test "just after a pause, only the keys of whoever was choosing work" with test_tabs {
+  tab = seat_people([0, 1])
+  deal(tab)
+  press_keys(tab, "z escape escape 1 c")
+  expect tab.texts(css(".doing"))[..2] == ["Watching", "Cards 6 to 7"]
 }

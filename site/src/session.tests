@@ -164,7 +164,7 @@ test "keys still work after a click on a button that's then disabled" {
   tab.click("Buzz for Player 1")
   tab.click(css(".answer-name", text: "It won't"))
   wait(100ms)
-  for key in ["z", "1"] { tab.press(key) }
+  for key in ["z", "x"] { tab.press(key) }
   expect tab.texts(css(".doing"))[..2] == ["It won't", "By card 5"]
 }
 

@@ -64,8 +64,8 @@ view Answer(game: Game, answer: Int) {
         <Portrait player={game.players[seat]} seat={seat}/>
         <span>{game.players[seat].title()}</span>
       </span>
-    } else {
-      <kbd>{answer_key(answer)}</kbd>
+    } else if answer_key(game, answer) is some(key) {
+      <kbd>{key.upper_ascii()}</kbd>
     }
     <AnswerName question={@question} answer={answer}/>
     if side_progress(@round, answer) is some(count) { <span class="so-far">{count}</span> }

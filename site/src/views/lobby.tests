@@ -11,8 +11,8 @@ test "four people each have a key, and the first to press theirs picks the answe
   deal(tab)
   expect tab.texts(css(".name")) == ["Player 1", "Player 2", "Ada", "Player 4"]
 
-  // Nobody has buzzed for the first 4, and the second 1 is already taken.
-  for key in "4 m p 1 z 1 2 p 3".words() { tab.press(key) }
+  // Nobody has buzzed for the 4, and X's answer is already taken.
+  for key in "4 m p g z x c p 8".words() { tab.press(key) }
   expect tab.texts(css(".doing")) == ["Watching", "Cards 6 to 7", "By card 5", "Cards 8 to 10"]
   wait(6s)
   for key in "q 4".words() { tab.press(key) }

@@ -37,7 +37,7 @@ test "players who are level share the win" {
   set_time_limit(120s)
   tab = open_page()
   for rival in ["Hare", "Fox", "Owl"] { tab.click("Take {rival}'s seat") }
-  finish_game(tab, ["z 1", "p 4"])
+  finish_game(tab, ["z x", "p 9"])
   expect tab.is_visible("Player 2 and Player 4 share the win!") and tab.count(css(".winner")) == 2
   tab.click("Change seats")
   finish_game(tab, [])
