@@ -25,7 +25,7 @@ Take your seats and deal. Buzz, and then press your answer's key within six seco
 | 3 | **M** | G H J K L |
 | 4 | **P** | 6 7 8 9 0 |
 
-An answer key works only during its own seat's turn, and otherwise does nothing, then or later. Someone who plays alone has 1 to 5 from any seat, and needn't buzz first. You can also click or tap, and that answers for whoever has the turn, whoever's hand it is.
+An answer key works only during its own seat's turn, and otherwise does nothing, then or later. Someone who plays alone has 1 to 5 from any seat, and needn't buzz first. You can also click or tap, and that answers for whoever has the turn, whoever's hand it is. The lobby, the table and the pause show each person's keys. When several people play, the answers show keys only during a person's turn.
 
 **Esc** pauses, and so does leaving the window during a question. A key that types no Latin letter or digit, under Shift or in another alphabet, goes by its place on a US keyboard.
 

@@ -5,6 +5,7 @@ import ../preferences
 import ../rules/players { resident }
 import ../rules/rounds { Seat, all_seats }
 import ../rules/setup { default_name }
+import ./answer_keys { AnswerKeys }
 import ./portraits { Portrait, seat_color }
 
 pub view Chairs() {
@@ -31,7 +32,9 @@ view Chair(seat: Seat) {
       <p>
         "Buzz with "
         <KeyCaps keys={buzz_key(seat)}/>
-        ", then press your answer's number. Or just tap."
+        ", and answer with "
+        <AnswerKeys players={preferences.chosen.players()} seat={seat}/>
+        ". Or just tap."
       </p>
     } else {
       <h3>{@rival.title} <small>" the {@rival.temper}"</small></h3>

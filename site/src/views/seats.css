@@ -1,6 +1,7 @@
 .seats { display: grid; grid-template-columns: repeat(4, minmax(0, 1fr)); gap: 0.7rem }
 
 li {
+  position: relative;
   display: grid;
   grid-template-columns: auto minmax(0, 1fr) auto;
   align-items: center;
@@ -34,6 +35,18 @@ p {
   color: var(--faint);
 }
 
+/* These sit on the desk's edge, as a key does on an answer's, so that they fit a phone too. */
+.keys {
+  position: absolute;
+  top: -0.1rem;
+  left: 50%;
+  display: flex;
+  translate: -50% -50%;
+  pointer-events: none;
+}
+
+.keys :global(kbd kbd) { border: 0; border-radius: 0.3em; background: var(--seat) }
+
 .stake { color: var(--gold) }
 .gain { color: var(--gain) }
 .loss { color: var(--loss) }
@@ -59,6 +72,7 @@ p {
   li { gap: 0.25rem 0.4rem; padding: 0.35rem 0.5rem 0.25rem }
   .score { font-size: 1.15rem }
   .temper { font-size: 0.7rem }
+  .keys :global(kbd kbd) { height: 0.85rem; font-size: 0.7rem }
   .buzzer { width: 2.75rem; height: 2.6rem }
 }
 

@@ -3,6 +3,7 @@ import ../keys { buzz_key }
 import ../rules/games { Game }
 import ../rules/rounds { Seat, all_seats, prize }
 import ../session
+import ./answer_keys { AnswerKeys }
 import ./portraits { Portrait, seat_color }
 import ./words { change_text, score_text, seat_status }
 
@@ -25,7 +26,10 @@ view Desk(game: Game, seat: Seat) {
     </div>
     match @player {
       :rival(rival) => <span class="temper">{rival.temper}</span>
-      :person(name) => <Buzzer seat={seat} name={name} is_ready={@round.can_buzz(seat)}/>
+      :person(name) => {
+        <Buzzer seat={seat} name={name} is_ready={@round.can_buzz(seat)}/>
+        <div class="keys"><AnswerKeys players={game.players} seat={seat}/></div>
+      }
     }
     <p>
       <span class="doing">{seat_status(@round, seat)}</span>

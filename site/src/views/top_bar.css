@@ -11,7 +11,19 @@ em { color: var(--gold) }
 .progress { font-size: 0.8rem; letter-spacing: 0.08em; text-transform: uppercase }
 .tools { display: flex; justify-content: end }
 
-.paused { width: min(24rem, 92vw) }
+.paused { width: min(27rem, 92vw) }
+
+.people li {
+  display: flex;
+  flex-wrap: wrap;
+  justify-content: space-between;
+  gap: 0 0.5rem;
+  padding: 0.4rem 0;
+  border-bottom: 1px solid var(--edge);
+}
+
+.people b { overflow-wrap: anywhere }
+.people span { color: var(--faint); font-size: 0.85rem }
 
 /* The table is covered, so that nobody can study the cards during a pause. */
 .paused::backdrop { background: var(--night) }

@@ -4,8 +4,11 @@ import widgets/dialog
 import widgets/shortcuts
 import ../keys
 import ../rules/games { Game }
+import ../rules/players { Players }
+import ../rules/rounds { all_seats }
 import ../session
 import ../sound { Speaker }
+import ./answer_keys { AnswerKeys }
 
 pub view TopBar(game: Game) {
   <header>
@@ -36,10 +39,26 @@ view Paused(game: Game) {
     on.keydown={if event.repeat and event.key == "Escape" { event.prevent_default() }}
   >
     <h2>"Paused"</h2>
-    <shortcuts.Sheet commands={keys.commands(game)}/>
+    <PeoplesKeys players={game.players}/>
+    <shortcuts.Sheet commands={keys.commands(game).filter(command => command.id is not :buzz(_))}/>
     <footer>
       <button on.click={session.leave()}>"Quit this game"</button>
       <button class="primary" autofocus on.click={session.resume()}>"Resume"</button>
     </footer>
   </dialog.AlertDialog>
+}
+
+view PeoplesKeys(players: Players) {
+  <ul class="people" aria-label="Each person's keys">
+    for seat in all_seats {
+      :person(name) = players[seat] else continue
+      <li>
+        <b>{name}</b>
+        <span>
+          "Buzz " <shortcuts.KeyCaps keys={keys.buzz_key(seat)}/>
+          " Answer " <AnswerKeys players={players} seat={seat}/>
+        </span>
+      </li>
+    }
+  </ul>
 }

@@ -1,0 +1,1 @@
+.answer-keys { display: inline-flex; gap: 0.15em }
