@@ -1,5 +1,5 @@
-import test_tabs { css, role, wait }
-import ./helpers { open_page, deal, face_up, finish_game, settling_time, start_game }
+import test_tabs { BrowserTab, css, role, wait }
+import ./helpers { open_page, deal, face_up, finish_game, press_keys, settling_time, start_game }
 
 with test_tabs
 
@@ -104,6 +104,28 @@ test "however play resumes, a key works whenever the page asks for an answer" {
   expect tab.is_visible("Player 1, pick your answer!")
   tab.press("2")
   expect tab.texts(css(".doing"))[0] == "Cards 6 to 7"
+}
+
+// Whether anything shows that a player could study.
+fn is_table_in_view(tab: BrowserTab) -> Bool {
+  tab.is_visible(css(".hand *, .unseen *, .answer, .so-far"))
+}
+
+test "fifteen pauses buy no look at the cards" {
+  tab = start_game()
+  tab.press("q")
+  for _ in 0..15 {
+    press_keys(tab, "escape escape")
+    expect not is_table_in_view(tab)
+    wait(400ms)
+    expect not is_table_in_view(tab)
+  }
+
+  wait(100ms)
+  expect tab.is_visible(css(".hand")) and tab.is_visible(css(".unseen"))
+  expect tab.texts(role(:timer)) == ["6"]
+  wait(1s)
+  expect tab.texts(role(:timer)) == ["5"]
 }
 
 test "whoever ends a pause gets no head start on the buzzers" {
