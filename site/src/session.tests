@@ -1,3 +1,4 @@
+import random
 import test_tabs { BrowserTab, css, role, wait }
 import ./helpers { open_page, deal, face_up, finish_game, press_keys, settling_time, start_game }
 
@@ -126,6 +127,23 @@ test "fifteen pauses buy no look at the cards" {
   expect tab.texts(role(:timer)) == ["6"]
   wait(1s)
   expect tab.texts(role(:timer)) == ["5"]
+}
+
+// A turn lasts 6 seconds, and the first card 5.5. Either ends at the next tick after that.
+test "however the pauses fall, the table is in view for just the time that the clock allows" {
+  set_time_limit(120s)
+  (keys, allowed, under_way) = each(("q", 6s, role(:timer)), ("", 5500ms, css(".next:first-child")))
+  var rng = random.new(each(0..2)), in_view = 0s
+  step = 20ms
+  tab = start_game()
+  press_keys(tab, keys)
+  while not is_table_in_view(tab) or tab.is_visible(under_way) {
+    if rng.below(25) == 0 { press_keys(tab, "escape escape") }
+    if is_table_in_view(tab) { in_view += step }
+    wait(step)
+  }
+
+  expect allowed <= in_view < allowed + tick + step
 }
 
 test "whoever ends a pause gets no head start on the buzzers" {
