@@ -11,7 +11,6 @@ It's a web page written in Stet. Stet's pages are experimental, and this one has
 
 ## Open questions
 
-- **Should pausing be limited?** Each pause ends with half a second in which the table shows and the clock waits, so tapping Esc again and again buys time to think. The table could stay covered until the clock starts.
 - **Should a game be saved?** It's lost if a phone discards the tab, and "Quit this game" doesn't ask twice. The final scores and replays go with any reload.
 
 ## How to play
@@ -33,7 +32,8 @@ An answer key works only during its own seat's turn, and otherwise does nothing,
 - The prize starts at 100, and each card takes 10 off it.
 - You have one buzz for each question. A right answer wins the prize that was showing when you buzzed. A wrong answer, or none, loses as much.
 - Only one player can have each answer, so whoever waits may find it taken.
-- As a question appears, and after a pause, the clock and the buzzers wait for half a second, so that a double click costs nothing. Someone who was choosing can answer by key at once.
+- As a question appears, and after a pause, the clock and the buzzers wait for half a second, so that a double click costs nothing.
+- Pauses are unlimited, but the table stays covered until the clock runs again. Someone who was choosing can answer by key at once.
 - Used cards stay out for up to four questions, so it pays to watch the chart of unseen cards.
 - Rivals know the exact odds, but never the hidden cards. Each buzzes when an answer's chance passes its nerve: Hare 45%, Fox 55%, Owl 65% and Tortoise 80%.
 

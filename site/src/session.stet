@@ -10,8 +10,13 @@ const tick = 50ms
 pub var game: Game? = none
 pub var is_paused = false
 
+var was_question_paused = false
+
 live is_question_open = @game is some(game) and not game.play.is_finished()
 live is_running = @is_question_open and not @is_paused and not settle.running
+
+// Once a question has been paused, its table is in view only while the clock runs.
+pub live is_covered = @was_question_paused and not @is_running
 
 live is_answer_due =
   not @is_paused and @game is some(game) and game.play.round.answering is not none
@@ -48,11 +53,16 @@ action settle() {
   await sleep(500ms)
 }
 
+fn show_question() {
+  @was_question_paused = false
+  settle()
+}
+
 pub fn start() {
   seed = Seeds.next()
   setup = preferences.chosen
   @game = Game(setup.players(), setup.length.questions, setup.pace.card_time, seed)
-  settle()
+  show_question()
 }
 
 pub fn make_move(move: Move, is_by_key: Bool = false) {
@@ -68,10 +78,13 @@ pub fn make_move(move: Move, is_by_key: Bool = false) {
 
 pub fn go_on() {
   if edit @game is some(game) { game.go_on() }
-  settle()
+  show_question()
 }
 
-pub fn pause() { @is_paused = @game is some(game) and not game.is_over }
+pub fn pause() {
+  @is_paused = @game is some(game) and not game.is_over
+  @was_question_paused = true
+}
 
 pub fn resume() {
   @is_paused = false

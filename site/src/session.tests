@@ -146,6 +146,25 @@ test "however the pauses fall, the table is in view for just the time that the c
   expect allowed <= in_view < allowed + tick + step
 }
 
+test "someone who was choosing can answer by key while the table is still covered" {
+  tab = start_game()
+  press_keys(tab, "q escape escape")
+  wait(200ms)
+  tab.press("1")
+  expect tab.texts(css(".doing"))[0] == "By card 5" and not is_table_in_view(tab)
+}
+
+test "a replay and a new question appear at once, even just after a pause" {
+  tab = start_game()
+  wait(30s)
+  press_keys(tab, "escape escape")
+  expect tab.is_visible("Next question")
+  tab.click("Next question")
+  expect tab.is_visible(css(".hand")) and tab.is_visible(css(".unseen"))
+  press_keys(tab, "escape escape")
+  expect not is_table_in_view(tab)
+}
+
 test "whoever ends a pause gets no head start on the buzzers" {
   tab = start_game()
   for key in ["escape", "escape", each("q", "1")] { tab.press(key) }
@@ -154,10 +173,14 @@ test "whoever ends a pause gets no head start on the buzzers" {
 
 test "the second half of a double click on Resume doesn't pick an answer" {
   tab = start_game()
+  answer = tab.bounding_box(css(".answer-name", text: "It won't"))
   for key in ["q", "escape"] { tab.press(key) }
   tab.click("Resume")
   wait(200ms)
-  tab.click(css(".answer-name", text: "It won't"))
+  tab.point_at(css("html"), answer.x, answer.y)
+  tab.pointer_down()
+  tab.pointer_up()
+  wait(1s)
   expect tab.texts(css(".doing"))[0] == "Choosing…"
 }
 

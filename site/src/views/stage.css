@@ -6,6 +6,11 @@
   gap: 0.9rem;
 }
 
+/* This carries on from the pause's backdrop. Only the prompt shows, for whoever has to answer. */
+.covered > :global(:not(.prompt)) { visibility: hidden }
+.covered::before { content: ""; position: fixed; inset: 0; z-index: 1; background: var(--night) }
+.covered .prompt { z-index: 1 }
+
 header { display: flex; align-items: center; justify-content: space-between; gap: 1rem }
 h2 { font-size: clamp(1.25rem, 3vw, 2.2rem); line-height: 1.15; text-wrap: balance }
 

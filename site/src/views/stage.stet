@@ -1,6 +1,7 @@
 // A question as it's being played.
 import ../rules/games { Game }
 import ../rules/rounds { prize }
+import ../session
 import ./answers { Answers }
 import ./hand { Hand }
 import ./portraits { seat_color }
@@ -13,7 +14,7 @@ pub view Stage(game: Game) {
   // On a small screen, the lobby or a replay may have been scrolled past where the question goes.
   task show_question { Window.scroll_to("top") }
 
-  <section class="stage">
+  <section class="stage" class.covered={session.is_covered}>
     <header>
       <div>
         <p class="host">{host_note(game)}</p>
