@@ -11,6 +11,7 @@ pub var game: Game? = none
 pub var is_paused = false
 
 var was_question_paused = false
+var tick_start = Clock.monotonic()
 
 live is_question_open = @game is some(game) and not game.play.is_finished()
 live is_running = @is_question_open and not @is_paused and not settle.running
@@ -25,6 +26,7 @@ task keep_time {
   run while @is_running
 
   loop {
+    @tick_start = Clock.monotonic()
     await sleep(tick)
     if edit @game is some(game) { game.advance(tick) }
   }
@@ -82,6 +84,12 @@ pub fn go_on() {
 }
 
 pub fn pause() {
+  // The part of a tick that has passed counts too, or each pause would give a glimpse for nothing.
+  // As in keep_time, a tick that's late counts for no more than one that's on time.
+  if @is_running and edit @game is some(game) {
+    game.advance(min(Clock.monotonic() - @tick_start, tick))
+  }
+
   @is_paused = @game is some(game) and not game.is_over
   @was_question_paused = true
 }
