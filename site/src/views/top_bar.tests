@@ -1,5 +1,6 @@
 import test_tabs { css, role, wait }
-import ../helpers { settling_time, start_game }
+import ../helpers { deal, seat_people, settling_time, start_game }
+import ../rules/rounds { all_seats }
 
 with test_tabs
 
@@ -18,4 +19,39 @@ test "a double click on Quit only asks, and the turn goes on with no time lost" 
   tab.click("Resume")
   wait(settling_time + 950ms)
   expect tab.is_visible("Player 1, pick your answer!") and tab.texts(role(:timer)) == ["6"]
+}
+
+// The pause is taller with more people, which moves its buttons.
+test "two clicks on one spot of the pause never end a game, on any screen" {
+  set_time_limit(240s)
+  tab = seat_people(all_seats[..each(0, 1, 2, 4)])
+  deal(tab)
+  tab.click("Pause")
+  for (width, height) in [(320, 600), (390, 740), (844, 390), (1280, 800)] {
+    tab.resize(width, height)
+    for across in [0.1, 0.5, 0.9] {
+      wait(1s)
+      quit = tab.bounding_box("Quit this game")
+      tab.point_at("Quit this game", quit.width * across, quit.height / 2.0)
+      for _ in 0..2 {
+        tab.pointer_down()
+        tab.pointer_up()
+        wait(300ms)
+      }
+
+      expect tab.count(css(".stage")) == 1
+      if tab.is_visible("End this game?") { tab.press("escape") }
+    }
+  }
+}
+
+test "no key that's pressed again and again on Quit ends a game" {
+  key = each("enter", "space")
+  tab = start_game()
+  tab.click("Pause")
+  tab.focus("Quit this game")
+  for _ in 0..4 {
+    tab.press(key)
+    expect tab.count(css(".stage")) == 1
+  }
 }
