@@ -9,10 +9,6 @@ It's a web page written in Stet. Stet's pages are experimental, and this one has
     stet test           # runs the tests, some of which need Chromium
     stet release        # writes the site to site/dist
 
-## Open questions
-
-- **Should a game be saved?** It's lost if a phone discards the tab, and "Quit this game" doesn't ask twice. The final scores and replays go with any reload.
-
 ## How to play
 
 Take your seats and deal. Buzz, and then press your answer's key within six seconds.
@@ -34,10 +30,17 @@ An answer key works only during its own seat's turn, and otherwise does nothing,
 - Only one player can have each answer, so whoever waits may find it taken.
 - As a question appears, and after a pause, the clock and the buzzers wait for half a second, so that a double click costs nothing.
 - Pauses are unlimited, but the table stays covered until the clock runs again. Someone who was choosing can answer by key at once.
+- "Quit this game", in the pause, asks first, and a double click on it never ends a game. Esc or "Keep playing" goes back to the pause, with the table still covered and the clock stopped.
 - Used cards stay out for up to four questions, so it pays to watch the chart of unseen cards.
 - Rivals know the exact odds, but never the hidden cards. Each buzzes when an answer's chance passes its nerve: Hare 45%, Fox 55%, Owl 65% and Tortoise 80%.
 
-In a replay, point at the graph or move the slider to see the counts at any card. The final scores are split into judgment and luck. The browser remembers the seats and options, but not the game, so it asks before you reload or leave in the middle of one.
+In a replay, point at the graph or move the slider to see the counts at any card. The final scores are split into judgment and luck. The browser remembers the seats and options.
+
+## Limits
+
+- Games aren't saved. The browser asks before you reload or leave in the middle of one, but it's lost if a phone discards the tab. The final scores and replays go with any reload.
+- The clock counts ticks, so it drifts on a slow machine, where six seconds may take nearer seven.
+- Shift can silence the number pad, whose keys may then send End or an arrow, and not an answer.
 
 ## The rules that it keeps
 
@@ -91,4 +94,4 @@ That the page gives nothing away is only tested, on twin games that share their 
 | keys.stet, sound.stet | The keyboard and the sounds |
 | views/ | The screens, with each one's styles beside it |
 
-The page uses Stet's look, icons, dialog, tabs, shortcuts and data_table. It leaves out tooltips for the graph, since the counts beside it have to stay in view, and work by touch.
+The page uses Stet's look, icons, dialog, tabs, shortcuts and data_table. It leaves out tooltips for the graph, since the counts beside it have to stay in view, and work by touch. The question before quitting is an AlertDialog and not `dialog.confirm`, since it has to ignore a held key, and keep "End the game" away from where Quit was.

@@ -53,6 +53,10 @@ pub fn deal(tab: BrowserTab) {
   wait(settling_time)
 }
 
+pub fn quit(tab: BrowserTab) {
+  for control in ["Pause", "Quit this game", "End the game"] { tab.click(control) }
+}
+
 pub data NoSeeds {}
 
 pub NoSeeds is Seeds {

@@ -1,6 +1,8 @@
 import random
 import test_tabs { BrowserTab, css, role, wait }
-import ./helpers { open_page, deal, face_up, finish_game, press_keys, settling_time, start_game }
+import ./helpers {
+  open_page, deal, face_up, finish_game, press_keys, quit, settling_time, start_game,
+}
 
 with test_tabs
 
@@ -195,7 +197,7 @@ test "a reload asks before it ends a game" {
 test "a reload asks nothing once a game has been quit or finished" {
   set_time_limit(120s)
   tab = start_game()
-  for control in ["Pause", "Quit this game"] { tab.click(control) }
+  quit(tab)
   if each(false, true) { finish_game(tab, []) }
   tab.reload()
   expect tab.browser_messages() == []
@@ -204,8 +206,7 @@ test "a reload asks nothing once a game has been quit or finished" {
 test "quitting leaves nothing behind for the next game" {
   tab = start_game()
   tab.press("q")
-  tab.click("Pause")
-  tab.click("Quit this game")
+  quit(tab)
   deal(tab)
   expect tab.texts(css(".doing"))[0] == "Watching"
   wait(12s)

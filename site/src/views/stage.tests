@@ -1,7 +1,7 @@
 // The page mustn't give away a hidden card. So these tests play twin games, which have the same
 // question and the same first cards but different answers, and compare all that's drawn.
 import test_tabs { BrowserTab, css, wait }
-import ../helpers { NoSeeds, deal, deal_with, face_up, open_page }
+import ../helpers { NoSeeds, deal, deal_with, face_up, open_page, quit }
 import ../rules/cards { Card }
 import ../rules/deals { suits_fresh_deck }
 import ../rules/helpers as rule_helpers
@@ -41,11 +41,6 @@ fn open_table() -> BrowserTab {
   tab = open_page()
   for control in ["Take Owl's seat", "Brisk", "Show the chances as we play"] { tab.click(control) }
   tab
-}
-
-fn quit(tab: BrowserTab) {
-  tab.click("Pause")
-  tab.click("Quit this game")
 }
 
 // The screen at every half second, until the first card that the twins don't share. One person

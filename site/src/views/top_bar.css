@@ -13,6 +13,10 @@ em { color: var(--gold) }
 
 .paused { width: min(27rem, 92vw) }
 
+/* Quit has the first column and "End the game" the second, so no two taps on one spot hit both. */
+.paused footer { display: grid; grid-template-columns: repeat(2, minmax(0, 1fr)) }
+.paused button { padding-inline: 0 }
+
 .people li {
   display: flex;
   flex-wrap: wrap;

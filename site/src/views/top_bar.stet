@@ -30,20 +30,50 @@ pub view TopBar(game: Game) {
   if session.is_paused { <Paused game={game}/> }
 }
 
-// The Esc that opened this may still be down, and its repeats mustn't close it.
 view Paused(game: Game) {
+  var is_quitting = false
+
+  if @is_quitting {
+    <ConfirmQuit on.answer={if value { session.leave() } else { @is_quitting = false }}/>
+  } else {
+    <PauseMenu game={game} on.quit={@is_quitting = true}/>
+  }
+}
+
+// The key that opened a dialog may still be down, and its repeats mustn't close it.
+fn ignore_repeat(press: KeyEvent) {
+  if press.repeat and press.key is "Escape" | "Enter" { press.prevent_default() }
+}
+
+view PauseMenu(game: Game, on.quit) {
   <dialog.AlertDialog
     class="paused"
     aria-label="Paused"
     on.close={session.resume()}
-    on.keydown={if event.repeat and event.key == "Escape" { event.prevent_default() }}
+    on.keydown={ignore_repeat(event)}
   >
     <h2>"Paused"</h2>
     <PeoplesKeys players={game.players}/>
     <shortcuts.Sheet commands={keys.commands(game).filter(command => command.id is not :buzz(_))}/>
     <footer>
-      <button on.click={session.leave()}>"Quit this game"</button>
+      <button on.click={on.quit()}>"Quit this game"</button>
       <button class="primary" autofocus on.click={session.resume()}>"Resume"</button>
+    </footer>
+  </dialog.AlertDialog>
+}
+
+// Stet drops the second half of a double click that lands here. For a slower one, see top_bar.css.
+view ConfirmQuit(on.answer: Bool) {
+  <dialog.AlertDialog
+    class="paused"
+    aria-label="End this game?"
+    on.close={on.answer(false)}
+    on.keydown={ignore_repeat(event)}
+  >
+    <h2>"End this game?"</h2>
+    <footer>
+      <button class="primary" autofocus on.click={on.answer(false)}>"Keep playing"</button>
+      <button on.click={on.answer(true)}>"End the game"</button>
     </footer>
   </dialog.AlertDialog>
 }

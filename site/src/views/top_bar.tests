@@ -40,7 +40,9 @@ test "two clicks on one spot of the pause never end a game, on any screen" {
       }
 
       expect tab.count(css(".stage")) == 1
-      if tab.is_visible("End this game?") { tab.press("escape") }
+      if not tab.is_visible("End this game?") { tab.click("Quit this game") }
+      expect not tab.bounding_box("End the game").overlaps(quit)
+      tab.press("escape")
     }
   }
 }
@@ -54,4 +56,38 @@ test "no key that's pressed again and again on Quit ends a game" {
     tab.press(key)
     expect tab.count(css(".stage")) == 1
   }
+}
+
+test "declining goes back to the pause, and no further even if its key is held" {
+  tab = start_game()
+  for control in ["Pause", "Quit this game"] { tab.click(control) }
+  match each("click", "escape", "enter") {
+    "click" => tab.click("Keep playing")
+    held => {
+      tab.key_down(held)
+      for _ in 0..3 { tab.key_repeat(held) }
+    }
+  }
+
+  wait(1m)
+  expect tab.is_focused("Resume") and not tab.is_visible(css(".hand, .unseen"))
+}
+
+test "a double click on Keep playing goes back to the pause" {
+  set_time_limit(120s)
+  tab = seat_people(all_seats[..each(0, 1, 2)])
+  deal(tab)
+  for control in ["Pause", "Quit this game"] { tab.click(control) }
+  tab.double_click("Keep playing")
+  expect tab.is_visible("Resume")
+}
+
+test "End the game leads to the lobby, and the next game's table isn't covered" {
+  tab = start_game()
+  for control in ["Pause", "Quit this game"] { tab.click(control) }
+  if each(true, false) { tab.click("End the game") } else { tab.press_in("End the game", "enter") }
+  tab.click("Deal the cards")
+  expect tab.is_visible(css(".hand"))
+  tab.press("escape")
+  expect tab.is_visible("Resume")
 }
