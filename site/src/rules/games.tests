@@ -3,7 +3,7 @@ import ./players { Player }
 const ada = Player.person("Ada")
 const timid = Player.rival(:tortoise)
 
-fn play_out(edit game: Game) {
+pub fn play_out(edit game: Game) {
   while not game.play.is_finished() { game.advance(50ms) }
 }
 

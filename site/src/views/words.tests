@@ -1,6 +1,7 @@
 import random
 import ../rules/cards { Deck }
 import ../rules/deals { Deal }
+import ../rules/games { play_out }
 import ../rules/helpers { question_about }
 
 // The cards face up are 4♠ K♥ K♠ 6♣ A♦ 7♣ 6♥ 2♦. The two to come are clubs.
@@ -48,4 +49,18 @@ test "the host names the first skip, and counts the others" {
   game = Game([:rival(:owl); 4], 4, 1s, 39)
   expect game.skips.size == 2
   expect host_note(game).ends_with("“Exactly 4” was already 51% likely. And 1 more like it.")
+}
+
+test "a skipped favorite that rounds to 50% is just over it" {
+  var game = Game([:rival(:owl); 4], 4, 1s, 50)
+  for _ in 0..2 {
+    play_out(edit game)
+    game.go_on()
+  }
+
+  odds = game.skips[0].odds
+  expect (odds.deals[0], odds.total()) == (118_147_341_312_000, 234_102_016_512_000)
+  expect host_note(game).contains(
+    "I skipped “Which ranks will be most common?” since “2 to 5” was already just over 50% likely."
+  )
 }
