@@ -64,3 +64,25 @@ test "a skipped favorite that rounds to 50% is just over it" {
     "I skipped “Which ranks will be most common?” since “2 to 5” was already just over 50% likely."
   )
 }
+
+test "every skip's reason is over 50%, and as near the truth as a whole percentage can be" {
+  set_time_limit(120s)
+  var percents = Set<Int>()
+  for seed in 0..60 {
+    var game = Game([:person("Ada"); 4], 8, 50ms, seed)
+    while not game.is_over {
+      if game.skips.first() is some(skip) {
+        share = F64(skip.odds.deals.max() else 0) / F64(skip.odds.deals.sum())
+        percent = (share * 100.0).round().to_int() else panic("not a number")
+        figure = if percent > 50 { "{percent}%" } else { "just over 50%" }
+        expect share > 0.5 and host_note(game).contains("was already {figure} likely.")
+        percents.add(percent)
+      }
+
+      play_out(edit game)
+      game.go_on()
+    }
+  }
+
+  expect percents.has(50) and percents.has(51)
+}
