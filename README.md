@@ -52,7 +52,7 @@ In a replay, point at the graph or move the slider to see the counts at any card
 
 **Every question has exactly one right answer, with a tie offered where it's needed.** It's proved that for each of the 17 questions and any ten cards, the words of exactly one answer are true, and that it's the one that scores. What the words mean is written out in rules/meanings.stet, apart from the code that judges them. The proof takes that file on trust, so a new question needs an entry there, and a careful reading.
 
-**The host skips a question whose favorite starts out too likely.** Here that means above 50%, the point at which a blind buzz would pay. It's proved that such a question can't be dealt, and that no other is refused. What the host says about its skips is only tested.
+**The host skips a question whose favorite starts out too likely.** Here that means above 50%, the point at which a blind buzz would pay. It's proved that such a question can't be dealt, and that no other is refused. A skipped favorite that rounds to 50% is called "just over 50%". What the host says about its skips is only tested.
 
 **The host always has a question to ask.** The build counts the questions that suit a fresh deck, which is 15 today. It's proved that the lobby offers no longer game, and that the host can't run out in a game of up to that length. That proof takes the build's count on trust, though the function that counts is proved, and a test checks the number. The type of a game's length has the same limit, which is checked at run time wherever it isn't proved.
 

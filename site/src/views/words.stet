@@ -1,5 +1,6 @@
 // The sentences that describe a game.
 import ../rules/cards { all_cards }
+import ../rules/deals { favorite_limit }
 import ../rules/games { Game }
 import ../rules/players { Players }
 import ../rules/rounds { Round, Seat, all_seats }
@@ -61,8 +62,11 @@ pub fn host_note(game: Game) -> Text {
 
   skip = game.skips.first() else return deck
   favorite = skip.odds.favorite()
-  reason =
-    "“{skip.question.label(favorite)}” was already {skip.odds.chance(favorite).text()} likely"
+  rounded = skip.odds.chance(favorite).text()
+
+  // A skipped favorite is above the limit, even if it rounds down to it.
+  chance = if rounded == "{favorite_limit}%" { "just over {rounded}" } else { rounded }
+  reason = "“{skip.question.label(favorite)}” was already {chance} likely"
   others = game.skips.size - 1
   more = if others == 0 { "" } else { " And {others} more like it." }
   "{deck} I skipped “{skip.question.text}” since {reason}.{more}"
