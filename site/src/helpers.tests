@@ -6,7 +6,7 @@ import test_tabs { BrowserTab, css, open_tab, wait }
 import ./rules/host { Host }
 import ./rules/players { resident }
 import ./rules/rounds { Seat }
-import ./seeds { Seeds }
+import ./seeds { Seed, Seeds }
 
 // The names of the cards that are face up.
 pub fn face_up(tab: BrowserTab) -> List<Text> {
@@ -60,19 +60,19 @@ pub fn quit(tab: BrowserTab) {
 pub data NoSeeds {}
 
 pub NoSeeds is Seeds {
-  fn next(self) -> Int { panic("the test didn't choose a seed") }
+  fn next(self) -> Seed { panic("the test didn't choose a seed") }
 }
 
-pub fn deal_with(tab: BrowserTab, seed: Int) {
+pub fn deal_with(tab: BrowserTab, seed: Seed) {
   Seeds.next.answer_next(seed)
   deal(tab)
 }
 
 // A seed whose first question has these words.
-pub fn seed_for(words: Str) -> Int {
-  var seed = 0
-  while not Host(seed).waiting[0].text.contains(words) { seed += 1 }
-  seed
+pub fn seed_for(words: Str) -> Seed {
+  var number = 0
+  while not Host(number).waiting[0].text.contains(words) { number += 1 }
+  Seed { number }
 }
 
 // Plays four questions, and presses these keys as the first ones are asked.

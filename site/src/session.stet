@@ -63,7 +63,13 @@ fn show_question() {
 pub fn start() {
   seed = Seeds.next()
   setup = preferences.chosen
-  @game = Game(setup.players(), setup.length.questions, setup.pace.card_time, seed)
+  @game = Game(
+    setup.players(),
+    setup.length.questions,
+    setup.pace.card_time,
+    seed.number,
+    stacked: seed.stacked,
+  )
   show_question()
 }
 

@@ -52,6 +52,15 @@ pub fn Deck.shuffled(edit rng: Rng) -> Deck {
   Deck { cards }
 }
 
+// Brings these cards to the top, in this order.
+pub fn Deck.stack(edit self, top: [Card]) {
+  claim is_permutation(@cards, old @cards)
+
+  for place, card in top {
+    @cards.swap(place, @cards.find(card) else panic("that card isn't in the deck"))
+  }
+}
+
 // Removes the hand that's on top.
 pub fn Deck.discard_hand(edit self) {
   require @cards.size >= hand_size

@@ -88,13 +88,14 @@ pub fn Game.new(
   question_count: QuestionCount,
   card_time: Duration,
   seed: Int,
+  stacked: [Card] = [],
 ) -> Game {
   claim if is_longest_game_counted() { host.run_out_of_questions never called }
   claim (result.players, result.question_count, result.card_time)
     == (players, question_count, card_time)
   claim result.earlier.is_empty() and is_untouched(result.play.round)
 
-  var host = Host(seed)
+  var host = Host(seed, stacked: stacked)
   pick = host.pick()
   Game {
     players,

@@ -1,6 +1,6 @@
 // The host chooses each question, and looks after the deck.
 import random { Rng }
-import ./cards { Deck, all_cards, hand_size }
+import ./cards { Card, Deck, all_cards, hand_size }
 import ./deals { Deal, Skip, suits_deck, suits_fresh_deck }
 import ./questions { Question, all_questions }
 
@@ -38,14 +38,17 @@ pub type Host { rng: Rng, pub readonly deck: Deck, pub readonly waiting: List<Qu
 // `skips` has the questions that the host passed over to reach this one.
 pub data Pick { deal: Deal, skips: List<Skip> }
 
-pub fn Host.new(seed: Int) -> Host {
+// Any `stacked` cards are the first to be dealt.
+pub fn Host.new(seed: Int, stacked: [Card] = []) -> Host {
   claim is_permutation(result.waiting, all_questions)
   claim is_permutation(result.deck.cards, all_cards)
 
   var rng = random.new(seed), waiting = copy all_questions
   rng.shuffle(edit waiting)
   proof permutation_distinct(waiting, all_questions, question => question.text)
-  Host { deck: Deck.shuffled(edit rng), rng, waiting }
+  var deck = Deck.shuffled(edit rng)
+  deck.stack(stacked)
+  Host { deck, rng, waiting }
 }
 
 pub fn Host.pick(edit self) -> Pick {

@@ -1,5 +1,5 @@
 import ./cards { Card, all_cards }
-import ./helpers { question_about }
+import ./helpers { parse_cards, question_about }
 import ./setup { Length }
 
 fn largest_share(deals: [Int]) -> F64 { F64(deals.max() else 0) / F64(deals.sum()) }
@@ -51,4 +51,12 @@ test "a long game repeats no question, and no card until the deck is shuffled" {
 test "a deck lasts for four questions" {
   var host = Host(1)
   expect List.filled_by(5, _ => host.pick().deal.cards.size) == [52, 42, 32, 22, 52]
+}
+
+test "stacked cards are dealt first, and leave the deck whole and the questions as they were" {
+  stacked = parse_cards("2♥ 5♠ 9♣ K♦ 7♥ 3♠ J♣ 4♦ 8♠ Q♥ A♣")
+  var host = Host(1, stacked: stacked)
+  expect Set.of(host.deck.cards).size == 52 and host.waiting == Host(1).waiting
+  expect host.pick().deal.hand() == stacked[..10]
+  expect host.pick().deal.hand()[0] == stacked[10]
 }

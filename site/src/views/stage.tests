@@ -1,39 +1,31 @@
 // The page mustn't give away a hidden card. So these tests play twin games, which have the same
 // question and the same first cards but different answers, and compare all that's drawn.
+import random
 import test_tabs { BrowserTab, css, wait }
-import ../helpers { NoSeeds, deal, deal_with, face_up, open_page, quit }
-import ../rules/cards { Card }
+import ../helpers { NoSeeds, deal, deal_with, face_up, open_page, quit, seed_for }
+import ../rules/cards { Card, Deck }
 import ../rules/deals { suits_fresh_deck }
 import ../rules/helpers as rule_helpers
-import ../rules/host { Host }
 import ../rules/questions { Question, all_questions }
-import ../seeds { Seeds }
+import ../seeds { Seed, Seeds }
 
 with test_tabs
 
-// Each further card would take a search that's seven times as long.
-const shared_cards = 4
-
-// Finds a pair of seeds for each question.
-fn find_twins(questions: [Question]) -> List<(Int, Int)> {
-  var twins = Map<Text, (Int, Int)>(), seen = Map<(Text, List<Card>), Int>(), seed = 0
-  while twins.size < questions.size {
-    seed += 1
-    host = Host(seed)
-    question = host.waiting[0]
-    if not questions.has(question) { continue }
-    twin = seen.get_or_insert((question.text, host.deck.cards[..shared_cards]), seed)
-    if twin != seed and part_ways(question, host.deck.cards, Host(twin).deck.cards) {
-      twins[question.text] = (twin, seed)
+// Two games that open with this question, and have just their first `shared` cards in common.
+fn find_twins(question: Question, shared: Int) -> (Seed, Seed) {
+  seed = seed_for(question.text)
+  var rng = random.new(0)
+  loop {
+    a = Deck.shuffled(edit rng).cards
+    b = a[..shared] + a[shared..].reversed()
+    if answer_to(question, a) != answer_to(question, b) {
+      return (Seed { ..seed, stacked: a }, Seed { ..seed, stacked: b })
     }
   }
-
-  twins.values()
 }
 
-fn part_ways(question: Question, a: [Card], b: [Card]) -> Bool {
-  (first, second) = (question.groups_of(a[..10]), question.groups_of(b[..10]))
-  a[shared_cards] != b[shared_cards] and question.rule.judge(first) != question.rule.judge(second)
+fn answer_to(question: Question, cards: [Card]) -> Int {
+  question.rule.judge(question.groups_of(cards[..10]))
 }
 
 // Two people play the Hare and the Fox, with the chances on show.
@@ -45,10 +37,10 @@ fn open_table() -> BrowserTab {
 
 // The screen at every half second, until the first card that the twins don't share. One person
 // buzzes, pauses and answers along the way.
-fn film(tab: BrowserTab, seed: Int) -> List<Text> {
+fn film(tab: BrowserTab, seed: Seed, shared: Int) -> List<Text> {
   deal_with(tab, seed)
   var frames = List<Text>()
-  while tab.count(css(".hand .turned")) <= shared_cards {
+  while tab.count(css(".hand .turned")) <= shared {
     frames.push(tab.screen())
     match frames.size {
       10 => tab.press("q")
@@ -60,18 +52,20 @@ fn film(tab: BrowserTab, seed: Int) -> List<Text> {
     wait(500ms)
   }
 
-  expect face_up(tab) == Host(seed).deck.cards[..=shared_cards].map(card => card.name())
+  expect face_up(tab) == seed.stacked[..=shared].map(card => card.name())
   quit(tab)
   frames
 }
 
 test "for every question, twins show the same things at the same times" with Seeds = NoSeeds {} {
-  set_time_limit(240s)
+  set_time_limit(960s)
+  shared = each(4, 9)
   tab = open_table()
   var frames = List<Text>()
-  for (first, second) in find_twins(all_questions.filter(suits_fresh_deck)) {
-    shown = film(tab, first)
-    expect shown == film(tab, second)
+  for question in all_questions.filter(suits_fresh_deck) {
+    (first, second) = find_twins(question, shared)
+    shown = film(tab, first, shared)
+    expect shown == film(tab, second, shared)
     frames.extend(shown)
   }
 
@@ -92,12 +86,12 @@ fn markup(tab: BrowserTab, path: Str) -> List<Text> {
 }
 
 // One person takes an answer that's right in just one of the games.
-fn markup_at_last_shared_card(tab: BrowserTab, seed: Int, answer: Int) -> List<Text> {
+fn markup_at_fourth_card(tab: BrowserTab, seed: Seed, answer: Int) -> List<Text> {
   deal_with(tab, seed)
   for key in ["q", "{answer + 1}"] { tab.press(key) }
-  while tab.count(css(".hand .turned")) < shared_cards { wait(500ms) }
+  while tab.count(css(".hand .turned")) < 4 { wait(500ms) }
   lines = markup(tab, "main")
-  expect lines.size == 1 + tab.count(css("main *")) and tab.count(css(".card-face")) == shared_cards
+  expect lines.size == 1 + tab.count(css("main *")) and tab.count(css(".card-face")) == 4
   quit(tab)
   lines
 }
@@ -105,14 +99,13 @@ fn markup_at_last_shared_card(tab: BrowserTab, seed: Int, answer: Int) -> List<T
 test "twins have the same elements, classes and styles" with Seeds = NoSeeds {} {
   set_time_limit(240s)
   question = rule_helpers.question_about(each("most common", "second face"))
-  (first, second) = find_twins([question])[0]
-  answer = question.rule.judge(question.groups_of(Host(first).deck.cards[..10]))
+  (first, second) = find_twins(question, 4)
+  answer = answer_to(question, first.stacked)
   tab = open_table()
-  expect markup_at_last_shared_card(tab, first, answer)
-    == markup_at_last_shared_card(tab, second, answer)
+  expect markup_at_fourth_card(tab, first, answer) == markup_at_fourth_card(tab, second, answer)
 }
 
-// The twins can't reach this far. The answer has been certain since the third card.
+// The answer has been certain since the third card.
 test "even after nine cards, nothing is marked right or wrong, and the tenth isn't drawn" {
   tab = open_page()
   deal(tab)
