@@ -80,7 +80,10 @@ The four nerves, and how long each card, choice and rival's reaction lasts, are 
 
 **Nothing gives away a hidden card.** Take two tables that differ only in where the unseen cards lie. It's proved that until different cards turn up, they have the same odds, their rivals buzz at the same moments for the same answers, their cards turn at the same pace, and they accept the same buzzes and answers. The same sounds are chosen too.
 
-That the page gives nothing away is only tested, on twin games that share their first four cards and have different answers. Their screens are compared every half second for 15 questions, and their elements, classes and styles once for two. The fifth card to the ninth and a used deck have no such comparison.
+Nothing on the page may depend on a hidden card, at any card or on any deck. That's only tested, on twin games that start with the same cards and have different answers:
+
+- For the 15 questions that suit a fresh deck, their words are compared every half second, up to the ninth card.
+- For "How many hearts will there be?", their words, elements, classes and styles are compared at each card from none to nine, on decks of 52, 42, 32 and 22 cards. On the first two, there's a twin that parts ways at each card. Two other questions get that comparison on a fresh deck, one of them only at the fourth card.
 
 **Where the proofs stop.** They cover site/src/rules, the choice of sound, and that a replay's verdict on a gamble is for the right side of even odds. The keys, touch, pausing, the clock that feeds the timers, passing the lobby's choices to a game, what's remembered and all that the page draws are only tested. The tests check that sounds play without an error, and not how they sound. Apart from the host's running out, the proofs are about calls that return, so they don't rule out a panic, such as an overflow. A test plays the longest game on the page to look for one.
 

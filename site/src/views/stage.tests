@@ -2,11 +2,16 @@
 // question and the same first cards but different answers, and compare all that's drawn.
 import random
 import test_tabs { BrowserTab, css, wait }
-import ../helpers { NoSeeds, deal, deal_with, face_up, open_page, quit, seed_for }
-import ../rules/cards { Card, Deck }
+import ../helpers {
+  NoSeeds, deal, deal_with, face_up, open_page, press_keys, quit, seat_people, seed_for,
+  settling_time,
+}
+import ../rules/cards { Card, Deck, all_cards }
 import ../rules/deals { suits_fresh_deck }
 import ../rules/helpers as rule_helpers
+import ../rules/host { Host }
 import ../rules/questions { Question, all_questions }
+import ../rules/rounds { Seat, all_seats }
 import ../seeds { Seed, Seeds }
 
 with test_tabs
@@ -74,10 +79,14 @@ test "for every question, twins show the same things at the same times" with See
   }
 }
 
-// Every element at or under `path`, with the attributes that could mark it out.
+// A selector for each element at or under `path`, with the attributes that could mark it out.
 fn markup(tab: BrowserTab, path: Str) -> List<Text> {
-  values = ["class", "style", "title"].map(name => tab.attribute(css(path), name) else "")
-  var lines: List<Text> = ["{path}: {values.join(", ")}"]
+  marks = ["class", "style", "title"].map(name => match tab.attribute(css(path), name) {
+    some(value) => "[{name}='{value}']"
+    none => ":not([{name}])"
+  })
+
+  var lines: List<Text> = [path + marks.join("")]
   for child in 1..=tab.count(css("{path} > *")) {
     lines.append(markup(tab, "{path} > :nth-child({child})"))
   }
@@ -103,6 +112,111 @@ test "twins have the same elements, classes and styles" with Seeds = NoSeeds {} 
   answer = answer_to(question, first.stacked)
   tab = open_table()
   expect markup_at_fourth_card(tab, first, answer) == markup_at_fourth_card(tab, second, answer)
+}
+
+// All that's compared of a page at one moment.
+data Look { screen: Text, markup: List<Text> }
+
+// Reading markup is slow, so a twin's page is only asked whether it has the same.
+fn expect_same(tab: BrowserTab, look: Look) {
+  expect tab.screen() == look.screen and tab.count(css("main, main *")) == look.markup.size
+  has_all = tab.count(css(look.markup.join(", "))) == look.markup.size
+  missing = look.markup.filter(selector => not has_all and tab.count(css(selector)) == 0)
+  expect missing == []
+}
+
+// At `buzz_at` cards, the person in the first seat buzzes, pauses and takes the second answer.
+data Sitting { question: Text, earlier_hands: Int, people: List<Seat>, buzz_at: Int? = none }
+
+// A game whose deck gives the same earlier hands every time, and then this hand for the question.
+fn Sitting.seed(self, hand: [Card]) -> Seed {
+  spare = all_cards.filter(card => not two_hearts.has(card) and not more_hearts.has(card))
+  stacked = spare.sorted_by(card => card.rank)[..10 * @earlier_hands] + hand
+  for number in 0..1000 {
+    var host = Host(number, stacked: stacked)
+    for _ in 0..@earlier_hands { _ = host.pick() }
+    next = host.pick().deal
+    if next.question.text == @question and next.hand() == hand { return Seed { number, stacked } }
+  }
+
+  panic("the host won't ask that question of this deck")
+}
+
+// Plays until `last` cards of the hand are face up, and calls `look` at each card and each move.
+fn Sitting.play(self, tab: BrowserTab, hand: [Card], last: Int, look: fn()) {
+  deal_with(tab, @seed(hand))
+  for _ in 0..@earlier_hands {
+    wait(40s)
+    tab.click("Next question")
+    wait(settling_time)
+  }
+
+  expect tab.is_visible(@question) and tab.count(css(".gone")) == 10 * @earlier_hands
+  for turned in 0..=last {
+    while tab.count(css(".hand .turned")) < turned { wait(500ms) }
+    expect face_up(tab) == hand[..turned].map(card => card.name())
+    look()
+    if turned != @buzz_at { continue }
+    for keys in ["q", "escape", "escape 2"] {
+      press_keys(tab, keys)
+      wait(settling_time)
+      look()
+    }
+
+    expect tab.texts(css(".holder")).has("Player 1")
+  }
+
+  quit(tab)
+}
+
+// At every place these have cards of different suits.
+const two_hearts = rule_helpers.parse_cards("2♥ 5♠ 9♣ K♦ 7♥ 3♠ J♣ 4♦ 8♠ Q♠")
+const more_hearts = rule_helpers.parse_cards("A♣ 3♦ 4♥ 6♠ 10♠ 5♦ 6♥ 2♣ J♥ Q♥")
+
+// Each twin shares some of the first hand's cards, and then has the rest of the second's.
+fn Sitting.compare_twins(self, shared_counts: [Int]) {
+  tab = seat_people(@people)
+  for control in ["Brisk", "Show the chances as we play"] { tab.click(control) }
+  var looks = List<Look>()
+  @play(tab, two_hearts, 9, () => looks.push(Look {
+    screen: tab.screen(),
+    markup: markup(tab, "main"),
+  }))
+
+  question = rule_helpers.question_about(@question)
+  for shared in shared_counts {
+    twin = two_hearts[..shared] + more_hearts[shared..]
+    expect answer_to(question, twin) != answer_to(question, two_hearts)
+    var seen = 0
+    @play(tab, twin, shared, () => {
+      expect_same(tab, looks[seen])
+      seen += 1
+    })
+  }
+}
+
+const hearts = "How many hearts will there be?"
+
+test "at every card, nothing depends on the next card or on any later one" with Seeds = NoSeeds {} {
+  set_time_limit(960s)
+  sitting = Sitting { question: hearts, earlier_hands: each(0, 1), people: all_seats }
+  sitting.compare_twins([9, 8, 7, 6, 5, 4, 3, 2, 1, 0])
+}
+
+test "on every deck, twins look the same through buzzes and a pause" with Seeds = NoSeeds {} {
+  set_time_limit(960s)
+  sitting = each(
+    Sitting {
+      question: "Which suit will be most common?",
+      earlier_hands: 0,
+      people: [0, 1],
+      buzz_at: 7,
+    },
+    Sitting { question: hearts, earlier_hands: 2, people: [0], buzz_at: 2 },
+    Sitting { question: hearts, earlier_hands: 3, people: [0, 1], buzz_at: 5 },
+  )
+
+  sitting.compare_twins([9])
 }
 
 // The answer has been certain since the third card.
