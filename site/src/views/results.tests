@@ -1,5 +1,6 @@
 import test_tabs { css, role, wait }
-import ../helpers { open_page, finish_game, settling_time }
+import ../helpers { open_page, finish_game, seat_people, settling_time }
+import ../rules/rounds { all_seats }
 
 with test_tabs
 
@@ -91,4 +92,25 @@ test "the widest name doesn't push the results off a phone's screen" {
   finish_game(tab, ["1", "4", "1", "1"])
   expect tab.texts(css(".winner .name")) == ["W".repeat(14)]
   expect not tab.overflows_horizontally(css("html"))
+}
+
+test "all twelve replays are in view and can be picked, on a laptop and on a phone" {
+  set_time_limit(480s)
+  tab = seat_people(all_seats)
+  tab.resize(1280, 800)
+  expect not tab.overflows_horizontally(css("html"))
+  for control in ["12", "Brisk", "Deal the cards"] { tab.click(control) }
+  for number in 1..=12 {
+    wait(30s)
+    tab.click(if number < 12 { "Next question" } else { "Final scores" })
+  }
+
+  for width in [1280, 390] {
+    tab.resize(width, 800)
+    expect not tab.overflows_horizontally(css("html, [role=tablist]"))
+    for number in 1..=12 {
+      tab.click("Question {number}")
+      expect tab.texts(css("[aria-selected=true]")) == ["Question {number}"]
+    }
+  }
 }
