@@ -1,5 +1,6 @@
 import test_tabs { BrowserTab, css, role, wait }
-import ./helpers { deal, face_up, open_page, settling_time, start_game }
+import ./helpers { deal, face_up, open_page, seat_people, settling_time, start_game }
+import ./rules/rounds { all_seats }
 
 with test_tabs
 
@@ -111,31 +112,37 @@ test "the whole table is in view on a phone, a tablet and a small laptop" {
   expect tab.texts(css(".place")).join(" ") == "1 2 3 4 5 6 7 8 9 10"
 }
 
-// The widths of window at which this element has to be scrolled sideways.
+// The widths of window at which this element has to be scrolled sideways, or a button is off the
+// side.
 fn too_narrow(tab: BrowserTab, selector: Str = "html") -> List<Int> {
   var widths = List<Int>()
   for width in [320, 390, 820, 1280] {
     tab.resize(width, 800)
-    if tab.overflows_horizontally(css(selector)) { widths.push(width) }
+    is_button_lost =
+      tab.bounding_boxes(css("button")).any(box => box.x < 0.0 or box.x + box.width > F64(width))
+    if is_button_lost or tab.overflows_horizontally(css(selector)) { widths.push(width) }
   }
 
   widths
 }
 
-test "every screen has room for the widest name" {
-  set_time_limit(240s)
-  tab = open_page()
-  tab.type("Name for seat 1", "W".repeat(14))
+test "every screen has room for all its buttons, with one or four of the widest name" {
+  set_time_limit(480s)
+  people = all_seats[..each(1, 4)]
+  tab = seat_people(people)
+  for seat in people { tab.type("Name for seat {seat + 1}", "W".repeat(14)) }
   expect too_narrow(tab) == []
   for control in ["4", "Brisk", "Deal the cards", "Pause"] { tab.click(control) }
   expect too_narrow(tab, selector: "dialog") == []
-  tab.click("Resume")
+  tab.click("Quit this game")
+  expect too_narrow(tab, selector: "dialog, dialog button") == []
+  for control in ["Keep playing", "Resume"] { tab.click(control) }
   for at, answer in ["1", "4", "1", "1"] {
     wait(settling_time)
     tab.press("q")
     expect too_narrow(tab) == []
     tab.press(answer)
-    wait(25s)
+    wait(30s)
     expect too_narrow(tab) == []
     tab.click(if at < 3 { "Next question" } else { "Final scores" })
   }
