@@ -54,8 +54,18 @@ h2, .summary b { overflow-wrap: anywhere; white-space: normal }
   text-align: center;
 }
 
-.picker { display: flex; align-items: center; gap: 1rem; margin-bottom: 1rem; color: var(--faint) }
-.picker :global([role="tablist"]) { flex: 1; min-width: 0; margin: 0 }
+.picker {
+  display: flex;
+  align-items: baseline;
+  gap: 1rem;
+  margin-bottom: 1rem;
+  color: var(--faint);
+}
+
+/* Twelve tabs fit one row on a laptop, and wrap on anything narrower. */
+.picker :global([role="tablist"]) { flex: 1; flex-wrap: wrap; gap: 0 1rem; min-width: 0; margin: 0 }
+.picker :global([role="tab"]) { font-size: 0.9rem }
+
 .panel { display: flex; flex-direction: column; min-height: 31rem }
 
 @media (prefers-reduced-motion: no-preference) {
