@@ -1,4 +1,5 @@
 header {
+  z-index: 2; /* Pause stays in reach while the table is covered. */
   display: grid;
   grid-template-columns: 1fr auto 1fr;
   align-items: center;

@@ -91,3 +91,15 @@ test "End the game leads to the lobby, and the next game's table isn't covered" 
   tab.press("escape")
   expect tab.is_visible("Resume")
 }
+
+test "Pause can be clicked again while the table is still covered" {
+  set_time_limit(120s)
+  tab = start_game()
+  for key in ["escape", "escape"] { tab.press(key) }
+  wait(400ms)
+  pause = tab.bounding_box("Pause")
+  tab.point_at(css("html"), pause.x + pause.width / 2.0, pause.y + pause.height / 2.0)
+  tab.pointer_down()
+  tab.pointer_up()
+  expect tab.is_visible("Resume")
+}
