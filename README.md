@@ -78,6 +78,10 @@ That a shuffle mixes the cards is only tested. So is how much of a score is judg
 
 The four nerves, and how long each card, choice and rival's reaction lasts, are only tested, on both sides of each limit.
 
+**When several people play, no seat's key ever picks an answer for another seat.** It's proved that a seat's key is then listed for an answer only in that seat's turn, and that the key found for each answer is from the chooser's own row. That the rows are the ones above, and that a press runs what's listed for it, are only tested.
+
+**After a pause, the cards come back into view only once the clock is running.** That's only tested, with pauses at random moments, after which the table has been in view for just as long as the clock allows. A replay has no clock, so it comes back at once.
+
 **Nothing gives away a hidden card.** Take two tables that differ only in where the unseen cards lie. It's proved that until different cards turn up, they have the same odds, their rivals buzz at the same moments for the same answers, their cards turn at the same pace, and they accept the same buzzes and answers. The same sounds are chosen too.
 
 Nothing on the page may depend on a hidden card, at any card or on any deck. That's only tested, on twin games that start with the same cards and have different answers:
@@ -85,7 +89,7 @@ Nothing on the page may depend on a hidden card, at any card or on any deck. Tha
 - For the 15 questions that suit a fresh deck, their words are compared every half second, up to the ninth card.
 - For "How many hearts will there be?", their words, elements, classes and styles are compared at each card from none to nine, on decks of 52, 42, 32 and 22 cards. On the first two, there's a twin that parts ways at each card. Two other questions get that comparison on a fresh deck, one of them only at the fourth card.
 
-**Where the proofs stop.** They cover site/src/rules, the choice of sound, and that a replay's verdict on a gamble is for the right side of even odds. The keys, touch, pausing, the clock that feeds the timers, passing the lobby's choices to a game, what's remembered and all that the page draws are only tested. The tests check that sounds play without an error, and not how they sound. Apart from the host's running out, the proofs are about calls that return, so they don't rule out a panic, such as an overflow. A test plays the longest game on the page to look for one.
+**Where the proofs stop.** They cover site/src/rules, whose answer keys are live, the choice of sound, and that a replay's verdict on a gamble is for the right side of even odds. Hearing the keys, touch, pausing, quitting, the clock that feeds the timers, passing the lobby's choices to a game, what's remembered and all that the page draws are only tested. The tests check that sounds play without an error, and not how they sound. Apart from the host's running out, the proofs are about calls that return, so they don't rule out a panic, such as an overflow. A test plays the longest game on the page to look for one.
 
 ## The code
 

@@ -27,13 +27,35 @@ pub fn answer_keys(players: Players, seat: Seat) -> List<Keys> {
   answer_row(if is_alone { 0 } else { seat })
 }
 
+spec fn do_several_play(game: Game) -> Bool {
+  game.players.count(player => player is :person(_)) > 1
+}
+
 // The key that picks this answer now. When several people play, there's none until one has buzzed.
 pub fn answer_key(game: Game, answer: Int) -> Keys? {
+  require 0 <= answer < 5
+  claim if game.chooser() is some(chooser) {
+    result == answer_row(if do_several_play(game) { chooser } else { 0 })[answer]
+  }
+
   seat = game.only_person() else (try game.chooser())
   answer_keys(game.players, seat)[answer]
 }
 
+spec fn is_key_of(seat: Seat, key: Keys) -> Bool {
+  key == buzz_key(seat) or answer_row(seat).has(key)
+}
+
 pub fn commands(game: Game) -> List<Command<Move>> {
+  // When several people play, no seat's key ever picks an answer for another seat.
+  claim every command in result {
+    every seat: Seat {
+      if do_several_play(game) and command.id is :choose(_) and is_key_of(seat, command.keys) {
+        game.play.round.answering == seat
+      }
+    }
+  }
+
   deal = game.play.round.deal
   buzzers = all_seats.filter(seat => game.play.is_person(seat)).map(seat => Command {
     id: Move.buzz(seat),
