@@ -79,16 +79,28 @@ test "for every question, twins show the same things at the same times" with See
   }
 }
 
-// A selector for each element at or under `path`, with the attributes that could mark it out.
-fn markup(tab: BrowserTab, path: Str) -> List<Text> {
+// The commonest come first, since each one that's tried is a question to the browser.
+const tags = "span path div rect svg li kbd circle text b p button g ellipse line polygon ul ol"
+  + " em dl dt dd h1 h2 header footer section dialog main"
+
+// A selector for the element at `path`, with its tag and the attributes that could mark it out.
+fn describe(tab: BrowserTab, path: Str) -> Text {
+  tag = tags.words().list().first_where(name => tab.count(css("{path}:is({name})")) == 1)
+    else panic("add the tag at {path} to `tags`")
   marks = ["class", "style", "title"].map(name => match tab.attribute(css(path), name) {
     some(value) => "[{name}='{value}']"
     none => ":not([{name}])"
   })
 
-  var lines: List<Text> = [path + marks.join("")]
+  "{path}:is({tag})" + marks.join("")
+}
+
+// Describes each element at or under `path`. To save time, it keeps an `earlier` line that fits.
+fn markup(tab: BrowserTab, path: Str, earlier: [Text] = []) -> List<Text> {
+  kept = earlier.first_where(line => line.starts_with("{path}:is(") and tab.count(css(line)) == 1)
+  var lines: List<Text> = [kept else describe(tab, path)]
   for child in 1..=tab.count(css("{path} > *")) {
-    lines.append(markup(tab, "{path} > :nth-child({child})"))
+    lines.append(markup(tab, "{path} > :nth-child({child})", earlier: earlier))
   }
 
   lines
@@ -177,11 +189,11 @@ const more_hearts = rule_helpers.parse_cards("A♣ 3♦ 4♥ 6♠ 10♠ 5♦ 6�
 fn Sitting.compare_twins(self, shared_counts: [Int]) {
   tab = seat_people(@people)
   for control in ["Brisk", "Show the chances as we play"] { tab.click(control) }
-  var looks = List<Look>()
-  @play(tab, two_hearts, 9, () => looks.push(Look {
-    screen: tab.screen(),
-    markup: markup(tab, "main"),
-  }))
+  var looks = List<Look>(), latest = List<Text>()
+  @play(tab, two_hearts, 9, () => {
+    latest = markup(tab, "main", earlier: latest)
+    looks.push(Look { screen: tab.screen(), markup: latest })
+  })
 
   question = rule_helpers.question_about(@question)
   for shared in shared_counts {
