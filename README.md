@@ -11,14 +11,14 @@ It's a web page written in Stet. Stet's pages are experimental, and this one has
 
 ## How to play
 
-Take your seats and deal. Buzz, and then press your answer's key within six seconds.
+Take your seats and deal. Buzz or doubt, and then press your answer's key within six seconds.
 
-| Seat | Buzz | First answer to fifth |
-|-|-|-|
-| 1 | **Q** | 1 2 3 4 5 |
-| 2 | **Z** | X C V B N |
-| 3 | **M** | G H J K L |
-| 4 | **P** | 6 7 8 9 0 |
+| Seat | Buzz | Doubt | First answer to fifth |
+|-|-|-|-|
+| 1 | **Q** | **W** | 1 2 3 4 5 |
+| 2 | **Z** | **D** | X C V B N |
+| 3 | **M** | **U** | G H J K L |
+| 4 | **P** | **O** | 6 7 8 9 0 |
 
 An answer key works only during its own seat's turn, and otherwise does nothing, then or later. Someone who plays alone has 1 to 5 from any seat, and needn't buzz first. You can also click or tap, and that answers for whoever has the turn, whoever's hand it is. The lobby, the table and the pause show each person's keys. When several people play, the answers show keys only during a person's turn.
 
@@ -31,10 +31,23 @@ An answer key works only during its own seat's turn, and otherwise does nothing,
 - As a question appears, and after a pause, the clock and the buzzers wait for half a second, so that a double click costs nothing.
 - Pauses are unlimited, but the table stays covered until the clock runs again. Someone who was choosing can answer by key at once.
 - "Quit this game", in the pause, asks first, and a double click on it never ends a game. Esc or "Keep playing" goes back to the pause, with the table still covered and the clock stopped.
-- Used cards stay out for up to four questions, so it pays to watch the chart of unseen cards.
+- Used cards stay out for up to four questions, so it pays to watch the chart of unseen cards. Beside it are the unseen totals of each kind that the question is about, and of "Others" if any of the 52 cards is of none of those kinds.
 - Rivals know the exact odds, but never the hidden cards. Each buzzes when an answer's chance passes its nerve: Hare 45%, Fox 55%, Owl 65% and Tortoise 80%.
 
 In a replay, point at the graph or move the slider to see the counts at any card. The final scores are split into judgment and luck. The browser remembers the seats and options.
+
+### Doubts
+
+You can use your one buzz to bet against an answer that someone has taken.
+
+- A doubt needs a hidden card, a taken answer and nobody choosing. It's allowed when every answer is taken.
+- Press your seat's doubt key or button, even if you play alone, and then pick a taken answer. Only those show keys, and a free one can't be picked. At any other time, picking a taken answer does nothing.
+- The stake is half the prize that was showing. You win it if the answer is wrong, and lose it if the answer is right or you pick none.
+- Several players can doubt one answer. Its holder keeps it, and wins or loses as before.
+- The cards don't speed up while a person could still win by a doubt, which they can if they have their buzz left and a taken answer isn't certain. If such an answer is taken during a hurried card, that card gets its full time back.
+- A rival doubts once a taken answer's chance of being wrong is above its limit: Hare 60%, Fox 70%, Owl 80% and Tortoise 95%. It picks the least likely, or the first listed of equals. If a free answer is above its nerve, it takes that instead.
+- A replay's verdict on a doubt, and its judgment in the final scores, go by the chance that the answer was wrong. It counts as a buzz, and as right if it won. Of the buzzes at one card, a replay tells the doubts last.
+- "Allow doubts", in the lobby, starts on. With it off, nothing else in the lobby or the game mentions doubts. The totals show either way.
 
 ## Limits
 
