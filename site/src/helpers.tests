@@ -3,6 +3,8 @@
 // Tests always get the same random numbers. So the first question is "When will the second face
 // card turn up?", about 8♣ Q♠ K♥ 7♥ 4♠ 9♠ 2♦ 6♠ 7♦ J♣.
 import test_tabs { BrowserTab, css, open_tab, wait }
+import ./rules/cards { Card }
+import ./rules/helpers as rule_helpers
 import ./rules/host { Host }
 import ./rules/players { resident }
 import ./rules/rounds { Seat }
@@ -73,6 +75,28 @@ pub fn seed_for(words: Str) -> Seed {
   var number = 0
   while not Host(number).waiting[0].text.contains(words) { number += 1 }
   Seed { number }
+}
+
+// A first question, and the cards that it's about.
+pub data Hand { question: Text, cards: List<Card> }
+
+// "It won't" is right.
+pub const hand_a = Hand {
+  question: "When will the second face card turn up?",
+  cards: rule_helpers.parse_cards("8♣ Q♠ 7♥ 4♠ 9♠ 2♦ 6♠ 7♦ 3♣ 5♥"),
+}
+
+// "Black" is right.
+pub const color_hand = Hand {
+  question: "Will there be more black cards, or more red?",
+  cards: rule_helpers.parse_cards("2♥ 5♠ 9♣ K♦ 7♥ 3♠ J♣ 4♦ 8♠ Q♠"),
+}
+
+pub fn seed_with(hand: Hand) -> Seed { Seed { ..seed_for(hand.question), stacked: hand.cards } }
+
+// This returns before any rival has reacted to the card.
+pub fn wait_for_card(tab: BrowserTab, turned: Int) {
+  while tab.count(css(".hand .turned")) < turned { wait(250ms) }
 }
 
 // Plays four questions, and presses these keys as the first ones are asked.

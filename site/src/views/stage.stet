@@ -28,7 +28,7 @@ pub view Stage(game: Game) {
     <Hand play={game.play}/>
     <Prompt game={game}/>
     <Answers game={game}/>
-    <Unseen cards={@round.unseen()}/>
+    <Unseen question={@round.deal.question} cards={@round.unseen()}/>
   </section>
 }
 
