@@ -9,6 +9,9 @@ pub fn Chance.is_even(self) -> Bool { @deals * 2 == @out_of }
 pub fn Chance.is_certain(self) -> Bool { @deals == @out_of }
 pub fn Chance.fraction(self) -> F64 { F64(@deals) / F64(@out_of) }
 
+// The chance that it doesn't happen.
+pub fn Chance.opposite(self) -> Chance { Chance { deals: @out_of - @deals, out_of: @out_of } }
+
 // Rounding never makes a long shot look impossible, or a near thing look certain.
 pub fn Chance.text(self) -> Text {
   // The figure is the nearest whole percentage, and a half rounds up.

@@ -1,4 +1,4 @@
-// The rules of buzzing and scoring for one question. Nothing here knows about time.
+// The rules of buzzing, doubting and scoring for one question. Nothing here knows about time.
 import ./cards { Card, hand_size }
 import ./deals { Deal, Turned }
 import ./odds { Chance, Odds }
@@ -16,14 +16,24 @@ pub fn prize(turned: Turned) -> Int { 100 - 10 * turned }
 claim every turned in 0..hand_size { 0 <= prize(turned + 1) < prize(turned) }
 claim prize(0) == 100 and every turned in 0..hand_size { prize(turned) - prize(turned + 1) == 10 }
 
-// `answer` is none if the player ran out of time to choose one.
-pub data Buzz { turned: Turned, answer: Int? }
+// A buzz takes a free answer, or doubts a taken one. `answer` is none if the player ran out of time
+// to choose one.
+pub data Buzz { turned: Turned, answer: Int?, is_doubt: Bool = false }
+
+pub fn Buzz.stake(self) -> Int {
+  claim (if @is_doubt { 2 * result } else { result }) == prize(@turned)
+
+  if @is_doubt { prize(@turned) / 2 } else { prize(@turned) }
+}
 
 pub type Round {
   pub readonly deal: Deal,
+  pub readonly allows_doubts: Bool,
   pub readonly turned: Turned = 0,
   // The seat that has buzzed, and has yet to choose an answer.
   pub readonly answering: Seat? = none,
+  // Whether that seat's buzz is a doubt.
+  pub readonly is_doubting: Bool = false,
   pub readonly buzzes: [Buzz?; seat_count] = [none; seat_count],
 }
   // No two seats have the same answer.
@@ -37,16 +47,46 @@ pub type Round {
   }
   // Whoever has the turn has an answer left to choose.
   claim @answering is none
+    or @is_doubting
     or @buzzes.count(buzz => answer_of(buzz) is not none) < @deal.answer_count()
+  claim if @is_doubting {
+    @answering is not none and any buzz in @buzzes { answer_of(buzz) is not none }
+  }
+  // Only a taken answer is doubted, and none is if doubts aren't allowed.
+  claim every buzz in @buzzes {
+    if doubt_of(buzz) is some(answer) { not is_free(@buzzes, answer) }
+  }
+  claim @allows_doubts or (not @is_doubting and every buzz in @buzzes { buzz?.is_doubt != true })
   // Nobody buzzes twice, or after the last card.
   claim if @answering is some(seat) { @buzzes[seat] is none and @turned < hand_size }
   claim every buzz in @buzzes {
     if buzz is some(made) { made.turned < hand_size and made.turned <= @turned }
   }
+  claim every method { keeps_each_buzz(old self, self) }
 
-fn answer_of(buzz: Buzz?) -> Int? { (try buzz).answer }
+// No buzz is taken back or made again, and one of one kind never becomes the other.
+pub spec fn keeps_each_buzz(was: Round, now: Round) -> Bool {
+  (every seat, buzz in was.buzzes { buzz is none or now.buzzes[seat] == buzz })
+    and if was.answering is some(seat) {
+      (now.answering == seat and now.is_doubting == was.is_doubting)
+        or now.buzzes[seat]?.is_doubt == was.is_doubting
+    }
+}
 
-pub fn Round.new(take deal: Deal) -> Round { Round { deal } }
+// The answer that a buzz took. A doubt takes none.
+fn answer_of(buzz: Buzz?) -> Int? {
+  made = try buzz
+  if made.is_doubt { none } else { made.answer }
+}
+
+fn doubt_of(buzz: Buzz?) -> Int? {
+  made = try buzz
+  if made.is_doubt { made.answer } else { none }
+}
+
+pub fn Round.new(take deal: Deal, allows_doubts: Bool = false) -> Round {
+  Round { deal, allows_doubts }
+}
 
 pub fn Round.is_over(self) -> Bool { @turned == hand_size }
 
@@ -82,7 +122,17 @@ pub fn Round.open_answers(self) -> List<Int> {
   @deal.answers().filter(answer => @is_open(answer))
 }
 
-// Whether the seat has its buzz left, and an answer to use it on.
+pub fn Round.is_taken(self, answer: Int) -> Bool {
+  claim result == not is_free(@buzzes, answer)
+
+  @holder(answer) is not none
+}
+
+pub fn Round.doubters(self, answer: Int) -> List<Seat> {
+  all_seats.filter(seat => doubt_of(@buzzes[seat]) == answer)
+}
+
+// Whether the seat has its buzz left, and a free answer to use it on.
 pub fn Round.is_in_play(self, seat: Seat) -> Bool {
   taken = @buzzes.count(buzz => answer_of(buzz) is not none)
   not @is_over() and @buzzes[seat] is none and taken < @deal.answer_count()
@@ -110,6 +160,36 @@ pub fn Round.buzz(edit self, seat: Seat) {
   if @can_buzz(seat) { @answering = seat }
 }
 
+// Whether the seat has its buzz left, and a taken answer to use it on.
+pub fn Round.has_doubt_left(self, seat: Seat) -> Bool {
+  is_any_taken = @buzzes.any(buzz => answer_of(buzz) is not none)
+  @allows_doubts and not @is_over() and @buzzes[seat] is none and is_any_taken
+}
+
+pub fn Round.can_doubt(self, seat: Seat) -> Bool {
+  claim result
+    == (@allows_doubts
+      and @answering is none
+      and @turned < hand_size
+      and @buzzes[seat] is none
+      and any answer in 0..@deal.answer_count() { not is_free(@buzzes, answer) })
+
+  @answering is none and @has_doubt_left(seat)
+}
+
+// Does nothing if the seat can't doubt now.
+pub fn Round.doubt(edit self, seat: Seat) {
+  claim if old @can_doubt(seat) {
+    identical(self, Round { ..old self, answering: seat, is_doubting: true })
+  } else {
+    identical(self, old self)
+  }
+
+  if not @can_doubt(seat) { return }
+  @answering = seat
+  @is_doubting = true
+}
+
 proof fn few_holders_leave_an_answer(round: Round) {
   spec count = round.deal.answer_count()
   claim (round.buzzes.count(buzz => answer_of(buzz) is not none) < count)
@@ -124,15 +204,24 @@ spec fn is_free(buzzes: [Buzz?; seat_count], answer: Int) -> Bool {
   every buzz in buzzes { answer_of(buzz) != answer }
 }
 
-// Gives the answer to whoever has buzzed, or with none, ends their turn without one. Does nothing
-// if the answer is taken.
+// A doubt's turn offers just the taken answers. At any other time, just the free ones are on offer.
+pub fn Round.is_offered(self, answer: Int) -> Bool {
+  if @is_doubting { @is_taken(answer) } else { @is_open(answer) }
+}
+
+// Whoever has the turn takes or doubts the answer, or with none, ends their turn without one. Does
+// nothing if the answer isn't on offer.
 pub fn Round.choose(edit self, answer: Int?) {
-  spec is_allowed = if answer is some(wanted) { old @is_open(wanted) }
+  spec is_allowed = if answer is some(wanted) {
+    if old @is_doubting { old @is_taken(wanted) } else { old @is_open(wanted) }
+  }
+
   claim @turned == old @turned and identical(@deal, old @deal)
+  claim @allows_doubts == old @allows_doubts
   claim @answering == if is_allowed { none } else { old @answering }
   claim every seat, buzz in @buzzes {
     if is_allowed and old @answering == seat {
-      buzz == Buzz { turned: @turned, answer }
+      buzz == Buzz { turned: @turned, answer, is_doubt: old @is_doubting }
     } else {
       buzz == (old @buzzes)[seat]
     }
@@ -142,9 +231,10 @@ pub fn Round.choose(edit self, answer: Int?) {
   claim every seat, buzz in old @buzzes { buzz is none or @buzzes[seat] == buzz }
 
   seat = @answering else return
-  if answer is some(wanted) and not @is_open(wanted) { return }
+  if answer is some(wanted) and not @is_offered(wanted) { return }
+  @buzzes[seat] = Buzz { turned: @turned, answer, is_doubt: @is_doubting }
   @answering = none
-  @buzzes[seat] = Buzz { turned: @turned, answer }
+  @is_doubting = false
 }
 
 // The cards wait for someone who's choosing, so that a buzz never buys a look at the next one.
@@ -156,29 +246,45 @@ pub fn Round.turn_card(edit self) {
 }
 
 pub fn Round.points(self, seat: Seat) -> Int {
-  claim result == match @buzzes[seat] {
-    some(buzz) if @is_over() and buzz.answer == @deal.right_answer() => prize(buzz.turned)
-    some(buzz) if @is_over() => -prize(buzz.turned)
-    else => 0
+  spec right = @deal.right_answer()
+  claim match @buzzes[seat] {
+    some(buzz) if @is_over() and buzz.is_doubt => 2 * result.abs() == prize(buzz.turned)
+    some(buzz) if @is_over() and buzz.answer == right => result == prize(buzz.turned)
+    some(buzz) if @is_over() => result == -prize(buzz.turned)
+    else => result == 0
   }
 
-  // Only the one seat that holds the right answer gains, and it always does.
-  claim (result > 0) == (@is_over() and @holder(@deal.right_answer()) == seat)
+  // The one seat that holds the right answer gains, and so does each that doubted a wrong one.
+  // Nobody else does.
+  claim (result > 0)
+    == (@is_over()
+      and (@holder(right) == seat or (doubt_of(@buzzes[seat]) is some(answer) and answer != right)))
 
   buzz = @buzzes[seat] else return 0
   if not @is_over() { return 0 }
-  if buzz.answer == @deal.right_answer() { prize(buzz.turned) } else { -prize(buzz.turned) }
+  answer = buzz.answer else return -buzz.stake()
+  is_right = answer == @deal.right_answer()
+  has_won = if buzz.is_doubt { not is_right } else { is_right }
+  if has_won { buzz.stake() } else { -buzz.stake() }
 }
 
-// The true chance of the seat's answer, at the moment of its buzz.
+// What a buzz pays doesn't depend on anyone else's, so no doubt can change it.
+pub proof fn others_change_no_pay(a: Round, b: Round, seat: Seat) {
+  require identical(a.deal, b.deal), a.turned == b.turned, a.buzzes[seat] == b.buzzes[seat]
+  claim a.points(seat) == b.points(seat)
+}
+
+// The true chance that the seat's buzz would win, at the moment that it was made.
 pub fn Round.chance_taken(self, seat: Seat) -> Chance? {
   buzz = try @buzzes[seat]
-  @deal.odds[buzz.turned].chance(try buzz.answer)
+  chance = @deal.odds[buzz.turned].chance(try buzz.answer)
+  if buzz.is_doubt { chance.opposite() } else { chance }
 }
 
-// The seats that have buzzed, from the earliest card to the latest.
+// The seats that have buzzed, from the earliest card to the latest. At each card the doubts come
+// last, so that none is before the buzz that it doubts.
 pub fn Round.buzz_order(self) -> List<Seat> {
   all_seats
     .filter(seat => @buzzes[seat] is not none)
-    .sorted_by(seat => @buzzes[seat]?.turned else 0)
+    .sorted_by(seat => (@buzzes[seat]?.turned else 0, @buzzes[seat]?.is_doubt else false))
 }

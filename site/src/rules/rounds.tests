@@ -9,6 +9,13 @@ fn lock_in(edit round: Round, seat: Seat, answer: Int?) {
   round.choose(answer)
 }
 
+fn lock_in_doubt(edit round: Round, seat: Seat, answer: Int?) {
+  round.doubt(seat)
+  round.choose(answer)
+}
+
+fn doubting_round() -> Round { Round(color_round().deal, allows_doubts: true) }
+
 fn all_points(round: Round) -> List<Int> { List.filled_by(4, seat => round.points(seat)) }
 
 test "a right answer wins the prize at its buzz, and a wrong or missing one loses it" {
@@ -57,4 +64,68 @@ test "a buzz is allowed before the last card, but not after it" {
   round.turn_card()
   lock_in(edit round, 1, tie)
   expect all_points(round) == [10, 0, 0, 0]
+}
+
+test "a doubt wins half the prize if its answer is wrong, and loses that if it's right or missing" {
+  (taken, doubted, points) = each(
+    (black, some(black), [-100, 35, 0, 5]),
+    (red, some(red), [100, -35, 0, -5]),
+    (black, none, [-100, -35, 0, -5]),
+  )
+  var round = doubting_round()
+  lock_in(edit round, 0, taken)
+  turn_to(edit round, 3)
+  lock_in_doubt(edit round, 1, doubted)
+  turn_to(edit round, 9)
+  lock_in_doubt(edit round, 3, doubted)
+  expect all_points(round) == [0, 0, 0, 0]
+
+  round.turn_card()
+  expect all_points(round) == points and round.holder(taken) == 0
+  expect round.doubters(taken) == if doubted is none { [] } else { [1, 3] }
+}
+
+test "a doubt needs a taken answer, a hidden card, a buzz and nobody choosing" {
+  var round = doubting_round()
+  lock_in(edit round, 3, none)
+  round.doubt(1)
+  expect round.answering is none
+  lock_in(edit round, 0, red)
+  for seat in [0, 3] { round.doubt(seat) }
+  expect round.answering is none
+  round.buzz(2)
+  round.doubt(each(1, 2))
+  expect round.answering == 2 and not round.is_doubting
+  round.choose(black)
+  turn_to(edit round, 10)
+  round.doubt(1)
+  expect round.answering is none
+}
+
+test "a doubt can't pick a free answer or turn into a buzz for one, and it uses up the buzz" {
+  var round = doubting_round()
+  lock_in(edit round, 0, red)
+  round.doubt(1)
+  lock_in(edit round, 1, each(black, 3, -1))
+  expect round.answering == 1 and round.is_doubting
+  round.choose(red)
+  lock_in(edit round, 1, black)
+  expect round.buzzes[1] == Buzz { turned: 0, answer: red, is_doubt: true } and round.is_open(black)
+}
+
+test "an answer can be doubted when every one is taken, unless doubts aren't allowed" {
+  allows_doubts = each(true, false)
+  var round = Round(color_round().deal, allows_doubts: allows_doubts)
+  for seat, answer in [black, red, tie] { lock_in(edit round, seat, answer) }
+  round.doubt(3)
+  expect (round.answering == 3) == allows_doubts
+}
+
+test "a doubt's chance is that of its answer being wrong, and it comes after the buzz it doubts" {
+  var round = doubting_round()
+  turn_to(edit round, 8)
+  lock_in(edit round, 2, red)
+  lock_in_doubt(edit round, 0, red)
+  expect round.chance_taken(0) == Chance { deals: 23 * 22, out_of: 44 * 43 }
+  expect round.buzz_order() == [2, 0]
 }

@@ -1,7 +1,7 @@
 // How each player did over a whole game.
 import fields
 import ./games { Game }
-import ./rounds { Round, Seat, all_seats, prize }
+import ./rounds { Round, Seat, all_seats }
 
 pub data Standing {
   seat: Seat,
@@ -63,7 +63,7 @@ fn standing(game: Game, seat: Seat) -> Standing {
 
 fn expected_points(round: Round, seat: Seat) -> F64 {
   buzz = round.buzzes[seat] else return 0.0
-  stake = F64(prize(buzz.turned))
+  stake = F64(buzz.stake())
   chance = round.chance_taken(seat) else return -stake
   stake * (2.0 * chance.fraction() - 1.0)
 }
