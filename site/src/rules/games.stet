@@ -16,6 +16,7 @@ pub type QuestionCount = Int where 1 <= it <= longest_game
 pub type Game {
   pub readonly players: Players,
   pub readonly question_count: QuestionCount,
+  pub readonly allows_doubts: Bool,
   pub readonly play: Play,
   // The questions that the host skipped just before this one.
   pub readonly skips: List<Skip>,
@@ -30,6 +31,9 @@ pub type Game {
   claim every pub method {
     (@players, @question_count, @card_time) == old (@players, @question_count, @card_time)
   }
+  // Doubts are allowed in every question, or in none.
+  claim @play.round.allows_doubts == @allows_doubts
+  claim every pub method { @allows_doubts == old @allows_doubts }
   // Each question is from the list, and none is asked twice.
   claim every round in @earlier + [@play.round] { all_questions.has(round.deal.question) }
   claim (@earlier + [@play.round]).all_distinct(round => round.deal.question.text)
@@ -89,10 +93,12 @@ pub fn Game.new(
   card_time: Duration,
   seed: Int,
   stacked: [Card] = [],
+  allows_doubts: Bool = false,
 ) -> Game {
   claim if is_longest_game_counted() { host.run_out_of_questions never called }
   claim (result.players, result.question_count, result.card_time)
     == (players, question_count, card_time)
+  claim result.allows_doubts == allows_doubts
   claim result.earlier.is_empty() and is_untouched(result.play.round)
 
   var host = Host(seed, stacked: stacked)
@@ -100,16 +106,18 @@ pub fn Game.new(
   Game {
     players,
     question_count,
-    play: start(pick, players, card_time),
+    allows_doubts,
+    play: start(pick, players, card_time, allows_doubts),
     skips: pick.skips,
     host,
     card_time,
   }
 }
 
-fn start(pick: Pick, players: Players, card_time: Duration) -> Play {
+fn start(pick: Pick, players: Players, card_time: Duration, allows_doubts: Bool) -> Play {
   extra_time = if pick.skips.is_empty() { 0s } else { time_to_read_skips }
-  Play(Round(pick.deal), players, card_time, time_to_read_question + extra_time)
+  round = Round(pick.deal, allows_doubts: allows_doubts)
+  Play(round, players, card_time, time_to_read_question + extra_time)
 }
 
 pub fn Game.question_number(self) -> Int { @earlier.size + 1 }
@@ -126,7 +134,7 @@ pub fn Game.advance(edit self, time: Duration) { @play.advance(time) }
 
 pub fn Game.buzz(edit self, seat: Seat) {
   claim if @players[seat] is :person(_) and old @play.round.can_buzz(seat) {
-    @play.round.answering == seat
+    @play.round.answering == seat and not @play.round.is_doubting
   } else {
     identical(self, old self)
   }
@@ -134,13 +142,23 @@ pub fn Game.buzz(edit self, seat: Seat) {
   @play.buzz(seat)
 }
 
-// Someone who plays alone needn't buzz first, since there's no doubt whose choice it is.
+pub fn Game.doubt(edit self, seat: Seat) {
+  claim if @players[seat] is :person(_) and old @play.round.can_doubt(seat) {
+    @play.round.answering == seat and @play.round.is_doubting
+  } else {
+    identical(self, old self)
+  }
+
+  @play.doubt(seat)
+}
+
+// Someone who plays alone needn't buzz for a free answer, since it's plain whose choice it is.
 pub fn Game.choose(edit self, answer: Int) {
-  // An open answer goes to the person who may choose, and nobody else's buzz is touched.
+  // An answer that's on offer goes to the person who may choose, and nobody else's buzz is touched.
   claim every seat: Seat {
     @play.round.buzzes[seat]
-      == if (old self).may_choose(seat) and old @play.round.is_open(answer) {
-        some(Buzz { turned: old @play.round.turned, answer })
+      == if (old self).may_choose(seat) and old @play.round.is_offered(answer) {
+        some(Buzz { turned: old @play.round.turned, answer, is_doubt: old @play.round.is_doubting })
       } else {
         (old @play.round.buzzes)[seat]
       }
@@ -161,7 +179,8 @@ pub fn Game.chooser(self) -> Seat? {
   claim every other: Seat { (result == other) == @may_choose(other) }
 
   seat = @play.round.answering else (try @only_person())
-  if @play.is_person(seat) and @play.round.is_in_play(seat) { seat } else { none }
+  has_choice = @play.round.is_doubting or @play.round.is_in_play(seat)
+  if @play.is_person(seat) and has_choice { seat } else { none }
 }
 
 pub fn Game.only_person(self) -> Seat? {
@@ -190,7 +209,7 @@ fn Game.ask_next(edit self) {
 
   pick = @host.pick()
   @earlier.push(@play.round)
-  @play = start(pick, @players, @card_time)
+  @play = start(pick, @players, @card_time, @allows_doubts)
   @skips = pick.skips
 }
 

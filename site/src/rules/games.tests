@@ -37,6 +37,19 @@ test "alone, reaching for an answer that isn't open doesn't use up the buzz" {
   expect game.play.round.can_buzz(0) and game.chooser() == 0
 }
 
+test "alone, a taken answer is doubted only after a doubt, which can't take a free one" {
+  var game = Game([ada, :rival(:hare), timid, timid], 4, 2s, 5, allows_doubts: true)
+  while game.play.round.taken_answers().is_empty() { game.advance(50ms) }
+  (taken, free) = (game.play.round.taken_answers()[0], game.play.round.open_answers()[0])
+  game.choose(taken)
+  expect game.play.round.can_buzz(0)
+  game.doubt(0)
+  game.choose(free)
+  expect game.chooser() == 0 and game.play.round.is_open(free)
+  game.choose(taken)
+  expect game.play.round.doubters(taken) == [0]
+}
+
 // The host skips two questions before the first with seed 39, and none with seed 5.
 test "the first card waits 2.5 seconds for the question to be read, and as long again for a skip" {
   (seed, skips, time) = each((5, 0, 4500ms), (39, 2, 7s))

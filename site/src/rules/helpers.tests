@@ -26,6 +26,8 @@ pub fn color_round() -> Round {
   Round(Deal(question_about("more black"), Deck.shuffled(edit rng)))
 }
 
+pub fn doubting_round() -> Round { Round(color_round().deal, allows_doubts: true) }
+
 pub const black = 0
 pub const red = 1
 pub const tie = 2

@@ -4,7 +4,7 @@ import ./cards { hand_size }
 import ./deals { Deal, Turned }
 import ./players { Players }
 import ./questions
-import ./rounds { Buzz, Round, Seat, all_seats }
+import ./rounds { Buzz, Round, Seat, all_seats, keeps_each_buzz }
 
 part proofs/no_peeking
 
@@ -36,14 +36,32 @@ pub type Play {
   claim if @round.answering is some(seat) and @players[seat] is :rival(_) {
     @rival_choice(seat) is not none
   }
+  // No card is hurried while a person could still win, by a free answer or by a doubt.
+  claim if any seat: Seat { @has_hope(seat) } { @card_timer.length >= @card_time }
   // Cards turn one at a time and wait for whoever is choosing, and no buzz is taken back.
   claim every method {
     identical(@round.deal, old @round.deal)
+      and @round.allows_doubts == old @round.allows_doubts
       and 0
         <= @round.turned - old @round.turned
         <= (if old @round.answering is none { 1 } else { 0 })
-      and every seat, buzz in old @round.buzzes { buzz is none or @round.buzzes[seat] == buzz }
+      and keeps_each_buzz(old @round, @round)
   }
+
+// True if this seat has a person with a buzz left, which could win in some deal that's possible.
+spec fn Play.has_hope(self, seat: Seat) -> Bool {
+  deals = @round.deal.odds[@round.turned].deals
+  @players[seat] is :person(_)
+    and @round.turned < hand_size
+    and @round.buzzes[seat] is none
+    and any answer in 0..@round.deal.answer_count() {
+      if @round.is_open(answer) {
+        deals[answer] > 0
+      } else {
+        @round.allows_doubts and deals[answer] < deals.sum()
+      }
+    }
+}
 
 // True if this seat has a rival, and the answer is open with a chance that's above its nerve.
 spec fn Play.tempts(self, seat: Seat, answer: Int) -> Bool {
@@ -63,7 +81,7 @@ pub fn Play.new(
   card_time: Duration,
   reading_time: Duration,
 ) -> Play {
-  require round.answering is none
+  require round.answering is none, reading_time >= 0s
 
   Play { round, card_timer: Timer { length: card_time + reading_time }, players, card_time }
 }
@@ -72,10 +90,10 @@ pub fn Play.is_finished(self) -> Bool { @round.is_over() and @card_timer.is_done
 
 pub fn Play.is_person(self, seat: Seat) -> Bool { @players[seat] is :person(_) }
 
-// These two are for people, who can neither buzz nor choose for a rival.
+// These three are for people, who can't buzz, doubt or choose for a rival.
 pub fn Play.buzz(edit self, seat: Seat) {
   claim if @players[seat] is :person(_) and old @round.can_buzz(seat) {
-    @round.answering == seat and @choice_timer == Timer { length: 6s }
+    @round.answering == seat and not @round.is_doubting and @choice_timer == Timer { length: 6s }
   } else {
     identical(self, old self)
   }
@@ -83,16 +101,34 @@ pub fn Play.buzz(edit self, seat: Seat) {
   if @is_person(seat) { @start_choosing(seat, time_to_choose) }
 }
 
-pub fn Play.choose(edit self, answer: Int) {
-  claim if old @round.answering is some(seat)
-      and @players[seat] is :person(_)
-      and old @round.is_open(answer) {
-    @round.buzzes[seat] == Buzz { turned: old @round.turned, answer }
+pub fn Play.doubt(edit self, seat: Seat) {
+  claim if @players[seat] is :person(_) and old @round.can_doubt(seat) {
+    @round.answering == seat and @round.is_doubting and @choice_timer == Timer { length: 6s }
   } else {
     identical(self, old self)
   }
 
-  if @round.answering is some(seat) and @is_person(seat) { @round.choose(answer) }
+  if @is_person(seat) { @start_doubting(seat, time_to_choose) }
+}
+
+pub fn Play.choose(edit self, answer: Int) {
+  claim if old @round.answering is some(seat)
+      and @players[seat] is :person(_)
+      and old @round.is_offered(answer) {
+    @round.buzzes[seat]
+      == Buzz { turned: old @round.turned, answer, is_doubt: old @round.is_doubting }
+  } else {
+    identical(self, old self)
+  }
+
+  seat = @round.answering else return
+  if not @is_person(seat) { return }
+  @round.choose(answer)
+
+  // Someone may take a hopeless answer during a hurried card, which gives the others one to doubt.
+  if is_doubt_worth_waiting_for(@round, @players) {
+    @card_timer.length = max(@card_timer.length, @card_time)
+  }
 }
 
 // At most one thing happens in a call, so `time` should be a small step.
@@ -158,6 +194,14 @@ fn Play.start_choosing(edit self, seat: Seat, length: Duration) {
   @choice_timer = Timer { length }
 }
 
+fn Play.start_doubting(edit self, seat: Seat, length: Duration) {
+  proved require @is_person(seat)
+
+  if not @round.can_doubt(seat) { return }
+  @round.doubt(seat)
+  @choice_timer = Timer { length }
+}
+
 // The answer that a rival in this seat has made up its mind to take.
 fn Play.rival_choice(self, seat: Seat) -> Int? {
   :rival(rival) = @players[seat] else return none
@@ -168,10 +212,17 @@ fn Play.rival_choice(self, seat: Seat) -> Int? {
 
 fn Play.next_card_time(self) -> Duration {
   if @round.is_over() { return closing_time }
+  if is_doubt_worth_waiting_for(@round, @players) { return @card_time }
   people = all_seats.filter(seat => @is_person(seat))
   are_people_done = not people.is_empty() and not people.any(seat => @round.is_in_play(seat))
   is_prize_gone = @round.open_answers().all(answer => @round.odds().chance(answer).is_impossible())
   if are_people_done or is_prize_gone { hurried_card_time } else { @card_time }
+}
+
+// Whether a person could still win by a doubt.
+fn is_doubt_worth_waiting_for(round: Round, players: Players) -> Bool {
+  all_seats.any(seat => players[seat] is :person(_) and round.has_doubt_left(seat))
+    and round.taken_answers().any(answer => not round.odds().chance(answer).is_certain())
 }
 
 // Two tables that nobody could tell apart, since they differ only in where the unseen cards lie.
@@ -183,6 +234,7 @@ spec fn have_same_moves(a: Play, b: Play) -> Bool {
   (a.players, a.card_time, a.choice_timer) == (b.players, b.card_time, b.choice_timer)
     and (a.round.turned, a.round.answering, a.round.buzzes)
       == (b.round.turned, b.round.answering, b.round.buzzes)
+    and (a.round.allows_doubts, a.round.is_doubting) == (b.round.allows_doubts, b.round.is_doubting)
 }
 
 spec fn show_same_cards(a: Round, b: Round) -> Bool {
@@ -208,19 +260,26 @@ pub fn time_hides_the_cards(edit a: Play, edit b: Play, time: Duration) -> Proof
   )
 }
 
-// Nor can a person learn anything from whether a buzz or an answer is accepted.
+// Nor can a person learn anything from whether a buzz, a doubt or an answer is accepted.
 pub fn moves_hide_the_cards(
   edit a: Play,
   edit b: Play,
   seat: Seat?,
+  doubter: Seat?,
   answer: Int?,
 ) -> ProofOnly<Bool> {
   claim result
 
   spec were_alike = look_alike(a, b)
+  proof odds_go_on_agreeing(a, b)
   if seat is some(buzzer) {
     a.buzz(buzzer)
     b.buzz(buzzer)
+  }
+
+  if doubter is some(buzzer) {
+    a.doubt(buzzer)
+    b.doubt(buzzer)
   }
 
   if answer is some(chosen) {

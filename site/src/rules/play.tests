@@ -1,10 +1,12 @@
-import ./helpers { black, color_round, red, tie }
+import ./helpers { black, color_round, doubting_round, red, tie }
 import ./players { Player, Rival }
 import ./rounds { Buzz }
 
 const ada = Player.person("Ada")
 
 fn new_play(players: Players) -> Play { Play(color_round(), players, 2s, 1s) }
+
+fn doubting_play(players: Players) -> Play { Play(doubting_round(), players, 2s, 1s) }
 
 fn run(edit play: Play, time: Duration) {
   for _ in 0..time.ms() / 50 { play.advance(50ms) }
@@ -100,6 +102,57 @@ test "with a buzz still to make, the cards hurry only once no open answer can wi
   play.buzz(0)
   play.choose(taken)
   run(edit play, 3s + 2s * 8 + last_card_time - 50ms)
+  expect play.round.turned == 9
+  run(edit play, 50ms)
+  expect play.round.is_over()
+}
+
+fn lock_in(edit play: Play, seat: Seat, answer: Int) {
+  play.buzz(seat)
+  play.choose(answer)
+}
+
+test "a doubt stops the cards for six seconds, and stays a doubt if no answer follows" {
+  var play = doubting_play([ada; 4])
+  lock_in(edit play, 0, red)
+  play.doubt(2)
+  run(edit play, 5950ms)
+  play.doubt(each(1, 2))
+  lock_in(edit play, 2, black)
+  expect play.round.answering == 2 and play.round.turned == 0
+  run(edit play, 50ms)
+  expect play.round.buzzes[2] == Buzz { turned: 0, answer: none, is_doubt: true }
+}
+
+test "people can't doubt for a rival" {
+  var play = doubting_play([ada, :rival(:hare), ada, ada])
+  lock_in(edit play, 0, red)
+  play.doubt(1)
+  expect play.round.answering is none
+}
+
+test "with every answer taken, the cards hurry only once no person has a doubt left" {
+  (has_doubted, card_time) = each((false, 2s), (true, 1200ms))
+  var play = doubting_play([ada; 4])
+  for seat, answer in [black, red, tie] { lock_in(edit play, seat, answer) }
+  if has_doubted {
+    play.doubt(3)
+    play.choose(tie)
+  }
+
+  run(edit play, 3s + card_time * 9 - 50ms)
+  expect play.round.turned == 9
+  run(edit play, 50ms)
+  expect play.round.is_over()
+}
+
+test "the cards hurry past a certain answer, until someone takes one that can be doubted" {
+  (takes_tie, last_card_time) = each((false, 1200ms), (true, 2s))
+  var play = doubting_play([ada; 4])
+  lock_in(edit play, 0, red)
+  run(edit play, 3s + 2s * 8 + 1s)
+  if takes_tie { lock_in(edit play, 1, tie) }
+  run(edit play, last_card_time - 1s - 50ms)
   expect play.round.turned == 9
   run(edit play, 50ms)
   expect play.round.is_over()

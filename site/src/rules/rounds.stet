@@ -128,6 +128,12 @@ pub fn Round.is_taken(self, answer: Int) -> Bool {
   @holder(answer) is not none
 }
 
+pub fn Round.taken_answers(self) -> List<Int> {
+  claim every answer: Int { result.has(answer) == @is_taken(answer) }
+
+  @deal.answers().filter(answer => @is_taken(answer))
+}
+
 pub fn Round.doubters(self, answer: Int) -> List<Seat> {
   all_seats.filter(seat => doubt_of(@buzzes[seat]) == answer)
 }

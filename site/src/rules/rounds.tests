@@ -1,4 +1,4 @@
-import ./helpers { black, color_round, red, tie }
+import ./helpers { black, color_round, doubting_round, red, tie }
 
 fn turn_to(edit round: Round, turned: Int) {
   for _ in round.turned..turned { round.turn_card() }
@@ -13,8 +13,6 @@ fn lock_in_doubt(edit round: Round, seat: Seat, answer: Int?) {
   round.doubt(seat)
   round.choose(answer)
 }
-
-fn doubting_round() -> Round { Round(color_round().deal, allows_doubts: true) }
 
 fn all_points(round: Round) -> List<Int> { List.filled_by(4, seat => round.points(seat)) }
 
