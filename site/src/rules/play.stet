@@ -2,7 +2,7 @@
 // person has to choose.
 import ./cards { hand_size }
 import ./deals { Deal, Turned }
-import ./players { Players }
+import ./players { Players, Rival }
 import ./questions
 import ./rounds { Buzz, Round, Seat, all_seats, keeps_each_buzz }
 
@@ -34,7 +34,11 @@ pub type Play {
 }
   // A rival that has buzzed still has its answer in mind.
   claim if @round.answering is some(seat) and @players[seat] is :rival(_) {
-    @rival_choice(seat) is not none
+    if @round.is_doubting {
+      @rival_doubt(seat) is not none
+    } else {
+      @rival_choice(seat) is not none
+    }
   }
   // No card is hurried while a person could still win, by a free answer or by a doubt.
   claim if any seat: Seat { @has_hope(seat) } { @card_timer.length >= @card_time }
@@ -72,6 +76,19 @@ spec fn Play.tempts(self, seat: Seat, answer: Int) -> Bool {
 
 spec fn Play.is_tempted(self, seat: Seat) -> Bool {
   @round.is_in_play(seat) and any answer in 0..@round.deal.answer_count() { @tempts(seat, answer) }
+}
+
+// True if this seat has a rival, and the answer is taken with a chance of being wrong that's above
+// its limit.
+spec fn Play.looks_wrong(self, seat: Seat, answer: Int) -> Bool {
+  :rival(rival) = @players[seat] else return false
+  deals = @round.deal.odds[@round.turned].deals
+  @round.is_taken(answer) and (deals.sum() - deals[answer]) * 100 > deals.sum() * rival.doubt_limit
+}
+
+spec fn Play.is_doubtful(self, seat: Seat) -> Bool {
+  @round.has_doubt_left(seat)
+    and any answer in 0..@round.deal.answer_count() { @looks_wrong(seat, answer) }
 }
 
 // The first card waits for an extra `reading_time`.
@@ -133,19 +150,30 @@ pub fn Play.choose(edit self, answer: Int) {
 
 // At most one thing happens in a call, so `time` should be a small step.
 pub fn Play.advance(edit self, time: Duration) {
-  // Time makes only a tempted rival buzz, and no card turns until every such rival has.
+  // Time makes only a tempted rival buzz, and only a doubtful one that isn't tempted doubt. No card
+  // turns until every such rival has.
   claim if old @round.answering is none and @round.answering is some(seat) {
-    (old self).is_tempted(seat)
+    if @round.is_doubting {
+      (old self).is_doubtful(seat) and not (old self).is_tempted(seat)
+    } else {
+      (old self).is_tempted(seat)
+    }
   }
 
   claim if @round.turned > old @round.turned {
-    every seat: Seat { not (old self).is_tempted(seat) }
+    every seat: Seat {
+      not (old self).is_tempted(seat) and not (old self).is_doubtful(seat)
+    }
   }
 
-  // It gives a seat no answer but one that tempts its rival, so it never chooses for a person.
+  // It picks no answer but one that a rival wants or doubts, so it never chooses for a person.
   claim every seat: Seat {
     if (old @round.buzzes)[seat] is none and @round.buzzes[seat]?.answer is some(answer) {
-      (old self).tempts(seat, answer)
+      if @round.buzzes[seat]?.is_doubt == true {
+        (old self).looks_wrong(seat, answer)
+      } else {
+        (old self).tempts(seat, answer)
+      }
     }
   }
 
@@ -173,13 +201,20 @@ pub fn Play.advance(edit self, time: Duration) {
 
   if @round.answering is some(seat) {
     @choice_timer.elapsed += time
-    if @choice_timer.is_done() { @round.choose(@rival_choice(seat)) }
+    if @choice_timer.is_done() {
+      @round.choose(if @round.is_doubting { @rival_doubt(seat) } else { @rival_choice(seat) })
+    }
+
     return
   }
 
   @card_timer.elapsed += time
-  if all_seats.first_where(seat => @rival_choice(seat) is not none) is some(seat) {
-    @start_choosing(seat, rival_time_to_choose)
+  if all_seats.first_where(seat => @is_rival_ready(seat)) is some(seat) {
+    if @rival_choice(seat) is not none {
+      @start_choosing(seat, rival_time_to_choose)
+    } else {
+      @start_doubting(seat, rival_time_to_choose)
+    }
   } else if @card_timer.is_done() and not @round.is_over() {
     @round.turn_card()
     @card_timer = Timer { length: @next_card_time() }
@@ -195,19 +230,33 @@ fn Play.start_choosing(edit self, seat: Seat, length: Duration) {
 }
 
 fn Play.start_doubting(edit self, seat: Seat, length: Duration) {
-  proved require @is_person(seat)
+  proved require @is_person(seat) or @rival_doubt(seat) is not none
 
   if not @round.can_doubt(seat) { return }
   @round.doubt(seat)
   @choice_timer = Timer { length }
 }
 
+fn Play.has_reacted(self, rival: Rival) -> Bool {
+  @card_timer.elapsed * 100 >= @card_timer.length * rival.delay
+}
+
 // The answer that a rival in this seat has made up its mind to take.
 fn Play.rival_choice(self, seat: Seat) -> Int? {
   :rival(rival) = @players[seat] else return none
-  has_reacted = @card_timer.elapsed * 100 >= @card_timer.length * rival.delay
-  if not has_reacted or not @round.is_in_play(seat) { return none }
+  if not @has_reacted(rival) or not @round.is_in_play(seat) { return none }
   rival.choice(@round.odds(), @round.open_answers())
+}
+
+// The answer that a rival in this seat would doubt, if it had none to take.
+fn Play.rival_doubt(self, seat: Seat) -> Int? {
+  :rival(rival) = @players[seat] else return none
+  if not @has_reacted(rival) or not @round.has_doubt_left(seat) { return none }
+  rival.doubt(@round.odds(), @round.taken_answers())
+}
+
+fn Play.is_rival_ready(self, seat: Seat) -> Bool {
+  @rival_choice(seat) is not none or @rival_doubt(seat) is not none
 }
 
 fn Play.next_card_time(self) -> Duration {

@@ -158,16 +158,43 @@ test "the cards hurry past a certain answer, until someone takes one that can be
   expect play.round.is_over()
 }
 
-type Step = buzz(Seat) | choose(u8) | wait(u8)
+// Before any card, a tie is 73% likely to be wrong.
+test "a rival doubts as fast as it buzzes" {
+  (rival, delay) = each((Rival.hare, 2250ms), (Rival.fox, 1950ms))
+  var play = doubting_play([ada, :rival(rival), ada, ada])
+  lock_in(edit play, 0, tie)
+  run(edit play, delay - 50ms)
+  expect play.round.answering is none
+  run(edit play, 50ms)
+  expect play.round.answering == 1 and play.round.is_doubting
+  run(edit play, 950ms)
+  expect play.round.answering == 1
+  run(edit play, 50ms)
+  expect play.round.doubters(tie) == [1]
+}
 
-test "however people mash the keys, the round ends with at most one winner" (
+test "a card waits for the rivals to doubt an answer that's taken at the last moment" {
+  var play = doubting_play([ada, :rival(:hare), :rival(:fox), :rival(:owl)])
+  run(edit play, 2950ms)
+  lock_in(edit play, 0, tie)
+  run(edit play, 2100ms)
+  expect play.round.turned == 0 and play.round.doubters(tie) == [1, 2]
+  run(edit play, 50ms)
+  expect play.round.turned == 1
+}
+
+type Step = buzz(Seat) | doubt(Seat) | choose(u8) | wait(u8)
+
+test "however people mash the keys, only the right answer and doubts of wrong ones win" (
   players: Players,
+  allows_doubts: Bool,
   steps: List<Step>,
 ) {
-  var play = new_play(players)
+  var play = if allows_doubts { doubting_play(players) } else { new_play(players) }
   for step in steps {
     match step {
       :buzz(seat) => play.buzz(seat)
+      :doubt(seat) => play.doubt(seat)
       :choose(answer) => play.choose(answer % 4)
       :wait(ticks) => run(edit play, 50ms * ticks)
     }
@@ -175,5 +202,9 @@ test "however people mash the keys, the round ends with at most one winner" (
 
   run(edit play, 40s)
   expect play.is_finished()
-  expect all_seats.count(seat => play.round.points(seat) > 0) <= 1
+  doubters = [black, tie].flat_map(wrong => play.round.doubters(wrong))
+  expect allows_doubts or doubters.is_empty()
+  for seat in all_seats {
+    expect (play.round.points(seat) > 0) == (play.round.holder(red) == seat or doubters.has(seat))
+  }
 }
