@@ -1,5 +1,7 @@
 import test_tabs { BrowserTab, css, role, wait }
-import ./helpers { deal, face_up, open_page, seat_people, settling_time, start_game }
+import ./helpers {
+  deal, face_up, open_page, seat_people, settling_time, start_game, start_without_doubts,
+}
 import ./rules/rounds { all_seats }
 
 with test_tabs
@@ -17,7 +19,7 @@ test "the cards turn one by one, and the prize falls with each" {
 }
 
 test "a right answer wins the prize that was showing, once the last card is turned" {
-  tab = start_game()
+  tab = start_without_doubts()
   wait(6s)
   tab.click(css(".answer-name", text: "By card 5"))
   expect tab.texts(css(".holder")) == ["Player 1"] and tab.texts(css(".stake")) == ["±90"]

@@ -32,6 +32,13 @@ pub fn start_game() -> BrowserTab {
   tab
 }
 
+pub fn start_without_doubts() -> BrowserTab {
+  tab = open_page()
+  tab.click("Allow doubts")
+  deal(tab)
+  tab
+}
+
 // The lobby, with people in just these seats.
 pub fn seat_people(seats: [Seat]) -> BrowserTab {
   tab = open_page()
@@ -86,6 +93,12 @@ pub const hand_a = Hand {
   cards: rule_helpers.parse_cards("8♣ Q♠ 7♥ 4♠ 9♠ 2♦ 6♠ 7♦ 3♣ 5♥"),
 }
 
+// "By card 5" is right.
+pub const hand_b = Hand {
+  question: "When will the second face card turn up?",
+  cards: rule_helpers.parse_cards("8♣ Q♠ K♥ 7♥ 4♠ 9♠ 2♦ 6♠ 7♦ J♣"),
+}
+
 // "Black" is right.
 pub const color_hand = Hand {
   question: "Will there be more black cards, or more red?",
@@ -93,6 +106,13 @@ pub const color_hand = Hand {
 }
 
 pub fn seed_with(hand: Hand) -> Seed { Seed { ..seed_for(hand.question), stacked: hand.cards } }
+
+// The test has to say `with Seeds = NoSeeds {}`.
+pub fn start_hand(people: [Seat], hand: Hand) -> BrowserTab {
+  tab = seat_people(people)
+  deal_with(tab, seed_with(hand))
+  tab
+}
 
 // This returns before any rival has reacted to the card.
 pub fn wait_for_card(tab: BrowserTab, turned: Int) {

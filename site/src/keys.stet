@@ -4,7 +4,7 @@ import ./rules/games { Game }
 import ./rules/players { Players }
 import ./rules/rounds { Seat, all_seats }
 
-pub type Move = buzz(Seat) | choose(answer: Int) | pause
+pub type Move = buzz(Seat) | doubt(Seat) | choose(answer: Int) | pause
 
 // These are the corners of the letter keys, which leaves room for four hands.
 pub table buzz_key(seat: Seat) -> Keys {
@@ -12,6 +12,13 @@ pub table buzz_key(seat: Seat) -> Keys {
   1    => "z"
   2    => "m"
   else => "p"
+}
+
+pub table doubt_key(seat: Seat) -> Keys {
+  0    => "w"
+  1    => "d"
+  2    => "u"
+  else => "o"
 }
 
 table answer_row(seat: Seat) -> List<Keys> {
@@ -32,18 +39,25 @@ spec fn do_several_play(game: Game) -> Bool {
 }
 
 // The key that picks this answer now. When several people play, there's none until one has buzzed.
+// In a person's turn to doubt, only a taken answer has one.
 pub fn answer_key(game: Game, answer: Int) -> Keys? {
   require 0 <= answer < 5
   claim if game.chooser() is some(chooser) {
-    result == answer_row(if do_several_play(game) { chooser } else { 0 })[answer]
+    if game.play.round.is_doubting and not game.play.round.is_taken(answer) {
+      result is none
+    } else {
+      result == answer_row(if do_several_play(game) { chooser } else { 0 })[answer]
+    }
   }
 
+  round = game.play.round
+  if game.chooser() is not none and round.is_doubting and not round.is_taken(answer) { return none }
   seat = game.only_person() else (try game.chooser())
   answer_keys(game.players, seat)[answer]
 }
 
 spec fn is_key_of(seat: Seat, key: Keys) -> Bool {
-  key == buzz_key(seat) or answer_row(seat).has(key)
+  key == buzz_key(seat) or key == doubt_key(seat) or answer_row(seat).has(key)
 }
 
 pub fn commands(game: Game) -> List<Command<Move>> {
@@ -57,10 +71,17 @@ pub fn commands(game: Game) -> List<Command<Move>> {
   }
 
   deal = game.play.round.deal
-  buzzers = all_seats.filter(seat => game.play.is_person(seat)).map(seat => Command {
+  people = all_seats.filter(seat => game.play.is_person(seat))
+  buzzers = people.map(seat => Command {
     id: Move.buzz(seat),
     label: "Buzz for {game.players[seat].title()}",
     keys: buzz_key(seat),
+  })
+
+  doubts = people.filter(_ => game.allows_doubts).map(seat => Command {
+    id: Move.doubt(seat),
+    label: "Doubt for {game.players[seat].title()}",
+    keys: doubt_key(seat),
   })
 
   choices = deal.answers().filter_map(answer => Command {
@@ -69,7 +90,7 @@ pub fn commands(game: Game) -> List<Command<Move>> {
     keys: try answer_key(game, answer),
   })
 
-  buzzers + choices + [Command { id: Move.pause, label: "Pause or resume", keys: "escape" }]
+  buzzers + doubts + choices + [Command { id: Move.pause, label: "Pause or resume", keys: "escape" }]
 }
 
 // Neither a hand that leans on Shift nor another language's layout should silence a key. So one

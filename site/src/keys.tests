@@ -5,6 +5,7 @@ import ./seeds { Seeds }
 
 // Each seat's buzzer, and then its keys for the five answers.
 const rows = ["q12345", "zxcvbn", "mghjkl", "p67890"]
+const doubt_keys = "wduo"
 
 const suit_question = "Which suit will be most common?"
 const suit_answers = ["Spades", "Hearts", "Diamonds", "Clubs", "A tie"]
@@ -18,7 +19,7 @@ test "each of the game's keys works, whatever sign or other alphabet it types" (
   shift: Bool,
 ) {
   if typed is 'a'..='z' | 'A'..='Z' | '0'..='9' { return }
-  for key in rows.join("").chars {
+  for key in (rows.join("") + doubt_keys).chars {
     code = if key.is_digit() { "Digit{key}" } else { "Key" + "{key}".upper_ascii() }
     expect heard(code, "{typed}", shift: shift) == "{key}"
   }

@@ -17,4 +17,5 @@ pub fn set_name(seat: Seat, name: Str) { @saved.change(it => it.chairs[seat].nam
 pub fn set_pace(pace: Pace) { @saved.change(it => it.pace = pace) }
 pub fn set_length(length: Length) { @saved.change(it => it.length = length) }
 pub fn set_shows_chances(shows: Bool) { @saved.change(it => it.shows_chances = shows) }
+pub fn set_allows_doubts(allows: Bool) { @saved.change(it => it.allows_doubts = allows) }
 pub fn set_muted(is_off: Bool) { @muting.set(is_off) }

@@ -69,6 +69,7 @@ pub fn start() {
     setup.pace.card_time,
     seed.number,
     stacked: seed.stacked,
+    allows_doubts: setup.allows_doubts,
   )
   show_question()
 }
@@ -80,6 +81,7 @@ pub fn make_move(move: Move, is_by_key: Bool = false) {
   if not (@is_running or (is_by_key and @is_answer_due)) { return }
   if edit @game is some(game) {
     if move is :buzz(seat) { game.buzz(seat) }
+    if move is :doubt(seat) { game.doubt(seat) }
     if move is :choose(answer) { game.choose(answer) }
   }
 }

@@ -27,6 +27,7 @@ pub data Setup {
   pace: Pace = :steady,
   length: Length = :medium,
   shows_chances: Bool = false,
+  allows_doubts: Bool = true,
 }
 
 pub Pace is Json

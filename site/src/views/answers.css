@@ -23,6 +23,8 @@
 .answer:enabled:hover { background: color-mix(in srgb, var(--tone) 20%, var(--panel)) }
 .taken { border-style: dashed; background: var(--night) }
 
+.taken:enabled { border-color: var(--tone) }
+
 .right {
   border: 2px solid var(--tone);
   box-shadow: 0 0 0 2px var(--tone), 0 0 2.5rem -0.3rem var(--tone);
@@ -41,16 +43,22 @@
 
 .answer .answer-name { font-size: clamp(1rem, 2.1vw, 1.5rem) }
 
-kbd, .holder {
+.tags {
   position: absolute;
   top: 0;
   left: 50%;
+  display: flex;
+  align-items: center;
+  gap: 0.2rem;
+  width: max-content;
+  max-width: 95%;
   translate: -50% -50%;
-  color: var(--night);
-  font-weight: 700;
 }
 
+kbd, .holder { color: var(--night); font-weight: 700 }
+
 kbd {
+  flex: none;
   width: 1.7rem;
   height: auto;
   border: 0;
@@ -64,8 +72,7 @@ kbd {
   display: flex;
   align-items: center;
   gap: 0.35rem;
-  width: max-content;
-  max-width: 95%;
+  min-width: 0;
   padding: 2px 0.7rem 2px 2px;
   border-radius: 2rem;
   background: var(--cream);

@@ -38,14 +38,17 @@ view Answer(game: Game, answer: Int) {
   live round = game.play.round
   live question = @round.deal.question
   live is_right = @round.is_over() and @round.deal.right_answer() == answer
+  live can_pick = game.chooser() is not none and @round.is_offered(answer)
 
   // A browser sends no click while another finger is on the screen, as it often is at a shared one.
-  // So this has the finger that pressed the answer, and who could choose at that moment.
-  var touch: (Int, Seat?)? = none
+  // So this has the finger that pressed the answer, who could choose at that moment, and whether
+  // they were doubting.
+  var touch: (Int, Seat?, Bool)? = none
 
   fn lift(finger: PointerEvent) {
     is_inside = 0.0 <= finger.x <= finger.width and 0.0 <= finger.y <= finger.height
-    if is_inside and @touch == (finger.id, game.chooser()) { session.make_move(:choose(answer)) }
+    is_same_turn = @touch == (finger.id, game.chooser(), @round.is_doubting)
+    if is_inside and is_same_turn { session.make_move(:choose(answer)) }
   }
 
   <button
@@ -54,19 +57,22 @@ view Answer(game: Game, answer: Int) {
     class.right={@is_right}
     class.wrong={@round.is_over() and not @is_right}
     style.--tone={answer_color(@question, answer)}
-    disabled={game.chooser() is none or not @round.is_open(answer)}
+    disabled={not @can_pick}
     on.click={session.make_move(:choose(answer))}
-    on.pointerdown={if event.touch { @touch = (event.id, game.chooser()) }}
+    on.pointerdown={if event.touch { @touch = (event.id, game.chooser(), @round.is_doubting) }}
     on.pointerup={lift(event)}
   >
-    if @round.holder(answer) is some(seat) {
-      <span class="holder">
-        <Portrait player={game.players[seat]} seat={seat}/>
-        <span>{game.players[seat].title()}</span>
-      </span>
-    } else if answer_key(game, answer) is some(key) {
-      <kbd>{key.upper_ascii()}</kbd>
-    }
+    <span class="tags">
+      if (@can_pick or @round.is_open(answer)) and answer_key(game, answer) is some(key) {
+        <kbd>{key.upper_ascii()}</kbd>
+      }
+      if @round.holder(answer) is some(seat) {
+        <span class="holder">
+          <Portrait player={game.players[seat]} seat={seat}/>
+          <span>{game.players[seat].title()}</span>
+        </span>
+      }
+    </span>
     <AnswerName question={@question} answer={answer}/>
     if side_progress(@round, answer) is some(count) { <span class="so-far">{count}</span> }
     if preferences.chosen.shows_chances {

@@ -98,4 +98,13 @@ view Options() {
     />
     "Show the chances as we play"
   </label>
+  <label>
+    <input
+      type="checkbox"
+      role="switch"
+      checked={preferences.chosen.allows_doubts}
+      on.change={preferences.set_allows_doubts(checked)}
+    />
+    "Allow doubts"
+  </label>
 }

@@ -83,6 +83,18 @@ test "a saved setup that can't be read gives way to the usual one" {
   expect tab.texts(css(".name")) == ["Player 1", "Hare", "Fox", "Owl"]
 }
 
+test "a setup that was saved before there were doubts is kept, and allows them" {
+  tab = open_page()
+  chairs = `{"is_person":false,"name":""},{"is_person":true,"name":"Ada"}`
+  options = `"pace":"brisk","length":"long","shows_chances":true`
+  tab.store(:local, "setup", "\{\"chairs\":[{chairs},{chairs}],{options}}")
+  tab.reload()
+  expect tab.is_checked("Allow doubts") and tab.is_checked("Show the chances as we play")
+  expect tab.texts(css("[aria-pressed=true]")) == ["Brisk", "12"]
+  deal(tab)
+  expect tab.texts(css(".name")) == ["Tortoise", "Ada", "Fox", "Ada"]
+}
+
 test "chances are shown during play only if they're asked for" {
   is_asked = each(true, false)
   tab = open_page()

@@ -1,11 +1,11 @@
 import test_tabs { BrowserTab, css, wait }
-import ../helpers { start_game }
+import ../helpers { start_without_doubts }
 
 with test_tabs
 
 // The person takes "It won't" after one card, and the Hare takes "By card 5" after two.
 fn open_replay() -> BrowserTab {
-  tab = start_game()
+  tab = start_without_doubts()
   wait(6s)
   tab.press("4")
   wait(20s)

@@ -9,6 +9,7 @@ with test_tabs
 test "the results rank the players, and split each score into judgment and luck" {
   set_time_limit(120s)
   tab = open_page()
+  tab.click("Allow doubts")
   finish_game(tab, ["1", "4", "1"])
   tab.press("enter")
   expect tab.is_visible("Player 1 wins!")

@@ -1,7 +1,7 @@
 // The four players along the bottom of the table, with their scores and buzzers.
 import ../keys { buzz_key }
 import ../rules/games { Game }
-import ../rules/rounds { Seat, all_seats, prize }
+import ../rules/rounds { Seat, all_seats }
 import ../session
 import ./answer_keys { AnswerKeys }
 import ./portraits { Portrait, seat_color }
@@ -38,7 +38,7 @@ view Desk(game: Game, seat: Seat) {
           {change_text(@points)}
         </b>
       } else if @round.buzzes[seat] is some(buzz) {
-        <b class="stake">"±{prize(buzz.turned)}"</b>
+        <b class="stake">"±{buzz.stake()}"</b>
       }
     </p>
   </li>

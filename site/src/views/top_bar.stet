@@ -54,7 +54,7 @@ view PauseMenu(game: Game, on.quit) {
   >
     <h2>"Paused"</h2>
     <PeoplesKeys players={game.players}/>
-    <shortcuts.Sheet commands={keys.commands(game).filter(command => command.id is not :buzz(_))}/>
+    <shortcuts.Sheet commands={keys.commands(game).filter(command => command.id is :choose(_) | :pause)}/>
     <footer>
       <button on.click={on.quit()}>"Quit this game"</button>
       <button class="primary" autofocus on.click={session.resume()}>"Resume"</button>

@@ -19,17 +19,25 @@ pub fn prompt(game: Game) -> Text {
   round = game.play.round
   if round.is_over() { return outcome(round, game.players) }
   if round.answering is some(seat) {
-    name = game.players[seat].title()
-    return if game.play.is_person(seat) { "{name}, pick your answer!" } else { "{name} buzzes!" }
+    return turn_prompt(game.players[seat].title(), game.play.is_person(seat), round.is_doubting)
   }
 
   if game.chooser() is not none { return "Pick an answer as soon as you dare." }
-  can_anyone_buzz = all_seats.any(seat => game.play.is_person(seat) and round.can_buzz(seat))
-  if can_anyone_buzz {
+  people = all_seats.filter(seat => game.play.is_person(seat))
+  if people.any(seat => round.can_buzz(seat)) {
     "Buzz as soon as you dare, then pick an answer."
+  } else if people.any(seat => round.can_doubt(seat)) {
+    "Every answer is taken, but you can doubt one."
   } else {
     "Let's see how the cards fall."
   }
+}
+
+table turn_prompt(name: Str, is_person: Bool, is_doubt: Bool) -> Text {
+  _ | true | false => "{name}, pick your answer!"
+  _ | true | true => "{name}, which answer do you doubt?"
+  _ | false | false => "{name} buzzes!"
+  _ | false | true => "{name} doubts!"
 }
 
 pub fn outcome(round: Round, players: Players) -> Text {
@@ -45,10 +53,11 @@ pub fn outcome(round: Round, players: Players) -> Text {
 // What a seat has done with its buzz.
 pub fn seat_status(round: Round, seat: Seat) -> Text {
   if round.answering == seat { return "Choosing…" }
-  if round.is_in_play(seat) { return "Watching" }
+  if round.is_in_play(seat) or round.has_doubt_left(seat) { return "Watching" }
   buzz = round.buzzes[seat] else return "No buzz"
   answer = buzz.answer else return "Ran out of time"
-  round.deal.question.label(answer)
+  label = round.deal.question.label(answer)
+  if buzz.is_doubt { "Doubts “{label}”" } else { label }
 }
 
 // What the host did before asking this question.

@@ -1,0 +1,171 @@
+// Doubts as they're played on the page. The numbered cases are those of the ticket that added them.
+import test_tabs { BrowserTab, css, role, wait }
+import ./helpers {
+  NoSeeds, color_hand, deal_with, face_up, hand_a, hand_b, press_keys, quit, seat_people, seed_with,
+  settling_time, start_hand, wait_for_card,
+}
+import ./rules/rounds { all_seats }
+import ./seeds { Seeds }
+
+with test_tabs, Seeds = NoSeeds {}
+
+const doubts_first = "Doubts “By card 5”"
+
+fn doing(tab: BrowserTab) -> List<Text> { tab.texts(css(".doing")) }
+fn shown_keys(tab: BrowserTab) -> List<Text> { tab.texts(css(".answer kbd")) }
+
+fn press_after(tab: BrowserTab, turned: Int, keys: Str) {
+  wait_for_card(tab, turned)
+  press_keys(tab, keys)
+}
+
+// Plays the first question out.
+fn points(tab: BrowserTab) -> Text {
+  wait(45s)
+  tab.texts(css(".score")).join(" ")
+}
+
+// What the host says of each turn until this card is face up.
+fn turns_until(tab: BrowserTab, turned: Int) -> List<Text> {
+  var said = List<Text>()
+  while tab.count(css(".hand .turned")) < turned {
+    for words in tab.texts(css(".buzzed p")) {
+      if not said.has(words) { said.push(words) }
+    }
+
+    wait(250ms)
+  }
+
+  said
+}
+
+test "case 1: two people doubt an answer, and each has only the one buzz" {
+  tab = start_hand(all_seats, hand_a)
+  tab.press("w")
+  expect doing(tab) == ["Watching"; 4]
+  press_after(tab, 2, "q 1")
+  press_after(tab, 3, "d")
+  expect tab.is_visible("Player 2, which answer do you doubt?") and tab.texts(role(:timer)) == ["6"]
+  expect shown_keys(tab) == ["X"] and tab.count(css(".answer:first-child kbd")) == 1
+  press_keys(tab, "c 1")
+  expect doing(tab)[1] == "Choosing…"
+  tab.press("x")
+  expect doing(tab)[1] == doubts_first and tab.texts(css(".stake")) == ["±80", "±35"]
+  press_after(tab, 4, "u g w z d")
+  expect doing(tab) == ["By card 5", doubts_first, doubts_first, "Watching"]
+  press_after(tab, 8, "p 6 9")
+  expect doing(tab)[3] == "It won't"
+  expect points(tab) == "−80 35 30 20"
+}
+
+test "case 2: a doubt of the right answer loses, and so does a doubt of none" {
+  tab = start_hand(all_seats, hand_b)
+  press_keys(tab, "q 1")
+  press_after(tab, 1, "d x")
+  press_after(tab, 2, "u g")
+  press_after(tab, 3, "o")
+  wait(5950ms)
+  expect doing(tab)[3] == "Choosing…" and face_up(tab).size == 3
+  wait(100ms)
+  expect doing(tab)[3] == "Ran out of time"
+  expect points(tab) == "100 −45 −40 −35"
+}
+
+test "case 3: with every answer taken, the cards keep their pace for a doubt" {
+  tab = start_hand(all_seats, color_hand)
+  press_keys(tab, "q 1 z c m j p")
+  expect doing(tab) == ["Black", "Red", "A tie", "Watching"]
+  expect tab.is_visible("Every answer is taken, but you can doubt one.")
+  wait(2500ms)
+  for turned in 0..9 {
+    wait(2950ms)
+    expect tab.count(css(".hand .turned")) == turned
+    wait(50ms)
+    expect tab.count(css(".hand .turned")) == turned + 1
+  }
+
+  press_keys(tab, "o 7")
+  expect doing(tab)[3] == "Doubts “Red”"
+  expect points(tab) == "100 −100 −100 5"
+}
+
+test "case 4: each rival doubts at its own limit" {
+  tab = start_hand([0], hand_a)
+  press_after(tab, 2, "1")
+  expect turns_until(tab, 4) == []
+  expect turns_until(tab, 5) == ["Fox doubts!", "Hare doubts!"]
+  expect turns_until(tab, 6) == ["Owl doubts!"]
+  expect points(tab) == "−80 30 30 25"
+}
+
+test "case 5: a rival takes a free answer that it likes, in place of a doubt" {
+  tab = start_hand([0], hand_b)
+  press_after(tab, 2, "4")
+  expect turns_until(tab, 3) == ["Owl doubts!", "Fox doubts!", "Hare buzzes!"]
+  expect points(tab) == "−80 80 40 40"
+}
+
+test "case 6: someone who plays alone has to press their own seat's doubt key first" {
+  tab = start_hand([2], hand_a)
+  press_after(tab, 3, "1 w")
+  expect doing(tab) == ["Watching", "By card 5", "Watching", "Watching"]
+  expect shown_keys(tab) == ["2", "3", "4"]
+  press_keys(tab, "u 2")
+  expect doing(tab)[2] == "Choosing…" and shown_keys(tab) == ["1"]
+  tab.press("1")
+  expect doing(tab)[2] == doubts_first
+  expect turns_until(tab, 5) == []
+  expect turns_until(tab, 6) == ["Tortoise doubts!", "Owl doubts!"]
+  expect points(tab) == "25 −80 35 25"
+}
+
+test "case 7: four rivals doubt, unless the switch is off" {
+  (is_on, expected) = each((true, "25 −80 30 25"), (false, "0 −80 −30 10"))
+  tab = seat_people([])
+  if not is_on { tab.click("Allow doubts") }
+  deal_with(tab, seed_with(hand_a))
+  expect points(tab) == expected
+}
+
+test "case 7: with the switch off a doubt key does nothing, and the switch is remembered" {
+  tab = seat_people([2])
+  tab.click("Allow doubts")
+  deal_with(tab, seed_with(hand_a))
+  press_after(tab, 3, "u 1")
+  expect doing(tab) == ["Watching", "By card 5", "Watching", "Watching"]
+  expect tab.texts(css(".totals dd")) == ["11", "38"]
+  expect not tab.screen().lower_ascii().contains("doubt")
+  tab.press("escape")
+  expect not tab.screen().lower_ascii().contains("doubt")
+  tab.click("Resume")
+  quit(tab)
+  tab.reload()
+  expect not tab.is_checked("Allow doubts")
+}
+
+test "a doubt key works under Shift, but not when it's held down from before" {
+  tab = start_hand([0, 1], hand_a)
+  tab.key_down("d")
+  press_keys(tab, "q 1")
+  tab.key_repeat("d")
+  expect doing(tab)[1] == "Watching"
+  tab.key_up("d")
+  press_keys(tab, "shift+d shift+x")
+  expect doing(tab)[1] == doubts_first
+}
+
+test "nobody can doubt in a pause or just after one, but a doubter can pick by key at once" {
+  tab = start_hand([0, 1], hand_a)
+  press_keys(tab, "q 1 escape d escape d")
+  wait(settling_time)
+  expect doing(tab)[1] == "Watching"
+  tab.press("d")
+  wait(4100ms)
+  press_keys(tab, "escape x")
+  expect tab.texts(css("dialog dt, dialog dd")) == ["By card 5", "X", "Pause or resume", "Esc"]
+  wait(1m)
+  tab.press("escape")
+  expect tab.texts(role(:timer)) == ["2"] and not tab.is_visible(css(".totals"))
+  press_keys(tab, "c x")
+  expect doing(tab)[1] == doubts_first
+}
