@@ -53,6 +53,8 @@ test "case 1: two people doubt an answer, and each has only the one buzz" {
   expect doing(tab)[1] == doubts_first and tab.texts(css(".stake")) == ["±80", "±35"]
   press_after(tab, 4, "u g w z d")
   expect doing(tab) == ["By card 5", doubts_first, doubts_first, "Watching"]
+  expect tab.texts(css(".answer:first-child .doubter")) == ["Player 2", "Player 3"]
+  expect tab.texts(css(".holder")) == ["Player 1"] and tab.count(css(".doubters")) == 1
   press_after(tab, 8, "p 6 9")
   expect doing(tab)[3] == "It won't"
   expect points(tab) == "−80 35 30 20"
@@ -168,4 +170,18 @@ test "nobody can doubt in a pause or just after one, but a doubter can pick by k
   expect tab.texts(role(:timer)) == ["2"] and not tab.is_visible(css(".totals"))
   press_keys(tab, "c x")
   expect doing(tab)[1] == doubts_first
+}
+
+test "a Doubt button works when a doubt is allowed, and then only a taken answer can be clicked" {
+  tab = start_hand([0, 1, 3], hand_a)
+  expect tab.texts(css(".doubt")).map(text => text.words().list().join(" "))
+    == ["Doubt W", "Doubt D", "Doubt O"]
+  expect tab.count(css(".doubt:enabled")) == 0
+  press_keys(tab, "q 1")
+  expect tab.is_disabled("Doubt for Player 1") and tab.count(css(".answer:enabled")) == 0
+  tab.click("Doubt for Player 2")
+  expect tab.count(css(".seats button:enabled")) == 0
+  expect tab.texts(css(".answer:enabled .answer-name")) == ["By card 5"]
+  tab.click(css(".answer-name", text: "By card 5"))
+  expect doing(tab)[1] == doubts_first and tab.texts(css(".stake")) == ["±100", "±50"]
 }

@@ -119,6 +119,24 @@ pub fn wait_for_card(tab: BrowserTab, turned: Int) {
   while tab.count(css(".hand .turned")) < turned { wait(250ms) }
 }
 
+// Says which of these elements overlap, or run off the side of a window of this width.
+pub fn clashes(tab: BrowserTab, selector: Str, width: F64) -> List<Text> {
+  boxes = tab.bounding_boxes(css(selector)).filter(box => box.width > 0.0)
+  var found = List<Text>()
+  for at, box in boxes {
+    if box.x < 0.0 or box.x + box.width > width { found.push("{at} is off the side") }
+    for earlier, other in boxes[..at] {
+      across = min(box.x + box.width, other.x + other.width) - max(box.x, other.x)
+      down = min(box.y + box.height, other.y + other.height) - max(box.y, other.y)
+
+      // Boxes that only touch may share a pixel.
+      if min(across, down) > 1.0 { found.push("{at} is on {earlier}, at {box.x}, {box.y}") }
+    }
+  }
+
+  found
+}
+
 // Plays four questions, and presses these keys as the first ones are asked.
 pub fn finish_game(tab: BrowserTab, keys: [Str]) {
   tab.click("4")

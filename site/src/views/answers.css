@@ -30,7 +30,7 @@
   box-shadow: 0 0 0 2px var(--tone), 0 0 2.5rem -0.3rem var(--tone);
 }
 
-.wrong { opacity: 0.4 }
+.wrong, .barred { opacity: 0.4 }
 .chance { color: var(--cream) }
 
 .answer-name {
@@ -78,7 +78,22 @@ kbd {
   background: var(--cream);
 }
 
-.holder span { overflow: hidden; text-overflow: ellipsis; white-space: nowrap }
+.holder span, .doubter span { overflow: hidden; text-overflow: ellipsis; white-space: nowrap }
+
+.doubters {
+  --portrait-size: 1.4em;
+  display: flex;
+  flex-wrap: wrap;
+  align-items: center;
+  justify-content: center;
+  gap: 0.1em 0.4em;
+  max-width: 100%;
+  color: var(--loss);
+  font-size: 0.85em;
+  line-height: 1.3;
+}
+
+.doubter { display: flex; align-items: center; gap: 0.2em; max-width: 7em; color: var(--cream) }
 
 @media (prefers-reduced-motion: no-preference) {
   .holder { animation: stamp 0.25s ease-out }
@@ -86,6 +101,12 @@ kbd {
 
 @keyframes stamp {
   from { opacity: 0; scale: 2 }
+}
+
+/* There's room for just the portraits, so the names are left to screen readers. */
+@media (max-width: 900px) {
+  .doubters { --portrait-size: 1.5em; column-gap: 0.2em; font-size: 0.8em }
+  .doubter span { position: absolute; width: 1px; height: 1px; clip-path: inset(50%) }
 }
 
 @media (max-width: 700px) {

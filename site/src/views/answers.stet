@@ -2,6 +2,7 @@
 import ../keys { answer_key }
 import ../preferences
 import ../rules/games { Game }
+import ../rules/players { Players }
 import ../rules/questions { Question }
 import ../rules/rounds { Seat }
 import ../session
@@ -54,6 +55,7 @@ view Answer(game: Game, answer: Int) {
   <button
     class="answer"
     class.taken={not @round.is_open(answer)}
+    class.barred={@round.is_doubting and game.chooser() is not none and not @can_pick}
     class.right={@is_right}
     class.wrong={@round.is_over() and not @is_right}
     style.--tone={answer_color(@question, answer)}
@@ -78,5 +80,19 @@ view Answer(game: Game, answer: Int) {
     if preferences.chosen.shows_chances {
       <b class="chance">{@round.odds().chance(answer).text()}</b>
     }
+    <Doubters players={game.players} seats={@round.doubters(answer)}/>
   </button>
+}
+
+view Doubters(players: Players, seats: List<Seat>) {
+  if seats.is_empty() { return }
+  <span class="doubters">
+    "Doubted by "
+    for seat in seats {
+      <span class="doubter">
+        <Portrait player={players[seat]} seat={seat}/>
+        <span>{players[seat].title()}</span>
+      </span>
+    }
+  </span>
 }

@@ -1,5 +1,5 @@
-import test_tabs { BrowserTab, css }
-import ../helpers { deal, open_page }
+import test_tabs { BrowserTab, css, wait }
+import ../helpers { deal, open_page, press_keys, start_game }
 
 with test_tabs
 
@@ -55,4 +55,26 @@ test "a finger that slides off, is interrupted or was there before the buzz pick
   }
 
   expect tab.texts(css(".doing"))[0] == "Choosing…"
+}
+
+test "a taken answer can be tapped while a finger is still on the Doubt button" {
+  set_time_limit(120s)
+  tab = start_with_two_people()
+  press_keys(tab, "z x")
+  tab.finger_down("Doubt for Player 1", 20.0, 20.0)
+  tab.finger_down(css(first_answer), 40.0, 40.0, finger: 2)
+  tab.finger_up(finger: 2)
+  expect tab.texts(css(".doing"))[0] == "Doubts “By card 5”"
+}
+
+// The Hare takes the first answer after two cards.
+test "alone, a finger that was on a taken answer before the doubt picks nothing" {
+  set_time_limit(120s)
+  tab = start_game()
+  wait(12s)
+  tab.finger_down(css(".stage h2"), 20.0, 20.0, finger: 2)
+  tab.finger_down(css(".answers"), 40.0, 40.0)
+  tab.press("w")
+  tab.finger_up()
+  expect tab.is_visible("Player 1, which answer do you doubt?")
 }

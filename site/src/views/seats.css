@@ -65,7 +65,34 @@ p {
   touch-action: manipulation;
 }
 
-.buzzer:disabled { translate: 0 0.2rem; box-shadow: none; opacity: 0.45 }
+.doubt {
+  flex-direction: column;
+  gap: 0;
+  width: 2.9rem;
+  height: 3rem;
+  padding: 0;
+  border: 0;
+  border-radius: 0.6rem;
+  color: white;
+  background: #5560d0;
+  box-shadow: 0 0.25rem 0 #272d73;
+  font-size: 0.75rem;
+  line-height: 1.15;
+  touch-action: manipulation;
+}
+
+.doubt b { font-size: 1.5em }
+button:disabled { translate: 0 0.2rem; box-shadow: none; opacity: 0.45 }
+
+.two-buttons {
+  --portrait-size: 2.6rem;
+  grid-template-columns: auto minmax(0, 1fr) auto auto;
+  grid-template-rows: 3.6rem;
+  column-gap: 0.4rem;
+  padding-inline: 0.6rem;
+}
+
+.has-doubted .doing { white-space: normal }
 
 @media (max-width: 900px) {
   .seats { --portrait-size: 2rem; gap: 0.45rem; font-size: 0.85rem }
@@ -74,13 +101,53 @@ p {
   .temper { font-size: 0.7rem }
   .keys :global(kbd kbd) { height: 0.85rem; font-size: 0.7rem }
   .buzzer { width: 2.75rem; height: 2.6rem }
+  .doubt { width: 2.5rem; height: 2.6rem; font-size: 0.7rem }
+  .has-doubted p { font-size: 0.75rem }
+
+  /* To make room for the second button, the portrait goes under the name. */
+  .two-buttons {
+    --portrait-size: 1.15rem;
+    grid-template-rows: 1.3rem 1.3rem;
+    gap: 0 0.25rem;
+    padding-inline: 0.35rem;
+  }
+
+  .two-buttons .who { display: contents }
+  .two-buttons .name { grid-area: 1 / 1 / 2 / 3 }
+  .two-buttons .score { font-size: 0.95rem }
+  .two-buttons button { grid-row: 1 / 3 }
+  .two-buttons p { margin-top: 0.25rem }
+}
+
+@media (max-width: 360px) {
+  .two-buttons { --portrait-size: 0; column-gap: 0.15rem }
 }
 
 @media (max-width: 700px) {
   .seats { grid-template-columns: repeat(2, minmax(0, 1fr)) }
+
+  /* A desk that rose would cover the buttons of the one above. */
+  .answering { translate: none }
 }
 
 /* There's no room for this line, and the answers already show who holds them. */
 @media (max-width: 700px), (max-height: 450px) {
   p { display: none }
+
+  /* A doubt's line takes the place of what's beside the score, since the buzz is spent. */
+  .has-doubted :is(button, .temper) { display: none }
+
+  .has-doubted p {
+    display: block;
+    grid-column: 3 / -1;
+    width: 5.4rem;
+    margin: 0;
+    padding: 0;
+    border: 0;
+    font-size: 0.7rem;
+    line-height: 1.15;
+  }
+
+  .has-doubted.two-buttons p { grid-row: 1 / 3 }
+  .has-doubted .stake { display: inline-block; margin-left: 0.3em }
 }

@@ -1,5 +1,5 @@
 // The four players along the bottom of the table, with their scores and buzzers.
-import ../keys { buzz_key }
+import ../keys { Move, buzz_key, doubt_key }
 import ../rules/games { Game }
 import ../rules/rounds { Seat, all_seats }
 import ../session
@@ -18,7 +18,12 @@ view Desk(game: Game, seat: Seat) {
   live player = game.players[seat]
   live points = @round.points(seat)
 
-  <li class.answering={@round.answering == seat} style.--seat={seat_color(seat)}>
+  <li
+    class.answering={@round.answering == seat}
+    class.two-buttons={game.allows_doubts and game.play.is_person(seat)}
+    class.has-doubted={@round.buzzes[seat]?.is_doubt else false}
+    style.--seat={seat_color(seat)}
+  >
     <Portrait player={@player} seat={seat}/>
     <div class="who">
       <span class="name">{@player.title()}</span>
@@ -27,7 +32,24 @@ view Desk(game: Game, seat: Seat) {
     match @player {
       :rival(rival) => <span class="temper">{rival.temper}</span>
       :person(name) => {
-        <Buzzer seat={seat} name={name} is_ready={@round.can_buzz(seat)}/>
+        <Buzzer
+          move={:buzz(seat)}
+          class="buzzer"
+          aria-label="Buzz for {name}"
+          disabled={not @round.can_buzz(seat)}
+        >
+          {buzz_key(seat).upper_ascii()}
+        </Buzzer>
+        if game.allows_doubts {
+          <Buzzer
+            move={:doubt(seat)}
+            class="doubt"
+            aria-label="Doubt for {name}"
+            disabled={not @round.can_doubt(seat)}
+          >
+            "Doubt " <b>{doubt_key(seat).upper_ascii()}</b>
+          </Buzzer>
+        }
         <div class="keys"><AnswerKeys players={game.players} seat={seat}/></div>
       }
     }
@@ -45,14 +67,12 @@ view Desk(game: Game, seat: Seat) {
 }
 
 // It buzzes as it's pressed, since a race is lost by the time that a finger lifts.
-view Buzzer(seat: Seat, name: Str, is_ready: Bool) {
+view Buzzer(move: Move, children: view(), ...button) {
   <button
-    class="buzzer"
-    aria-label="Buzz for {name}"
-    disabled={not is_ready}
-    on.pointerdown={if event.button == 0 { session.make_move(:buzz(seat)) }}
-    on.click={session.make_move(:buzz(seat))}
+    on.pointerdown={if event.button == 0 { session.make_move(move) }}
+    on.click={session.make_move(move)}
+    ...
   >
-    {buzz_key(seat).upper_ascii()}
+    children()
   </button>
 }

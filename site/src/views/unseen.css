@@ -11,7 +11,7 @@ b { color: var(--cream) }
 
 .totals { display: flex; flex: none; gap: 1.2rem; margin: 0 }
 .totals div { display: flex; align-items: baseline; gap: 0.3em; font-size: 1.1rem }
-dt { margin: 0; color: var(--cream); font-weight: 400; white-space: nowrap }
+dt { margin: 0; color: var(--cream); font: inherit; white-space: nowrap }
 
 /* This has room for two digits, so that nothing moves as it falls. */
 dd { min-width: 2ch; margin: 0; color: var(--gold); font: 700 2rem / 1 var(--font-heading) }
