@@ -58,6 +58,26 @@ test "case 1: two people doubt an answer, and each has only the one buzz" {
   press_after(tab, 8, "p 6 9")
   expect doing(tab)[3] == "It won't"
   expect points(tab) == "−80 35 30 20"
+  expect tab.texts(css(".verdicts li"))[1]
+    == "Well judged. Player 2 doubted “By card 5” after card 3, when it stood at 40%."
+  expect tab.count(css(".buzz-mark")) == 2 and tab.count(css(".doubt-mark")) == 2
+  expect tab.is_visible("The answer is “It won't”. Player 4 wins 20.")
+}
+
+test "case 1: the final scores count a doubt as a buzz, and judge it by its chance of winning" {
+  set_time_limit(120s)
+  tab = seat_people(all_seats)
+  tab.click("4")
+  deal_with(tab, seed_with(hand_a))
+  press_after(tab, 2, "q 1")
+  press_after(tab, 3, "d x u")
+  for number in 1..=4 {
+    wait(40s)
+    tab.click(if number < 4 { "Next question" } else { "Final scores" })
+  }
+
+  expect tab.texts(css("td"))[..4] == ["Player 2", "1 of 1", "+7", "+28"]
+  expect tab.texts(css("td"))[8..12] == ["Player 3", "0 of 1", "−35", "0"]
 }
 
 test "case 2: a doubt of the right answer loses, and so does a doubt of none" {
@@ -71,6 +91,8 @@ test "case 2: a doubt of the right answer loses, and so does a doubt of none" {
   wait(100ms)
   expect doing(tab)[3] == "Ran out of time"
   expect points(tab) == "100 −45 −40 −35"
+  expect tab.texts(css(".verdicts b")) == ["Lucky!", "Unlucky.", "Against the odds.", "Too slow."]
+  expect tab.is_visible("Too slow. Player 4 doubted after card 3, and picked no answer.")
 }
 
 test "case 3: with every answer taken, the cards keep their pace for a doubt" {
@@ -89,6 +111,7 @@ test "case 3: with every answer taken, the cards keep their pace for a doubt" {
   press_keys(tab, "o 7")
   expect doing(tab)[3] == "Doubts “Red”"
   expect points(tab) == "100 −100 −100 5"
+  expect tab.texts(css(".verdicts b"))[3] == "A sure thing."
 }
 
 test "case 4: each rival doubts at its own limit" {

@@ -282,6 +282,12 @@ pub proof fn others_change_no_pay(a: Round, b: Round, seat: Seat) {
 
 // The true chance that the seat's buzz would win, at the moment that it was made.
 pub fn Round.chance_taken(self, seat: Seat) -> Chance? {
+  claim if @buzzes[seat] is some(made) and made.answer is some(answer) {
+    deals = @deal.odds[made.turned].deals
+    result?.out_of == deals.sum()
+      and result?.deals == if made.is_doubt { deals.sum() - deals[answer] } else { deals[answer] }
+  }
+
   buzz = try @buzzes[seat]
   chance = @deal.odds[buzz.turned].chance(try buzz.answer)
   if buzz.is_doubt { chance.opposite() } else { chance }

@@ -6,7 +6,7 @@ figure {
   padding: 1.1rem 0 0 2.4rem;
 }
 
-.plot { position: relative; flex: 1; min-height: 12rem; margin-bottom: 0.4rem; touch-action: pan-y }
+.plot { position: relative; flex: 1; min-height: 12rem; margin-bottom: 0.8rem; touch-action: pan-y }
 .plot * { pointer-events: none }
 
 .worthwhile {
@@ -51,13 +51,28 @@ polyline {
 
 .right { stroke-width: 6 }
 
-.dot, .buzz-mark { position: absolute; border-radius: 50%; box-shadow: 0 0 0 2px var(--night) }
+.dot, .buzz-mark, .doubt-mark { position: absolute; border-radius: 50%; box-shadow: 0 0 0 2px var(--night) }
 .dot { width: 0.65rem; height: 0.65rem; translate: -50% -50%; transition: left 0.12s, top 0.12s }
 
-.buzz-mark {
+.buzz-mark, .doubt-mark {
   --portrait-size: clamp(1.4rem, 3vw, 2.2rem);
   padding: 3px;
-  translate: calc(var(--shift) * 80% - 50%) -50%;
+  translate: calc(var(--shift) * 100% - 50%) -50%;
+}
+
+/* A doubt's mark is square, with a cross in its corner. */
+.doubt-mark { border-radius: 12% }
+
+.doubt-mark > :global(:last-child) {
+  position: absolute;
+  right: 0;
+  bottom: 0;
+  width: 50%;
+  height: 50%;
+  border-radius: 20%;
+  color: white;
+  background: #b81f2a;
+  stroke-width: 4;
 }
 
 .axis { display: grid; grid-template-columns: repeat(11, minmax(0, 1fr)); align-items: center }

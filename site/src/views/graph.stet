@@ -1,9 +1,10 @@
 // A graph of each answer's true chance at every card. The lines are SVG that stretches to fit, and
 // the labels over them are HTML, which keeps its shape.
+import icons { Icon }
 import ../rules/cards { hand_size }
 import ../rules/deals { Deal, Turned }
 import ../rules/players { Players }
-import ../rules/rounds { Round, all_seats }
+import ../rules/rounds { Round, Seat, all_seats }
 import ./answers { answer_color }
 import ./card_art { CardFace }
 import ./portraits { Portrait }
@@ -98,33 +99,56 @@ view Dots(deal: Deal, moment: Turned) {
 }
 
 view BuzzMarks(round: Round, players: Players) {
-  for seat in all_seats {
-    buzz = round.buzzes[seat] else continue
-    answer = buzz.answer else continue
+  for mark in marks(round) key mark.seat {
     <div
-      class="buzz-mark"
-      style.left="{x_at(buzz.turned)}%"
-      style.top="{y_at(round.deal, buzz.turned, answer)}%"
-      style.background-color={answer_color(round.deal.question, answer)}
-      style.--shift={mark_shift(round, buzz.turned, answer)}
+      class={if mark.is_doubt { "doubt-mark" } else { "buzz-mark" }}
+      style.left="{x_at(mark.turned)}%"
+      style.top="{mark.y}%"
+      style.background-color={answer_color(round.deal.question, mark.answer)}
+      style.--shift={mark.shift}
     >
-      <Portrait player={players[seat]} seat={seat}/>
+      <Portrait player={players[mark.seat]} seat={mark.seat}/>
+      if mark.is_doubt { <Icon name={icons.x}/> }
     </div>
   }
 }
 
-// Marks that would cover each other are set side by side. The shift is in widths of a mark.
-fn mark_shift(round: Round, turned: Turned, answer: Int) -> F64 {
-  height = y_at(round.deal, turned, answer)
-  var shift = 0.0
-  for buzz in round.buzzes {
-    if buzz?.turned != turned { continue }
-    other = buzz?.answer else continue
-    if other == answer or (y_at(round.deal, turned, other) - height).abs() > 12.0 { continue }
-    shift += if other < answer { 0.5 } else { -0.5 }
+// `shift` is how far the mark is drawn to the right of its card, in widths of a mark.
+data Mark { seat: Seat, turned: Turned, answer: Int, is_doubt: Bool, y: F64, shift: F64 = 0.0 }
+
+// On a phone, a mark is about as wide as a column, and as high as this percentage of the graph.
+const mark_height = 15.0
+
+fn marks(round: Round) -> List<Mark> {
+  var all = List<Mark>()
+  for seat in all_seats {
+    buzz = round.buzzes[seat] else continue
+    answer = buzz.answer else continue
+    y = y_at(round.deal, buzz.turned, answer)
+    all.push(Mark { seat, turned: buzz.turned, answer, is_doubt: buzz.is_doubt, y })
   }
 
-  shift
+  all.sort_by(mark => (mark.turned, mark.answer, mark.is_doubt))
+
+  // A mark that's pushed aside may meet another, so this takes many passes to settle.
+  for _ in 0..40 { push_apart(edit all) }
+  all
+}
+
+// Sets marks that would cover each other side by side, without pushing any out of the graph.
+fn push_apart(edit all: [Mark]) {
+  for right in 0..all.size {
+    for left in 0..right {
+      gap = F64(all[right].turned - all[left].turned) + all[right].shift - all[left].shift
+      if gap >= 1.0 or (all[right].y - all[left].y).abs() > mark_height { continue }
+      all[left].shift -= (1.0 - gap) / 2.0
+      all[right].shift += (1.0 - gap) / 2.0
+    }
+  }
+
+  for edit mark in all {
+    mark.shift = mark.shift.clamp(-F64(mark.turned), F64(hand_size - mark.turned))
+  }
 }
 
 view CardAxis(deal: Deal, edit moment: Turned) {

@@ -1,5 +1,9 @@
 import test_tabs { BrowserTab, css, wait }
-import ../helpers { start_without_doubts }
+import ../helpers {
+  NoSeeds, clashes, hand_a, press_keys, start_hand, start_without_doubts, wait_for_card,
+}
+import ../rules/rounds { all_seats }
+import ../seeds { Seeds }
 
 with test_tabs
 
@@ -60,6 +64,34 @@ test "a buzz is marked above its card, at the height of its chance" {
 
   tab.point_at(css(".plot"), card.x - plot.x, 10.0)
   expect tab.texts(css("h3")) == ["Card 2: the queen of spades"]
+}
+
+test "a doubt is marked on its answer's line, and not at its own chance" with Seeds = NoSeeds {} {
+  set_time_limit(120s)
+  tab = start_hand(all_seats, hand_a)
+  press_keys(tab, "q 1")
+  wait_for_card(tab, 3)
+  press_keys(tab, "d x")
+  wait(30s)
+  plot = tab.bounding_box(css(".plot"))
+  card = tab.bounding_boxes(css(".axis .card-face"))[2]
+  mark = tab.bounding_box(css(".doubt-mark"))
+  expect (mark.x + mark.width / 2.0 - card.x - card.width / 2.0).abs() < 1.0
+  expect (mark.y + mark.height / 2.0 - plot.y - plot.height * (1.0 - 0.4022)).abs() < 1.0
+}
+
+test "on a phone, no mark covers another or runs off the side" with Seeds = NoSeeds {} {
+  set_time_limit(240s)
+  (first, second) = each((0, 0), (5, 6), (9, 9))
+  tab = start_hand(all_seats, hand_a)
+  wait_for_card(tab, first)
+  press_keys(tab, "q 1 d x u g")
+  wait_for_card(tab, second)
+  press_keys(tab, "o 6")
+  wait(30s)
+  tab.resize(390, 740)
+  expect tab.count(css(".doubt-mark")) == 3
+  expect clashes(tab, ".buzz-mark, .doubt-mark, .level span, .axis li", 390.0) == []
 }
 
 test "Enter goes on to the next question, which is dealt from the same deck" {

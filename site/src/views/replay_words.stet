@@ -22,7 +22,7 @@ pub fn deals_summary(deal: Deal, moment: Turned) -> Text {
   "{hidden.with_noun("more card", "more cards")} from the {unseen} unseen can fall in {ways} ways."
 }
 
-// Judges a buzz by its odds as well as by how it turned out.
+// Judges a buzz or a doubt by its odds of winning as well as by how it turned out.
 pub fn verdict(round: Round, seat: Seat) -> Str {
   claim if round.chance_taken(seat) is some(taken) and 0 < taken.deals < taken.out_of {
     (result is "Well judged." | "Unlucky.") == (2 * taken.deals > taken.out_of)
@@ -46,7 +46,16 @@ table gamble_verdict(was_likely: Bool, has_won: Bool) -> Str {
 pub fn buzz_story(round: Round, name: Str, seat: Seat) -> Text {
   buzz = round.buzzes[seat] else return "{name} didn't buzz."
   time = if buzz.turned == 0 { "before any card" } else { "after card {buzz.turned}" }
-  answer = buzz.answer else return "{name} buzzed {time}, and gave no answer."
-  chance = round.deal.odds[buzz.turned].chance(answer)
-  "{name} took “{round.deal.question.label(answer)}” {time}, at {chance.text()}."
+  answer = buzz.answer else {
+    if buzz.is_doubt { return "{name} doubted {time}, and picked no answer." }
+    return "{name} buzzed {time}, and gave no answer."
+  }
+
+  label = round.deal.question.label(answer)
+  chance = round.deal.odds[buzz.turned].chance(answer).text()
+  if buzz.is_doubt {
+    "{name} doubted “{label}” {time}, when it stood at {chance}."
+  } else {
+    "{name} took “{label}” {time}, at {chance}."
+  }
 }

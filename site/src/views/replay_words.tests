@@ -1,6 +1,6 @@
 import random
 import ../rules/cards { Deck }
-import ../rules/helpers { black, color_round, question_about, red, tie }
+import ../rules/helpers { black, color_round, doubting_round, question_about, red, tie }
 import ../rules/host { Host }
 
 test "a buzz is judged by its chance, and by whether it won" {
@@ -19,6 +19,24 @@ test "a buzz is judged by its chance, and by whether it won" {
   round.choose(none)
   for _ in turned..10 { round.turn_card() }
   expect verdict(round, 0) == expected and verdict(round, 1) == "Too slow."
+}
+
+test "a doubt is judged by the chance that its answer was wrong" {
+  (turned, answer, expected) = each(
+    (0, red, "Unlucky."),
+    (1, black, "Well judged."),
+    (6, red, "Against the odds."),
+    (9, red, "No hope."),
+    (9, tie, "A sure thing."),
+  )
+  var round = doubting_round()
+  for _ in 0..turned { round.turn_card() }
+  round.buzz(0)
+  round.choose(answer)
+  round.doubt(1)
+  round.choose(answer)
+  for _ in turned..10 { round.turn_card() }
+  expect verdict(round, 1) == expected
 }
 
 // The suits are ♦ ♠ ♥ ♦ ♣ ♣ ♦ ♠ ♦ ♣, so red leads by three to one, and then it's a tie.
