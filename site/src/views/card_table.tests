@@ -1,5 +1,5 @@
 import test_tabs { BrowserTab, css, wait }
-import ../helpers { NoSeeds, clashes, deal_with, press_keys, seat_people }
+import ../helpers { NoSeeds, clashes, deal_with, hand_a, press_keys, seat_people, start_hand }
 import ../rules/host { Host }
 import ../rules/rounds { all_seats }
 import ../seeds { Seed, Seeds }
@@ -50,4 +50,13 @@ test "four of the widest name have room to doubt one answer, on a laptop and on 
 
   expect tab.texts(css(".doing")) == ["Doubts “{answer}”"; 3]
   expect tab.texts(css(".stake")) == ["±50"; 3] and tab.texts(css(".doubter")).size == 3
+}
+
+test "rivals have room for their doubts beside their scores" {
+  set_time_limit(240s)
+  tab = start_hand([1], hand_a)
+  tab.press("3")
+  while tab.count(css(".right")) == 0 { wait(500ms) }
+  expect_room(tab)
+  expect tab.texts(css(".doing")) == ["Doubts “Cards 8 to 10”"; 2]
 }

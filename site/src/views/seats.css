@@ -84,7 +84,7 @@ p {
 .doubt b { font-size: 1.5em }
 button:disabled { translate: 0 0.2rem; box-shadow: none; opacity: 0.45 }
 
-.two-buttons {
+.with-doubts {
   --portrait-size: 2.6rem;
   grid-template-columns: auto minmax(0, 1fr) auto auto;
   grid-template-rows: 3.6rem;
@@ -92,6 +92,7 @@ button:disabled { translate: 0 0.2rem; box-shadow: none; opacity: 0.45 }
   padding-inline: 0.6rem;
 }
 
+.with-doubts .temper { grid-column: 3 / -1 }
 .has-doubted .doing { white-space: normal }
 
 @media (max-width: 900px) {
@@ -105,22 +106,22 @@ button:disabled { translate: 0 0.2rem; box-shadow: none; opacity: 0.45 }
   .has-doubted p { font-size: 0.75rem }
 
   /* To make room for the second button, the portrait goes under the name. */
-  .two-buttons {
+  .with-doubts {
     --portrait-size: 1.15rem;
     grid-template-rows: 1.3rem 1.3rem;
     gap: 0 0.25rem;
     padding-inline: 0.35rem;
   }
 
-  .two-buttons .who { display: contents }
-  .two-buttons .name { grid-area: 1 / 1 / 2 / 3 }
-  .two-buttons .score { font-size: 0.95rem }
-  .two-buttons button { grid-row: 1 / 3 }
-  .two-buttons p { margin-top: 0.25rem }
+  .with-doubts .who { display: contents }
+  .with-doubts .name { grid-area: 1 / 1 / 2 / 3 }
+  .with-doubts .score { font-size: 0.95rem }
+  .with-doubts :is(button, .temper) { grid-row: 1 / 3 }
+  .with-doubts p { margin-top: 0.25rem }
 }
 
 @media (max-width: 360px) {
-  .two-buttons { --portrait-size: 0; column-gap: 0.15rem }
+  .with-doubts { --portrait-size: 0; column-gap: 0.15rem }
 }
 
 @media (max-width: 700px) {
@@ -139,7 +140,7 @@ button:disabled { translate: 0 0.2rem; box-shadow: none; opacity: 0.45 }
 
   .has-doubted p {
     display: block;
-    grid-column: 3 / -1;
+    grid-area: 1 / 3 / 3 / -1;
     width: 5.4rem;
     margin: 0;
     padding: 0;
@@ -148,6 +149,5 @@ button:disabled { translate: 0 0.2rem; box-shadow: none; opacity: 0.45 }
     line-height: 1.15;
   }
 
-  .has-doubted.two-buttons p { grid-row: 1 / 3 }
   .has-doubted .stake { display: inline-block; margin-left: 0.3em }
 }

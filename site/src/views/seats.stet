@@ -20,7 +20,7 @@ view Desk(game: Game, seat: Seat) {
 
   <li
     class.answering={@round.answering == seat}
-    class.two-buttons={game.allows_doubts and game.play.is_person(seat)}
+    class.with-doubts={game.allows_doubts}
     class.has-doubted={@round.buzzes[seat]?.is_doubt else false}
     style.--seat={seat_color(seat)}
   >
