@@ -1,6 +1,6 @@
 // The lobby's four seats, each of which a person can take from its rival.
 import widgets/shortcuts { KeyCaps }
-import ../keys { buzz_key }
+import ../keys { buzz_key, doubt_key }
 import ../preferences
 import ../rules/players { resident }
 import ../rules/rounds { Seat, all_seats }
@@ -32,13 +32,19 @@ view Chair(seat: Seat) {
       <p>
         "Buzz with "
         <KeyCaps keys={buzz_key(seat)}/>
+        if preferences.chosen.allows_doubts { " or doubt with " <KeyCaps keys={doubt_key(seat)}/> }
         ", and answer with "
         <AnswerKeys players={preferences.chosen.players()} seat={seat}/>
         ". Or just tap."
       </p>
     } else {
       <h3>{@rival.title} <small>" the {@rival.temper}"</small></h3>
-      <p>"A rival who counts the cards, and buzzes above " <b>"{@rival.nerve}%"</b> "."</p>
+      <p>
+        "A rival who counts the cards, and buzzes above " <b>"{@rival.nerve}%"</b> "."
+        if preferences.chosen.allows_doubts {
+          " Doubts an answer that's over " <b>"{@rival.doubt_limit}%"</b> " likely to be wrong."
+        }
+      </p>
     }
     <button on.click={preferences.set_person(seat, not @chair.is_person)}>
       if @chair.is_person { "Let {@rival.title} play" } else { "Take {@rival.title}'s seat" }

@@ -36,7 +36,8 @@ header p {
 
 .how {
   display: grid;
-  grid-template-columns: repeat(3, 1fr);
+  grid-auto-columns: 1fr;
+  grid-auto-flow: column;
   gap: 0.8rem 2rem;
   color: var(--faint);
   line-height: 1.4;
@@ -71,7 +72,7 @@ label { font-size: 1rem }
 @media (max-width: 700px) {
   header { flex-direction: column-reverse; padding-top: 1rem; text-align: center }
   .fan { width: 15rem; padding-bottom: 1.2rem }
-  .how { grid-template-columns: 1fr; font-size: 0.9rem }
+  .how { grid-auto-flow: row; font-size: 0.9rem }
 
   /* The button stays in reach, though the page is longer than the screen. */
   footer { display: contents }

@@ -59,6 +59,12 @@ view HowToPlay() {
       <h2>"First come, first served"</h2>
       "Only one player can have each answer. Wait until you know, and someone else will have taken it."
     </li>
+    if preferences.chosen.allows_doubts {
+      <li>
+        <h2>"Or doubt it"</h2>
+        "Use your buzz to doubt a taken answer. Win half the prize if it's wrong, or lose as much if it's right."
+      </li>
+    }
   </ol>
 }
 

@@ -44,12 +44,16 @@ test "the setup is remembered, and sets the pace" {
   expect face_up(tab).size == 2
 }
 
-test "the lobby gives each rival's nerve" {
+test "the lobby gives each rival's nerve, and explains doubts and their limits if they're allowed" {
   tab = open_page()
   tab.click("Let Tortoise play")
   expect tab.texts(css(".chairs h3"))
     == ["Tortoise the Timid", "Hare the Reckless", "Fox the Bold", "Owl the Careful"]
+  expect tab.texts(css(".chairs b")) == ["80%", "95%", "45%", "60%", "55%", "70%", "65%", "80%"]
+  expect tab.is_visible("Or doubt it")
+  tab.click("Allow doubts")
   expect tab.texts(css(".chairs b")) == ["80%", "45%", "55%", "65%"]
+  expect not tab.is_visible("Or doubt it")
 }
 
 test "each pace gives a card its own time, after 2.5 seconds to read the question" {

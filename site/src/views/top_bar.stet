@@ -53,7 +53,7 @@ view PauseMenu(game: Game, on.quit) {
     on.keydown={ignore_repeat(event)}
   >
     <h2>"Paused"</h2>
-    <PeoplesKeys players={game.players}/>
+    <PeoplesKeys players={game.players} allows_doubts={game.allows_doubts}/>
     <shortcuts.Sheet commands={keys.commands(game).filter(command => command.id is :choose(_) | :pause)}/>
     <footer>
       <button on.click={on.quit()}>"Quit this game"</button>
@@ -78,7 +78,7 @@ view ConfirmQuit(on.answer: Bool) {
   </dialog.AlertDialog>
 }
 
-view PeoplesKeys(players: Players) {
+view PeoplesKeys(players: Players, allows_doubts: Bool) {
   <ul class="people" aria-label="Each person's keys">
     for seat in all_seats {
       :person(name) = players[seat] else continue
@@ -86,6 +86,7 @@ view PeoplesKeys(players: Players) {
         <b>{name}</b>
         <span>
           "Buzz " <shortcuts.KeyCaps keys={keys.buzz_key(seat)}/>
+          if allows_doubts { " Doubt " <shortcuts.KeyCaps keys={keys.doubt_key(seat)}/> }
           " Answer " <AnswerKeys players={players} seat={seat}/>
         </span>
       </li>
