@@ -90,7 +90,10 @@ pub fn commands(game: Game) -> List<Command<Move>> {
     keys: try answer_key(game, answer),
   })
 
-  buzzers + doubts + choices + [Command { id: Move.pause, label: "Pause or resume", keys: "escape" }]
+  buzzers
+    + doubts
+    + choices
+    + [Command { id: Move.pause, label: "Pause or resume", keys: "escape" }]
 }
 
 // Neither a hand that leans on Shift nor another language's layout should silence a key. So one

@@ -59,20 +59,29 @@ test "the loser of a race to buzz doesn't answer for the winner" with test_tabs 
 }
 
 // Who has the turn and each answer, going by whose hand each press came from.
-type Model { turn: Seat? = none, held: [Int?; 4] = [none; 4] }
+type Model {
+  turn: Seat? = none,
+  is_doubt: Bool = false,
+  held: [Int?; 4] = [none; 4],
+  doubted: [Int?; 4] = [none; 4],
+}
 
-fn Model.buzz(edit self, seat: Seat) {
-  if @turn is none and @held[seat] is none { @turn = seat }
+fn Model.buzz(edit self, seat: Seat, is_doubt: Bool = false) {
+  if @turn is not none or @held[seat] is not none or @doubted[seat] is not none { return }
+  if is_doubt and @held.all(answer => answer is none) { return }
+  @turn = seat
+  @is_doubt = is_doubt
 }
 
 fn Model.answer(edit self, seat: Seat, answer: Int) {
-  if @turn != seat or @held.has(answer) { return }
-  @held[seat] = answer
+  if @turn != seat or @held.has(answer) != @is_doubt { return }
+  if @is_doubt { @doubted[seat] = answer } else { @held[seat] = answer }
   @turn = none
 }
 
 fn Model.doing(self, seat: Seat) -> Text {
   if @held[seat] is some(answer) { return suit_answers[answer] }
+  if @doubted[seat] is some(answer) { return "Doubts “{suit_answers[answer]}”" }
   if @turn == seat { "Choosing…" } else { "Watching" }
 }
 
@@ -95,6 +104,36 @@ test "in a scramble for the keys, nobody answers for another" with test_tabs, Se
     wait(50ms)
     expect tab.texts(css(".doing")) == all_seats.map(other => model.doing(other))
   }
+}
+
+test "in a scramble to doubt, each buzz keeps its kind" with test_tabs, Seeds = NoSeeds {} {
+  set_time_limit(120s)
+  var rng = random.new(each(0..4)), model = Model {}
+  tab = seat_people(all_seats)
+  deal_with(tab, seed_for(suit_question))
+  for _ in 0..80 {
+    // Half of the presses are by whoever has the turn, so that the turns come to an end.
+    seat: Seat = if rng.below(2) == 0 and model.turn is some(own) { own } else { rng.below(4) }
+    match rng.below(8) {
+      0 => {
+        tab.press(rows[seat][..1])
+        model.buzz(seat)
+      }
+      1 | 2 => {
+        tab.press(doubt_keys[seat..][..1])
+        model.buzz(seat, is_doubt: true)
+      }
+      else => {
+        answer = rng.below(3)
+        tab.press(rows[seat][answer + 1..][..1])
+        model.answer(seat, answer)
+      }
+    }
+
+    expect tab.texts(css(".doing")) == all_seats.map(other => model.doing(other))
+  }
+
+  expect model.doubted.any(answer => answer is not none)
 }
 
 test "no key but a seat's own counts in its turn, or later" with test_tabs, Seeds = NoSeeds {} {

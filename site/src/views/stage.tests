@@ -74,7 +74,10 @@ test "for every question, twins show the same things at the same times" with See
     frames.extend(shown)
   }
 
-  for words in ["Hare buzzes!", "Fox buzzes!", "Player 1, pick your answer!", "Paused", "±90"] {
+  for words in [
+    "Hare buzzes!", "Fox buzzes!", "Player 1, pick your answer!", "Paused", "±90", "Hare doubts!",
+    "Fox doubts!", "Doubted by", "Others",
+  ] {
     expect frames.any(frame => frame.contains(words))
   }
 }
@@ -137,7 +140,8 @@ fn expect_same(tab: BrowserTab, look: Look) {
   expect missing == []
 }
 
-// At `buzz_at` cards, the person in the first seat buzzes, pauses and takes the second answer.
+// At `buzz_at` cards, the person in the first seat buzzes, pauses and takes the second answer. A
+// person in the second seat then doubts it.
 data Sitting { question: Text, earlier_hands: Int, people: List<Seat>, buzz_at: Int? = none }
 
 // A game whose deck gives the same earlier hands every time, and then this hand for the question.
@@ -176,6 +180,13 @@ fn Sitting.play(self, tab: BrowserTab, hand: [Card], last: Int, look: fn()) {
     }
 
     expect tab.texts(css(".holder")).has("Player 1")
+    if not @people.has(1) { continue }
+    for key in ["d", "c"] {
+      tab.press(key)
+      look()
+    }
+
+    expect tab.texts(css(".doubter")).has("Player 2")
   }
 
   quit(tab)
@@ -215,7 +226,8 @@ test "at every card, nothing depends on the next card or on any later one" with 
   sitting.compare_twins([9, 8, 7, 6, 5, 4, 3, 2, 1, 0])
 }
 
-test "on every deck, twins look the same through buzzes and a pause" with Seeds = NoSeeds {} {
+test "on every deck, twins look the same through buzzes, doubts and a pause"
+    with Seeds = NoSeeds {} {
   set_time_limit(960s)
   sitting = each(
     Sitting {
