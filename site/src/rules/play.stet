@@ -41,7 +41,7 @@ pub type Play {
     }
   }
   // No card is hurried while a person could still win, by a free answer or by a doubt.
-  claim if any seat: Seat { @has_hope(seat) } { @card_timer.length >= @card_time }
+  claim if has_hope(@round, @players) { @card_timer.length >= @card_time }
   // Cards turn one at a time and wait for whoever is choosing, and no buzz is taken back.
   claim every method {
     identical(@round.deal, old @round.deal)
@@ -52,17 +52,18 @@ pub type Play {
       and keeps_each_buzz(old @round, @round)
   }
 
-// True if this seat has a person with a buzz left, which could win in some deal that's possible.
-spec fn Play.has_hope(self, seat: Seat) -> Bool {
-  deals = @round.deal.odds[@round.turned].deals
-  @players[seat] is :person(_)
-    and @round.turned < hand_size
-    and @round.buzzes[seat] is none
-    and any answer in 0..@round.deal.answer_count() {
-      if @round.is_open(answer) {
+// True if a person has a buzz left, which could win in some deal that's still possible.
+spec fn has_hope(round: Round, players: Players) -> Bool {
+  opaque
+
+  deals = round.deal.odds[round.turned].deals
+  round.turned < hand_size
+    and (any seat: Seat { players[seat] is :person(_) and round.buzzes[seat] is none })
+    and any answer in 0..round.deal.answer_count() {
+      if round.is_open(answer) {
         deals[answer] > 0
       } else {
-        @round.allows_doubts and deals[answer] < deals.sum()
+        round.allows_doubts and deals[answer] < deals.sum()
       }
     }
 }
@@ -139,7 +140,7 @@ pub fn Play.choose(edit self, answer: Int) {
   }
 
   seat = @round.answering else return
-  if not @is_person(seat) { return }
+  if not @is_person(seat) or not @round.is_offered(answer) { return }
   @round.choose(answer)
 
   // Someone may take a hopeless answer during a hurried card, which gives the others one to doubt.
@@ -177,6 +178,8 @@ pub fn Play.advance(edit self, time: Duration) {
     }
   }
 
+  claim if old @round.is_over() { identical(@round, old @round) }
+
   // A rival never throws its buzz away by giving no answer.
   claim if old @round.answering is some(seat) and @players[seat] is :rival(_) {
     @round.answering == seat or @round.buzzes[seat]?.answer is not none
@@ -202,27 +205,39 @@ pub fn Play.advance(edit self, time: Duration) {
   if @round.answering is some(seat) {
     @choice_timer.elapsed += time
     if @choice_timer.is_done() {
+      spec before = @round
       @round.choose(if @round.is_doubting { @rival_doubt(seat) } else { @rival_choice(seat) })
+      prove if has_hope(@round, @players) { has_hope(before, @players) }
     }
 
     return
   }
 
   @card_timer.elapsed += time
+  prove every seat: Seat { @is_tempted(seat) == (old self).is_tempted(seat) }
+  prove every seat: Seat { @is_doubtful(seat) == (old self).is_doubtful(seat) }
   if all_seats.first_where(seat => @is_rival_ready(seat)) is some(seat) {
+    prove @is_rival_ready(seat)
+    prove @players[seat] is :rival(rival) and @has_reacted(rival)
     if @rival_choice(seat) is not none {
+      prove @is_tempted(seat) and @round.can_buzz(seat)
       @start_choosing(seat, rival_time_to_choose)
+      prove @round.answering == seat and not @round.is_doubting and (old self).is_tempted(seat)
     } else {
+      prove @is_doubtful(seat) and @round.can_doubt(seat) and not @is_tempted(seat)
       @start_doubting(seat, rival_time_to_choose)
+      prove @round.answering == seat and @round.is_doubting
+      prove (old self).is_doubtful(seat) and not (old self).is_tempted(seat)
     }
   } else if @card_timer.is_done() and not @round.is_over() {
     @round.turn_card()
-    @card_timer = Timer { length: @next_card_time() }
+    @card_timer = Timer { length: next_card_time(@round, @players, @card_time) }
   }
 }
 
 fn Play.start_choosing(edit self, seat: Seat, length: Duration) {
   proved require @is_person(seat) or @rival_choice(seat) is not none
+  claim if old @round.can_buzz(seat) { @round.answering == seat and not @round.is_doubting }
 
   if not @round.can_buzz(seat) { return }
   @round.buzz(seat)
@@ -231,6 +246,7 @@ fn Play.start_choosing(edit self, seat: Seat, length: Duration) {
 
 fn Play.start_doubting(edit self, seat: Seat, length: Duration) {
   proved require @is_person(seat) or @rival_doubt(seat) is not none
+  claim if old @round.can_doubt(seat) { @round.answering == seat and @round.is_doubting }
 
   if not @round.can_doubt(seat) { return }
   @round.doubt(seat)
@@ -238,11 +254,18 @@ fn Play.start_doubting(edit self, seat: Seat, length: Duration) {
 }
 
 fn Play.has_reacted(self, rival: Rival) -> Bool {
+  claim if @card_timer.is_done() { result }
+
   @card_timer.elapsed * 100 >= @card_timer.length * rival.delay
 }
 
 // The answer that a rival in this seat has made up its mind to take.
 fn Play.rival_choice(self, seat: Seat) -> Int? {
+  claim if result is some(answer) { @tempts(seat, answer) and @is_tempted(seat) }
+  claim if result is none and @players[seat] is :rival(rival) and @has_reacted(rival) {
+    not @is_tempted(seat)
+  }
+
   :rival(rival) = @players[seat] else return none
   if not @has_reacted(rival) or not @round.is_in_play(seat) { return none }
   rival.choice(@round.odds(), @round.open_answers())
@@ -250,6 +273,11 @@ fn Play.rival_choice(self, seat: Seat) -> Int? {
 
 // The answer that a rival in this seat would doubt, if it had none to take.
 fn Play.rival_doubt(self, seat: Seat) -> Int? {
+  claim if result is some(answer) { @looks_wrong(seat, answer) and @is_doubtful(seat) }
+  claim if result is none and @players[seat] is :rival(rival) and @has_reacted(rival) {
+    not @is_doubtful(seat)
+  }
+
   :rival(rival) = @players[seat] else return none
   if not @has_reacted(rival) or not @round.has_doubt_left(seat) { return none }
   rival.doubt(@round.odds(), @round.taken_answers())
@@ -259,17 +287,40 @@ fn Play.is_rival_ready(self, seat: Seat) -> Bool {
   @rival_choice(seat) is not none or @rival_doubt(seat) is not none
 }
 
-fn Play.next_card_time(self) -> Duration {
-  if @round.is_over() { return closing_time }
-  if is_doubt_worth_waiting_for(@round, @players) { return @card_time }
-  people = all_seats.filter(seat => @is_person(seat))
-  are_people_done = not people.is_empty() and not people.any(seat => @round.is_in_play(seat))
-  is_prize_gone = @round.open_answers().all(answer => @round.odds().chance(answer).is_impossible())
-  if are_people_done or is_prize_gone { hurried_card_time } else { @card_time }
+fn next_card_time(round: Round, players: Players, card_time: Duration) -> Duration {
+  claim if has_hope(round, players) { result == card_time }
+
+  if round.is_over() { return closing_time }
+  if is_doubt_worth_waiting_for(round, players) { return card_time }
+  people = all_seats.filter(seat => players[seat] is :person(_))
+  are_people_done = not people.is_empty() and not people.any(seat => round.is_in_play(seat))
+  is_prize_gone = round.open_answers().all(answer => round.odds().chance(answer).is_impossible())
+  proof rounds.few_holders_leave_an_answer(round)
+  prove if has_hope(round, players) {
+    any answer in 0..round.deal.answer_count() {
+      round.is_open(answer) and round.odds().deals[answer] > 0
+    }
+  }
+
+  prove if has_hope(round, players) { not is_prize_gone }
+  prove if has_hope(round, players) { not are_people_done }
+  if are_people_done or is_prize_gone { hurried_card_time } else { card_time }
 }
 
 // Whether a person could still win by a doubt.
 fn is_doubt_worth_waiting_for(round: Round, players: Players) -> Bool {
+  spec deals = round.deal.odds[round.turned].deals
+  claim every seat: Seat {
+    every answer in 0..round.deal.answer_count() {
+      if players[seat] is :person(_)
+          and round.has_doubt_left(seat)
+          and round.is_taken(answer)
+          and deals[answer] < deals.sum() {
+        result
+      }
+    }
+  }
+
   all_seats.any(seat => players[seat] is :person(_) and round.has_doubt_left(seat))
     and round.taken_answers().any(answer => not round.odds().chance(answer).is_certain())
 }
@@ -300,8 +351,25 @@ pub fn time_hides_the_cards(edit a: Play, edit b: Play, time: Duration) -> Proof
 
   spec were_alike = look_alike(a, b)
   proof odds_go_on_agreeing(a, b)
+  proof rivals_agree(a, b)
+  spec was_choosing = a.round.answering is not none
   a.advance(time)
   b.advance(time)
+  prove if were_alike and was_choosing { have_same_moves(a, b) and a.card_timer == b.card_timer }
+  prove if were_alike and not was_choosing { a.round.answering == b.round.answering }
+  prove if were_alike and not was_choosing { a.round.is_doubting == b.round.is_doubting }
+  prove if were_alike and not was_choosing { a.round.turned == b.round.turned }
+  prove if were_alike and not was_choosing { have_same_moves(a, b) }
+  prove if were_alike and a.round.face_up() == b.round.face_up() {
+    a.round.odds() == b.round.odds()
+  }
+
+  prove if were_alike and a.round.face_up() == b.round.face_up() {
+    show_same_cards(a.round, b.round)
+  }
+
+  proof paces_agree(a, b)
+  prove if were_alike and a.round.face_up() == b.round.face_up() { a.card_timer == b.card_timer }
   proof_only(
     if were_alike {
       have_same_moves(a, b) and (look_alike(a, b) or a.round.face_up() != b.round.face_up())

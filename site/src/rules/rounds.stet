@@ -180,6 +180,12 @@ pub fn Round.can_doubt(self, seat: Seat) -> Bool {
       and @buzzes[seat] is none
       and any answer in 0..@deal.answer_count() { not is_free(@buzzes, answer) })
 
+  prove every buzz in @buzzes {
+    if answer_of(buzz) is some(answer) {
+      0 <= answer < @deal.answer_count() and not is_free(@buzzes, answer)
+    }
+  }
+
   @answering is none and @has_doubt_left(seat)
 }
 
@@ -196,7 +202,7 @@ pub fn Round.doubt(edit self, seat: Seat) {
   @is_doubting = true
 }
 
-proof fn few_holders_leave_an_answer(round: Round) {
+pub proof fn few_holders_leave_an_answer(round: Round) {
   spec count = round.deal.answer_count()
   claim (round.buzzes.count(buzz => answer_of(buzz) is not none) < count)
     == any answer in 0..count { is_free(round.buzzes, answer) }

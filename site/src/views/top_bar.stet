@@ -54,7 +54,9 @@ view PauseMenu(game: Game, on.quit) {
   >
     <h2>"Paused"</h2>
     <PeoplesKeys players={game.players} allows_doubts={game.allows_doubts}/>
-    <shortcuts.Sheet commands={keys.commands(game).filter(command => command.id is :choose(_) | :pause)}/>
+    <shortcuts.Sheet
+      commands={keys.commands(game).filter(command => command.id is :choose(_) | :pause)}
+    />
     <footer>
       <button on.click={on.quit()}>"Quit this game"</button>
       <button class="primary" autofocus on.click={session.resume()}>"Resume"</button>

@@ -34,10 +34,10 @@ pub fn prompt(game: Game) -> Text {
 }
 
 table turn_prompt(name: Str, is_person: Bool, is_doubt: Bool) -> Text {
-  _ | true | false => "{name}, pick your answer!"
-  _ | true | true => "{name}, which answer do you doubt?"
+  _ | true  | false => "{name}, pick your answer!"
+  _ | true  | true  => "{name}, which answer do you doubt?"
   _ | false | false => "{name} buzzes!"
-  _ | false | true => "{name} doubts!"
+  _ | false | true  => "{name} doubts!"
 }
 
 pub fn outcome(round: Round, players: Players) -> Text {
