@@ -53,6 +53,7 @@ You can use your one buzz to bet against an answer that someone has taken.
 
 - Games aren't saved. The browser asks before you reload or leave in the middle of one, but it's lost if a phone discards the tab. The final scores and replays go with any reload.
 - The clock counts ticks, so it drifts on a slow machine, where six seconds may take nearer seven.
+- On a phone, an answer shows its doubters by their portraits alone, and a crowded table may need scrolling.
 - Shift can silence the number pad, whose keys may then send End or an arrow, and not an answer.
 
 ## The rules that it keeps
@@ -71,7 +72,7 @@ You can use your one buzz to bet against an answer that someone has taken.
 
 **A game keeps track of its cards, questions and scores.** These are proved for every game:
 
-- Its players, pace and length stay as they were given.
+- Its players, pace and length, and whether it allows doubts, stay as they were given.
 - No question is asked twice, and the game ends only after the chosen number have been played to their last cards.
 - Each hand comes from all 52 cards, or from just those that the hand before it left. So no card comes back before a shuffle.
 - A deck lasts for four questions, or fewer if no waiting question suits it.
@@ -85,24 +86,35 @@ That a shuffle mixes the cards is only tested. So is how much of a score is judg
 - The prize starts at 100, and falls by 10 with every card.
 - A person's first buzz gets the turn if nobody is choosing, a card is hidden and an answer is free. They can then have any free answer, and someone who plays alone can have one without buzzing first.
 - Whoever buzzes first keeps the turn until they answer or their time is up, and no card turns meanwhile. Unless someone buzzes, a card turns just when its time is up.
-- Nobody buzzes twice, buzzes after the last card, changes an answer or shares one.
-- The seat with the right answer gains the prize at its buzz, and any other buzz loses its own.
+- Nobody buzzes twice, buzzes after the last card, changes an answer or takes one that's taken.
+- The seat that took the right answer gains the prize at its buzz, and any other buzz for an answer loses its own.
 - A rival buzzes for, and takes, only a free answer whose chance is above its nerve. It never buzzes and then gives no answer. No card turns while a rival with a buzz left has such an answer.
 
 The four nerves, and how long each card, choice and rival's reaction lasts, are only tested, on both sides of each limit.
 
-**When several people play, no seat's key ever picks an answer for another seat.** It's proved that a seat's key is then listed for an answer only in that seat's turn, and that the key found for each answer is from the chooser's own row. That the rows are the ones above, and that a press runs what's listed for it, are only tested.
+**A doubt wins just when the doubted answer is wrong, and never changes what another player's buzz pays.** These are proved:
+
+- A doubt wins half the prize at its card if it picked a wrong answer, and otherwise loses as much. What a buzz pays depends on nobody else's, and a pick changes only the picker's buzz.
+- Nobody buzzes twice in a question, whether to take or to doubt, and a buzz of one kind never becomes the other.
+- A person's doubt gets a six-second turn just when doubts are allowed, they have their buzz, a card is hidden, an answer is taken and nobody is choosing. They can then doubt any taken answer, and no other. With doubts off, there's never one.
+- No card gets less than its full time while a person could still win, by a doubt or by a free answer. That the cards do speed up afterwards is only tested.
+- A rival doubts only a taken answer whose chance of being wrong is above its limit, and only if no free answer is above its nerve. No card turns while a rival with a buzz left has one to doubt. Of the answers that it's given, it picks the least likely, or the first listed of equals.
+
+The four limits are only tested, on both sides of each. So are the unseen totals, and a doubt's part in the final table.
+
+**When several people play, no seat's key ever picks an answer for another seat.** It's proved that a seat's key is then listed for an answer only in that seat's turn, and that the key found for each answer is from the chooser's own row. In a person's turn to doubt, none is found for a free answer. That the rows are the ones above, and that a press runs what's listed for it, are only tested.
 
 **After a pause, the cards come back into view only once the clock is running.** That's only tested, with pauses at random moments, after which the table has been in view for just as long as the clock allows. A replay has no clock, so it comes back at once.
 
-**Nothing gives away a hidden card.** Take two tables that differ only in where the unseen cards lie. It's proved that until different cards turn up, they have the same odds, their rivals buzz at the same moments for the same answers, their cards turn at the same pace, and they accept the same buzzes and answers. The same sounds are chosen too.
+**Nothing gives away a hidden card.** Take two tables that differ only in where the unseen cards lie. It's proved that until different cards turn up, they have the same odds and totals, their rivals buzz and doubt at the same moments for the same answers, their cards turn at the same pace, and they accept the same buzzes, doubts and answers. The same sounds are chosen too.
 
 Nothing on the page may depend on a hidden card, at any card or on any deck. That's only tested, on twin games that start with the same cards and have different answers:
 
 - For the 15 questions that suit a fresh deck, their words are compared every half second, up to the ninth card.
 - For "How many hearts will there be?", their words, elements, classes and styles are compared at each card from none to nine, on decks of 52, 42, 32 and 22 cards. On the first two, there's a twin that parts ways at each card. Two other questions get that comparison on a fresh deck, one of them only at the fourth card.
+- Doubts are on in all of these. Rivals doubt in the first comparison, and a person does in two games of the second.
 
-**Where the proofs stop.** They cover site/src/rules, whose answer keys are live, the choice of sound, and that a replay's verdict on a gamble is for the right side of even odds. Hearing the keys, touch, pausing, quitting, the clock that feeds the timers, passing the lobby's choices to a game, what's remembered and all that the page draws are only tested. The tests check that sounds play without an error, and not how they sound. Apart from the host's running out, the proofs are about calls that return, so they don't rule out a panic, such as an overflow. A test plays the longest game on the page to look for one.
+**Where the proofs stop.** They cover site/src/rules, whose answer keys are live, the choice of sound, and that a replay's verdict on a gamble, or a doubt, is for the right side of even odds. Hearing the keys, touch, pausing, quitting, the clock that feeds the timers, passing the lobby's choices to a game, what's remembered and all that the page draws are only tested. The tests check that sounds play without an error, and not how they sound. Apart from the host's running out, the proofs are about calls that return, so they don't rule out a panic, such as an overflow. A test plays the longest game on the page to look for one.
 
 ## The code
 
