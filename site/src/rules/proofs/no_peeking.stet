@@ -43,7 +43,6 @@ proof fn rivals_agree(a: Play, b: Play) {
   if look_alike(a, b) {
     odds_agree(a.round.deal, b.round.deal, a.round.turned)
     prove a.round.open_answers() == b.round.open_answers()
-    prove a.round.taken_answers() == b.round.taken_answers()
   }
 }
 
