@@ -178,6 +178,7 @@ pub fn Play.advance(edit self, time: Duration) {
     }
   }
 
+  // Time changes nothing in a round that's over.
   claim if old @round.is_over() { identical(@round, old @round) }
 
   // A rival never throws its buzz away by giving no answer.
@@ -217,17 +218,10 @@ pub fn Play.advance(edit self, time: Duration) {
   prove every seat: Seat { @is_tempted(seat) == (old self).is_tempted(seat) }
   prove every seat: Seat { @is_doubtful(seat) == (old self).is_doubtful(seat) }
   if all_seats.first_where(seat => @is_rival_ready(seat)) is some(seat) {
-    prove @is_rival_ready(seat)
-    prove @players[seat] is :rival(rival) and @has_reacted(rival)
     if @rival_choice(seat) is not none {
-      prove @is_tempted(seat) and @round.can_buzz(seat)
       @start_choosing(seat, rival_time_to_choose)
-      prove @round.answering == seat and not @round.is_doubting and (old self).is_tempted(seat)
     } else {
-      prove @is_doubtful(seat) and @round.can_doubt(seat) and not @is_tempted(seat)
       @start_doubting(seat, rival_time_to_choose)
-      prove @round.answering == seat and @round.is_doubting
-      prove (old self).is_doubtful(seat) and not (old self).is_tempted(seat)
     }
   } else if @card_timer.is_done() and not @round.is_over() {
     @round.turn_card()
@@ -355,6 +349,8 @@ pub fn time_hides_the_cards(edit a: Play, edit b: Play, time: Duration) -> Proof
   spec was_choosing = a.round.answering is not none
   a.advance(time)
   b.advance(time)
+
+  // First the moves agree. Then, if the same cards are face up, so do the odds and the pace.
   prove if were_alike and was_choosing { have_same_moves(a, b) and a.card_timer == b.card_timer }
   prove if were_alike and not was_choosing { a.round.answering == b.round.answering }
   prove if were_alike and not was_choosing { a.round.is_doubting == b.round.is_doubting }
