@@ -243,7 +243,8 @@ test "on every deck, twins look the same through buzzes, doubts and a pause"
   sitting.compare_twins([9])
 }
 
-// The answer has been certain since the third card.
+// The answer has been certain since the third card. The Hare doubted it before any card, when it
+// was 67.5% likely to be wrong, and the Fox after one, at 76.8%.
 test "even after nine cards, nothing is marked right or wrong, and the tenth isn't drawn" {
   tab = open_page()
   deal(tab)
@@ -254,5 +255,6 @@ test "even after nine cards, nothing is marked right or wrong, and the tenth isn
   expect tab.count(css(".card-face")) == 9 and tab.count(css(".gone")) == 9
   expect tab.is_visible("Let's see how the cards fall.")
   wait(1200ms)
-  expect tab.count(css(".right, .wrong, .gain, .loss")) == 5
+  expect tab.count(css(".right, .wrong, .gain, .loss")) == 7
+  expect tab.texts(css(".gain, .loss")) == ["+100", "−50", "−45"]
 }
