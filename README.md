@@ -36,6 +36,16 @@ An answer key works only during its own seat's turn, and otherwise does nothing,
 
 In a replay, point at the graph or move the slider to see the counts at any card. The final scores are split into judgment and luck. The browser remembers the seats and options.
 
+### Recent questions
+
+The host holds back the questions that you've just had.
+
+- The browser remembers the last eight different questions that were asked, in any game. When another is asked, or one of them is asked again, it becomes the newest, and any beyond eight are forgotten, oldest first.
+- A question counts as asked as soon as its cards are dealt, even if the game is then quit or the page is reloaded. One that the host skips doesn't count, and nor does looking at a replay.
+- Every game holds back the questions that were remembered when it began, until it ends. The host prefers all of the others, which come in a random order.
+- A held-back question is asked only when none of the others that are left suits the cards. The host doesn't shuffle early to avoid one, since a deck lasts for four questions while any waiting question suits it.
+- If no questions are remembered, or they can't be read, nothing is held back. If they can't be saved, the page says nothing.
+
 ### Doubts
 
 You can use your one buzz to bet against an answer that someone has taken.
@@ -47,6 +57,7 @@ You can use your one buzz to bet against an answer that someone has taken.
 - The cards don't speed up while a person could still win by a doubt, which they can if they have their buzz left and a taken answer isn't certain. If such an answer is taken during a hurried card, that card gets its full time back.
 - A rival doubts once a taken answer's chance of being wrong is above its limit: Hare 60%, Fox 70%, Owl 80% and Tortoise 95%. It picks the least likely, or the first listed of equals. If a free answer is above its nerve, it takes that instead.
 - A replay's verdict on a doubt, and its judgment in the final scores, go by the chance that the answer was wrong. It counts as a buzz, and as right if it won. Of the buzzes at one card, a replay tells the doubts last.
+- In a replay's graph, a doubt's mark is square and has a question mark, whether it won or lost.
 - "Allow doubts", in the lobby, starts on. With it off, nothing else in the lobby or the game mentions doubts. The totals show either way.
 
 ## Limits
