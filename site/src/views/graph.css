@@ -60,19 +60,21 @@ polyline {
   translate: calc(var(--shift) * 100% - 50%) -50%;
 }
 
-/* A doubt's mark is square, with a cross in its corner. */
+/* A doubt's mark is square, with a question mark in its corner that's neither red nor green. */
 .doubt-mark { border-radius: 12% }
 
-.doubt-mark > :global(:last-child) {
+.doubt-mark b {
   position: absolute;
   right: 0;
   bottom: 0;
   width: 50%;
   height: 50%;
   border-radius: 20%;
-  color: white;
-  background: #b81f2a;
-  stroke-width: 4;
+  color: var(--night);
+  background: var(--cream);
+  font-size: calc(var(--portrait-size) * 0.6);
+  line-height: 1.05;
+  text-align: center;
 }
 
 .axis { display: grid; grid-template-columns: repeat(11, minmax(0, 1fr)); align-items: center }

@@ -1,6 +1,5 @@
 // A graph of each answer's true chance at every card. The lines are SVG that stretches to fit, and
 // the labels over them are HTML, which keeps its shape.
-import icons { Icon }
 import ../rules/cards { hand_size }
 import ../rules/deals { Deal, Turned }
 import ../rules/players { Players }
@@ -108,7 +107,7 @@ view BuzzMarks(round: Round, players: Players) {
       style.--shift={mark.shift}
     >
       <Portrait player={players[mark.seat]} seat={mark.seat}/>
-      if mark.is_doubt { <Icon name={icons.x}/> }
+      if mark.is_doubt { <b aria-hidden="true">"?"</b> }
     </div>
   }
 }

@@ -1,6 +1,6 @@
 import test_tabs { BrowserTab, css, wait }
 import ../helpers {
-  NoSeeds, clashes, hand_a, press_keys, start_hand, start_without_doubts, wait_for_card,
+  NoSeeds, clashes, hand_a, hand_b, press_keys, start_hand, start_without_doubts, wait_for_card,
 }
 import ../rules/rounds { all_seats }
 import ../seeds { Seeds }
@@ -78,6 +78,22 @@ test "a doubt is marked on its answer's line, and not at its own chance" with Se
   mark = tab.bounding_box(css(".doubt-mark"))
   expect (mark.x + mark.width / 2.0 - card.x - card.width / 2.0).abs() < 1.0
   expect (mark.y + mark.height / 2.0 - plot.y - plot.height * (1.0 - 0.4022)).abs() < 1.0
+}
+
+// The Owl and the Fox doubt "It won't", which is wrong with the first hand, and right with the
+// other.
+test "a doubt's mark has a question mark and no cross, won or lost" with Seeds = NoSeeds {} {
+  (hand, stakes) = each((hand_b, "−80 +80 +40 +40"), (hand_a, "+80 −80 −40 −40"))
+  tab = start_hand([0], hand)
+  wait_for_card(tab, 2)
+  tab.press("4")
+  wait(45s)
+  expect tab.texts(css(".stake")).join(" ") == stakes
+  expect tab.texts(css(".doubt-mark")) == ["?", "?"] and tab.texts(css(".buzz-mark")) == ["", ""]
+
+  // Beside its portrait, a mark has nothing else.
+  expect tab.count(css(".doubt-mark > :not(.portrait)")) == 2
+  expect tab.count(css(".doubt-mark svg:not(.portrait), .buzz-mark > :not(.portrait)")) == 0
 }
 
 test "on a phone, no mark covers another or runs off the side" with Seeds = NoSeeds {} {
