@@ -4,6 +4,7 @@ import ./cards { Card, Deck, all_cards, rank_symbol }
 import ./deals { Deal }
 import ./rounds { Round }
 import ./questions { Question, all_questions }
+import ./recent { Recent }
 
 // Reads cards such as "A♠ 10♥".
 pub fn parse_cards(text: Str) -> List<Card> {
@@ -18,6 +19,24 @@ pub fn parse_cards(text: Str) -> List<Card> {
 pub fn question_about(words: Str) -> Question {
   all_questions.first_where(question => question.text.contains(words))
     else panic("no such question")
+}
+
+// Eight recent questions, oldest first. The other nine all suit a fresh deck.
+pub const list_r: List<Text> = [
+  "How many hearts will there be?",
+  "How many red kings will there be?",
+  "Which ranks will be most common?",
+  "How many cards will the biggest suit have?",
+  "How many aces will there be?",
+  "When will the second face card turn up?",
+  "Which color will be first to get three in a row?",
+  "Which suit will be rarest?",
+]
+
+pub fn recent_of(texts: [Text]) -> Recent {
+  var recent = Recent()
+  for text in texts { recent.add(question_about(text)) }
+  recent
 }
 
 // Black, red or a tie, about a hand of 10♠ K♥ 9♦ 10♣ 8♥ 6♦ 5♦ K♣ A♥ 4♥.
