@@ -5,6 +5,7 @@ import ./host { Host, Pick, is_longest_game_counted, longest_game, sure_count }
 import ./play { Play }
 import ./players { Players }
 import ./questions { all_questions }
+import ./recent { Recent }
 import ./rounds { Buzz, Round, Seat, all_seats }
 
 const time_to_read_question = 2500ms
@@ -94,6 +95,7 @@ pub fn Game.new(
   seed: Int,
   stacked: [Card] = [],
   allows_doubts: Bool = false,
+  held_back: Recent = Recent(),
 ) -> Game {
   claim if is_longest_game_counted() { host.run_out_of_questions never called }
   claim (result.players, result.question_count, result.card_time)
@@ -101,7 +103,7 @@ pub fn Game.new(
   claim result.allows_doubts == allows_doubts
   claim result.earlier.is_empty() and is_untouched(result.play.round)
 
-  var host = Host(seed, stacked: stacked)
+  var host = Host(seed, stacked: stacked, held_back: held_back)
   pick = host.pick()
   Game {
     players,

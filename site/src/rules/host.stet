@@ -3,6 +3,7 @@ import random { Rng }
 import ./cards { Card, Deck, all_cards, hand_size }
 import ./deals { Deal, Skip, suits_deck, suits_fresh_deck }
 import ./questions { Question, all_questions }
+import ./recent { Recent }
 
 // Used cards stay out, so the odds drift from one question to the next. A deck lasts for four
 // hands, since a fifth would leave only two cards unaccounted for.
@@ -31,7 +32,13 @@ pub spec fn sure_count(questions: [Question]) -> Int {
   questions.count(question => suits_deck(question, all_cards))
 }
 
-pub type Host { rng: Rng, pub readonly deck: Deck, pub readonly waiting: List<Question> }
+pub type Host {
+  rng: Rng,
+  pub readonly deck: Deck,
+  pub readonly waiting: List<Question>,
+  // These wait too, but they're tried after all of the others.
+  pub readonly held_back: Recent,
+}
   claim @waiting.all_distinct(question => question.text)
   claim every question in @waiting { all_questions.has(question) }
 
@@ -39,7 +46,7 @@ pub type Host { rng: Rng, pub readonly deck: Deck, pub readonly waiting: List<Qu
 pub data Pick { deal: Deal, skips: List<Skip> }
 
 // Any `stacked` cards are the first to be dealt.
-pub fn Host.new(seed: Int, stacked: [Card] = []) -> Host {
+pub fn Host.new(seed: Int, stacked: [Card] = [], held_back: Recent = Recent()) -> Host {
   claim is_permutation(result.waiting, all_questions)
   claim is_permutation(result.deck.cards, all_cards)
 
@@ -48,7 +55,7 @@ pub fn Host.new(seed: Int, stacked: [Card] = []) -> Host {
   proof permutation_distinct(waiting, all_questions, question => question.text)
   var deck = Deck.shuffled(edit rng)
   deck.stack(stacked)
-  Host { deck, rng, waiting }
+  Host { deck, rng, waiting, held_back }
 }
 
 pub fn Host.pick(edit self) -> Pick {
@@ -72,6 +79,9 @@ pub fn Host.pick(edit self) -> Pick {
       and any question in old @waiting { suits_deck(question, old @deck.cards) } {
     result.deal.cards == old @deck.cards
   }
+
+  // This is done for each pick, since a skip puts a question behind those that are held back.
+  @waiting.sort_by(question => @held_back.has(question))
 
   if @deck.cards.size >= smallest_deck and @pick_for_deck() is some(pick) { return pick }
   @deck = Deck.shuffled(edit @rng)

@@ -1,5 +1,5 @@
 import ./cards { Card, all_cards }
-import ./helpers { parse_cards, question_about }
+import ./helpers { list_r, parse_cards, question_about, recent_of }
 import ./setup { Length }
 
 fn largest_share(deals: [Int]) -> F64 { F64(deals.max() else 0) / F64(deals.sum()) }
@@ -59,4 +59,72 @@ test "stacked cards are dealt first, and leave the deck whole and the questions 
   expect Set.of(host.deck.cards).size == 52 and host.waiting == Host(1).waiting
   expect host.pick().deal.hand() == stacked[..10]
   expect host.pick().deal.hand()[0] == stacked[10]
+}
+
+test "a skipped question is still tried before one that's held back" {
+  (red_kings, hearts, rarest) =
+    (question_about("red kings"), question_about("many hearts"), question_about("rarest"))
+  stacked = parse_cards("K♥ 2♠ 3♠ 4♦ 5♦ 6♣ 7♣ 8♥ 9♠ 10♦")
+  var host = Host {
+    ..Host(1, stacked: stacked, held_back: recent_of([rarest.text])),
+    waiting: [rarest, red_kings, hearts],
+  }
+
+  for expected in [hearts, rarest] {
+    pick = host.pick()
+    expect pick.deal.question == expected and pick.skips.map(skip => skip.question) == [red_kings]
+  }
+}
+
+// With three aces gone, "None" is 76% likely.
+test "the host asks a held-back question that suits the deck, and doesn't shuffle to avoid it" {
+  (aces, hearts, rarest) =
+    (question_about("aces"), question_about("many hearts"), question_about("rarest"))
+  stacked = parse_cards("A♥ A♠ A♦ 4♦ 5♦ 6♣ 7♣ 8♥ 9♠ 10♠")
+  var host = Host {
+    ..Host(1, stacked: stacked, held_back: recent_of([rarest.text])),
+    waiting: [rarest, hearts, aces],
+  }
+
+  picks = List.filled_by(3, _ => host.pick().deal)
+  expect picks.map(deal => (deal.question, deal.cards.size))
+    == [(hearts, 52), (rarest, 42), (aces, 52)]
+}
+
+test "with eight held back, each of the other nine opens some game, and none of the eight does" {
+  var openers = Set<Text>()
+  for seed in 0..100 {
+    var host = Host(seed, held_back: recent_of(list_r))
+    pick = host.pick()
+    openers.add(pick.deal.question.text)
+    expect pick.skips.is_empty()
+  }
+
+  expect openers.size == 9 and list_r.all(text => not openers.has(text))
+}
+
+test "in game after game, a held-back question is asked only if no other suits the cards" {
+  set_time_limit(120s)
+  length = each(4, 8, 12, 15)
+  var recent = Recent(), repeats = 0
+  for seed in 0..12 {
+    held = copy recent.texts
+    var host = Host(seed, held_back: recent), asked = Set<Text>()
+    for _ in 0..length {
+      deal = host.pick().deal
+      if held.has(deal.question.text) {
+        repeats += 1
+        others =
+          all_questions.filter(other => not held.has(other.text) and not asked.has(other.text))
+        expect others.all(other => largest_share(other.odds([], deal.cards).deals) > 0.5)
+      }
+
+      asked.add(deal.question.text)
+      recent.add(deal.question)
+    }
+
+    expect asked.size == length
+  }
+
+  expect length == 4 or repeats > 0
 }
