@@ -1,5 +1,7 @@
-// The choices that the browser remembers for next time.
+// The choices and the questions that the browser remembers for next time.
 import storage
+import ./rules/questions { Question }
+import ./rules/recent { Recent }
 import ./rules/rounds { Seat }
 import ./rules/setup { Length, Pace, Setup }
 
@@ -8,6 +10,12 @@ pub live chosen = @saved.value
 
 live muting = storage.slot("muted", false)
 pub live is_muted = @muting.value
+
+// A failed save costs only some repeats, which isn't worth a notice over a question.
+live asked = storage.slot("recent", Recent(), shows_notice: false)
+pub live recent = @asked.value
+
+pub fn remember(question: Question) { @asked.change(it => it.add(question)) }
 
 pub fn set_person(seat: Seat, is_person: Bool) {
   @saved.change(it => it.chairs[seat].is_person = is_person)

@@ -56,6 +56,10 @@ action settle() {
 }
 
 fn show_question() {
+  if @game is some(game) and not game.is_over {
+    preferences.remember(game.play.round.deal.question)
+  }
+
   @was_question_paused = false
   settle()
 }
@@ -70,6 +74,7 @@ pub fn start() {
     seed.number,
     stacked: seed.stacked,
     allows_doubts: setup.allows_doubts,
+    held_back: preferences.recent,
   )
   show_question()
 }

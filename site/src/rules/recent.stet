@@ -1,4 +1,5 @@
 // The questions that were asked lately, which the host holds back.
+import json { Json }
 import ./questions { Question }
 
 const recent_limit = 8
@@ -6,7 +7,11 @@ const recent_limit = 8
 // The oldest comes first. A question goes by its words, so that adding another to the list of
 // questions doesn't change which ones these are.
 pub type Recent { pub readonly texts: List<Text> }
-  claim @texts.size <= 8 and @texts.all_distinct(text => text)
+  // These are tested as a saved list is read, which can't be done with all_distinct.
+  claim @texts.size <= 8
+  claim every at, text in @texts { not @texts[..at].has(text) }
+
+pub Recent is Json
 
 pub fn Recent.new() -> Recent { Recent { texts: [] } }
 

@@ -40,10 +40,16 @@ fn open_table() -> BrowserTab {
   tab
 }
 
+// The host would otherwise hold back the question that the other twin has just had.
+fn deal_twin(tab: BrowserTab, seed: Seed) {
+  tab.store(:local, "recent", none)
+  deal_with(tab, seed)
+}
+
 // The screen at every half second, until the first card that the twins don't share. One person
 // buzzes, pauses and answers along the way.
 fn film(tab: BrowserTab, seed: Seed, shared: Int) -> List<Text> {
-  deal_with(tab, seed)
+  deal_twin(tab, seed)
   var frames = List<Text>()
   while tab.count(css(".hand .turned")) <= shared {
     frames.push(tab.screen())
@@ -111,7 +117,7 @@ fn markup(tab: BrowserTab, path: Str, earlier: [Text] = []) -> List<Text> {
 
 // One person takes an answer that's right in just one of the games.
 fn markup_at_fourth_card(tab: BrowserTab, seed: Seed, answer: Int) -> List<Text> {
-  deal_with(tab, seed)
+  deal_twin(tab, seed)
   for key in ["q", "{answer + 1}"] { tab.press(key) }
   while tab.count(css(".hand .turned")) < 4 { wait(500ms) }
   lines = markup(tab, "main")
@@ -160,7 +166,7 @@ fn Sitting.seed(self, hand: [Card]) -> Seed {
 
 // Plays until `last` cards of the hand are face up, and calls `look` at each card and each move.
 fn Sitting.play(self, tab: BrowserTab, hand: [Card], last: Int, look: fn()) {
-  deal_with(tab, @seed(hand))
+  deal_twin(tab, @seed(hand))
   for _ in 0..@earlier_hands {
     wait(40s)
     tab.click("Next question")

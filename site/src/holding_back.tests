@@ -1,0 +1,240 @@
+// Recent questions as the page holds them back. The numbered cases are those of the ticket that
+// added this. Its seventh is in views/replay.tests.
+import json
+import test_tabs { BrowserTab, css, role, wait }
+import ./helpers { NoSeeds, deal_with, face_up, open_page, quit, seed_for }
+import ./rules/helpers as rule_helpers { list_r }
+import ./rules/questions { all_questions }
+import ./seeds { Seed, Seeds }
+
+with test_tabs, Seeds = NoSeeds {}
+
+const deck_x = rule_helpers.parse_cards(
+  "8♣ Q♠ 7♥ 4♠ 9♠ 2♦ 6♠ 7♦ 3♣ 5♥ K♥ 2♠ A♦ 10♣ 6♥ J♣ 9♦ 5♣ 3♥ 8♠ Q♦ 4♣ 10♥ A♠ 7♣ 8♦ K♠ 2♥ 6♣ 5♦"
+)
+
+const hearts = list_r[0]
+const other_nine = all_questions.map(question => question.text).filter(text => not list_r.has(text))
+
+// This is spelled out, so that a change to what's saved fails a test.
+fn saved_as(texts: List<Text>) -> Text { "\{\"texts\":{json.encode(texts)}}" }
+
+fn remembers(tab: BrowserTab, texts: List<Text>) -> Bool {
+  tab.stored(:local, "recent") == saved_as(texts)
+}
+
+fn open_with_r() -> BrowserTab {
+  tab = open_page()
+  tab.store(:local, "recent", saved_as(list_r))
+  tab.reload()
+  tab
+}
+
+fn question(tab: BrowserTab) -> Text { tab.texts(css(".stage h2"))[0] }
+
+// Plays from the first question to the final scores, and returns the questions.
+fn play_through(tab: BrowserTab, length: Int) -> List<Text> {
+  var asked = List<Text>()
+  for number in 1..=length {
+    asked.push(question(tab))
+    wait(50s)
+    tab.click(if number < length { "Next question" } else { "Final scores" })
+  }
+
+  asked
+}
+
+fn play_again(tab: BrowserTab, seed: Seed) {
+  Seeds.next.answer_next(seed)
+  tab.click("Play again")
+}
+
+// Each game has the same shuffle, which would otherwise bring the same questions.
+test "case 1: playing again holds back the last game's questions, and then the last two games'" {
+  set_time_limit(240s)
+  number = each(0, 1)
+  tab = open_page()
+  tab.click("4")
+  deal_with(tab, Seed { number })
+  first = play_through(tab, 4)
+  play_again(tab, Seed { number, stacked: deck_x })
+  second = play_through(tab, 4)
+  expect second.all(text => not first.has(text)) and remembers(tab, first + second)
+  play_again(tab, Seed { number })
+  expect not (first + second).has(question(tab))
+}
+
+test "case 2: a question is held back to the end of the game, even once it's forgotten" {
+  set_time_limit(120s)
+  tab = open_with_r()
+  tab.click("4")
+  deal_with(tab, Seed { ..seed_for(hearts), stacked: deck_x })
+  expect remembers(tab, list_r[1..] + [question(tab)])
+  asked = play_through(tab, 4)
+  expect asked.all(text => other_nine.has(text)) and remembers(tab, list_r[4..] + asked)
+  for replay in ["Question 2", "Question 1"] { tab.click(replay) }
+  expect tab.texts(css(".replay h2")) == asked[..1] and remembers(tab, list_r[4..] + asked)
+}
+
+test "case 3: whichever question a shuffle puts first opens the game, unless it's remembered" {
+  set_time_limit(120s)
+  tab = open_page()
+  for text in other_nine + list_r {
+    tab.store(:local, "recent", saved_as(list_r))
+    deal_with(tab, seed_for(text))
+    expect if list_r.has(text) { other_nine.has(question(tab)) } else { question(tab) == text }
+    quit(tab)
+  }
+}
+
+test "case 4: a question counts once it's dealt, even if the game is quit or the page reloaded" {
+  set_time_limit(240s)
+  is_quit = each(true, false)
+  tab = open_page()
+  for text in list_r + other_nine[..1] {
+    tab.store(:local, "recent", saved_as(list_r))
+    deal_with(tab, seed_for(other_nine[0]))
+    expect question(tab) == other_nine[0] and face_up(tab).is_empty()
+    if is_quit { quit(tab) }
+    tab.reload()
+    deal_with(tab, seed_for(text))
+    allowed = if text == hearts { list_r[..1] } else { list_r[..1] + other_nine[1..] }
+    expect allowed.has(question(tab))
+    quit(tab)
+  }
+}
+
+test "case 5: seats and options neither free a question, nor change when one is remembered" {
+  tab = open_with_r()
+  for control in ["Take Fox's seat", "Brisk", "Allow doubts"] { tab.click(control) }
+  chosen = tab.stored(:local, "setup")
+  deal_with(tab, seed_for(hearts))
+  expect other_nine.has(question(tab))
+  wait(40s)
+  tab.click("Next question")
+  tab.reload()
+  expect tab.stored(:local, "setup") == chosen and tab.stored(:local, "muted") == "true"
+  expect tab.is_visible("Let Fox play") and not tab.is_checked("Allow doubts")
+  expect tab.texts(css("[aria-pressed=true]")) == ["Brisk", "8"]
+}
+
+// These are from the page as it was before it held anything back, with seed 7.
+const game_as_before = [
+  ("When will the fifth red card turn up?", "A♣ 10♣ 3♠ 8♥ Q♦ 6♣ 7♥ A♠ 10♠ K♦"),
+  ("Will there be more black cards, or more red?", "A♦ 10♥ J♠ 9♣ 7♣ 10♦ K♥ 8♦ K♣ Q♣"),
+  ("Which color will be first to get three in a row?", "5♥ 4♥ 3♣ 3♥ 5♠ 5♣ J♦ 2♣ 3♦ 2♦"),
+  ("Which face card will be most common?", "9♥ Q♠ 2♥ 6♦ 9♦ 4♦ 4♣ 4♠ 6♥ J♣"),
+  ("From ace to 10, will more be odd or even?", "J♣ 8♦ 6♣ 3♦ 10♣ 6♠ J♦ 5♦ A♠ 2♥"),
+]
+
+const two_people_at_gentle =
+  `{"chairs":[{"is_person":true,"name":"Ada"},{"is_person":true,"name":""},`
+    + `{"is_person":false,"name":""},{"is_person":false,"name":""}],`
+    + `"pace":"gentle","length":"medium","shows_chances":false,"allows_doubts":true}`
+
+fn open_as_before(recent: Str?) -> BrowserTab {
+  tab = open_page()
+  tab.store(:local, "setup", two_people_at_gentle)
+  tab.store(:local, "recent", recent)
+  tab.reload()
+  expect tab.texts(css("[aria-pressed=true]")) == ["Gentle", "8"]
+  deal_with(tab, Seed { number: 7 })
+  expect tab.texts(css(".name")) == ["Ada", "Player 2", "Fox", "Owl"]
+  tab
+}
+
+test "case 6: with no questions remembered, or nonsense, a shuffle brings the game that it did" {
+  set_time_limit(240s)
+  tab = open_as_before(each(none, some("nonsense")))
+  for (text, cards) in game_as_before {
+    expect question(tab) == text
+    wait(70s)
+    for at, card in rule_helpers.parse_cards(cards) {
+      expect tab.name_of(css(".axis li:nth-child({at + 2}) .card-face")) == card.name()
+    }
+
+    tab.click("Next question")
+  }
+
+  expect tab.stored(:local, "setup") == two_people_at_gentle
+}
+
+test "case 6: what can't be read holds nothing back, and gives way to the first question" {
+  set_time_limit(120s)
+  first = game_as_before[0].0
+  nonsense = each(
+    "nonsense",
+    "",
+    "null",
+    "[1, 2]",
+    "\{}",
+    `{"texts":[7]}`,
+    saved_as([first, first]),
+    saved_as(list_r + [first]),
+  )
+  tab = open_as_before(nonsense)
+  expect question(tab) == first and remembers(tab, [first])
+  expect tab.stored(:local, "setup") == two_people_at_gentle
+}
+
+test "a question that the host skips isn't remembered" {
+  tab = open_page()
+  deal_with(tab, seed_for("red kings"))
+  expect tab.has_text(css(".host"), "I skipped “How many red kings will there be?”")
+  expect remembers(tab, [question(tab)])
+}
+
+test "two tabs share the questions, and neither undoes the other's questions or options" {
+  set_time_limit(120s)
+  tab = open_page()
+  other = open_page()
+  tab.click("4")
+  deal_with(tab, Seed { number: 7 })
+  var asked = List<Text>()
+  for number in 1..=4 {
+    asked.push(question(tab))
+    wait(40s)
+    other.click("Brisk")
+    deal_with(other, Seed { number: 7 })
+    expect not asked.has(question(other))
+    theirs = question(other)
+    quit(other)
+    chosen = other.stored(:local, "setup")
+    tab.click(if number < 4 { "Next question" } else { "Final scores" })
+    expect tab.stored(:local, "setup") == chosen
+
+    // The final scores ask nothing, so the other tab's question stays the newest.
+    if number == 4 { expect remembers(tab, asked + [theirs]) }
+  }
+
+  // The first tab holds back only what was remembered when its game began.
+  expect asked == game_as_before[..4].map(((text, _)) => Text(text))
+}
+
+test "with the storage full, questions are still held back with no message, and nothing is lost" {
+  tab = open_with_r()
+  tab.click("Brisk")
+  chosen = tab.stored(:local, "setup")
+  tab.set_storage_full(true)
+  deal_with(tab, seed_for(hearts))
+  expect other_nine.has(question(tab)) and tab.texts(role(:alert)).all(text => text.is_empty())
+  expect tab.stored(:local, "setup") == chosen and remembers(tab, list_r)
+  quit(tab)
+  deal_with(tab, seed_for(hearts))
+  expect question(tab) == hearts
+
+  // A choice that can't be saved still gets its notice.
+  quit(tab)
+  tab.click("Take Fox's seat")
+  expect tab.has_text(role(:alert), "couldn't be saved")
+}
+
+test "the longest game plays to its end with eight questions held back" {
+  set_time_limit(240s)
+  tab = open_with_r()
+  for control in ["12", "Brisk"] { tab.click(control) }
+  deal_with(tab, Seed { number: 7 })
+  asked = play_through(tab, 12)
+  expect Set.of(asked).size == 12 and other_nine.all(text => asked.has(text))
+  expect tab.count(role(:tab)) == 12 and remembers(tab, asked[4..])
+}
