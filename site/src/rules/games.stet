@@ -1,10 +1,10 @@
 // A whole game: a series of questions, and the scores.
 import ./cards { Card, all_cards, hand_size }
-import ./deals { Skip }
-import ./host { Host, Pick, is_longest_game_counted, longest_game, sure_count }
+import ./deals { Skip, suits_deck }
+import ./host { Host, Pick, a_question_is_left, is_longest_game_counted, longest_game, sure_count }
 import ./play { Play }
 import ./players { Players }
-import ./questions { all_questions }
+import ./questions { Question, all_questions }
 import ./recent { Recent }
 import ./rounds { Buzz, Round, Seat, all_seats }
 
@@ -41,6 +41,12 @@ pub type Game {
   claim every round in @earlier + [@play.round] {
     every question in @host.waiting { question.text != round.deal.question.text }
   }
+  // The same questions are held back to the end, and one is asked only if no other could have been.
+  claim every pub method { @host.held_back == old @host.held_back }
+  claim every question in all_questions {
+    @host.waiting.has(question) or was_asked(question, @earlier + [@play.round])
+  }
+  claim are_held_back(@host.held_back, @earlier + [@play.round])
   // Each hand comes from a whole deck, or from just the cards that the hand before it left.
   claim are_dealt_in_turn(@earlier + [@play.round])
   claim @host.deck.cards == @play.round.deal.cards[hand_size..]
@@ -64,6 +70,22 @@ pub type Game {
 
 spec fn is_untouched(round: Round) -> Bool {
   round.turned == 0 and round.answering is none and every buzz in round.buzzes { buzz is none }
+}
+
+spec fn was_asked(question: Question, rounds: [Round]) -> Bool {
+  any round in rounds { round.deal.question == question }
+}
+
+spec fn are_held_back(held_back: Recent, rounds: [Round]) -> Bool {
+  every at, round in rounds {
+    if held_back.has(round.deal.question) {
+      every other in all_questions {
+        held_back.has(other)
+          or was_asked(other, rounds[..at])
+          or not suits_deck(other, round.deal.cards)
+      }
+    }
+  }
 }
 
 spec fn follows_shuffle(round: Round) -> Bool { is_permutation(round.deal.cards, all_cards) }
@@ -101,10 +123,21 @@ pub fn Game.new(
   claim (result.players, result.question_count, result.card_time)
     == (players, question_count, card_time)
   claim result.allows_doubts == allows_doubts
+  claim result.host.held_back == held_back
   claim result.earlier.is_empty() and is_untouched(result.play.round)
+
+  // Whatever was asked lately, no game opens with it.
+  claim if is_longest_game_counted() { not held_back.has(result.play.round.deal.question) }
 
   var host = Host(seed, stacked: stacked, held_back: held_back)
   pick = host.pick()
+  proof if is_longest_game_counted() { a_question_is_left(held_back) }
+  prove every question in all_questions {
+    suits_deck(question, pick.deal.cards) == suits_deck(question, all_cards)
+  } by {
+    deals.shuffling_is_ignored(question, pick.deal.cards, all_cards)
+  }
+
   Game {
     players,
     question_count,

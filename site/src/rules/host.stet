@@ -32,6 +32,19 @@ pub spec fn sure_count(questions: [Question]) -> Int {
   questions.count(question => suits_deck(question, all_cards))
 }
 
+// More questions suit a fresh deck than can be held back.
+pub proof fn a_question_is_left(held_back: Recent) {
+  require is_longest_game_counted()
+  claim any question in all_questions {
+    suits_deck(question, all_cards) and not held_back.has(question)
+  }
+
+  sure = all_questions.filter(question => suits_deck(question, all_cards))
+  if every question in sure { held_back.has(question) } {
+    pigeonhole(sure, question => question.text, held_back.texts)
+  }
+}
+
 pub type Host {
   rng: Rng,
   pub readonly deck: Deck,
@@ -49,6 +62,7 @@ pub data Pick { deal: Deal, skips: List<Skip> }
 pub fn Host.new(seed: Int, stacked: [Card] = [], held_back: Recent = Recent()) -> Host {
   claim is_permutation(result.waiting, all_questions)
   claim is_permutation(result.deck.cards, all_cards)
+  claim result.held_back == held_back
 
   var rng = random.new(seed), waiting = copy all_questions
   rng.shuffle(edit waiting)
@@ -80,8 +94,17 @@ pub fn Host.pick(edit self) -> Pick {
     result.deal.cards == old @deck.cards
   }
 
+  // A question that's held back is asked only if no other suits the cards.
+  claim @held_back == old @held_back
+  claim if @held_back.has(result.deal.question) {
+    every question in old @waiting {
+      @held_back.has(question) or not suits_deck(question, result.deal.cards)
+    }
+  }
+
   // This is done for each pick, since a skip puts a question behind those that are held back.
   @waiting.sort_by(question => @held_back.has(question))
+  proof permutation_distinct(@waiting, old @waiting, question => question.text)
 
   if @deck.cards.size >= smallest_deck and @pick_for_deck() is some(pick) { return pick }
   @deck = Deck.shuffled(edit @rng)
@@ -105,6 +128,10 @@ fn Host.pick_for_deck(edit self) -> Pick? {
     some(pick) => is_permutation(@waiting + [pick.deal.question], old @waiting)
       and pick.deal.cards == old @deck.cards
       and @deck.cards == pick.deal.cards[hand_size..]
+      and (old @waiting).get(pick.skips.size) == pick.deal.question
+      and every question in (old @waiting)[..pick.skips.size] {
+        not suits_deck(question, old @deck.cards)
+      }
     none => @waiting == old @waiting
       and every question in @waiting { not suits_deck(question, old @deck.cards) }
   }
@@ -112,6 +139,7 @@ fn Host.pick_for_deck(edit self) -> Pick? {
   var skips = List<Skip>()
   for tried in 0..@waiting.size {
     invariant @waiting == (old @waiting)[tried..] + (old @waiting)[..tried]
+    invariant skips.size == tried
     invariant every question in (old @waiting)[..tried] { not suits_deck(question, @deck.cards) }
 
     question = @waiting.remove(0)

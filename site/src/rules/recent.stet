@@ -9,6 +9,7 @@ const recent_limit = 8
 pub type Recent { pub readonly texts: List<Text> }
   // These are tested as a saved list is read, which can't be done with all_distinct.
   claim @texts.size <= 8
+  // allow(slow-guard): there are at most eight.
   claim every at, text in @texts { not @texts[..at].has(text) }
 
 pub Recent is Json
