@@ -44,7 +44,8 @@ The host holds back the questions that you've just had.
 - A question counts as asked as soon as its cards are dealt, even if the game is then quit or the page is reloaded. One that the host skips doesn't count, and nor does looking at a replay.
 - Every game holds back the questions that were remembered when it began, until it ends. The host prefers all of the others, which come in a random order.
 - A held-back question is asked only when none of the others that are left suits the cards. The host doesn't shuffle early to avoid one, since a deck lasts for four questions while any waiting question suits it.
-- If no questions are remembered, or they can't be read, nothing is held back. If they can't be saved, the page says nothing.
+- There are 17 questions, so with eight held back, a game of 12 asks at least three of those.
+- If no questions are remembered, or they can't be read, nothing is held back. If they can't be saved, the page says nothing, and keeps them until it's reloaded.
 
 ### Doubts
 
@@ -81,12 +82,23 @@ You can use your one buzz to bet against an answer that someone has taken.
 
 **The host always has a question to ask.** The build counts the questions that suit a fresh deck, which is 15 today. It's proved that the lobby offers no longer game, and that the host can't run out in a game of up to that length. That proof takes the build's count on trust, though the function that counts is proved, and a test checks the number. The type of a game's length has the same limit, which is checked at run time wherever it isn't proved.
 
+**The host never asks a question that's held back when it could have asked another.** These are proved:
+
+- A game asks a held-back question only if each of the others has been asked in that game, or doesn't suit the deck that the hand is dealt from.
+- It holds back just the questions that it was given, from its start to its end.
+- No game opens with one of them. This too takes the build's count on trust.
+- Adding a question to the recent ones makes it the newest, after the last seven of the others.
+
+Saving and reading them, adding each as it's dealt and giving them to a new game are only tested. So is the order of the other questions, and that with none held back a shuffle brings the game that it did before.
+
+**Remembering questions never changes the seats and options that are remembered.** They're saved under different keys. That's only tested, with two tabs, with nonsense saved and with the storage full.
+
 **A game keeps track of its cards, questions and scores.** These are proved for every game:
 
 - Its players, pace and length, and whether it allows doubts, stay as they were given.
 - No question is asked twice, and the game ends only after the chosen number have been played to their last cards.
 - Each hand comes from all 52 cards, or from just those that the hand before it left. So no card comes back before a shuffle.
-- A deck lasts for four questions, or fewer if no waiting question suits it.
+- A deck lasts for four questions, or fewer if no waiting question suits it, held back or not.
 - A score is the sum of its questions' points, and a question that's over never changes.
 - The final standings have each seat once, with its name and score, from highest to lowest. The winners are those whom nobody has beaten.
 
@@ -137,4 +149,4 @@ Nothing on the page may depend on a hidden card, at any card or on any deck. Tha
 | keys.stet, sound.stet | The keyboard and the sounds |
 | views/ | The screens, with each one's styles beside it |
 
-The page uses Stet's look, icons, dialog, tabs, shortcuts and data_table. It leaves out tooltips for the graph, since the counts beside it have to stay in view, and work by touch. The question before quitting is an AlertDialog and not `dialog.confirm`, since it has to ignore a held key, and keep "End the game" away from where Quit was.
+The page uses Stet's look, icons, dialog, tabs, shortcuts and data_table. It leaves out tooltips for the graph, since the counts beside it have to stay in view, and work by touch. A doubt's mark has a plain "?", since the icon's ring leaves it too small to read on a phone. The question before quitting is an AlertDialog and not `dialog.confirm`, since it has to ignore a held key, and keep "End the game" away from where Quit was.
