@@ -29,3 +29,5 @@ In a scratch copy, these three slips together still left all 211 claims proved. 
 - `Recent.has` says no whenever eight questions are remembered, so nothing is held back. The claims use that same function.
 - Each card after the first starts with 1.9 seconds already gone. The claims fix a timer's length, but not where it starts.
 - The wait before the first card depends on the right answer. The proof about hidden cards starts from two tables whose timers already agree.
+
+A fourth slip passed all 220 tests, and no claim speaks of it: a game that has a rival doubt the first answer that's over its limit, and not the least likely. The committed page chose rightly in all 45 doubts by a rival that had several taken answers to pick from. README.md now names that gap, which a test should close.
