@@ -78,18 +78,18 @@ You can use your one buzz to bet against an answer that someone has taken.
 
 **Every question has exactly one right answer, with a tie offered where it's needed.** It's proved that for each of the 17 questions and any ten cards, the words of exactly one answer are true, and that it's the one that scores. What the words mean is written out in rules/meanings.stet, apart from the code that judges them. The proof takes that file on trust, so a new question needs an entry there, and a careful reading.
 
-**The host skips a question whose favorite starts out too likely.** Here that means above 50%, the point at which a blind buzz would pay. It's proved that such a question can't be dealt, and that no other is refused. A skipped favorite that rounds to 50% is called "just over 50%". What the host says about its skips is only tested.
+**The host skips a question whose favorite starts out too likely.** Here that means above 50%, the point at which a blind buzz would pay. It's proved that such a question can't be dealt, and that no other is skipped. A skipped favorite that rounds to 50% is called "just over 50%". What the host says about its skips is only tested.
 
-**The host always has a question to ask.** The build counts the questions that suit a fresh deck, which is 15 today. It's proved that the lobby offers no longer game, and that the host can't run out in a game of up to that length. That proof takes the build's count on trust, though the function that counts is proved, and a test checks the number. The type of a game's length has the same limit, which is checked at run time wherever it isn't proved.
+**The host always has a question to ask.** A question *suits* a deck if the host wouldn't skip it, and 15 suit a fresh deck. It's proved that the lobby offers no longer game than that, and that the host can't run out in a game of up to that length. The 15 is counted as the page is built. The proofs take it on trust, and a test checks it.
 
-**The host never asks a question that's held back when it could have asked another.** These are proved:
+**The host never asks a question that's held back when it could have asked another about the same deck.** It doesn't shuffle early to avoid one. These are proved:
 
-- A game asks a held-back question only if each of the others has been asked in that game, or doesn't suit the deck that the hand is dealt from.
-- It holds back just the questions that it was given, from its start to its end.
-- No game opens with one of them. This too takes the build's count on trust.
-- Adding a question to the recent ones makes it the newest, after the last seven of the others.
+- A game asks a held-back question only if each of the others has already been asked in that game, or doesn't suit the deck.
+- A game's list of held-back questions stays the same from its start to its end.
+- No game opens with a held-back question.
+- Adding a question to the recent ones makes it the newest, and keeps the last seven of the others.
 
-Saving and reading them, adding each as it's dealt and giving them to a new game are only tested. So is the order of the other questions, and that with none held back a shuffle brings the game that it did before.
+Telling whether a question is on the list is only tested, and the proofs rely on it. Saving and reading the list, adding each question as it's dealt and giving the list to a new game are only tested too. So is the random order of the other questions, and that an empty list changes nothing in a game.
 
 **Remembering questions never changes the seats and options that are remembered.** They're saved under different keys. That's only tested, with two tabs, with nonsense saved and with the storage full.
 
@@ -98,7 +98,7 @@ Saving and reading them, adding each as it's dealt and giving them to a new game
 - Its players, pace and length, and whether it allows doubts, stay as they were given.
 - No question is asked twice, and the game ends only after the chosen number have been played to their last cards.
 - Each hand comes from all 52 cards, or from just those that the hand before it left. So no card comes back before a shuffle.
-- A deck lasts for four questions, or fewer if no waiting question suits it, held back or not.
+- A deck lasts for four questions, or fewer if no unasked question suits it, held back or not.
 - A score is the sum of its questions' points, and a question that's over never changes.
 - The final standings have each seat once, with its name and score, from highest to lowest. The winners are those whom nobody has beaten.
 
@@ -113,31 +113,38 @@ That a shuffle mixes the cards is only tested. So is how much of a score is judg
 - The seat that took the right answer gains the prize at its buzz, and any other buzz for an answer loses its own.
 - A rival buzzes for, and takes, only a free answer whose chance is above its nerve. It never buzzes and then gives no answer. No card turns while a rival with a buzz left has such an answer.
 
-The four nerves, and how long each card, choice and rival's reaction lasts, are only tested, on both sides of each limit.
+The four nerves, and how long each card and a rival's reaction and choice last, are only tested, on both sides of each limit.
 
 **A doubt wins just when the doubted answer is wrong, and never changes what another player's buzz pays.** These are proved:
 
 - A doubt wins half the prize at its card if it picked a wrong answer, and otherwise loses as much. What a buzz pays depends on nobody else's, and a pick changes only the picker's buzz.
 - Nobody buzzes twice in a question, whether to take or to doubt, and a buzz of one kind never becomes the other.
 - A person's doubt gets a six-second turn just when doubts are allowed, they have their buzz, a card is hidden, an answer is taken and nobody is choosing. They can then doubt any taken answer, and no other. With doubts off, there's never one.
-- No card gets less than its full time while a person could still win, by a doubt or by a free answer. That the cards do speed up afterwards is only tested.
-- A rival doubts only a taken answer whose chance of being wrong is above its limit, and only if no free answer is above its nerve. No card turns while a rival with a buzz left has one to doubt. Of the answers that it's given, it picks the least likely, or the first listed of equals.
+- No card's timer is set shorter than the chosen pace while a person could still win, by a doubt or by a free answer.
+- A rival doubts only a taken answer whose chance of being wrong is above its limit, and only if no free answer is above its nerve. No card turns while a rival with a buzz left has one to doubt.
+- Given several answers to doubt, a rival picks the least likely, or the first listed of equals.
 
-The four limits are only tested, on both sides of each. So are the unseen totals, and a doubt's part in the final table.
+It's only tested that a card gets the whole of its timer, and that the cards do speed up once no person can win. So are the four limits, on both sides of each, the unseen totals, and a doubt's part in the final table. That a game gives a rival all of the taken answers to pick from is neither proved nor tested.
 
-**When several people play, no seat's key ever picks an answer for another seat.** It's proved that a seat's key is then listed for an answer only in that seat's turn, and that the key found for each answer is from the chooser's own row. In a person's turn to doubt, none is found for a free answer. That the rows are the ones above, and that a press runs what's listed for it, are only tested.
+**When several people play, no seat's key ever picks an answer for another seat.** It's proved that the game assigns keys to answers only from the row of whoever has the turn, and none to a free answer in a turn to doubt. That the rows are the ones above, and that pressing a key does what it's assigned to, are only tested.
 
 **After a pause, the cards come back into view only once the clock is running.** That's only tested, with pauses at random moments, after which the table has been in view for just as long as the clock allows. A replay has no clock, so it comes back at once.
 
-**Nothing gives away a hidden card.** Take two tables that differ only in where the unseen cards lie. It's proved that until different cards turn up, they have the same odds and totals, their rivals buzz and doubt at the same moments for the same answers, their cards turn at the same pace, and they accept the same buzzes, doubts and answers. The same sounds are chosen too.
+**Nothing gives away a hidden card.** Take two tables with the same question and the same time on the clock, which differ only in where the unseen cards lie. It's proved that until different cards turn up, they have the same odds and totals, their rivals buzz and doubt at the same moments for the same answers, their cards turn at the same pace, and they accept the same buzzes, doubts and answers. The same sounds are chosen too.
 
-Nothing on the page may depend on a hidden card, at any card or on any deck. That's only tested, on twin games that start with the same cards and have different answers:
+That proof leaves out the host's choice of question, the wait before the first card and all that the page draws. None of those may depend on a hidden card either, at any card or on any deck. That's only tested, by comparing the pages of twin games, which start with the same cards and have different answers:
 
 - For the 15 questions that suit a fresh deck, their words are compared every half second, up to the ninth card.
 - For "How many hearts will there be?", their words, elements, classes and styles are compared at each card from none to nine, on decks of 52, 42, 32 and 22 cards. On the first two, there's a twin that parts ways at each card. Two other questions get that comparison on a fresh deck, one of them only at the fourth card.
 - Doubts are on in all of these. Rivals doubt in the first comparison, and a person does in two games of the second.
 
-**Where the proofs stop.** They cover site/src/rules, whose answer keys are live, the choice of sound, and that a replay's verdict on a gamble, or a doubt, is for the right side of even odds. Hearing the keys, touch, pausing, quitting, the clock that feeds the timers, passing the lobby's choices to a game, what's remembered and all that the page draws are only tested. The tests check that sounds play without an error, and not how they sound. Apart from the host's running out, the proofs are about calls that return, so they don't rule out a panic, such as an overflow. A test plays the longest game on the page to look for one.
+**A replay judges a buzz by its odds.** It's proved that a buzz or a doubt that could go either way is "Well judged" or "Unlucky" just when its chance was above a half, and "Lucky!" or "Against the odds" just when it was below. Which of the two it gets is only tested.
+
+**Where the proofs stop.** They cover the rules, and not the page around them.
+
+- Key presses, touch, pausing, quitting, passing the clock's time and the lobby's choices to a game, what's remembered and all that the page draws are only tested.
+- The tests check that sounds play without an error, and not how they sound.
+- The proofs don't rule out a crash, such as an overflow, apart from the host's running out of questions. A test plays the longest game on the page to look for one.
 
 ## The code
 
