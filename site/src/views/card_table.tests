@@ -1,7 +1,10 @@
 import test_tabs { BrowserTab, css, wait }
-import ../helpers { NoSeeds, clashes, deal_with, hand_a, press_keys, seat_people, start_hand }
+import ../helpers {
+  NoSeeds, clashes, deal_with, hand_a, press_keys, quit, seat_people, settling_time, start_hand,
+}
 import ../rules/host { Host }
-import ../rules/rounds { all_seats }
+import ../rules/questions { Question, all_questions }
+import ../rules/rounds { Seat, all_seats }
 import ../seeds { Seed, Seeds }
 
 with test_tabs, Seeds = NoSeeds {}
@@ -59,4 +62,89 @@ test "rivals have room for their doubts beside their scores" {
   while tab.count(css(".right")) == 0 { wait(500ms) }
   expect_room(tab)
   expect tab.texts(css(".doing")) == ["Doubts “Cards 8 to 10”"; 2]
+}
+
+// The people have the widest name that's allowed.
+data Table { people: List<Seat>, allows_doubts: Bool, shows_chances: Bool = true }
+
+fn Table.open(self) -> BrowserTab {
+  tab = seat_people(@people)
+  for seat in @people { tab.type("Name for seat {seat + 1}", "W".repeat(14)) }
+  tab.click("Brisk")
+  if @shows_chances { tab.click("Show the chances as we play") }
+  if not @allows_doubts { tab.click("Allow doubts") }
+  tab
+}
+
+const needed = ".stage h2, .prize, .flipper, .prompt, .answer, .seats button"
+
+// Says what a player needs and can't wholly see, or can't easily press, in a window of this size.
+fn Table.out_of_reach(self, tab: BrowserTab, width: Int, height: Int) -> List<Text> {
+  tab.resize(width, height)
+  boxes = tab.bounding_boxes(css(needed))
+  buttons = @people.size * (if @allows_doubts { 2 } else { 1 })
+  question = all_questions.first_where(it => tab.texts(css(".stage h2")) == [it.text])
+    else panic("no question is showing")
+  var found = clashes(tab, "{needed}, .tools, .host, header .so-far, .unseen > *", F64(width))
+  found.extend(clashes(tab, ".flipper, .prompt, .tags, .seats button, .keys, .seats p", F64(width)))
+  if boxes.size != 13 + question.rule.answer_count() + buttons { found.push("one is hidden") }
+  for at, box in boxes {
+    if box.y < 0.0 or box.y + box.height > F64(height) { found.push("{at} is out of view") }
+    if at >= 13 and min(box.width, box.height) < 40.0 { found.push("{at} is too small") }
+  }
+
+  if tab.overflows_horizontally(css("html, .stage h2, .prompt, .answer")) {
+    found.push("some words don't fit")
+  }
+
+  found.map(fault => "at {width} × {height}, {fault}")
+}
+
+// A game that asks a question after this many others.
+data Opening { seed: Seed, earlier_hands: Int }
+
+// The host tells of the game's first skip as it asks this question.
+fn opening_after_skip(question: Question) -> Opening {
+  for number in 0..5000 {
+    var host = Host(number)
+    if not host.waiting[1..4].has(question) { continue }
+    for earlier_hands in 0..3 {
+      pick = host.pick()
+      if pick.skips.is_empty() { continue }
+      if pick.deal.question == question { return Opening { seed: Seed { number }, earlier_hands } }
+      break
+    }
+  }
+
+  panic("no game asks that question after a skip")
+}
+
+fn Opening.play(self, tab: BrowserTab) {
+  tab.store(:local, "recent", none)
+  deal_with(tab, @seed)
+  for _ in 0..@earlier_hands {
+    wait(40s)
+    tab.click("Next question")
+    wait(settling_time)
+  }
+}
+
+test "on a phone, nobody has to scroll to buzz, doubt or answer, whatever the question" {
+  set_time_limit(960s)
+  table = Table { people: each(all_seats, [0]), allows_doubts: each(true, false) }
+  tab = table.open()
+  for question in all_questions {
+    opening_after_skip(question).play(tab)
+    expect tab.is_visible(question.text) and tab.has_text(css(".host"), "I skipped")
+    for keys in ["", "q", "3 d v u j o", "8"] {
+      press_keys(tab, keys)
+      wait(200ms)
+      for (width, height) in [(360, 640), (390, 664), (667, 375), (800, 480)] {
+        expect table.out_of_reach(tab, width, height) == []
+      }
+    }
+
+    if table.people.size == 4 and table.allows_doubts { expect tab.count(css(".doubter")) == 3 }
+    quit(tab)
+  }
 }
