@@ -1,11 +1,17 @@
+import random
 import test_tabs { BrowserTab, css, wait }
 import ../helpers {
   NoSeeds, clashes, deal_with, hand_a, press_keys, quit, seat_people, settling_time, start_hand,
+  wait_for_card,
 }
+import ../rules/deals { suits_fresh_deck }
+import ../rules/games { Game }
+import ../rules/helpers as rule_helpers { question_about }
 import ../rules/host { Host }
 import ../rules/questions { Question, all_questions }
 import ../rules/rounds { Seat, all_seats }
 import ../seeds { Seed, Seeds }
+import ./words { host_note }
 
 with test_tabs, Seeds = NoSeeds {}
 
@@ -83,10 +89,12 @@ fn Table.out_of_reach(self, tab: BrowserTab, width: Int, height: Int) -> List<Te
   tab.resize(width, height)
   boxes = tab.bounding_boxes(css(needed))
   buttons = @people.size * (if @allows_doubts { 2 } else { 1 })
-  question = all_questions.first_where(it => tab.texts(css(".stage h2")) == [it.text])
-    else panic("no question is showing")
+  question = question_about(tab.texts(css(".stage h2"))[0])
   var found = clashes(tab, "{needed}, .tools, .host, header .so-far, .unseen > *", F64(width))
-  found.extend(clashes(tab, ".flipper, .prompt, .tags, .seats button, .keys, .seats p", F64(width)))
+  for neighbors in [".prompt, .tags", ".answer, .seats button, .keys, .seats p, .unseen > *"] {
+    found.extend(clashes(tab, neighbors, F64(width)))
+  }
+
   if boxes.size != 13 + question.rule.answer_count() + buttons { found.push("one is hidden") }
   for at, box in boxes {
     if box.y < 0.0 or box.y + box.height > F64(height) { found.push("{at} is out of view") }
@@ -103,11 +111,15 @@ fn Table.out_of_reach(self, tab: BrowserTab, width: Int, height: Int) -> List<Te
 // A game that asks a question after this many others.
 data Opening { seed: Seed, earlier_hands: Int }
 
-// The host tells of the game's first skip as it asks this question.
+// The host tells of the game's first skip as it asks this question. One that suits only a used deck
+// can't open a game.
 fn opening_after_skip(question: Question) -> Opening {
+  if suits_fresh_deck(question) {
+    return Opening { seed: seed_after_skip(question.text), earlier_hands: 0 }
+  }
+
   for number in 0..5000 {
     var host = Host(number)
-    if not host.waiting[1..4].has(question) { continue }
     for earlier_hands in 0..3 {
       pick = host.pick()
       if pick.skips.is_empty() { continue }
@@ -132,11 +144,12 @@ fn Opening.play(self, tab: BrowserTab) {
 test "on a phone, nobody has to scroll to buzz, doubt or answer, whatever the question" {
   set_time_limit(960s)
   table = Table { people: each(all_seats, [0]), allows_doubts: each(true, false) }
+  has_doubters = table.people.size == 4 and table.allows_doubts
   tab = table.open()
   for question in all_questions {
     opening_after_skip(question).play(tab)
     expect tab.is_visible(question.text) and tab.has_text(css(".host"), "I skipped")
-    for keys in ["", "q", "3 d v u j o", "8"] {
+    for keys in ["", "q", "3 d v u j o", "8"][..if has_doubters { 4 } else { 2 }] {
       press_keys(tab, keys)
       wait(200ms)
       for (width, height) in [(360, 640), (390, 664), (667, 375), (800, 480)] {
@@ -144,7 +157,81 @@ test "on a phone, nobody has to scroll to buzz, doubt or answer, whatever the qu
       }
     }
 
-    if table.people.size == 4 and table.allows_doubts { expect tab.count(css(".doubter")) == 3 }
+    if has_doubters { expect tab.count(css(".doubter")) == 3 }
     quit(tab)
   }
+}
+
+// Of 500 games, the one in which the host says most before this question.
+fn wordiest_opening(words: Str) -> Opening {
+  var openings = List<(Size, Opening)>()
+  for number in 0..500 {
+    var game = Game([:person("Ada"); 4], 4, 2s, number)
+    for earlier_hands in 0..4 {
+      if game.play.round.deal.question.text.contains(words) {
+        openings.push((host_note(game).size, Opening { seed: Seed { number }, earlier_hands }))
+      }
+
+      while not game.play.is_finished() { game.advance(10s) }
+      game.go_on()
+    }
+  }
+
+  openings.max_by(it => it.0)?.1 else panic("no game asks that question")
+}
+
+fn is_promised(width: Int, height: Int) -> Bool {
+  (width >= 360 and height >= 640) or (width >= 667 and height >= 375)
+}
+
+// The layout is tightest in the smallest windows, and just past each size at which it changes.
+const widths = [360, 361, 521, 667, 700, 701, 900, 901, 1280, 2560]
+const heights = [375, 451, 601, 640, 701, 801, 1080]
+
+test "the fullest tables are in reach in every window, from the smallest up" {
+  set_time_limit(960s)
+  words = each("suit will be most", "Which ranks", "longest run")
+  table = Table { people: all_seats, allows_doubts: true }
+  tab = table.open()
+  wordiest_opening(words).play(tab)
+  for keys in ["q 3 d v u j o", "8"] {
+    press_keys(tab, keys)
+    wait(200ms)
+    for width in widths {
+      for height in heights.filter(it => is_promised(width, it)) {
+        expect table.out_of_reach(tab, width, height) == []
+      }
+    }
+  }
+}
+
+// Each card gets one of these moves, whether or not it's allowed.
+const moves = ["", "q", "q 1", "z c", "m j", "p 6", "w 1", "d x", "u h", "o 6"]
+
+test "a random table, in a random window, stays in reach from the deal to the last card" {
+  set_time_limit(480s)
+  number = each(0..8)
+  var rng = random.new(number)
+  (least_width, least_height) = if number % 2 == 0 { (360, 640) } else { (667, 375) }
+  (width, height) = (least_width + rng.below(8 << number), least_height + rng.below(400))
+  var people = List<Seat>()
+  for seat in all_seats {
+    if rng.below(2) == 0 { people.push(seat) }
+  }
+
+  table = Table { people, allows_doubts: rng.below(3) > 0, shows_chances: rng.below(2) > 0 }
+  tab = table.open()
+  tab.resize(width, height)
+
+  // The lobby and the replay may both have to be scrolled to get here.
+  Opening { seed: Seed { number }, earlier_hands: rng.below(2) }.play(tab)
+  for turned in 1..=10 {
+    press_keys(tab, moves[rng.below(moves.size)])
+    wait(200ms)
+    expect table.out_of_reach(tab, width, height) == []
+    wait_for_card(tab, turned)
+  }
+
+  wait(1s)
+  expect table.out_of_reach(tab, width, height) == []
 }
