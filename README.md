@@ -65,7 +65,8 @@ You can use your one buzz to bet against an answer that someone has taken.
 
 - Games aren't saved. The browser asks before you reload or leave in the middle of one, but it's lost if a phone discards the tab. The final scores and replays go with any reload.
 - The clock counts ticks, so it drifts on a slow machine, where six seconds may take nearer seven.
-- On a phone, an answer shows its doubters by their portraits alone, and a crowded table may need scrolling.
+- The smallest window is 360 × 640, or 667 × 375 on its side. In one that's smaller, the buzzers may need scrolling.
+- In a small window, the cards shrink to fit, an answer shows its doubters by their portraits alone, and the chart of unseen cards goes below the seats, where it may need scrolling.
 - Shift can silence the number pad, whose keys may then send End or an arrow, and not an answer.
 
 ## The rules that it keeps
@@ -129,6 +130,8 @@ It's only tested that a card gets the whole of its timer, and that the cards do 
 **When several people play, no seat's key ever picks an answer for another seat.** It's proved that the game assigns keys to answers only from the row of whoever has the turn, and none to a free answer in a turn to doubt. That the rows are the ones above, and that pressing a key does what it's assigned to, are only tested.
 
 **After a pause, the cards come back into view only once the clock is running.** That's only tested, with pauses at random moments, after which the table has been in view for just as long as the clock allows. A replay has no clock, so it comes back at once.
+
+**In a window of at least 360 × 640, or 667 × 375, nobody has to scroll to buzz, doubt or answer.** The question, the prize, the ten cards, the prompt, every answer and each person's buttons are wholly in view throughout a question, and those buttons and the answers are at least 40 pixels each way. That's only tested: all 17 questions in four small windows, the fullest tables in windows from the smallest to 2560 × 1080, and some random games.
 
 **Nothing gives away a hidden card.** Take two tables with the same question and the same time on the clock, which differ only in where the unseen cards lie. It's proved that until different cards turn up, they have the same odds and totals, their rivals buzz and doubt at the same moments for the same answers, their cards turn at the same pace, and they accept the same buzzes, doubts and answers. The same sounds are chosen too.
 

@@ -109,11 +109,30 @@ kbd {
   .doubter span { position: absolute; width: 1px; height: 1px; clip-path: inset(50%) }
 }
 
-@media (max-width: 700px) {
-  .answer { min-height: 3.9rem; font-size: 0.8rem }
+@media (max-width: 660px) {
   .answers:has(> :nth-child(4):last-child) .answer { flex-basis: 40% }
 }
 
-@media (max-height: 450px) {
-  .answer { min-height: 3.9rem }
+/* An answer has room for its doubters from the start, so that nothing moves under a finger. */
+@media (max-width: 700px), (max-height: 600px), (max-width: 900px) and (max-height: 800px) {
+  .answers { gap: 0.85rem 0.4rem; margin-block: 0.4rem }
+
+  .answer {
+    flex-basis: 6.25rem;
+    flex-flow: wrap;
+    align-content: center;
+    gap: 0 0.5em;
+    min-width: 0;
+    min-height: 5.2em;
+    padding: 0.75rem 0.1rem 0.1rem;
+    font-size: max(0.8rem, 11px);
+    line-height: 1.15;
+  }
+
+  .answer .answer-name { font-size: 1.25em }
+  .answer .answer-name, .doubters { flex-basis: 100%; justify-content: center }
+  .doubters { --portrait-size: 1.4em; column-gap: 0.1em; font-size: 0.8em }
+  .doubter span { position: absolute; width: 1px; height: 1px; clip-path: inset(50%) }
+  .holder { --portrait-size: 1.15rem }
+  kbd { line-height: 1.4 }
 }

@@ -1,11 +1,22 @@
+/* The cards take the height that the rest of the table leaves, up to their full size. */
 .hand {
   display: grid;
+  flex: 1 0 0px;
+  grid-auto-rows: minmax(0, 1fr);
   grid-template-columns: repeat(10, minmax(0, 14vh));
   justify-content: center;
   gap: 0.9rem 0.7rem;
+  min-height: 54px;
+  max-height: max-content;
 }
 
-li { position: relative; perspective: 40rem }
+li {
+  position: relative;
+  justify-self: center;
+  max-height: 100%;
+  aspect-ratio: 5 / 7;
+  perspective: 40rem;
+}
 
 .flipper {
   position: relative;
@@ -53,6 +64,7 @@ li { position: relative; perspective: 40rem }
   .hand {
     grid-template-columns: repeat(5, minmax(0, max(3.3rem, 22vh - 7rem)));
     gap: 0.75rem 0.5rem;
+    min-height: calc(108px + 0.75rem);
   }
 }
 

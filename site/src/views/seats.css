@@ -82,6 +82,7 @@ p {
 }
 
 .doubt b { font-size: 1.5em }
+button { min-width: 40px; min-height: 40px }
 button:disabled { translate: 0 0.2rem; box-shadow: none; opacity: 0.45 }
 
 .with-doubts {
@@ -108,7 +109,7 @@ button:disabled { translate: 0 0.2rem; box-shadow: none; opacity: 0.45 }
   /* To make room for the second button, the portrait goes under the name. */
   .with-doubts {
     --portrait-size: 1.15rem;
-    grid-template-rows: 1.3rem 1.3rem;
+    grid-template-rows: repeat(2, max(1.3rem, 20px));
     gap: 0 0.25rem;
     padding-inline: 0.35rem;
   }
@@ -124,30 +125,41 @@ button:disabled { translate: 0 0.2rem; box-shadow: none; opacity: 0.45 }
   .with-doubts { --portrait-size: 0; column-gap: 0.15rem }
 }
 
-@media (max-width: 700px) {
+@media (max-width: 660px) {
   .seats { grid-template-columns: repeat(2, minmax(0, 1fr)) }
+}
 
-  /* A desk that rose would cover the buttons of the one above. */
+@media (max-width: 700px), (max-height: 600px), (max-width: 900px) and (max-height: 800px) {
+  .seats { row-gap: 1.1rem }
+  .keys :global(kbd kbd) { height: 0.85rem; font-size: 0.7rem }
+
+  /* A desk that rose would cover the buttons above it. */
   .answering { translate: none }
 }
 
-/* There's no room for this line, and the answers already show who holds them. */
+/* There's no room for the last line, and the answers already show who holds them. */
 @media (max-width: 700px), (max-height: 450px) {
+  li { padding-block: 0.35rem }
   p { display: none }
 
-  /* A doubt's line takes the place of what's beside the score, since the buzz is spent. */
-  .has-doubted :is(button, .temper) { display: none }
-
+  /* A doubt's line sits on the desk's lower edge, where it moves and hides nothing. */
   .has-doubted p {
-    display: block;
-    grid-area: 1 / 3 / 3 / -1;
-    width: 5.4rem;
+    position: absolute;
+    top: 100%;
+    left: 50%;
+    display: flex;
+    grid-column: auto;
+    gap: 0.3em;
+    max-width: 100%;
     margin: 0;
-    padding: 0;
+    padding: 0 0.2em;
     border: 0;
-    font-size: 0.7rem;
-    line-height: 1.15;
+    border-radius: 0.3em;
+    background: var(--panel);
+    font-size: max(0.7rem, 10px);
+    line-height: 1.1;
+    translate: -50% -2px;
   }
 
-  .has-doubted .stake { display: inline-block; margin-left: 0.3em }
+  .has-doubted .doing { white-space: nowrap }
 }

@@ -4,6 +4,7 @@
   flex-direction: column;
   justify-content: space-evenly;
   gap: 0.9rem;
+  padding-bottom: 0.3rem; /* A desk rises into this. */
 }
 
 /* This carries on from the pause's backdrop. Only the prompt shows, for whoever has to answer. */
@@ -69,7 +70,19 @@ h2 { font-size: clamp(1.25rem, 3vw, 2.2rem); line-height: 1.15; text-wrap: balan
   from { opacity: 0; translate: 0 -0.25em }
 }
 
-@media (max-width: 700px), (max-height: 450px) {
-  .stage { gap: 0.45rem }
-  .prize span { font-size: 0.6rem }
+@media (max-width: 700px), (max-height: 600px), (max-width: 900px) and (max-height: 800px) {
+  /* The chart goes below the seats, since it's the one thing that can wait for a scroll. */
+  .stage { display: contents }
+  .stage > :global(.unseen) { order: 1; margin-top: 0.4rem }
+
+  /* The host's note runs over the prize, and so takes fewer lines. */
+  header { display: grid; grid-template-columns: minmax(0, 1fr) auto; gap: 0 0.5rem }
+  header > div { display: contents }
+  .host { grid-column: 1 / -1; margin: 0; font-size: max(0.75rem, 11px); line-height: 1.2 }
+  h2 { font-size: clamp(1.05rem, min(3vw, 4.5vh), 2.2rem) }
+  .so-far { grid-column: 1; margin: 0; line-height: 1.2 }
+  .prize { grid-area: 2 / 2 / 4 }
+  .prize span { font-size: 0.6rem; letter-spacing: 0.04em; line-height: 1.2 }
+  .prize b { font-size: clamp(1.9rem, min(5.5vw, 8vh), 4rem) }
+  .prompt { margin-top: 0.2rem; line-height: 1.15 }
 }
