@@ -1,4 +1,4 @@
-import test_tabs { BrowserTab, css, wait }
+import test_tabs { BoundingBox, BrowserTab, css, wait }
 import ../helpers {
   NoSeeds, clashes, hand_a, hand_b, press_keys, start_hand, start_without_doubts, wait_for_card,
 }
@@ -108,6 +108,88 @@ test "on a phone, no mark covers another or runs off the side" with Seeds = NoSe
   tab.resize(390, 740)
   expect tab.count(css(".doubt-mark")) == 3
   expect clashes(tab, ".buzz-mark, .doubt-mark, .level span, .axis li", 390.0) == []
+}
+
+fn middle(box: BoundingBox) -> (F64, F64) { (box.x + box.width / 2.0, box.y + box.height / 2.0) }
+
+fn boxes_of(tab: BrowserTab, selector: Str) -> List<BoundingBox> {
+  if tab.count(css(selector)) == 0 { [] } else { tab.bounding_boxes(css(selector)) }
+}
+
+// Where a buzz belongs: the card at which it was made, and its answer's chance then, from 0 to 1.
+data Spot { turned: Int, chance: F64 }
+
+// Says what's wrong with the marks, given each seat's spot. A mark has to be centered over its
+// card, and be at its spot or joined to it.
+fn misplaced(tab: BrowserTab, spots: [Spot?], width: Int, height: Int) -> List<Text> {
+  tab.resize(width, height)
+  plot = tab.bounding_box(css(".plot"))
+  cards = tab.bounding_boxes(css(".axis li"))
+  joins = boxes_of(tab, ".join")
+  var found = clashes(tab, ".buzz-mark, .doubt-mark, .level span, .axis li", F64(width))
+  for seat, place in spots {
+    spot = place else continue
+    mark = tab.bounding_box(css(".plot :has(> .portrait[style*='{seat_rgb[seat]}'])"))
+    (x, y) = middle(mark)
+    if (x - middle(cards[spot.turned]).0).abs() > 1.0 { found.push("{seat} is off its card") }
+    point = plot.y + plot.height * (1.0 - spot.chance)
+    if (y - point).abs() < 1.0 { continue }
+    is_joined = joins.any(
+      join => (middle(join).0 - x).abs() < 1.0
+        and (join.y - min(y, point)).abs() < 1.0
+        and (join.height - (y - point).abs()).abs() < 1.0
+    )
+    if not is_joined { found.push("{seat} isn't joined to its line") }
+    if spots.count(other => other?.turned == spot.turned) == 1 { found.push("{seat} had room") }
+    if mark.y < plot.y or mark.y + mark.height > plot.y + plot.height {
+      found.push("{seat} has left the graph")
+    }
+  }
+
+  found.map(fault => "at {width} × {height}, {fault}")
+}
+
+// A portrait has its seat's color.
+const seat_rgb = ["255, 209, 102", "255, 158, 196", "111, 220, 210", "183, 168, 255"]
+
+fn expect_marks(tab: BrowserTab, spots: [Spot?]) {
+  for (width, height) in [(390, 844), (1280, 720)] {
+    expect misplaced(tab, spots, width, height) == []
+  }
+}
+
+test "marks before any card stay over the start, and one after card 1 stays over that"
+    with Seeds = NoSeeds {} {
+  set_time_limit(120s)
+  tab = start_hand(all_seats, hand_a)
+  press_keys(tab, "q 1 d x u g")
+  wait_for_card(tab, 1)
+  press_keys(tab, "o 6")
+  wait(30s)
+  start = Spot { turned: 0, chance: 0.3250 }
+  expect_marks(tab, [start, start, start, Spot { turned: 1, chance: 0.2319 }])
+  expect tab.texts(css(".stake")) == ["−100", "+50", "+50", "+45"]
+}
+
+test "four marks at 0% stay over their card, and clear of the cards below" with Seeds = NoSeeds {} {
+  set_time_limit(120s)
+  tab = start_hand(all_seats, hand_a)
+  wait_for_card(tab, 9)
+  press_keys(tab, "q 1 d x u g o 6")
+  wait(30s)
+  expect_marks(tab, [some(Spot { turned: 9, chance: 0.0 }); 4])
+  expect tab.texts(css(".stake")) == ["−10", "+5", "+5", "+5"]
+}
+
+test "a mark by itself is on its answer's line, with nothing to join it" with Seeds = NoSeeds {} {
+  set_time_limit(120s)
+  tab = start_hand(all_seats, hand_a)
+  wait_for_card(tab, 2)
+  press_keys(tab, "q 1")
+  wait(40s)
+  expect_marks(tab, [Spot { turned: 2, chance: 0.5337 }])
+  expect tab.count(css(".buzz-mark, .doubt-mark")) == 1
+  expect boxes_of(tab, ".join").all(join => join.height == 0.0)
 }
 
 test "Enter goes on to the next question, which is dealt from the same deck" {
