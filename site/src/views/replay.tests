@@ -1,9 +1,14 @@
+import random { Rng }
 import test_tabs { BoundingBox, BrowserTab, css, wait }
 import ../helpers {
-  NoSeeds, clashes, hand_a, hand_b, press_keys, start_hand, start_without_doubts, wait_for_card,
+  NoSeeds, clashes, deal_with, hand_a, hand_b, press_keys, seat_people, settling_time, start_hand,
+  start_without_doubts, wait_for_card,
 }
+import ../keys { answer_keys, buzz_key, doubt_key }
+import ../rules/deals { Deal }
+import ../rules/host { Host }
 import ../rules/rounds { all_seats }
-import ../seeds { Seeds }
+import ../seeds { Seed, Seeds }
 
 with test_tabs
 
@@ -190,6 +195,46 @@ test "a mark by itself is on its answer's line, with nothing to join it" with Se
   expect_marks(tab, [Spot { turned: 2, chance: 0.5337 }])
   expect tab.count(css(".buzz-mark, .doubt-mark")) == 1
   expect boxes_of(tab, ".join").all(join => join.height == 0.0)
+}
+
+// Each seat takes an answer, or doubts it if it's taken, and mostly at the same card as the last.
+fn crowd_in(tab: BrowserTab, deal: Deal, edit rng: Rng) -> List<Spot?> {
+  var spots = List<Spot?>(), taken = List<Int>(), turned = [0, 1, 3, 6, 8, 9][rng.below(6)]
+  for seat in all_seats {
+    if turned < 9 and rng.below(4) == 0 { turned += 1 }
+    wait_for_card(tab, turned)
+    answer = rng.below(deal.answer_count())
+    can_take = not taken.has(answer)
+    tab.press(if can_take { buzz_key(seat) } else { doubt_key(seat) })
+    tab.press(answer_keys([:person(""); 4], seat)[answer])
+    taken.push(answer)
+    deals = deal.odds[turned].deals
+    spots.push(Spot { turned, chance: F64(deals[answer]) / F64(deals.sum()) })
+  }
+
+  spots
+}
+
+test "wherever the buzzes fall, each mark is over its card, in the clear and tied to its chance"
+    with Seeds = NoSeeds {} {
+  set_time_limit(480s)
+  number = each(0..3)
+  var rng = random.new(number), host = Host(number)
+  tab = seat_people(all_seats)
+  tab.click("Brisk")
+  deal_with(tab, Seed { number })
+  for _ in 0..5 {
+    spots = crowd_in(tab, host.pick().deal, edit rng)
+    wait(30s)
+    for (width, height) in [
+      (320, 568), (390, 844), (667, 375), (801, 600), (1280, 400), (1920, 1080),
+    ] {
+      expect misplaced(tab, spots, width, height) == []
+    }
+
+    tab.click("Next question")
+    wait(settling_time)
+  }
 }
 
 test "Enter goes on to the next question, which is dealt from the same deck" {
