@@ -39,6 +39,7 @@ figure {
 }
 
 .drawn, .drawn > svg { position: absolute; inset: 0; width: 100%; height: 100%; overflow: visible }
+.drawn { container-type: size }
 polygon { opacity: 0.1 }
 
 polyline {
@@ -54,10 +55,42 @@ polyline {
 .dot, .buzz-mark, .doubt-mark { position: absolute; border-radius: 50%; box-shadow: 0 0 0 2px var(--night) }
 .dot { width: 0.65rem; height: 0.65rem; translate: -50% -50%; transition: left 0.12s, top 0.12s }
 
+/* A mark fits its card's column. Four fit one above another, with gaps where their joins show. */
+.pile {
+  --size: min(clamp(1.4rem, 3vw, 2.2rem) + 6px, 2.6rem, 100cqw / 11 - 2px, 25cqh - 11px);
+  --step: calc(var(--size) + 10px);
+  --inset: 0px;
+  --highest: var(--inset);
+  position: absolute;
+  inset-block: 0;
+}
+
+.crowded { --inset: calc(var(--size) / 2 + 7px) }
+
+/* A mark is as near its point as it can be, below those above it and with room for the rest. */
+.spot {
+  --lowest: calc(100% - var(--inset) - var(--marks-below) * var(--step));
+  --top: clamp(var(--highest), var(--point), var(--lowest));
+}
+
+.below { --highest: calc(var(--top) + var(--step)) }
+
+.join {
+  position: absolute;
+  top: min(var(--top), var(--point));
+  width: 2px;
+  height: max(var(--top) - var(--point), var(--point) - var(--top));
+  background: var(--tone);
+  translate: -50%;
+}
+
 .buzz-mark, .doubt-mark {
-  --portrait-size: clamp(1.4rem, 3vw, 2.2rem);
+  --portrait-size: calc(var(--size) - 6px);
+  top: var(--top);
+  z-index: 1;
   padding: 3px;
-  translate: calc(var(--shift) * 100% - 50%) -50%;
+  background: var(--tone);
+  translate: -50% -50%;
 }
 
 /* A doubt's mark is square, with a question mark in its corner that's neither red nor green. */

@@ -3,6 +3,7 @@
 import ../rules/cards { hand_size }
 import ../rules/deals { Deal, Turned }
 import ../rules/players { Players }
+import ../rules/questions { Question }
 import ../rules/rounds { Round, Seat, all_seats }
 import ./answers { answer_color }
 import ./card_art { CardFace }
@@ -98,56 +99,57 @@ view Dots(deal: Deal, moment: Turned) {
 }
 
 view BuzzMarks(round: Round, players: Players) {
-  for mark in marks(round) key mark.seat {
-    <div
-      class={if mark.is_doubt { "doubt-mark" } else { "buzz-mark" }}
-      style.left="{x_at(mark.turned)}%"
-      style.top="{mark.y}%"
-      style.background-color={answer_color(round.deal.question, mark.answer)}
-      style.--shift={mark.shift}
-    >
-      <Portrait player={players[mark.seat]} seat={mark.seat}/>
-      if mark.is_doubt { <b aria-hidden="true">"?"</b> }
+  for turned in 0..hand_size {
+    marks = marks_at(round, turned)
+    if marks.is_empty() { continue }
+    <div class="pile" class.crowded={is_crowded(marks)} style.left="{x_at(turned)}%">
+      <Pile marks={marks} question={round.deal.question} players={players}/>
     </div>
   }
 }
 
-// `shift` is how far the mark is drawn to the right of its card, in widths of a mark.
-data Mark { seat: Seat, turned: Turned, answer: Int, is_doubt: Bool, y: F64, shift: F64 = 0.0 }
+// Only the style sheet knows how large a mark is, so it's the one to keep them apart. The lower
+// marks are nested, so that each can inherit where the one above it ended up.
+view Pile(marks: [Mark], question: Question, players: Players) {
+  mark = marks.first() else return
 
-// On a phone, a mark is about as wide as a column, and as high as this percentage of the graph.
-const mark_height = 15.0
+  <div
+    class="spot"
+    style.--point="{mark.y}%"
+    style.--marks-below={marks.size - 1}
+    style.--tone={answer_color(question, mark.answer)}
+  >
+    <div class="join"></div>
+    <div class={if mark.is_doubt { "doubt-mark" } else { "buzz-mark" }}>
+      <Portrait player={players[mark.seat]} seat={mark.seat}/>
+      if mark.is_doubt { <b aria-hidden="true">"?"</b> }
+    </div>
+    <div class="below"><Pile marks={marks[1..]} question={question} players={players}/></div>
+  </div>
+}
 
-fn marks(round: Round) -> List<Mark> {
-  var all = List<Mark>()
+data Mark { seat: Seat, answer: Int, is_doubt: Bool, y: F64 }
+
+// The marks of the buzzes at one card, from the top down.
+fn marks_at(round: Round, turned: Turned) -> List<Mark> {
+  var marks = List<Mark>()
   for seat in all_seats {
     buzz = round.buzzes[seat] else continue
     answer = buzz.answer else continue
-    y = y_at(round.deal, buzz.turned, answer)
-    all.push(Mark { seat, turned: buzz.turned, answer, is_doubt: buzz.is_doubt, y })
+    if buzz.turned != turned { continue }
+    marks.push(Mark { seat, answer, is_doubt: buzz.is_doubt, y: y_at(round.deal, turned, answer) })
   }
 
-  all.sort_by(mark => (mark.turned, mark.answer, mark.is_doubt))
-
-  // A mark that's pushed aside may meet another, so this takes many passes to settle.
-  for _ in 0..40 { push_apart(edit all) }
-  all
+  marks.sorted_by(mark => (mark.y, mark.answer, mark.is_doubt))
 }
 
-// Sets marks that would cover each other side by side, without pushing any out of the graph.
-fn push_apart(edit all: [Mark]) {
-  for right in 0..all.size {
-    for left in 0..right {
-      gap = F64(all[right].turned - all[left].turned) + all[right].shift - all[left].shift
-      if gap >= 1.0 or (all[right].y - all[left].y).abs() > mark_height { continue }
-      all[left].shift -= (1.0 - gap) / 2.0
-      all[right].shift += (1.0 - gap) / 2.0
-    }
+// Whether two of these marks might meet. None takes up more than a quarter of the graph's height.
+fn is_crowded(marks: [Mark]) -> Bool {
+  for at in 1..marks.size {
+    if marks[at].y - marks[at - 1].y < 25.0 { return true }
   }
 
-  for edit mark in all {
-    mark.shift = mark.shift.clamp(-F64(mark.turned), F64(hand_size - mark.turned))
-  }
+  false
 }
 
 view CardAxis(deal: Deal, edit moment: Turned) {

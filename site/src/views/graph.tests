@@ -1,7 +1,11 @@
 import ../rules/helpers { doubting_round }
+import ../rules/rounds { Buzz }
 
 // Each seat lets up to three cards turn, and then takes this answer, or doubts it if it's taken.
-test "wherever the buzzes fall, their marks keep apart" (start: Turned, moves: [(u8, u8); 4]) {
+test "every buzz has one mark, at its own card, and they go from the top down" (
+  start: Turned,
+  moves: [(u8, u8); 4],
+) {
   var round = doubting_round()
   for _ in 0..start { round.turn_card() }
   for seat, (cards, pick) in moves {
@@ -11,14 +15,16 @@ test "wherever the buzzes fall, their marks keep apart" (start: Turned, moves: [
     round.choose(answer)
   }
 
-  all = marks(round)
-  expect all.size == round.buzz_order().size
-  for at, mark in all {
-    column = F64(mark.turned) + mark.shift
-    expect 0.0 <= column <= 10.0
-    for other in all[..at] {
-      expect (mark.y - other.y).abs() > 15.0
-        or (column - F64(other.turned) - other.shift).abs() > 0.98
+  var seats = List<Seat>()
+  for turned in 0..hand_size {
+    marks = marks_at(round, turned)
+    for at, mark in marks {
+      expect round.buzzes[mark.seat]
+        == Buzz { turned, answer: mark.answer, is_doubt: mark.is_doubt }
+      expect marks[..at].all(above => above.y <= mark.y)
+      seats.push(mark.seat)
     }
   }
+
+  expect seats.sorted() == round.buzz_order().sorted()
 }
