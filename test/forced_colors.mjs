@@ -40,13 +40,17 @@ await withPage(handA, async (page) => {
       expect(Math.abs(shown - share) < 0.05, `the countdown is at ${shown}, and not ${share}`);
     });
 
-  async function checkBars(card, percents) {
+  async function showCard(card) {
     await page.run((card) => {
       const slider = document.querySelector("[type=range]");
       slider.value = card;
       slider.dispatchEvent(new Event("input", { bubbles: true }));
     }, card);
     await page.wait(50);
+  }
+
+  async function checkBars(card, percents) {
+    await showCard(card);
     await inEachTheme(async (expect, paper) => {
       const [rows, bars] = [await page.boxes(".counts li"), await page.boxes(".bar")];
       for (const [at, percent] of percents.entries()) {
@@ -80,6 +84,42 @@ await withPage(handA, async (page) => {
       }
     });
 
+  // How much an element stands out: the most that hiding it changes any pixel, as a contrast.
+  async function prominence(selector) {
+    const setVisibility = (value) =>
+      page.run((selector, value) => void (document.querySelector(selector).style.visibility = value), selector, value);
+    const [{ x, y, width, height }] = await page.boxes(selector);
+    const around = { x: x - 2, y: y - 2, width: width + 4, height: height + 4 };
+    const shown = await page.pixels(around);
+    await setVisibility("hidden");
+    const hidden = await page.pixels(around);
+    await setVisibility("");
+    return shown.reduce((most, pixel, at) => Math.max(most, contrast(pixel, hidden[at])), 1);
+  }
+
+  // A shape has no words to fall back on. So each kind of shape on the screen has to stand out as
+  // much as it does in ordinary colors, or else by 3 to 1.
+  async function checkShapes() {
+    const shapes = await page.run(() => {
+      const kinds = new Map();
+      for (const shape of document.querySelectorAll("main :is(div, span):empty, main svg, main polyline")) {
+        const { width, height, bottom } = shape.getBoundingClientRect();
+        const kind = `${shape.tagName} ${shape.getAttribute("class") ?? ""} ${shape.dataset.answer ?? ""}`.trim();
+        if (width * height > 0 && bottom < innerHeight) kinds.set(kind, shape);
+      }
+
+      for (const [kind, shape] of kinds) shape.dataset.shape = kind;
+      return [...kinds.keys()];
+    });
+    assert(shapes.length >= 3);
+    for (const shape of shapes) {
+      const selector = `[data-shape="${shape}"]`;
+      await page.setTheme("ordinary");
+      const least = Math.min(3, 0.9 * (await prominence(selector)));
+      await inEachTheme(async (expect) => expect((await prominence(selector)) >= least, `${shape} fades`));
+    }
+  }
+
   for (const rival of ["Hare", "Fox", "Owl"]) await page.click(`Take ${rival}'s seat`);
   await page.click("Deal the cards");
   assert.deepEqual(await texts(".stage h2"), ["When will the second face card turn up?"]);
@@ -87,6 +127,7 @@ await withPage(handA, async (page) => {
   await checkCountdown(0.8);
   await page.wait(2750);
   await checkCountdown(0.3);
+  await checkShapes();
 
   await page.click("Pause");
   await inEachTheme(async (expect, paper) => {
@@ -101,6 +142,13 @@ await withPage(handA, async (page) => {
   await checkBars(6, [0, 24, 44, 32]);
   await checkBars(10, [0, 0, 0, 100]);
   await checkKeys();
+  for (let card = 0; card < 10; card++) {
+    await showCard(card);
+    await checkBars(card, (await texts(".counts .chance")).map((chance) => parseInt(chance)));
+  }
+
+  await showCard(4);
+  await checkShapes();
 });
 
 for (const fault of faults) console.error(fault);
