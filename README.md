@@ -7,6 +7,7 @@ It's a web page written in Stet. Stet's pages are experimental, and this one has
     stet run --watch    # serves it, and prints the address (needs Node 22.15 or later)
     stet prove          # proves the claims
     stet test           # runs the tests, some of which need Chromium
+    stet test --scripts # also runs test/, which checks high-contrast colors in Chromium
     stet release        # writes the site to site/dist
 
 ## How to play
@@ -34,7 +35,9 @@ An answer key works only during its own seat's turn, and otherwise does nothing,
 - Used cards stay out for up to four questions, so it pays to watch the chart of unseen cards. Beside it are the unseen totals of each kind that the question is about, and of "Others" if any of the 52 cards is of none of those kinds.
 - Rivals know the exact odds, but never the hidden cards. Each buzzes when an answer's chance passes its nerve: Hare 45%, Fox 55%, Owl 65% and Tortoise 80%.
 
-In a replay, each buzz has a mark on its answer's line, over the card at which it was made. Marks that would cover each other go one above another, and a thin line joins each to the point where it belongs. Point at the graph or move the slider to see the counts at any card. The final scores are split into judgment and luck. The browser remembers the seats and options.
+In a replay, each buzz has a mark on its answer's line, over the card at which it was made. Marks that would cover each other go one above another, and a thin line joins each to the point where it belongs. Point at the graph or move the slider to see the counts at any card. With high-contrast (forced) colors, each line has its own dashes, and each answer's name has a sample of its line.
+
+The final scores are split into judgment and luck. The browser remembers the seats and options.
 
 ### Recent questions
 

@@ -18,3 +18,7 @@
 .lattice { fill: none; stroke: var(--gold); stroke-opacity: 0.4 }
 .card-back circle { fill: var(--medal, #5e1422); stroke: var(--gold); stroke-width: 1.5 }
 .card-back text { fill: var(--medal-ink, var(--gold)); font-size: 23px; text-anchor: middle }
+
+@media (forced-colors: active) {
+  .paper { stroke: CanvasText; stroke-width: 2; vector-effect: non-scaling-stroke }
+}

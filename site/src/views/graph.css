@@ -51,9 +51,17 @@ polyline {
 }
 
 .right { stroke-width: 6 }
+.sample { display: none; flex: none; width: 33px; height: 8px }
 
 .dot, .buzz-mark, .doubt-mark { position: absolute; border-radius: 50%; box-shadow: 0 0 0 2px var(--night) }
-.dot { width: 0.65rem; height: 0.65rem; translate: -50% -50%; transition: left 0.12s, top 0.12s }
+
+.dot {
+  width: 0.65rem;
+  height: 0.65rem;
+  background: var(--tone);
+  translate: -50% -50%;
+  transition: left 0.12s, top 0.12s;
+}
 
 /* A mark fits its card's column. Four fit one above another, with gaps where their joins show. */
 .pile {
@@ -138,4 +146,16 @@ input {
 @keyframes draw {
   from { clip-path: inset(-2rem 100% -2rem -2rem) }
   to { clip-path: inset(-2rem) }
+}
+
+@media (forced-colors: active) {
+  .drawn, .sample { forced-color-adjust: none }
+  .sample { display: block }
+  polyline, .dot, .join, .buzz-mark, .doubt-mark { --ink: color-mix(in srgb, var(--tone) 55%, CanvasText) }
+  polyline { stroke: var(--ink); stroke-width: 3; stroke-dasharray: var(--dashes); stroke-linecap: butt }
+  .dot, .buzz-mark, .doubt-mark { background: var(--ink); box-shadow: 0 0 0 2px Canvas }
+  .join { background: var(--ink) }
+  .level, .worthwhile { border-color: GrayText }
+  .cursor { border-inline: 1px solid GrayText }
+  .later { opacity: 0.6 }
 }

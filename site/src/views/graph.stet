@@ -82,8 +82,31 @@ view Lines(deal: Deal) {
         points={line_points(deal, answer)}
         transform="translate(0 {line_offset(deal, answer)})"
         stroke={answer_color(deal.question, answer)}
+        style.--tone={answer_color(deal.question, answer)}
+        style.--dashes={dashes(answer)}
       />
     }
+  </svg>
+}
+
+// High-contrast colors take an answer's own color from its name. So each line then has its own
+// dashes, and its name has a sample of it.
+table dashes(answer: Int) -> Literal {
+  0    => "none"
+  1    => "7 4"
+  2    => "3 3"
+  3    => "12 3 3 3"
+  else => "3 3 3 9"
+}
+
+pub view LineSample(deal: Deal, answer: Int) {
+  <svg class="sample" aria-hidden="true">
+    <polyline
+      class.right={answer == deal.right_answer()}
+      points="0,4 33,4"
+      style.--tone={answer_color(deal.question, answer)}
+      style.--dashes={dashes(answer)}
+    />
   </svg>
 }
 
@@ -93,7 +116,7 @@ view Dots(deal: Deal, moment: Turned) {
       class="dot"
       style.left="{x_at(moment)}%"
       style.top="{y_at(deal, moment, answer)}%"
-      style.background-color={answer_color(deal.question, answer)}
+      style.--tone={answer_color(deal.question, answer)}
     ></div>
   }
 }

@@ -71,3 +71,7 @@ li {
 @media (prefers-reduced-motion: reduce) {
   .flipper { transition: none }
 }
+
+@media (forced-colors: active) {
+  .fuse { background: CanvasText }
+}

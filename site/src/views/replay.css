@@ -48,7 +48,15 @@ h3 { font-size: 1.05rem }
 }
 
 .chance { min-width: 2.7em; text-align: end; white-space: nowrap }
-.bar { position: absolute; top: 100%; left: 0; height: 0.3rem; transition: width 0.12s }
+
+.bar {
+  position: absolute;
+  top: 100%;
+  left: 0;
+  height: 0.3rem;
+  background: var(--tone);
+  transition: width 0.12s;
+}
 
 .verdicts {
   --portrait-size: 2rem;
@@ -64,4 +72,10 @@ h3 { font-size: 1.05rem }
 
 @media (max-width: 800px) {
   .replay { grid-template: auto 1fr auto / minmax(0, 1fr) }
+}
+
+/* High-contrast colors would otherwise fill a bar's track, and blank the bar. */
+@media (forced-colors: active) {
+  .counts li { flex-wrap: wrap; border-color: Canvas }
+  .bar { background: CanvasText }
 }

@@ -3,7 +3,7 @@ import ../rules/deals { Deal, Turned }
 import ../rules/players { Players }
 import ../rules/rounds { Round }
 import ./answers { AnswerName, answer_color }
-import ./graph { Graph }
+import ./graph { Graph, LineSample }
 import ./portraits { Portrait }
 import ./replay_words { buzz_story, deals_summary, moment_title, verdict }
 import ./words { outcome }
@@ -42,13 +42,14 @@ view Counts(deal: Deal, moment: Turned) {
       for answer in deal.answers() {
         chance = deal.odds[moment].chance(answer)
         <li>
+          <LineSample deal={deal} answer={answer}/>
           <AnswerName question={deal.question} answer={answer}/>
           <small class="ways">{chance.deals.with_commas()}</small>
           <b class="chance">{chance.text()}</b>
           <div
             class="bar"
             style.width="{chance.fraction() * 100.0}%"
-            style.background-color={answer_color(deal.question, answer)}
+            style.--tone={answer_color(deal.question, answer)}
           ></div>
         </li>
       }

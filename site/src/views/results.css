@@ -88,3 +88,7 @@ h2, .summary b { overflow-wrap: anywhere; white-space: normal }
 @media (max-width: 400px) {
   .summary :global(:is(th, td)) { padding-inline: 0 }
 }
+
+@media (forced-colors: active) {
+  .score { outline: 1px solid }
+}

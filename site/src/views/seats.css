@@ -163,3 +163,7 @@ button:disabled { translate: 0 0.2rem; box-shadow: none; opacity: 0.45 }
 
   .has-doubted .doing { white-space: nowrap }
 }
+
+@media (forced-colors: active) {
+  .buzzer, .doubt { border: 1px solid }
+}
