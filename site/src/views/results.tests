@@ -1,5 +1,5 @@
-import test_tabs { css, role, wait }
-import ../helpers { open_page, finish_game, seat_people, settling_time }
+import test_tabs { BrowserTab, css, role, wait }
+import ../helpers { clashes, open_page, finish_game, seat_people, settling_time }
 import ../rules/rounds { all_seats }
 
 with test_tabs
@@ -114,4 +114,38 @@ test "all twelve replays are in view and can be picked, on a laptop and on a pho
       expect tab.texts(css("[aria-selected=true]")) == ["Question {number}"]
     }
   }
+}
+
+// Says where a score is cut off, or runs under its neighbor.
+fn cut_scores(tab: BrowserTab, windows: [(Int, Int)]) -> List<Text> {
+  var found = List<Text>()
+  for (width, height) in windows {
+    tab.resize(width, height)
+    if tab.overflows_horizontally(css("html, .score"))
+        or not clashes(tab, ".score, .seats button, .temper", F64(width)).is_empty() {
+      found.push("{width} × {height}")
+    }
+  }
+
+  found
+}
+
+test "the lowest score of all is whole, on a desk and on the podium" {
+  set_time_limit(480s)
+  windows = [(320, 568), (360, 740), (390, 844), (701, 900), (768, 1024), (1280, 720)]
+  tab = open_page()
+  for control in ["12", "Brisk", "Deal the cards"] { tab.click(control) }
+  for number in 1..=12 {
+    wait(settling_time)
+    tab.press("q")
+    wait(45s)
+    if number < 12 { tab.click("Next question") }
+  }
+
+  expect tab.texts(css(".score"))[0] == "−1200"
+  on_desks = cut_scores(tab, windows)
+  tab.click("Final scores")
+  wait(4s)
+  expect tab.texts(css(".podium .score"))[3] == "−1200"
+  expect (on_desks, cut_scores(tab, windows)) == ([], [])
 }
