@@ -1,6 +1,12 @@
 import test_tabs { BrowserTab, css, role, wait }
-import ../helpers { clashes, open_page, finish_game, seat_people, settling_time }
+import ../helpers {
+  NoSeeds, clashes, deal_with, finish_game, open_page, press_keys, seat_people, settling_time,
+  wait_for_card,
+}
+import ../keys { answer_keys }
+import ../rules/host { Host }
 import ../rules/rounds { all_seats }
+import ../seeds { Seed, Seeds }
 
 with test_tabs
 
@@ -121,7 +127,7 @@ fn cut_scores(tab: BrowserTab, windows: [(Int, Int)]) -> List<Text> {
   var found = List<Text>()
   for (width, height) in windows {
     tab.resize(width, height)
-    if tab.overflows_horizontally(css("html, .score"))
+    if tab.overflows_horizontally(css("html, .score, :has(> table)"))
         or not clashes(tab, ".score, .seats button, .temper", F64(width)).is_empty() {
       found.push("{width} × {height}")
     }
@@ -148,4 +154,43 @@ test "the lowest score of all is whole, on a desk and on the podium" {
   wait(4s)
   expect tab.texts(css(".podium .score"))[3] == "−1200"
   expect (on_desks, cut_scores(tab, windows)) == ([], [])
+}
+
+// A score has least room just past each width at which the layout changes. The height sets the
+// font.
+const every_layout: List<(Int, Int)> = [320, 361, 661, 701, 901, 1100, 1920].flat_map(
+  width => [375, 640, 1080].map(height => (width, height))
+)
+
+// Digits are all as wide as each other, so it's a score's length that matters.
+test "scores of every length are whole, wherever they're shown and in any window"
+    with Seeds = NoSeeds {} {
+  set_time_limit(480s)
+  tab = seat_people(all_seats)
+  for seat in all_seats { tab.type("Name for seat {seat + 1}", "W".repeat(14)) }
+  for control in ["12", "Brisk"] { tab.click(control) }
+  if each(false, true) { tab.click("Allow doubts") }
+  deal_with(tab, Seed { number: 0 })
+  var host = Host(0)
+  for number in 1..=12 {
+    right = host.pick().deal.right_answer()
+    press_keys(tab, "q {right + 1} z {answer_keys([:person(""); 4], 1)[(right + 1) % 3]}")
+    if number == 1 {
+      wait_for_card(tab, 5)
+      press_keys(tab, "m {answer_keys([:person(""); 4], 2)[(right + 2) % 3]}")
+    }
+
+    wait(30s)
+    if number is 1 | 12 {
+      expect tab.texts(css(".score")) == ["{100 * number}", "−{100 * number}", "−50", "0"]
+      expect cut_scores(tab, every_layout) == []
+    }
+
+    tab.click(if number < 12 { "Next question" } else { "Final scores" })
+    wait(settling_time)
+  }
+
+  wait(4s)
+  expect tab.texts(css(".podium .score")) == ["1200", "0", "−50", "−1200"]
+  expect cut_scores(tab, every_layout) == []
 }
