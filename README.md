@@ -136,6 +136,8 @@ It's only tested that a card gets the whole of its timer, and that the cards do 
 
 **In a window of at least 360 × 640, or 667 × 375, nobody has to scroll to buzz, doubt or answer.** The question, the prize, the ten cards, the prompt, every answer and each person's buttons are wholly in view throughout a question, and those buttons and the answers are at least 40 pixels each way. That's only tested: all 17 questions in four small windows, the fullest tables in windows from the smallest to 2560 × 1080, and some random games.
 
+**Every score, chance and buzz is drawn as what it is.** That's only tested, in Chromium: scores of each length from −1200 to 1200, on the desks and the podium, in windows from 320 pixels wide, the marks of random buzzes, and one replay's bars and lines in both high-contrast themes. A long score shrinks to fit, and on a narrow desk it takes the portrait's place.
+
 **Nothing gives away a hidden card.** Take two tables with the same question and the same time on the clock, which differ only in where the unseen cards lie. It's proved that until different cards turn up, they have the same odds and totals, their rivals buzz and doubt at the same moments for the same answers, their cards turn at the same pace, and they accept the same buzzes, doubts and answers. The same sounds are chosen too.
 
 That proof leaves out the host's choice of question, the wait before the first card and all that the page draws. None of those may depend on a hidden card either, at any card or on any deck. That's only tested, by comparing the pages of twin games, which start with the same cards and have different answers:

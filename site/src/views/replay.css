@@ -33,8 +33,10 @@ h3 { font-size: 1.05rem }
 .counts li {
   position: relative;
   display: flex;
+  flex-wrap: wrap;
   align-items: center;
-  gap: 0.4rem;
+  justify-content: end;
+  gap: 0 0.4rem;
   padding: 0.45rem 0 0.1rem;
   border-bottom: 0.3rem solid #ffffff14;
 }
@@ -76,6 +78,6 @@ h3 { font-size: 1.05rem }
 
 /* High-contrast colors would otherwise fill a bar's track, and blank the bar. */
 @media (forced-colors: active) {
-  .counts li { flex-wrap: wrap; border-color: Canvas }
+  .counts li { border-color: Canvas }
   .bar { background: CanvasText }
 }

@@ -46,6 +46,7 @@ h2, .summary b { overflow-wrap: anywhere; white-space: normal }
 .score {
   width: 100%;
   height: calc(7em - var(--place) * 1.3em);
+  padding-inline: 0.1em;
   overflow: hidden;
   border-radius: 0.3em 0.3em 0 0;
   color: var(--night);
@@ -85,7 +86,7 @@ h2, .summary b { overflow-wrap: anywhere; white-space: normal }
   .results { grid-template-columns: minmax(0, 1fr) }
 }
 
-@media (max-width: 400px) {
+@media (max-width: 400px), (700px < width <= 800px) {
   .summary :global(:is(th, td)) { padding-inline: 0 }
 }
 

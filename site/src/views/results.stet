@@ -7,7 +7,8 @@ import ../rules/standings { Standing, standings }
 import ../session
 import ./portraits { Portrait, seat_color }
 import ./replay { Replay }
-import ./words { change_text, score_text }
+import ./score { Score }
+import ./words { change_text }
 
 const columns: List<data_table.Column> = [
   data_table.column("name", "Player"),
@@ -56,7 +57,7 @@ view Podium(rows: List<Standing>, players: Players) {
       >
         <Portrait player={players[row.seat]} seat={row.seat}/>
         <span class="name">{row.name}</span>
-        <b class="score">{score_text(row.score)}</b>
+        <Score class="score" points={row.score}/>
       </li>
     }
   </ol>

@@ -122,12 +122,13 @@ test "all twelve replays are in view and can be picked, on a laptop and on a pho
   }
 }
 
-// Says where a score is cut off, or runs under its neighbor.
+// Says where a score is cut off, runs under its neighbor or is too small to read.
 fn cut_scores(tab: BrowserTab, windows: [(Int, Int)]) -> List<Text> {
   var found = List<Text>()
   for (width, height) in windows {
     tab.resize(width, height)
     if tab.overflows_horizontally(css("html, .score, :has(> table)"))
+        or tab.bounding_boxes(css(".score span")).any(box => box.height < 12.0)
         or not clashes(tab, ".score, .seats button, .temper", F64(width)).is_empty() {
       found.push("{width} × {height}")
     }

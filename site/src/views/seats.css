@@ -1,6 +1,7 @@
 .seats { display: grid; grid-template-columns: repeat(4, minmax(0, 1fr)); gap: 0.7rem }
 
 li {
+  container-type: inline-size;
   position: relative;
   display: grid;
   grid-template-columns: auto minmax(0, 1fr) auto;
@@ -119,6 +120,11 @@ button:disabled { translate: 0 0.2rem; box-shadow: none; opacity: 0.45 }
   .with-doubts .score { font-size: 0.95rem }
   .with-doubts :is(button, .temper) { grid-row: 1 / 3 }
   .with-doubts p { margin-top: 0.25rem }
+
+  /* On a narrow desk, a long score needs the portrait's room too. */
+  @container (max-width: 10.5rem) {
+    .long-score:has(.doubt) > :global(.portrait) { --portrait-size: 0 }
+  }
 }
 
 @media (max-width: 360px) {

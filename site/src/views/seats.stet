@@ -5,6 +5,7 @@ import ../rules/rounds { Seat, all_seats }
 import ../session
 import ./answer_keys { AnswerKeys }
 import ./portraits { Portrait, seat_color }
+import ./score { Score }
 import ./words { change_text, score_text, seat_status }
 
 pub view Seats(game: Game) {
@@ -21,13 +22,14 @@ view Desk(game: Game, seat: Seat) {
   <li
     class.answering={@round.answering == seat}
     class.with-doubts={game.allows_doubts}
+    class.long-score={score_text(game.score(seat)).char_count() > 3}
     class.has-doubted={@round.buzzes[seat]?.is_doubt else false}
     style.--seat={seat_color(seat)}
   >
     <Portrait player={@player} seat={seat}/>
     <div class="who">
       <span class="name">{@player.title()}</span>
-      <b class="score">{score_text(game.score(seat))}</b>
+      <Score class="score" points={game.score(seat)}/>
     </div>
     match @player {
       :rival(rival) => <span class="temper">{rival.temper}</span>
