@@ -23,7 +23,7 @@ fn remembers(tab: BrowserTab, texts: List<Text>) -> Bool {
   tab.stored(:local, "recent") == saved_as(texts)
 }
 
-fn open_with_r() -> BrowserTab {
+pub fn open_with_r() -> BrowserTab {
   tab = open_page()
   tab.store(:local, "recent", saved_as(list_r))
   tab.reload()
@@ -33,7 +33,7 @@ fn open_with_r() -> BrowserTab {
 fn question(tab: BrowserTab) -> Text { tab.texts(css(".stage h2"))[0] }
 
 // Plays from the first question to the final scores, and returns the questions.
-fn play_through(tab: BrowserTab, length: Int) -> List<Text> {
+pub fn play_through(tab: BrowserTab, length: Int) -> List<Text> {
   var asked = List<Text>()
   for number in 1..=length {
     asked.push(question(tab))
@@ -44,7 +44,7 @@ fn play_through(tab: BrowserTab, length: Int) -> List<Text> {
   asked
 }
 
-fn play_again(tab: BrowserTab, seed: Seed) {
+pub fn play_again(tab: BrowserTab, seed: Seed) {
   Seeds.next.answer_next(seed)
   tab.click("Play again")
 }
