@@ -21,6 +21,10 @@ pub type Game {
   pub readonly play: Play,
   // The questions that the host skipped just before this one.
   pub readonly skips: List<Skip>,
+  // The one of those that it names.
+  pub readonly named_skip: Skip?,
+  // The skipped questions that it named before the earlier questions.
+  named_earlier: List<Question> = [],
   // Whether the players have gone on from the last question.
   pub readonly is_over: Bool = false,
   earlier: List<Round> = [],
@@ -47,6 +51,19 @@ pub type Game {
     @host.waiting.has(question) or was_asked(question, @earlier + [@play.round])
   }
   claim are_held_back(@host.held_back, @earlier + [@play.round])
+  // The host names no skipped question twice. It names the first that it hasn't, if there is one.
+  claim @named_earlier.all_distinct(question => question.text)
+  claim @named_skip == @skips.first_where(skip => not is_named(skip.question, @named_earlier))
+  // It forgets a name only with the game, and remembers none that it didn't give.
+  claim every pub method {
+    if @earlier.size == (old @earlier).size {
+      (@skips, @named_earlier) == old (@skips, @named_earlier)
+    } else if old @named_skip is some(skip) {
+      @named_earlier == old @named_earlier + [skip.question]
+    } else {
+      @named_earlier == old @named_earlier
+    }
+  }
   // Each hand comes from a whole deck, or from just the cards that the hand before it left.
   claim are_dealt_in_turn(@earlier + [@play.round])
   claim @host.deck.cards == @play.round.deal.cards[hand_size..]
@@ -74,6 +91,15 @@ spec fn is_untouched(round: Round) -> Bool {
 
 spec fn was_asked(question: Question, rounds: [Round]) -> Bool {
   any round in rounds { round.deal.question == question }
+}
+
+spec fn is_named(question: Question, named: [Question]) -> Bool {
+  any other in named { other.text == question.text }
+}
+
+// The first card waits for the question to be read, and as long again only if a skip is named.
+spec fn has_time_to_read(game: Game) -> Bool {
+  game.play.card_timer.length == game.card_time + (if game.named_skip is none { 2500ms } else { 5s })
 }
 
 spec fn are_held_back(held_back: Recent, rounds: [Round]) -> Bool {
@@ -125,6 +151,7 @@ pub fn Game.new(
   claim result.allows_doubts == allows_doubts
   claim result.host.held_back == held_back
   claim result.earlier.is_empty() and is_untouched(result.play.round)
+  claim result.named_earlier.is_empty() and has_time_to_read(result)
 
   // Whatever was asked lately, no game opens with it.
   claim if is_longest_game_counted() { not held_back.has(result.play.round.deal.question) }
@@ -144,6 +171,7 @@ pub fn Game.new(
     allows_doubts,
     play: start(pick, players, card_time, allows_doubts),
     skips: pick.skips,
+    named_skip: pick.skips.first(),
     host,
     card_time,
   }
@@ -235,6 +263,8 @@ pub fn Game.go_on(edit self) {
     @earlier == old @earlier + [old @play.round] and is_untouched(@play.round)
   }
 
+  claim if is_finished and not is_last { has_time_to_read(self) }
+
   if not @play.is_finished() { return }
   if @is_last_question() { @is_over = true } else { @ask_next() }
 }
@@ -244,6 +274,8 @@ fn Game.ask_next(edit self) {
 
   pick = @host.pick()
   @earlier.push(@play.round)
+  if @named_skip is some(skip) { @named_earlier.push(skip.question) }
+  @named_skip = pick.skips.first()
   @play = start(pick, @players, @card_time, @allows_doubts)
   @skips = pick.skips
 }

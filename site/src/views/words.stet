@@ -69,7 +69,7 @@ pub fn host_note(game: Game) -> Text {
     "Same deck, down to {deck_size} cards."
   }
 
-  skip = game.skips.first() else return deck
+  skip = game.named_skip else return deck
   favorite = skip.odds.favorite()
   rounded = skip.odds.chance(favorite).text()
 

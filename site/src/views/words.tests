@@ -2,7 +2,7 @@ import random
 import ../rules/cards { Deck }
 import ../rules/deals { Deal }
 import ../rules/games { play_out }
-import ../rules/helpers { question_about }
+import ../rules/helpers { list_r, question_about, recent_of }
 
 // The cards face up are 4♠ K♥ K♠ 6♣ A♦ 7♣ 6♥ 2♦. The two to come are clubs.
 fn after_eight_cards(words: Str) -> Round {
@@ -85,4 +85,28 @@ test "every skip's reason is over 50%, and as near the truth as a whole percenta
   }
 
   expect percents.has(50) and percents.has(51)
+}
+
+test "in any game, the host tells of just the first skip that's new, and counts the rest" (
+  seed: u32,
+  holds_back: Bool,
+) {
+  recent = recent_of(if holds_back { list_r } else { [] })
+  var game = Game([:person("Ada"); 4], 12, 50ms, seed, held_back: recent), heard = ""
+  while not game.is_over {
+    note = host_note(game)
+    unheard = game.skips.map(skip => skip.question.text).filter(text => not heard.contains(text))
+    if unheard.first() is some(text) {
+      others = game.skips.size - 1
+      expect note.contains("I skipped “{text}”")
+      expect note.ends_with(if others == 0 { "likely." } else { "And {others} more like it." })
+    } else {
+      expect note == "A fresh deck."
+        or note == "Same deck, down to {game.play.round.deal.cards.size} cards."
+    }
+
+    heard += note
+    play_out(edit game)
+    game.go_on()
+  }
 }
