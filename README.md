@@ -82,7 +82,9 @@ You can use your one buzz to bet against an answer that someone has taken.
 
 **Every question has exactly one right answer, with a tie offered where it's needed.** It's proved that for each of the 17 questions and any ten cards, the words of exactly one answer are true, and that it's the one that scores. What the words mean is written out in rules/meanings.stet, apart from the code that judges them. The proof takes that file on trust, so a new question needs an entry there, and a careful reading.
 
-**The host skips a question whose favorite starts out too likely.** Here that means above 50%, the point at which a blind buzz would pay. It's proved that such a question can't be dealt, and that no other is skipped. A skipped favorite that rounds to 50% is called "just over 50%". What the host says about its skips is only tested.
+**The host skips a question whose favorite starts out too likely.** Here that means above 50%, the point at which a blind buzz would pay. It's proved that such a question can't be dealt, and that no other is skipped. A skipped favorite that rounds to 50% is called "just over 50%".
+
+**The host names a skipped question once in a game at most.** Of those just skipped, it names the first that it hasn't named yet, and "And 2 more like it" counts all of the others just skipped. If it has named them all, it speaks only of the deck. It's proved that a game picks that skip to name and never the same one twice, that a new game starts afresh, and that the first card's timer has an extra 2.5 seconds just when one is named. The host's words, and that a game gets its list of skips from the host, are only tested.
 
 **The host always has a question to ask.** A question *suits* a deck if the host wouldn't skip it, and 15 suit a fresh deck. It's proved that the lobby offers no longer game than that, and that the host can't run out in a game of up to that length. The 15 is counted as the page is built. The proofs take it on trust, and a test checks it.
 

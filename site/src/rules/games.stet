@@ -1,7 +1,7 @@
 // A whole game: a series of questions, and the scores.
 import ./cards { Card, all_cards, hand_size }
-import ./deals { Skip, suits_deck }
-import ./host { Host, Pick, a_question_is_left, is_longest_game_counted, longest_game, sure_count }
+import ./deals { Deal, Skip, suits_deck }
+import ./host { Host, a_question_is_left, is_longest_game_counted, longest_game, sure_count }
 import ./play { Play }
 import ./players { Players }
 import ./questions { Question, all_questions }
@@ -21,10 +21,10 @@ pub type Game {
   pub readonly play: Play,
   // The questions that the host skipped just before this one.
   pub readonly skips: List<Skip>,
-  // The one of those that it names.
+  // The one of those that it names, unless it has named them all before.
   pub readonly named_skip: Skip?,
-  // The skipped questions that it named before the earlier questions.
-  named_earlier: List<Question> = [],
+  // The words of the skipped questions that it named earlier in the game.
+  named_earlier: List<Text> = [],
   // Whether the players have gone on from the last question.
   pub readonly is_over: Bool = false,
   earlier: List<Round> = [],
@@ -52,14 +52,14 @@ pub type Game {
   }
   claim are_held_back(@host.held_back, @earlier + [@play.round])
   // The host names no skipped question twice. It names the first that it hasn't, if there is one.
-  claim @named_earlier.all_distinct(question => question.text)
-  claim @named_skip == @skips.first_where(skip => not is_named(skip.question, @named_earlier))
+  claim @named_earlier.all_distinct(text => text)
+  claim @named_skip == @skips.first_where(skip => not @named_earlier.has(skip.question.text))
   // It forgets a name only with the game, and remembers none that it didn't give.
   claim every pub method {
     if @earlier.size == (old @earlier).size {
       (@skips, @named_earlier) == old (@skips, @named_earlier)
     } else if old @named_skip is some(skip) {
-      @named_earlier == old @named_earlier + [skip.question]
+      @named_earlier == old @named_earlier + [skip.question.text]
     } else {
       @named_earlier == old @named_earlier
     }
@@ -93,13 +93,10 @@ spec fn was_asked(question: Question, rounds: [Round]) -> Bool {
   any round in rounds { round.deal.question == question }
 }
 
-spec fn is_named(question: Question, named: [Question]) -> Bool {
-  any other in named { other.text == question.text }
-}
-
 // The first card waits for the question to be read, and as long again only if a skip is named.
 spec fn has_time_to_read(game: Game) -> Bool {
-  game.play.card_timer.length == game.card_time + (if game.named_skip is none { 2500ms } else { 5s })
+  game.play.card_timer.length
+    == game.card_time + (if game.named_skip is none { 2500ms } else { 5s })
 }
 
 spec fn are_held_back(held_back: Recent, rounds: [Round]) -> Bool {
@@ -169,7 +166,7 @@ pub fn Game.new(
     players,
     question_count,
     allows_doubts,
-    play: start(pick, players, card_time, allows_doubts),
+    play: start(pick.deal, players, card_time, allows_doubts, not pick.skips.is_empty()),
     skips: pick.skips,
     named_skip: pick.skips.first(),
     host,
@@ -177,9 +174,15 @@ pub fn Game.new(
   }
 }
 
-fn start(pick: Pick, players: Players, card_time: Duration, allows_doubts: Bool) -> Play {
-  extra_time = if pick.skips.is_empty() { 0s } else { time_to_read_skips }
-  round = Round(pick.deal, allows_doubts: allows_doubts)
+fn start(
+  deal: Deal,
+  players: Players,
+  card_time: Duration,
+  allows_doubts: Bool,
+  names_skip: Bool,
+) -> Play {
+  extra_time = if names_skip { time_to_read_skips } else { 0s }
+  round = Round(deal, allows_doubts: allows_doubts)
   Play(round, players, card_time, time_to_read_question + extra_time)
 }
 
@@ -274,9 +277,9 @@ fn Game.ask_next(edit self) {
 
   pick = @host.pick()
   @earlier.push(@play.round)
-  if @named_skip is some(skip) { @named_earlier.push(skip.question) }
-  @named_skip = pick.skips.first()
-  @play = start(pick, @players, @card_time, @allows_doubts)
+  if @named_skip is some(skip) { @named_earlier.push(skip.question.text) }
+  @named_skip = pick.skips.first_where(skip => not @named_earlier.has(skip.question.text))
+  @play = start(pick.deal, @players, @card_time, @allows_doubts, @named_skip is not none)
   @skips = pick.skips
 }
 

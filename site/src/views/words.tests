@@ -71,7 +71,7 @@ test "every skip's reason is over 50%, and as near the truth as a whole percenta
   for seed in 0..60 {
     var game = Game([:person("Ada"); 4], 8, 50ms, seed)
     while not game.is_over {
-      if game.skips.first() is some(skip) {
+      if game.named_skip is some(skip) {
         share = F64(skip.odds.deals.max() else 0) / F64(skip.odds.deals.sum())
         percent = (share * 100.0).round().to_int() else panic("not a number")
         figure = if percent > 50 { "{percent}%" } else { "just over 50%" }
