@@ -4,11 +4,11 @@ A card quiz for one to four people at one keyboard. The host asks about ten hidd
 
 It's a web page written in Stet. Stet's pages are experimental, and this one has been tried only in Chromium.
 
-    stet run --watch    # serves it, and prints the address (needs Node 22.15 or later)
-    stet prove          # proves the claims
-    stet test           # runs the tests, some of which need Chromium
-    stet test --scripts # also runs test/, which checks high-contrast colors in Chromium
-    stet release        # writes the site to site/dist
+    stet run --watch       # serves it, and prints the address (needs Node 22.15 or later)
+    stet prove             # proves the claims
+    stet test              # runs the tests, some of which need Chromium
+    stet test --scripts    # also runs test/, which checks high-contrast colors
+    stet release           # writes the site to site/dist
 
 ## How to play
 
@@ -70,7 +70,8 @@ You can use your one buzz to bet against an answer that someone has taken.
 - The clock counts ticks, so it drifts on a slow machine, where six seconds may take nearer seven.
 - The smallest window is 360 × 640, or 667 × 375 on its side. In one that's smaller, the buzzers may need scrolling.
 - In a small window, the cards shrink to fit, an answer shows its doubters by their portraits alone, and the chart of unseen cards goes below the seats, where it may need scrolling.
-- Shift can silence the number pad, whose keys may then send End or an arrow, and not an answer.
+- A buzzer acts as it's pressed, so a swipe that starts on one is a buzz.
+- The number pad needs Num Lock. Shift can silence it too, since its keys may then send End or an arrow, and not an answer.
 
 ## The rules that it keeps
 

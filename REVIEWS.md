@@ -1,5 +1,7 @@
 # Reviews
 
+The bugs below have been fixed, and the owner has settled the questions. README.md says what holds now. The test of which answer a rival doubts is still missing.
+
 ## 2027-01-08, at bda5b79
 
 **No bug found.**
