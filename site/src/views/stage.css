@@ -78,7 +78,7 @@ h2 { font-size: clamp(1.25rem, 3vw, 2.2rem); line-height: 1.15; text-wrap: balan
   /* The host's note runs over the prize, and so takes fewer lines. */
   header { display: grid; grid-template-columns: minmax(0, 1fr) auto; gap: 0 0.5rem }
   header > div { display: contents }
-  .host { grid-column: 1 / -1; margin: 0; font-size: max(0.75rem, 11px); line-height: 1.2 }
+  .host { grid-column: 1 / -1; font-size: max(0.75rem, 11px); line-height: 1.2 }
   h2 { font-size: clamp(1.05rem, min(3vw, 4.5vh), 2.2rem) }
   .so-far { grid-column: 1; margin: 0; line-height: 1.2 }
   .prize { grid-area: 2 / 2 / 4 }
