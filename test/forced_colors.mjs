@@ -69,7 +69,7 @@ await withPage(handA, async (page) => {
           color: getComputedStyle(it).stroke,
           dashes: getComputedStyle(it).strokeDasharray,
         })), selector);
-      const [lines, samples] = [await looks(".plot polyline"), await looks(".counts .sample polyline")];
+      const [lines, samples] = [await looks(".plot polyline"), await looks(".counts .sample line")];
       expect(samples.length === 4, `${samples.length} of 4 names have a sample of their line`);
       for (const sample of samples) {
         for (const line of lines) {

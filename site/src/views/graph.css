@@ -151,8 +151,8 @@ input {
 @media (forced-colors: active) {
   .drawn, .sample { forced-color-adjust: none }
   .sample { display: block }
-  polyline, .dot, .join, .buzz-mark, .doubt-mark { --ink: color-mix(in srgb, var(--tone) 55%, CanvasText) }
-  polyline { stroke: var(--ink); stroke-width: 3; stroke-dasharray: var(--dashes); stroke-linecap: butt }
+  polyline, line, .dot, .join, .buzz-mark, .doubt-mark { --ink: color-mix(in srgb, var(--tone) 55%, CanvasText) }
+  polyline, line { stroke: var(--ink); stroke-width: 3; stroke-dasharray: var(--dashes); stroke-linecap: butt }
   .dot, .buzz-mark, .doubt-mark { background: var(--ink); box-shadow: 0 0 0 2px Canvas }
   .join { background: var(--ink) }
   .level, .worthwhile { border-color: GrayText }

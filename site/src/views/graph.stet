@@ -101,9 +101,11 @@ table dashes(answer: Int) -> Literal {
 
 pub view LineSample(deal: Deal, answer: Int) {
   <svg class="sample" aria-hidden="true">
-    <polyline
+    <line
       class.right={answer == deal.right_answer()}
-      points="0,4 33,4"
+      x2="33"
+      y1="4"
+      y2="4"
       style.--tone={answer_color(deal.question, answer)}
       style.--dashes={dashes(answer)}
     />
