@@ -1,8 +1,8 @@
 // Doubts as they're played on the page. The numbered cases are those of the ticket that added them.
 import test_tabs { BrowserTab, css, role, wait }
 import ./helpers {
-  NoSeeds, color_hand, deal_with, face_up, hand_a, hand_b, press_keys, quit, seat_people, seed_with,
-  settling_time, start_hand, wait_for_card,
+  Hand, NoSeeds, color_hand, deal_with, face_up, hand_a, hand_b, press_keys, quit, seat_people,
+  seed_with, settling_time, start_hand, wait_for_card,
 }
 import ./rules/rounds { all_seats }
 import ./seeds { Seeds }
@@ -128,6 +128,29 @@ test "case 5: a rival takes a free answer that it likes, in place of a doubt" {
   press_after(tab, 2, "4")
   expect turns_until(tab, 3) == ["Owl doubts!", "Fox doubts!", "Hare buzzes!"]
   expect points(tab) == "−80 80 40 40"
+}
+
+// After two cards both taken answers are over the Owl's limit, at 16% and 11%.
+test "a rival doubts the least likely of the answers that are over its limit" {
+  tab = start_hand([0, 1], hand_a)
+  press_keys(tab, "q 3 z b")
+  expect doing(tab)[..2] == ["Cards 8 to 10", "It won't"]
+  expect points(tab) == "−100 100 50 −40"
+  expect tab.texts(css(".verdicts li"))[2..] == [
+    "Well judged. Fox doubted “Cards 8 to 10” before any card, when it stood at 22%.",
+    "Unlucky. Owl doubted “It won't” after card 2, when it stood at 11%.",
+  ]
+  tab.type("Cards turned", "2")
+  expect tab.texts(css(".chance"))[2..] == ["16%", "11%"]
+}
+
+test "of two answers that are equally likely, a rival doubts the first listed, not the first taken" {
+  tab = start_hand([0, 2, 3], Hand { ..hand_a, question: "Which face card will be most common?" })
+  press_keys(tab, "q 2 m g")
+  expect doing(tab) == ["Queens", "Watching", "Jacks", "Watching"]
+  expect points(tab) == "100 50 −100 0"
+  expect tab.texts(css(".verdicts li"))[2..]
+    == ["Well judged. Hare doubted “Jacks” before any card, when it stood at 20%."]
 }
 
 test "case 6: someone who plays alone has to press their own seat's doubt key first" {

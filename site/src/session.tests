@@ -1,8 +1,10 @@
 import random
 import test_tabs { BrowserTab, css, role, wait }
 import ./helpers {
-  open_page, deal, face_up, finish_game, press_keys, quit, settling_time, start_game,
+  NoSeeds, deal, face_up, finish_game, hand_a, open_page, press_keys, quit, settling_time,
+  start_game, start_hand, wait_for_card,
 }
+import ./rules/rounds { all_seats }
 
 with test_tabs
 
@@ -129,6 +131,26 @@ test "fifteen pauses buy no look at the cards" {
   expect tab.texts(role(:timer)) == ["6"]
   wait(1s)
   expect tab.texts(role(:timer)) == ["5"]
+}
+
+// A small window lays the table out differently, with the chart below the seats.
+test "on a phone too, only the prompt shows until the clock runs again" with Seeds = NoSeeds {} {
+  set_time_limit(120s)
+  (width, height) = each((360, 640), (667, 375))
+  tab = start_hand(all_seats, hand_a)
+  tab.resize(width, height)
+
+  // Asking about layout moves the test to Chromium.
+  _ = tab.bounding_box(css(".page"))
+  wait_for_card(tab, 2)
+  press_keys(tab, "q escape escape")
+  wait(400ms)
+  expect tab.is_visible("Player 1, pick your answer!")
+  expect not tab.is_visible(hand_a.question) and not is_table_in_view(tab)
+  wait(100ms)
+  expect tab.is_visible(hand_a.question) and tab.is_visible(css(".answer"))
+  expect tab.is_visible(css(".hand")) and tab.is_visible(css(".unseen"))
+  expect tab.texts(role(:timer)) == ["6"]
 }
 
 // A turn lasts 6 seconds, and the first card 5.5. Either ends at the next tick after that.

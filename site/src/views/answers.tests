@@ -1,5 +1,6 @@
 import test_tabs { BrowserTab, css, wait }
-import ../helpers { deal, open_page, press_keys, start_game }
+import ../helpers { NoSeeds, deal, hand_a, open_page, press_keys, start_game, start_hand }
+import ../seeds { Seeds }
 
 with test_tabs
 
@@ -77,4 +78,18 @@ test "alone, a finger that was on a taken answer before the doubt picks nothing"
   tab.press("w")
   tab.finger_up()
   expect tab.is_visible("Player 1, which answer do you doubt?")
+}
+
+test "a buzzer acts as it's pressed, and a tap answers for whoever has the turn"
+    with Seeds = NoSeeds {} {
+  set_time_limit(120s)
+  tab = start_hand([0, 1], hand_a)
+  tab.finger_down("Buzz for Player 2", 20.0, 20.0)
+  tab.finger_move(css(".stage h2"), 20.0, 20.0)
+  expect tab.is_visible("Player 2, pick your answer!")
+  tab.finger_up()
+  tab.tap(css(".seats li:first-child"))
+  tab.tap(css(".answer-name", text: "It won't"))
+  expect tab.texts(css(".doing"))[..2] == ["Watching", "It won't"]
+  expect tab.texts(css(".holder")) == ["Player 2"] and tab.texts(css(".stake")) == ["±100"]
 }

@@ -44,6 +44,18 @@ test "the setup is remembered, and sets the pace" {
   expect face_up(tab).size == 2
 }
 
+test "a name is kept while a rival has the seat, even through a reload" {
+  tab = open_page()
+  tab.click("Take Hare's seat")
+  tab.type("Name for seat 2", "Ada")
+  tab.click("Let Hare play")
+  tab.reload()
+  expect tab.count(css(".chairs li:nth-child(2) input")) == 0
+  tab.click("Take Hare's seat")
+  expect tab.count(css(".chairs li:nth-child(2) input")) == 1
+  expect tab.value("Name for seat 2") == "Ada"
+}
+
 test "the lobby gives each rival's nerve, and explains doubts and their limits if they're allowed" {
   tab = open_page()
   tab.click("Let Tortoise play")

@@ -44,6 +44,21 @@ test "the slider shows the exact counts at any card" {
   expect tab.texts(css(".chance")) == ["100%", "0%", "0%", "0%"]
 }
 
+test "with no buzzes, a replay opens at the start, and counts to the end" with Seeds = NoSeeds {} {
+  tab = start_hand(all_seats, hand_a)
+  wait(40s)
+  expect tab.is_visible("The answer is “It won't”. Nobody had it.")
+  expect tab.texts(css(".verdicts li")) == ["Nobody dared to buzz."]
+  expect tab.count(css(".buzz-mark, .doubt-mark")) == 0
+  expect tab.texts(css("h3")) == ["Before any card"] and tab.texts(css(".doing")) == ["No buzz"; 4]
+  tab.type("Cards turned", "9")
+  expect tab.is_visible("1 more card from the 43 unseen can fall in 43 ways.")
+  expect tab.texts(css(".ways")) == ["0", "0", "11", "32"]
+  expect tab.texts(css(".chance")) == ["0%", "0%", "26%", "74%"]
+  tab.type("Cards turned", "10")
+  expect tab.is_visible("Every card is face up, so nothing is left to chance.")
+}
+
 test "each line goes through its own answer's chances" {
   tab = open_replay()
   expect heights(tab, "By card 5") == "67.5 76.8 46.6 0.0 0.0 0.0 0.0 0.0 0.0 0.0 0.0"

@@ -1,7 +1,7 @@
 import test_tabs { BrowserTab, css, role, wait }
 import ../helpers {
-  NoSeeds, clashes, deal_with, finish_game, open_page, press_keys, seat_people, settling_time,
-  wait_for_card,
+  NoSeeds, clashes, deal_with, finish_game, hand_a, open_page, press_keys, seat_people, seed_with,
+  settling_time, wait_for_card,
 }
 import ../keys { answer_keys }
 import ../rules/host { Host }
@@ -50,6 +50,28 @@ test "players who are level share the win" {
   tab.click("Change seats")
   finish_game(tab, [])
   expect tab.is_visible("It's a four-way tie!")
+}
+
+test "three who never buzz beat one who buzzed and gave no answer" with Seeds = NoSeeds {} {
+  set_time_limit(120s)
+  tab = seat_people(all_seats)
+  tab.click("4")
+  deal_with(tab, seed_with(hand_a))
+  tab.press("q")
+  for number in 1..=4 {
+    wait(45s)
+    if number == 1 {
+      expect tab.texts(css(".verdicts li"))
+        == ["Too slow. Player 1 buzzed before any card, and gave no answer."]
+    }
+
+    expect not tab.is_disabled("Pause")
+    tab.click(if number < 4 { "Next question" } else { "Final scores" })
+  }
+
+  expect tab.is_visible("Player 2, Player 3 and Player 4 share the win!")
+  expect tab.texts(css(".podium .score")) == ["0", "0", "0", "−100"]
+  expect tab.is_visible("Game over") and tab.is_disabled("Pause")
 }
 
 test "playing again starts from nothing" {
