@@ -1,5 +1,5 @@
 #!/usr/bin/env node
-// Plays hand A with high-contrast colors, light and dark, and reads what's drawn from its pixels.
+// Plays one question with high-contrast colors, light and dark, and reads what's drawn from its pixels.
 import assert from "node:assert/strict";
 import { withPage } from "./support/chromium.mjs";
 
@@ -9,12 +9,12 @@ const cards = "8♣ 12♠ 7♥ 4♠ 9♠ 2♦ 6♠ 7♦ 3♣ 5♥"
   .map((card) => `Card { rank: ${parseInt(card)}, suit: :${suits[card.at(-1)]} }`);
 
 // This number's first question is the one about the second face card.
-const handA = `Seed { number: 9, stacked: [${cards.join(", ")}] }`;
+const oneFaceHand = `Seed { number: 9, stacked: [${cards.join(", ")}] }`;
 
 const faults = [];
 const contrast = (a, b) => (Math.max(a, b) + 0.05) / (Math.min(a, b) + 0.05);
 
-await withPage(handA, async (page) => {
+await withPage(oneFaceHand, async (page) => {
   const texts = (selector) =>
     page.run((selector) => [...document.querySelectorAll(selector)].map((it) => it.textContent), selector);
 

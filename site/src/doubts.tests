@@ -1,8 +1,8 @@
-// Doubts as they're played on the page. The numbered cases are those of the ticket that added them.
+// Doubts as they're played on the page.
 import test_tabs { BrowserTab, css, role, wait }
 import ./helpers {
-  Hand, NoSeeds, color_hand, deal_with, face_up, hand_a, hand_b, press_keys, quit, seat_people,
-  seed_with, settling_time, start_hand, wait_for_card,
+  Hand, NoSeeds, color_hand, deal_with, face_up, one_face_hand, early_faces_hand, press_keys, quit,
+  seat_people, seed_with, settling_time, start_hand, wait_for_card,
 }
 import ./rules/rounds { all_seats }
 import ./seeds { Seeds }
@@ -39,8 +39,8 @@ fn turns_until(tab: BrowserTab, turned: Int) -> List<Text> {
   said
 }
 
-test "case 1: two people doubt an answer, and each has only the one buzz" {
-  tab = start_hand(all_seats, hand_a)
+test "two people doubt an answer, and each has only the one buzz" {
+  tab = start_hand(all_seats, one_face_hand)
   tab.press("w")
   expect doing(tab) == ["Watching"; 4]
   press_after(tab, 2, "q 1")
@@ -64,11 +64,11 @@ test "case 1: two people doubt an answer, and each has only the one buzz" {
   expect tab.is_visible("The answer is “It won't”. Player 4 wins 20.")
 }
 
-test "case 1: the final scores count a doubt as a buzz, and judge it by its chance of winning" {
+test "the final scores count a doubt as a buzz, and judge it by its chance of winning" {
   set_time_limit(120s)
   tab = seat_people(all_seats)
   tab.click("4")
-  deal_with(tab, seed_with(hand_a))
+  deal_with(tab, seed_with(one_face_hand))
   press_after(tab, 2, "q 1")
   press_after(tab, 3, "d x u")
   for number in 1..=4 {
@@ -80,8 +80,8 @@ test "case 1: the final scores count a doubt as a buzz, and judge it by its chan
   expect tab.texts(css("td"))[8..12] == ["Player 3", "0 of 1", "−35", "0"]
 }
 
-test "case 2: a doubt of the right answer loses, and so does a doubt of none" {
-  tab = start_hand(all_seats, hand_b)
+test "a doubt of the right answer loses, and so does a doubt of none" {
+  tab = start_hand(all_seats, early_faces_hand)
   press_keys(tab, "q 1")
   press_after(tab, 1, "d x")
   press_after(tab, 2, "u g")
@@ -95,7 +95,7 @@ test "case 2: a doubt of the right answer loses, and so does a doubt of none" {
   expect tab.is_visible("Too slow. Player 4 doubted after card 3, and picked no answer.")
 }
 
-test "case 3: with every answer taken, the cards keep their pace for a doubt" {
+test "with every answer taken, the cards keep their pace for a doubt" {
   tab = start_hand(all_seats, color_hand)
   press_keys(tab, "q 1 z c m j p")
   expect doing(tab) == ["Black", "Red", "A tie", "Watching"]
@@ -114,8 +114,8 @@ test "case 3: with every answer taken, the cards keep their pace for a doubt" {
   expect tab.texts(css(".verdicts b"))[3] == "A sure thing."
 }
 
-test "case 4: each rival doubts at its own limit" {
-  tab = start_hand([0], hand_a)
+test "each rival doubts at its own limit" {
+  tab = start_hand([0], one_face_hand)
   press_after(tab, 2, "1")
   expect turns_until(tab, 4) == []
   expect turns_until(tab, 5) == ["Fox doubts!", "Hare doubts!"]
@@ -123,8 +123,8 @@ test "case 4: each rival doubts at its own limit" {
   expect points(tab) == "−80 30 30 25"
 }
 
-test "case 5: a rival takes a free answer that it likes, in place of a doubt" {
-  tab = start_hand([0], hand_b)
+test "a rival takes a free answer that it likes, in place of a doubt" {
+  tab = start_hand([0], early_faces_hand)
   press_after(tab, 2, "4")
   expect turns_until(tab, 3) == ["Owl doubts!", "Fox doubts!", "Hare buzzes!"]
   expect points(tab) == "−80 80 40 40"
@@ -132,7 +132,7 @@ test "case 5: a rival takes a free answer that it likes, in place of a doubt" {
 
 // After two cards both taken answers are over the Owl's limit, at 16% and 11%.
 test "a rival doubts the least likely of the answers that are over its limit" {
-  tab = start_hand([0, 1], hand_a)
+  tab = start_hand([0, 1], one_face_hand)
   press_keys(tab, "q 3 z b")
   expect doing(tab)[..2] == ["Cards 8 to 10", "It won't"]
   expect points(tab) == "−100 100 50 −40"
@@ -145,7 +145,11 @@ test "a rival doubts the least likely of the answers that are over its limit" {
 }
 
 test "of two answers that are equally likely, a rival doubts the first listed, not the first taken" {
-  tab = start_hand([0, 2, 3], Hand { ..hand_a, question: "Which face card will be most common?" })
+  tab = start_hand([0, 2, 3], Hand {
+    ..one_face_hand,
+    question: "Which face card will be most common?",
+  })
+
   press_keys(tab, "q 2 m g")
   expect doing(tab) == ["Queens", "Watching", "Jacks", "Watching"]
   expect points(tab) == "100 50 −100 0"
@@ -153,8 +157,8 @@ test "of two answers that are equally likely, a rival doubts the first listed, n
     == ["Well judged. Hare doubted “Jacks” before any card, when it stood at 20%."]
 }
 
-test "case 6: someone who plays alone has to press their own seat's doubt key first" {
-  tab = start_hand([2], hand_a)
+test "someone who plays alone has to press their own seat's doubt key first" {
+  tab = start_hand([2], one_face_hand)
   press_after(tab, 3, "1 w")
   expect doing(tab) == ["Watching", "By card 5", "Watching", "Watching"]
   expect shown_keys(tab) == ["2", "3", "4"]
@@ -167,18 +171,18 @@ test "case 6: someone who plays alone has to press their own seat's doubt key fi
   expect points(tab) == "25 −80 35 25"
 }
 
-test "case 7: four rivals doubt, unless the switch is off" {
+test "four rivals doubt, unless doubts are off" {
   (is_on, expected) = each((true, "25 −80 30 25"), (false, "0 −80 −30 10"))
   tab = seat_people([])
   if not is_on { tab.click("Allow doubts") }
-  deal_with(tab, seed_with(hand_a))
+  deal_with(tab, seed_with(one_face_hand))
   expect points(tab) == expected
 }
 
-test "case 7: with the switch off a doubt key does nothing, and the switch is remembered" {
+test "with doubts off, a doubt key does nothing, and the choice is remembered" {
   tab = seat_people([2])
   tab.click("Allow doubts")
-  deal_with(tab, seed_with(hand_a))
+  deal_with(tab, seed_with(one_face_hand))
   press_after(tab, 3, "u 1")
   expect doing(tab) == ["Watching", "By card 5", "Watching", "Watching"]
   expect tab.texts(css(".totals dd")) == ["11", "38"]
@@ -192,7 +196,7 @@ test "case 7: with the switch off a doubt key does nothing, and the switch is re
 }
 
 test "a doubt key works under Shift, but not when it's held down from before" {
-  tab = start_hand([0, 1], hand_a)
+  tab = start_hand([0, 1], one_face_hand)
   tab.key_down("d")
   press_keys(tab, "q 1")
   tab.key_repeat("d")
@@ -203,7 +207,7 @@ test "a doubt key works under Shift, but not when it's held down from before" {
 }
 
 test "nobody can doubt in a pause or just after one, but a doubter can pick by key at once" {
-  tab = start_hand([0, 1], hand_a)
+  tab = start_hand([0, 1], one_face_hand)
   press_keys(tab, "q 1 escape d escape d")
   wait(settling_time)
   expect doing(tab)[1] == "Watching"
@@ -219,7 +223,7 @@ test "nobody can doubt in a pause or just after one, but a doubter can pick by k
 }
 
 test "a Doubt button works when a doubt is allowed, and then only a taken answer can be clicked" {
-  tab = start_hand([0, 1, 3], hand_a)
+  tab = start_hand([0, 1, 3], one_face_hand)
   expect tab.texts(css(".doubt")).map(text => text.words().list().join(" "))
     == ["Doubt W", "Doubt D", "Doubt O"]
   expect tab.count(css(".doubt:enabled")) == 0

@@ -87,14 +87,14 @@ pub fn seed_for(words: Str) -> Seed {
 // A first question, and the cards that it's about.
 pub data Hand { question: Text, cards: List<Card> }
 
-// "It won't" is right.
-pub const hand_a = Hand {
+// The only face card is the second card, so "It won't" is right.
+pub const one_face_hand = Hand {
   question: "When will the second face card turn up?",
   cards: rule_helpers.parse_cards("8♣ Q♠ 7♥ 4♠ 9♠ 2♦ 6♠ 7♦ 3♣ 5♥"),
 }
 
-// "By card 5" is right.
-pub const hand_b = Hand {
+// The second and third cards are face cards, so "By card 5" is right.
+pub const early_faces_hand = Hand {
   question: "When will the second face card turn up?",
   cards: rule_helpers.parse_cards("8♣ Q♠ K♥ 7♥ 4♠ 9♠ 2♦ 6♠ 7♦ J♣"),
 }

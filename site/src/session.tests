@@ -1,7 +1,7 @@
 import random
 import test_tabs { BrowserTab, css, role, wait }
 import ./helpers {
-  NoSeeds, deal, face_up, finish_game, hand_a, open_page, press_keys, quit, settling_time,
+  NoSeeds, deal, face_up, finish_game, one_face_hand, open_page, press_keys, quit, settling_time,
   start_game, start_hand, wait_for_card,
 }
 import ./rules/rounds { all_seats }
@@ -137,7 +137,7 @@ test "fifteen pauses buy no look at the cards" {
 test "on a phone too, only the prompt shows until the clock runs again" with Seeds = NoSeeds {} {
   set_time_limit(120s)
   (width, height) = each((360, 640), (667, 375))
-  tab = start_hand(all_seats, hand_a)
+  tab = start_hand(all_seats, one_face_hand)
   tab.resize(width, height)
 
   // Asking about layout moves the test to Chromium.
@@ -146,9 +146,9 @@ test "on a phone too, only the prompt shows until the clock runs again" with See
   press_keys(tab, "q escape escape")
   wait(400ms)
   expect tab.is_visible("Player 1, pick your answer!")
-  expect not tab.is_visible(hand_a.question) and not is_table_in_view(tab)
+  expect not tab.is_visible(one_face_hand.question) and not is_table_in_view(tab)
   wait(100ms)
-  expect tab.is_visible(hand_a.question) and tab.is_visible(css(".answer"))
+  expect tab.is_visible(one_face_hand.question) and tab.is_visible(css(".answer"))
   expect tab.is_visible(css(".hand")) and tab.is_visible(css(".unseen"))
   expect tab.texts(role(:timer)) == ["6"]
 }

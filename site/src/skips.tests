@@ -1,13 +1,13 @@
 // What the host says on the page about the questions that it skips.
 import test_tabs { BrowserTab, css, wait }
 import ./helpers { NoSeeds, deal_with, open_page, seed_for, settling_time }
-import ./holding_back { open_with_r, play_again, play_through }
+import ./recent_questions { open_with_recent, play_again, play_through }
 import ./rules/helpers as rule_helpers
 import ./seeds { Seed, Seeds }
 
 with test_tabs, Seeds = NoSeeds {}
 
-// Seed 5's questions and cards, with list R remembered, and what the host says before each.
+// Seed 5's questions and cards, with `eight_recent` remembered, and what the host says before each.
 const game_of_12 = [
   ("Which suit will be most common?", "9♦ 7♠ 10♥ 2♠ K♦ A♦ 2♥ J♣ Q♣ 3♥", "A fresh deck."),
   (
@@ -64,7 +64,7 @@ fn host_says(tab: BrowserTab) -> Text { tab.texts(css(".host"))[0] }
 // Four people play, so that no rival's turn holds up a first card.
 test "the host names each skipped question once, and allows time only for one that it names" {
   set_time_limit(240s)
-  tab = open_with_r()
+  tab = open_with_recent()
   for rival in ["Hare", "Fox", "Owl"] { tab.click("Take {rival}'s seat") }
   for control in ["12", "Brisk"] { tab.click(control) }
   deal_with(tab, Seed { number: 5 })

@@ -22,7 +22,7 @@ pub fn question_about(words: Str) -> Question {
 }
 
 // Eight recent questions, oldest first. The other nine all suit a fresh deck.
-pub const list_r: List<Text> = [
+pub const eight_recent: List<Text> = [
   "How many hearts will there be?",
   "How many red kings will there be?",
   "Which ranks will be most common?",

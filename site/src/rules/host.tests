@@ -1,5 +1,5 @@
 import ./cards { Card, all_cards }
-import ./helpers { list_r, parse_cards, question_about, recent_of }
+import ./helpers { eight_recent, parse_cards, question_about, recent_of, red }
 import ./setup { Length }
 
 fn largest_share(deals: [Int]) -> F64 { F64(deals.max() else 0) / F64(deals.sum()) }
@@ -94,13 +94,13 @@ test "the host asks a held-back question that suits the deck, and doesn't shuffl
 test "with eight held back, each of the other nine opens some game, and none of the eight does" {
   var openers = Set<Text>()
   for seed in 0..100 {
-    var host = Host(seed, held_back: recent_of(list_r))
+    var host = Host(seed, held_back: recent_of(eight_recent))
     pick = host.pick()
     openers.add(pick.deal.question.text)
     expect pick.skips.is_empty()
   }
 
-  expect openers.size == 9 and list_r.all(text => not openers.has(text))
+  expect openers.size == 9 and eight_recent.all(text => not openers.has(text))
 }
 
 test "in game after game, a held-back question is asked only if no other suits the cards" {

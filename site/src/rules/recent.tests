@@ -1,13 +1,15 @@
-import ./helpers { list_r, question_about, recent_of }
+import ./helpers { eight_recent, question_about, recent_of }
 import ./questions { all_questions }
 
 test "a ninth question pushes out the oldest, and one that's asked again pushes out none" {
-  var recent = recent_of(list_r)
+  var recent = recent_of(eight_recent)
   recent.add(question_about("aces"))
-  expect recent.texts == list_r[..4] + list_r[5..] + [list_r[4]]
+  expect recent.texts == eight_recent[..4] + eight_recent[5..] + [eight_recent[4]]
   recent.add(question_about("odd or even"))
   expect recent.texts
-    == list_r[1..4] + list_r[5..] + [list_r[4], "From ace to 10, will more be odd or even?"]
+    == eight_recent[1..4]
+      + eight_recent[5..]
+      + [eight_recent[4], "From ace to 10, will more be odd or even?"]
 }
 
 // With ten questions to draw from, some come again and some are forgotten.

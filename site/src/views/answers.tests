@@ -1,5 +1,5 @@
 import test_tabs { BrowserTab, css, wait }
-import ../helpers { NoSeeds, deal, hand_a, open_page, press_keys, start_game, start_hand }
+import ../helpers { NoSeeds, deal, one_face_hand, open_page, press_keys, start_game, start_hand }
 import ../seeds { Seeds }
 
 with test_tabs
@@ -83,7 +83,7 @@ test "alone, a finger that was on a taken answer before the doubt picks nothing"
 test "a buzzer acts as it's pressed, and a tap answers for whoever has the turn"
     with Seeds = NoSeeds {} {
   set_time_limit(120s)
-  tab = start_hand([0, 1], hand_a)
+  tab = start_hand([0, 1], one_face_hand)
   tab.finger_down("Buzz for Player 2", 20.0, 20.0)
   tab.finger_move(css(".stage h2"), 20.0, 20.0)
   expect tab.is_visible("Player 2, pick your answer!")

@@ -1,8 +1,8 @@
 import random
 import test_tabs { BrowserTab, css, wait }
 import ../helpers {
-  NoSeeds, clashes, deal_with, hand_a, press_keys, quit, seat_people, settling_time, start_hand,
-  wait_for_card,
+  NoSeeds, clashes, deal_with, one_face_hand, press_keys, quit, seat_people, settling_time,
+  start_hand, wait_for_card,
 }
 import ../rules/deals { suits_fresh_deck }
 import ../rules/games { Game }
@@ -63,7 +63,7 @@ test "four of the widest name have room to doubt one answer, on a laptop and on 
 
 test "rivals have room for their doubts beside their scores" {
   set_time_limit(240s)
-  tab = start_hand([1], hand_a)
+  tab = start_hand([1], one_face_hand)
   tab.press("3")
   while tab.count(css(".right")) == 0 { wait(500ms) }
   expect_room(tab)

@@ -1,8 +1,8 @@
 import random { Rng }
 import test_tabs { BoundingBox, BrowserTab, css, wait }
 import ../helpers {
-  NoSeeds, clashes, deal_with, hand_a, hand_b, press_keys, seat_people, settling_time, start_hand,
-  start_without_doubts, wait_for_card,
+  NoSeeds, clashes, deal_with, one_face_hand, early_faces_hand, press_keys, seat_people,
+  settling_time, start_hand, start_without_doubts, wait_for_card,
 }
 import ../keys { answer_keys, buzz_key, doubt_key }
 import ../rules/deals { Deal }
@@ -45,7 +45,7 @@ test "the slider shows the exact counts at any card" {
 }
 
 test "with no buzzes, a replay opens at the start, and counts to the end" with Seeds = NoSeeds {} {
-  tab = start_hand(all_seats, hand_a)
+  tab = start_hand(all_seats, one_face_hand)
   wait(40s)
   expect tab.is_visible("The answer is “It won't”. Nobody had it.")
   expect tab.texts(css(".verdicts li")) == ["Nobody dared to buzz."]
@@ -88,7 +88,7 @@ test "a buzz is marked above its card, at the height of its chance" {
 
 test "a doubt is marked on its answer's line, and not at its own chance" with Seeds = NoSeeds {} {
   set_time_limit(120s)
-  tab = start_hand(all_seats, hand_a)
+  tab = start_hand(all_seats, one_face_hand)
   press_keys(tab, "q 1")
   wait_for_card(tab, 3)
   press_keys(tab, "d x")
@@ -103,7 +103,7 @@ test "a doubt is marked on its answer's line, and not at its own chance" with Se
 // The Owl and the Fox doubt "It won't", which is wrong with the first hand, and right with the
 // other.
 test "a doubt's mark has a question mark and no cross, won or lost" with Seeds = NoSeeds {} {
-  (hand, stakes) = each((hand_b, "−80 +80 +40 +40"), (hand_a, "+80 −80 −40 −40"))
+  (hand, stakes) = each((early_faces_hand, "−80 +80 +40 +40"), (one_face_hand, "+80 −80 −40 −40"))
   tab = start_hand([0], hand)
   wait_for_card(tab, 2)
   tab.press("4")
@@ -119,7 +119,7 @@ test "a doubt's mark has a question mark and no cross, won or lost" with Seeds =
 test "on a phone, no mark covers another or runs off the side" with Seeds = NoSeeds {} {
   set_time_limit(240s)
   (first, second) = each((0, 0), (5, 6), (9, 9))
-  tab = start_hand(all_seats, hand_a)
+  tab = start_hand(all_seats, one_face_hand)
   wait_for_card(tab, first)
   press_keys(tab, "q 1 d x u g")
   wait_for_card(tab, second)
@@ -181,7 +181,7 @@ fn expect_marks(tab: BrowserTab, spots: [Spot?]) {
 test "marks before any card stay over the start, and one after card 1 stays over that"
     with Seeds = NoSeeds {} {
   set_time_limit(120s)
-  tab = start_hand(all_seats, hand_a)
+  tab = start_hand(all_seats, one_face_hand)
   press_keys(tab, "q 1 d x u g")
   wait_for_card(tab, 1)
   press_keys(tab, "o 6")
@@ -193,7 +193,7 @@ test "marks before any card stay over the start, and one after card 1 stays over
 
 test "four marks at 0% stay over their card, and clear of the cards below" with Seeds = NoSeeds {} {
   set_time_limit(120s)
-  tab = start_hand(all_seats, hand_a)
+  tab = start_hand(all_seats, one_face_hand)
   wait_for_card(tab, 9)
   press_keys(tab, "q 1 d x u g o 6")
   wait(30s)
@@ -203,7 +203,7 @@ test "four marks at 0% stay over their card, and clear of the cards below" with 
 
 test "a mark by itself is on its answer's line, with nothing to join it" with Seeds = NoSeeds {} {
   set_time_limit(120s)
-  tab = start_hand(all_seats, hand_a)
+  tab = start_hand(all_seats, one_face_hand)
   wait_for_card(tab, 2)
   press_keys(tab, "q 1")
   wait(40s)

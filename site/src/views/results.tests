@@ -1,7 +1,7 @@
 import test_tabs { BrowserTab, css, role, wait }
 import ../helpers {
-  NoSeeds, clashes, deal_with, finish_game, hand_a, open_page, press_keys, seat_people, seed_with,
-  settling_time, wait_for_card,
+  NoSeeds, clashes, deal_with, finish_game, one_face_hand, open_page, press_keys, seat_people,
+  seed_with, settling_time, wait_for_card,
 }
 import ../keys { answer_keys }
 import ../rules/host { Host }
@@ -56,7 +56,7 @@ test "three who never buzz beat one who buzzed and gave no answer" with Seeds = 
   set_time_limit(120s)
   tab = seat_people(all_seats)
   tab.click("4")
-  deal_with(tab, seed_with(hand_a))
+  deal_with(tab, seed_with(one_face_hand))
   tab.press("q")
   for number in 1..=4 {
     wait(45s)

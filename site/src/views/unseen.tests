@@ -1,5 +1,7 @@
 import test_tabs { BrowserTab, css, wait }
-import ../helpers { NoSeeds, color_hand, deal_with, hand_a, open_page, seed_with, wait_for_card }
+import ../helpers {
+  NoSeeds, color_hand, deal_with, one_face_hand, open_page, seed_with, wait_for_card,
+}
 import ../rules/host { Host }
 import ../seeds { Seed, Seeds }
 
@@ -9,17 +11,17 @@ fn shown_totals(tab: BrowserTab) -> Text { tab.texts(css(".totals dt, .totals dd
 
 fn hand_a_and_then_hearts() -> Seed {
   for number in 0..5000 {
-    var host = Host(number, stacked: hand_a.cards)
-    if host.waiting[0].text == hand_a.question
+    var host = Host(number, stacked: one_face_hand.cards)
+    if host.waiting[0].text == one_face_hand.question
         and host.waiting[1].text == "How many hearts will there be?" {
-      return Seed { number, stacked: hand_a.cards }
+      return Seed { number, stacked: one_face_hand.cards }
     }
   }
 
   panic("no game asks those two questions")
 }
 
-test "case 8: the totals leave out the cards that are face up, and those of earlier hands" {
+test "the totals leave out the cards that are face up, and those of earlier hands" {
   tab = open_page()
   deal_with(tab, hand_a_and_then_hearts())
   expect shown_totals(tab) == "Face cards 12 Others 40"
@@ -30,7 +32,7 @@ test "case 8: the totals leave out the cards that are face up, and those of earl
   expect shown_totals(tab) == "Hearts 11 Others 31"
 }
 
-test "case 8: there are no others when every card is black or red" {
+test "there are no others when every card is black or red" {
   tab = open_page()
   deal_with(tab, seed_with(color_hand))
   wait_for_card(tab, 5)

@@ -2,7 +2,7 @@ import random
 import ../rules/cards { Deck }
 import ../rules/deals { Deal }
 import ../rules/games { play_out }
-import ../rules/helpers { list_r, question_about, recent_of }
+import ../rules/helpers { eight_recent, question_about, recent_of }
 
 // The cards face up are 4♠ K♥ K♠ 6♣ A♦ 7♣ 6♥ 2♦. The two to come are clubs.
 fn after_eight_cards(words: Str) -> Round {
@@ -91,7 +91,7 @@ test "in any game, the host tells of just the first skip that's new, and counts 
   seed: u32,
   holds_back: Bool,
 ) {
-  recent = recent_of(if holds_back { list_r } else { [] })
+  recent = recent_of(if holds_back { eight_recent } else { [] })
   var game = Game([:person("Ada"); 4], 12, 50ms, seed, held_back: recent), heard = ""
   while not game.is_over {
     note = host_note(game)

@@ -1,20 +1,23 @@
-// Recent questions as the page holds them back. The numbered cases are those of the ticket that
-// added this. Its seventh is in views/replay.tests.
+// Recent questions as the page holds them back.
 import json
 import test_tabs { BrowserTab, css, role, wait }
 import ./helpers { NoSeeds, deal_with, face_up, open_page, quit, seed_for }
-import ./rules/helpers as rule_helpers { list_r }
+import ./rules/helpers as rule_helpers { eight_recent }
 import ./rules/questions { all_questions }
 import ./seeds { Seed, Seeds }
 
 with test_tabs, Seeds = NoSeeds {}
 
-const deck_x = rule_helpers.parse_cards(
+// Each of these three hands leaves a deck that suits most questions, so the host always has one to
+// ask that isn't held back.
+const balanced_deck = rule_helpers.parse_cards(
   "8♣ Q♠ 7♥ 4♠ 9♠ 2♦ 6♠ 7♦ 3♣ 5♥ K♥ 2♠ A♦ 10♣ 6♥ J♣ 9♦ 5♣ 3♥ 8♠ Q♦ 4♣ 10♥ A♠ 7♣ 8♦ K♠ 2♥ 6♣ 5♦"
 )
 
-const hearts = list_r[0]
-const other_nine = all_questions.map(question => question.text).filter(text => not list_r.has(text))
+const hearts = eight_recent[0]
+
+const other_nine =
+  all_questions.map(question => question.text).filter(text => not eight_recent.has(text))
 
 // This is spelled out, so that a change to what's saved fails a test.
 fn saved_as(texts: List<Text>) -> Text { "\{\"texts\":{json.encode(texts)}}" }
@@ -23,9 +26,9 @@ fn remembers(tab: BrowserTab, texts: List<Text>) -> Bool {
   tab.stored(:local, "recent") == saved_as(texts)
 }
 
-pub fn open_with_r() -> BrowserTab {
+pub fn open_with_recent() -> BrowserTab {
   tab = open_page()
-  tab.store(:local, "recent", saved_as(list_r))
+  tab.store(:local, "recent", saved_as(eight_recent))
   tab.reload()
   tab
 }
@@ -50,62 +53,67 @@ pub fn play_again(tab: BrowserTab, seed: Seed) {
 }
 
 // Each game has the same shuffle, which would otherwise bring the same questions.
-test "case 1: playing again holds back the last game's questions, and then the last two games'" {
+test "playing again holds back the last game's questions, and then the last two games'" {
   set_time_limit(240s)
   number = each(0, 1)
   tab = open_page()
   tab.click("4")
   deal_with(tab, Seed { number })
   first = play_through(tab, 4)
-  play_again(tab, Seed { number, stacked: deck_x })
+  play_again(tab, Seed { number, stacked: balanced_deck })
   second = play_through(tab, 4)
   expect second.all(text => not first.has(text)) and remembers(tab, first + second)
   play_again(tab, Seed { number })
   expect not (first + second).has(question(tab))
 }
 
-test "case 2: a question is held back to the end of the game, even once it's forgotten" {
+test "a question is held back to the end of the game, even once it's forgotten" {
   set_time_limit(120s)
-  tab = open_with_r()
+  tab = open_with_recent()
   tab.click("4")
-  deal_with(tab, Seed { ..seed_for(hearts), stacked: deck_x })
-  expect remembers(tab, list_r[1..] + [question(tab)])
+  deal_with(tab, Seed { ..seed_for(hearts), stacked: balanced_deck })
+  expect remembers(tab, eight_recent[1..] + [question(tab)])
   asked = play_through(tab, 4)
-  expect asked.all(text => other_nine.has(text)) and remembers(tab, list_r[4..] + asked)
+  expect asked.all(text => other_nine.has(text)) and remembers(tab, eight_recent[4..] + asked)
   for replay in ["Question 2", "Question 1"] { tab.click(replay) }
-  expect tab.texts(css(".replay h2")) == asked[..1] and remembers(tab, list_r[4..] + asked)
+  expect tab.texts(css(".replay h2")) == asked[..1] and remembers(tab, eight_recent[4..] + asked)
 }
 
-test "case 3: whichever question a shuffle puts first opens the game, unless it's remembered" {
+test "whichever question a shuffle puts first opens the game, unless it's remembered" {
   set_time_limit(120s)
   tab = open_page()
-  for text in other_nine + list_r {
-    tab.store(:local, "recent", saved_as(list_r))
+  for text in other_nine + eight_recent {
+    tab.store(:local, "recent", saved_as(eight_recent))
     deal_with(tab, seed_for(text))
-    expect if list_r.has(text) { other_nine.has(question(tab)) } else { question(tab) == text }
+    expect if eight_recent.has(text) {
+      other_nine.has(question(tab))
+    } else {
+      question(tab) == text
+    }
+
     quit(tab)
   }
 }
 
-test "case 4: a question counts once it's dealt, even if the game is quit or the page reloaded" {
+test "a question counts once it's dealt, even if the game is quit or the page reloaded" {
   set_time_limit(240s)
   is_quit = each(true, false)
   tab = open_page()
-  for text in list_r + other_nine[..1] {
-    tab.store(:local, "recent", saved_as(list_r))
+  for text in eight_recent + other_nine[..1] {
+    tab.store(:local, "recent", saved_as(eight_recent))
     deal_with(tab, seed_for(other_nine[0]))
     expect question(tab) == other_nine[0] and face_up(tab).is_empty()
     if is_quit { quit(tab) }
     tab.reload()
     deal_with(tab, seed_for(text))
-    allowed = if text == hearts { list_r[..1] } else { list_r[..1] + other_nine[1..] }
+    allowed = if text == hearts { eight_recent[..1] } else { eight_recent[..1] + other_nine[1..] }
     expect allowed.has(question(tab))
     quit(tab)
   }
 }
 
-test "case 5: seats and options neither free a question, nor change when one is remembered" {
-  tab = open_with_r()
+test "seats and options neither free a question, nor change when one is remembered" {
+  tab = open_with_recent()
   for control in ["Take Fox's seat", "Brisk", "Allow doubts"] { tab.click(control) }
   chosen = tab.stored(:local, "setup")
   deal_with(tab, seed_for(hearts))
@@ -118,8 +126,8 @@ test "case 5: seats and options neither free a question, nor change when one is 
   expect tab.texts(css("[aria-pressed=true]")) == ["Brisk", "8"]
 }
 
-// These are from the page as it was before it held anything back, with seed 7.
-const game_as_before = [
+// Seed 7's first questions and cards, when nothing is held back.
+const plain_game = [
   ("When will the fifth red card turn up?", "A♣ 10♣ 3♠ 8♥ Q♦ 6♣ 7♥ A♠ 10♠ K♦"),
   ("Will there be more black cards, or more red?", "A♦ 10♥ J♠ 9♣ 7♣ 10♦ K♥ 8♦ K♣ Q♣"),
   ("Which color will be first to get three in a row?", "5♥ 4♥ 3♣ 3♥ 5♠ 5♣ J♦ 2♣ 3♦ 2♦"),
@@ -132,7 +140,7 @@ const two_people_at_gentle =
     + `{"is_person":false,"name":""},{"is_person":false,"name":""}],`
     + `"pace":"gentle","length":"medium","shows_chances":false,"allows_doubts":true}`
 
-fn open_as_before(recent: Str?) -> BrowserTab {
+fn deal_plain_game(recent: Str?) -> BrowserTab {
   tab = open_page()
   tab.store(:local, "setup", two_people_at_gentle)
   tab.store(:local, "recent", recent)
@@ -143,10 +151,10 @@ fn open_as_before(recent: Str?) -> BrowserTab {
   tab
 }
 
-test "case 6: with no questions remembered, or nonsense, a shuffle brings the game that it did" {
+test "with no questions remembered, or nonsense, the shuffle alone decides the game" {
   set_time_limit(240s)
-  tab = open_as_before(each(none, some("nonsense")))
-  for (text, cards) in game_as_before {
+  tab = deal_plain_game(each(none, some("nonsense")))
+  for (text, cards) in plain_game {
     expect question(tab) == text
     wait(70s)
     for at, card in rule_helpers.parse_cards(cards) {
@@ -159,9 +167,9 @@ test "case 6: with no questions remembered, or nonsense, a shuffle brings the ga
   expect tab.stored(:local, "setup") == two_people_at_gentle
 }
 
-test "case 6: what can't be read holds nothing back, and gives way to the first question" {
+test "what can't be read holds nothing back, and gives way to the first question" {
   set_time_limit(120s)
-  first = game_as_before[0].0
+  first = plain_game[0].0
   nonsense = each(
     "nonsense",
     "",
@@ -170,9 +178,9 @@ test "case 6: what can't be read holds nothing back, and gives way to the first 
     "\{}",
     `{"texts":[7]}`,
     saved_as([first, first]),
-    saved_as(list_r + [first]),
+    saved_as(eight_recent + [first]),
   )
-  tab = open_as_before(nonsense)
+  tab = deal_plain_game(nonsense)
   expect question(tab) == first and remembers(tab, [first])
   expect tab.stored(:local, "setup") == two_people_at_gentle
 }
@@ -208,17 +216,17 @@ test "two tabs share the questions, and neither undoes the other's questions or 
   }
 
   // The first tab holds back only what was remembered when its game began.
-  expect asked == game_as_before[..4].map(((text, _)) => Text(text))
+  expect asked == plain_game[..4].map(((text, _)) => Text(text))
 }
 
 test "with the storage full, questions are still held back with no message, and nothing is lost" {
-  tab = open_with_r()
+  tab = open_with_recent()
   tab.click("Brisk")
   chosen = tab.stored(:local, "setup")
   tab.set_storage_full(true)
   deal_with(tab, seed_for(hearts))
   expect other_nine.has(question(tab)) and tab.texts(role(:alert)).all(text => text.is_empty())
-  expect tab.stored(:local, "setup") == chosen and remembers(tab, list_r)
+  expect tab.stored(:local, "setup") == chosen and remembers(tab, eight_recent)
   quit(tab)
   deal_with(tab, seed_for(hearts))
   expect question(tab) == hearts
@@ -231,7 +239,7 @@ test "with the storage full, questions are still held back with no message, and 
 
 test "the longest game plays to its end with eight questions held back" {
   set_time_limit(240s)
-  tab = open_with_r()
+  tab = open_with_recent()
   for control in ["12", "Brisk"] { tab.click(control) }
   deal_with(tab, Seed { number: 7 })
   asked = play_through(tab, 12)
