@@ -1,6 +1,7 @@
 import test_tabs { BrowserTab, css, role, wait }
 import ./helpers {
-  deal, face_up, open_page, seat_people, settling_time, start_game, start_without_doubts,
+  deal, face_up, open_page, play_to_final_scores, seat_people, settling_time, start_game,
+  start_without_doubts,
 }
 import ./rules/rounds { all_seats }
 
@@ -139,15 +140,14 @@ test "every screen has room for all its buttons, with one or four of the widest 
   tab.click("Quit this game")
   expect too_narrow(tab, selector: "dialog, dialog button") == []
   for control in ["Keep playing", "Resume"] { tab.click(control) }
-  for at, answer in ["1", "4", "1", "1"] {
+  play_to_final_scores(tab, 4, number => {
     wait(settling_time)
     tab.press("q")
     expect too_narrow(tab) == []
-    tab.press(answer)
+    tab.press(["1", "4", "1", "1"][number - 1])
     wait(30s)
     expect too_narrow(tab) == []
-    tab.click(if at < 3 { "Next question" } else { "Final scores" })
-  }
+  })
 
   expect too_narrow(tab) == [] and too_narrow(tab, selector: ":has(> table)") == []
 }

@@ -1,8 +1,9 @@
 // Doubts as they're played on the page.
 import test_tabs { BrowserTab, css, role, wait }
 import ./helpers {
-  Hand, NoSeeds, color_hand, deal_with, face_up, one_face_hand, early_faces_hand, press_keys, quit,
-  seat_people, seed_with, settling_time, start_hand, wait_for_card,
+  Hand, NoSeeds, color_hand, deal_with, early_faces_hand, face_up, one_face_hand,
+  play_to_final_scores, press_keys, quit, seat_people, seed_with, settling_time, start_hand,
+  wait_for_card,
 }
 import ./rules/rounds { all_seats }
 import ./seeds { Seeds }
@@ -71,11 +72,7 @@ test "the final scores count a doubt as a buzz, and judge it by its chance of wi
   deal_with(tab, seed_with(one_face_hand))
   press_after(tab, 2, "q 1")
   press_after(tab, 3, "d x u")
-  for number in 1..=4 {
-    wait(40s)
-    tab.click(if number < 4 { "Next question" } else { "Final scores" })
-  }
-
+  play_to_final_scores(tab, 4, _ => wait(40s))
   expect tab.texts(css("td"))[..4] == ["Player 2", "1 of 1", "+7", "+28"]
   expect tab.texts(css("td"))[8..12] == ["Player 3", "0 of 1", "−35", "0"]
 }

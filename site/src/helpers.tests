@@ -2,6 +2,7 @@
 //
 // Tests always get the same random numbers. So the first question is "When will the second face
 // card turn up?", about 8♣ Q♠ K♥ 7♥ 4♠ 9♠ 2♦ 6♠ 7♦ J♣.
+import json
 import test_tabs { BrowserTab, css, open_tab, wait }
 import ./rules/cards { Card }
 import ./rules/helpers as rule_helpers
@@ -16,6 +17,13 @@ pub fn face_up(tab: BrowserTab) -> List<Text> {
     tab.count(css(".hand .card-face")),
     at => tab.name_of(css(".hand li:nth-child({at + 1}) .card-face")),
   )
+}
+
+// Checks that a replay's graph has these cards, which are written as in "A♠ 10♥".
+pub fn expect_replayed_cards(tab: BrowserTab, cards: Str) {
+  for at, card in rule_helpers.parse_cards(cards) {
+    expect tab.name_of(css(".axis li:nth-child({at + 2}) .card-face")) == card.name()
+  }
 }
 
 // The page is muted, since sound would move the test to a real browser, which is much slower.
@@ -50,6 +58,17 @@ pub fn seat_people(seats: [Seat]) -> BrowserTab {
   tab
 }
 
+// This is spelled out, so that a change to what's saved fails a test.
+pub fn saved_as(texts: List<Text>) -> Text { "\{\"texts\":{json.encode(texts)}}" }
+
+// The lobby, in a browser that remembers `eight_recent`.
+pub fn open_with_recent(people: [Seat] = [0]) -> BrowserTab {
+  tab = seat_people(people)
+  tab.store(:local, "recent", saved_as(rule_helpers.eight_recent))
+  tab.reload()
+  tab
+}
+
 pub fn press_keys(tab: BrowserTab, keys: Str) {
   for key in keys.words() { tab.press(key) }
 }
@@ -75,6 +94,11 @@ pub NoSeeds is Seeds {
 pub fn deal_with(tab: BrowserTab, seed: Seed) {
   Seeds.next.answer_next(seed)
   deal(tab)
+}
+
+pub fn play_again(tab: BrowserTab, seed: Seed) {
+  Seeds.next.answer_next(seed)
+  tab.click("Play again")
 }
 
 // A seed whose first question has these words.
@@ -137,16 +161,44 @@ pub fn clashes(tab: BrowserTab, selector: Str, width: F64) -> List<Text> {
   found
 }
 
-// Plays four questions, and presses these keys as the first ones are asked.
+pub fn question_shown(tab: BrowserTab) -> Text { tab.texts(css(".stage h2"))[0] }
+
+// Goes from the first question to the final scores. `play` is given each question's number, and has
+// to wait for its replay.
+pub fn play_to_final_scores(tab: BrowserTab, length: Int, play: fn(Int)) {
+  for number in 1..=length {
+    play(number)
+    tab.click(if number < length { "Next question" } else { "Final scores" })
+  }
+}
+
+// Presses nothing until the final scores, and returns the questions.
+pub fn watch_game(tab: BrowserTab, length: Int) -> List<Text> {
+  var asked = List<Text>()
+  play_to_final_scores(tab, length, _ => {
+    asked.push(question_shown(tab))
+    wait(50s)
+  })
+
+  asked
+}
+
+// Plays four questions from the lobby, and presses these keys as the first ones are asked.
 pub fn finish_game(tab: BrowserTab, keys: [Str]) {
-  tab.click("4")
-  tab.click("Brisk")
-  tab.click("Deal the cards")
-  for at in 0..4 {
+  for control in ["4", "Brisk", "Deal the cards"] { tab.click(control) }
+  play_to_final_scores(tab, 4, number => {
     wait(settling_time)
-    expect tab.is_visible("Question {at + 1} of 4")
-    if keys.get(at) is some(pressed) { press_keys(tab, pressed) }
+    expect tab.is_visible("Question {number} of 4")
+    if keys.get(number - 1) is some(pressed) { press_keys(tab, pressed) }
     wait(32s)
-    tab.click(if at < 3 { "Next question" } else { "Final scores" })
+  })
+}
+
+// Lets this many questions go by, to get to a later one.
+pub fn sit_out(tab: BrowserTab, questions: Int) {
+  for _ in 0..questions {
+    wait(40s)
+    tab.click("Next question")
+    wait(settling_time)
   }
 }

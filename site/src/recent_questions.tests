@@ -1,7 +1,9 @@
 // Recent questions as the page holds them back.
-import json
 import test_tabs { BrowserTab, css, role, wait }
-import ./helpers { NoSeeds, deal_with, face_up, open_page, quit, seed_for }
+import ./helpers {
+  NoSeeds, deal_with, expect_replayed_cards, face_up, open_page, open_with_recent, play_again,
+  play_to_final_scores, question_shown, quit, saved_as, seed_for, watch_game,
+}
 import ./rules/helpers as rule_helpers { eight_recent }
 import ./rules/questions { all_questions }
 import ./seeds { Seed, Seeds }
@@ -19,37 +21,8 @@ const hearts = eight_recent[0]
 const other_nine =
   all_questions.map(question => question.text).filter(text => not eight_recent.has(text))
 
-// This is spelled out, so that a change to what's saved fails a test.
-fn saved_as(texts: List<Text>) -> Text { "\{\"texts\":{json.encode(texts)}}" }
-
 fn remembers(tab: BrowserTab, texts: List<Text>) -> Bool {
   tab.stored(:local, "recent") == saved_as(texts)
-}
-
-pub fn open_with_recent() -> BrowserTab {
-  tab = open_page()
-  tab.store(:local, "recent", saved_as(eight_recent))
-  tab.reload()
-  tab
-}
-
-fn question(tab: BrowserTab) -> Text { tab.texts(css(".stage h2"))[0] }
-
-// Plays from the first question to the final scores, and returns the questions.
-pub fn play_through(tab: BrowserTab, length: Int) -> List<Text> {
-  var asked = List<Text>()
-  for number in 1..=length {
-    asked.push(question(tab))
-    wait(50s)
-    tab.click(if number < length { "Next question" } else { "Final scores" })
-  }
-
-  asked
-}
-
-pub fn play_again(tab: BrowserTab, seed: Seed) {
-  Seeds.next.answer_next(seed)
-  tab.click("Play again")
 }
 
 // Each game has the same shuffle, which would otherwise bring the same questions.
@@ -59,12 +32,12 @@ test "playing again holds back the last game's questions, and then the last two 
   tab = open_page()
   tab.click("4")
   deal_with(tab, Seed { number })
-  first = play_through(tab, 4)
+  first = watch_game(tab, 4)
   play_again(tab, Seed { number, stacked: balanced_deck })
-  second = play_through(tab, 4)
+  second = watch_game(tab, 4)
   expect second.all(text => not first.has(text)) and remembers(tab, first + second)
   play_again(tab, Seed { number })
-  expect not (first + second).has(question(tab))
+  expect not (first + second).has(question_shown(tab))
 }
 
 test "a question is held back to the end of the game, even once it's forgotten" {
@@ -72,8 +45,8 @@ test "a question is held back to the end of the game, even once it's forgotten" 
   tab = open_with_recent()
   tab.click("4")
   deal_with(tab, Seed { ..seed_for(hearts), stacked: balanced_deck })
-  expect remembers(tab, eight_recent[1..] + [question(tab)])
-  asked = play_through(tab, 4)
+  expect remembers(tab, eight_recent[1..] + [question_shown(tab)])
+  asked = watch_game(tab, 4)
   expect asked.all(text => other_nine.has(text)) and remembers(tab, eight_recent[4..] + asked)
   for replay in ["Question 2", "Question 1"] { tab.click(replay) }
   expect tab.texts(css(".replay h2")) == asked[..1] and remembers(tab, eight_recent[4..] + asked)
@@ -86,9 +59,9 @@ test "whichever question a shuffle puts first opens the game, unless it's rememb
     tab.store(:local, "recent", saved_as(eight_recent))
     deal_with(tab, seed_for(text))
     expect if eight_recent.has(text) {
-      other_nine.has(question(tab))
+      other_nine.has(question_shown(tab))
     } else {
-      question(tab) == text
+      question_shown(tab) == text
     }
 
     quit(tab)
@@ -102,12 +75,12 @@ test "a question counts once it's dealt, even if the game is quit or the page re
   for text in eight_recent + other_nine[..1] {
     tab.store(:local, "recent", saved_as(eight_recent))
     deal_with(tab, seed_for(other_nine[0]))
-    expect question(tab) == other_nine[0] and face_up(tab).is_empty()
+    expect question_shown(tab) == other_nine[0] and face_up(tab).is_empty()
     if is_quit { quit(tab) }
     tab.reload()
     deal_with(tab, seed_for(text))
     allowed = if text == hearts { eight_recent[..1] } else { eight_recent[..1] + other_nine[1..] }
-    expect allowed.has(question(tab))
+    expect allowed.has(question_shown(tab))
     quit(tab)
   }
 }
@@ -117,7 +90,7 @@ test "seats and options neither free a question, nor change when one is remember
   for control in ["Take Fox's seat", "Brisk", "Allow doubts"] { tab.click(control) }
   chosen = tab.stored(:local, "setup")
   deal_with(tab, seed_for(hearts))
-  expect other_nine.has(question(tab))
+  expect other_nine.has(question_shown(tab))
   wait(40s)
   tab.click("Next question")
   tab.reload()
@@ -155,12 +128,9 @@ test "with no questions remembered, or nonsense, the shuffle alone decides the g
   set_time_limit(240s)
   tab = deal_plain_game(each(none, some("nonsense")))
   for (text, cards) in plain_game {
-    expect question(tab) == text
+    expect question_shown(tab) == text
     wait(70s)
-    for at, card in rule_helpers.parse_cards(cards) {
-      expect tab.name_of(css(".axis li:nth-child({at + 2}) .card-face")) == card.name()
-    }
-
+    expect_replayed_cards(tab, cards)
     tab.click("Next question")
   }
 
@@ -181,7 +151,7 @@ test "what can't be read holds nothing back, and gives way to the first question
     saved_as(eight_recent + [first]),
   )
   tab = deal_plain_game(nonsense)
-  expect question(tab) == first and remembers(tab, [first])
+  expect question_shown(tab) == first and remembers(tab, [first])
   expect tab.stored(:local, "setup") == two_people_at_gentle
 }
 
@@ -189,7 +159,7 @@ test "a question that the host skips isn't remembered" {
   tab = open_page()
   deal_with(tab, seed_for("red kings"))
   expect tab.has_text(css(".host"), "I skipped “How many red kings will there be?”")
-  expect remembers(tab, [question(tab)])
+  expect remembers(tab, [question_shown(tab)])
 }
 
 test "two tabs share the questions, and neither undoes the other's questions or options" {
@@ -198,22 +168,21 @@ test "two tabs share the questions, and neither undoes the other's questions or 
   other = open_page()
   tab.click("4")
   deal_with(tab, Seed { number: 7 })
-  var asked = List<Text>()
-  for number in 1..=4 {
-    asked.push(question(tab))
+  var asked = List<Text>(), theirs = "", chosen = tab.stored(:local, "setup")
+  play_to_final_scores(tab, 4, _ => {
+    expect tab.stored(:local, "setup") == chosen
+    asked.push(question_shown(tab))
     wait(40s)
     other.click("Brisk")
     deal_with(other, Seed { number: 7 })
-    expect not asked.has(question(other))
-    theirs = question(other)
+    expect not asked.has(question_shown(other))
+    theirs = question_shown(other)
     quit(other)
     chosen = other.stored(:local, "setup")
-    tab.click(if number < 4 { "Next question" } else { "Final scores" })
-    expect tab.stored(:local, "setup") == chosen
+  })
 
-    // The final scores ask nothing, so the other tab's question stays the newest.
-    if number == 4 { expect remembers(tab, asked + [theirs]) }
-  }
+  // The final scores ask nothing, so the other tab's question stays the newest.
+  expect tab.stored(:local, "setup") == chosen and remembers(tab, asked + [theirs])
 
   // The first tab holds back only what was remembered when its game began.
   expect asked == plain_game[..4].map(((text, _)) => Text(text))
@@ -225,11 +194,12 @@ test "with the storage full, questions are still held back with no message, and 
   chosen = tab.stored(:local, "setup")
   tab.set_storage_full(true)
   deal_with(tab, seed_for(hearts))
-  expect other_nine.has(question(tab)) and tab.texts(role(:alert)).all(text => text.is_empty())
+  expect other_nine.has(question_shown(tab))
+    and tab.texts(role(:alert)).all(text => text.is_empty())
   expect tab.stored(:local, "setup") == chosen and remembers(tab, eight_recent)
   quit(tab)
   deal_with(tab, seed_for(hearts))
-  expect question(tab) == hearts
+  expect question_shown(tab) == hearts
 
   // A choice that can't be saved still gets its notice.
   quit(tab)
@@ -242,7 +212,7 @@ test "the longest game plays to its end with eight questions held back" {
   tab = open_with_recent()
   for control in ["12", "Brisk"] { tab.click(control) }
   deal_with(tab, Seed { number: 7 })
-  asked = play_through(tab, 12)
+  asked = watch_game(tab, 12)
   expect Set.of(asked).size == 12 and other_nine.all(text => asked.has(text))
   expect tab.count(role(:tab)) == 12 and remembers(tab, asked[4..])
 }

@@ -1,8 +1,10 @@
 // What the host says on the page about the questions that it skips.
 import test_tabs { BrowserTab, css, wait }
-import ./helpers { NoSeeds, deal_with, open_page, seed_for, settling_time }
-import ./recent_questions { open_with_recent, play_again, play_through }
-import ./rules/helpers as rule_helpers
+import ./helpers {
+  NoSeeds, deal_with, expect_replayed_cards, open_page, open_with_recent, play_again, seed_for,
+  settling_time, watch_game,
+}
+import ./rules/rounds { all_seats }
 import ./seeds { Seed, Seeds }
 
 with test_tabs, Seeds = NoSeeds {}
@@ -64,8 +66,7 @@ fn host_says(tab: BrowserTab) -> Text { tab.texts(css(".host"))[0] }
 // Four people play, so that no rival's turn holds up a first card.
 test "the host names each skipped question once, and allows time only for one that it names" {
   set_time_limit(240s)
-  tab = open_with_recent()
-  for rival in ["Hare", "Fox", "Owl"] { tab.click("Take {rival}'s seat") }
+  tab = open_with_recent(people: all_seats)
   for control in ["12", "Brisk"] { tab.click(control) }
   deal_with(tab, Seed { number: 5 })
   for (question, cards, note) in game_of_12 {
@@ -75,10 +76,7 @@ test "the host names each skipped question once, and allows time only for one th
     wait(200ms)
     expect tab.count(css(".hand .turned")) == 1
     wait(25s)
-    for at, card in rule_helpers.parse_cards(cards) {
-      expect tab.name_of(css(".axis li:nth-child({at + 2}) .card-face")) == card.name()
-    }
-
+    expect_replayed_cards(tab, cards)
     tab.click(css(".replay button"))
     wait(settling_time)
   }
@@ -91,7 +89,7 @@ test "a new game names a skipped question again" {
   deal_with(tab, seed_for("red kings"))
   note = host_says(tab)
   expect note.contains("I skipped “How many red kings will there be?”")
-  _ = play_through(tab, 4)
+  _ = watch_game(tab, 4)
   play_again(tab, seed_for("red kings"))
   expect host_says(tab) == note
 }

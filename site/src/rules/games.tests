@@ -1,11 +1,8 @@
+import ./helpers { play_out }
 import ./players { Player }
 
 const ada = Player.person("Ada")
 const timid = Player.rival(:tortoise)
-
-pub fn play_out(edit game: Game) {
-  while not game.play.is_finished() { game.advance(50ms) }
-}
 
 test "the score adds up over the questions, and the game stops at the last" {
   var game = Game([timid, ada, timid, timid], 3, 2s, 5)

@@ -2,6 +2,7 @@
 import random
 import ./cards { Card, Deck, all_cards, rank_symbol }
 import ./deals { Deal }
+import ./games { Game }
 import ./rounds { Round }
 import ./questions { Question, all_questions }
 import ./recent { Recent }
@@ -50,3 +51,7 @@ pub fn doubting_round() -> Round { Round(color_round().deal, allows_doubts: true
 pub const black = 0
 pub const red = 1
 pub const tie = 2
+
+pub fn play_out(edit game: Game) {
+  while not game.play.is_finished() { game.advance(50ms) }
+}

@@ -1,8 +1,8 @@
 import random
 import test_tabs { BrowserTab, css, wait }
 import ../helpers {
-  NoSeeds, clashes, deal_with, one_face_hand, press_keys, quit, seat_people, settling_time,
-  start_hand, wait_for_card,
+  NoSeeds, clashes, deal_with, one_face_hand, press_keys, question_shown, quit, seat_people,
+  sit_out, start_hand, wait_for_card,
 }
 import ../rules/deals { suits_fresh_deck }
 import ../rules/games { Game }
@@ -89,7 +89,7 @@ fn Table.out_of_reach(self, tab: BrowserTab, width: Int, height: Int) -> List<Te
   tab.resize(width, height)
   boxes = tab.bounding_boxes(css(needed))
   buttons = @people.size * (if @allows_doubts { 2 } else { 1 })
-  question = question_about(tab.texts(css(".stage h2"))[0])
+  question = question_about(question_shown(tab))
   var found = clashes(tab, "{needed}, .tools, .host, header .so-far, .unseen > *", F64(width))
   for neighbors in [".prompt, .tags", ".answer, .seats button, .keys, .seats p, .unseen > *"] {
     found.extend(clashes(tab, neighbors, F64(width)))
@@ -134,11 +134,7 @@ fn opening_after_skip(question: Question) -> Opening {
 fn Opening.play(self, tab: BrowserTab) {
   tab.store(:local, "recent", none)
   deal_with(tab, @seed)
-  for _ in 0..@earlier_hands {
-    wait(40s)
-    tab.click("Next question")
-    wait(settling_time)
-  }
+  sit_out(tab, @earlier_hands)
 }
 
 test "on a phone, nobody has to scroll to buzz, doubt or answer, whatever the question" {

@@ -1,7 +1,7 @@
 import test_tabs { BrowserTab, css, role, wait }
 import ../helpers {
-  NoSeeds, clashes, deal_with, finish_game, one_face_hand, open_page, press_keys, seat_people,
-  seed_with, settling_time, wait_for_card,
+  NoSeeds, clashes, deal_with, finish_game, one_face_hand, open_page, play_to_final_scores,
+  press_keys, seat_people, seed_with, settling_time, wait_for_card,
 }
 import ../keys { answer_keys }
 import ../rules/host { Host }
@@ -58,7 +58,7 @@ test "three who never buzz beat one who buzzed and gave no answer" with Seeds = 
   tab.click("4")
   deal_with(tab, seed_with(one_face_hand))
   tab.press("q")
-  for number in 1..=4 {
+  play_to_final_scores(tab, 4, number => {
     wait(45s)
     if number == 1 {
       expect tab.texts(css(".verdicts li"))
@@ -66,8 +66,7 @@ test "three who never buzz beat one who buzzed and gave no answer" with Seeds = 
     }
 
     expect not tab.is_disabled("Pause")
-    tab.click(if number < 4 { "Next question" } else { "Final scores" })
-  }
+  })
 
   expect tab.is_visible("Player 2, Player 3 and Player 4 share the win!")
   expect tab.texts(css(".podium .score")) == ["0", "0", "0", "−100"]
@@ -96,15 +95,14 @@ test "the longest game plays to its end, and each score is the sum of the stakes
   tab = open_page()
   for control in ["12", "Brisk", "Deal the cards"] { tab.click(control) }
   var asked = Set<Text>(), total = 0
-  for number in 1..=12 {
+  play_to_final_scores(tab, 12, _ => {
     wait(settling_time)
     tab.press("1")
     wait(25s)
     asked.add(tab.texts(css("h2"))[0])
     total += points_in(tab.texts(css(".stake"))[0])
     expect points_in(tab.texts(css(".score"))[0]) == total
-    tab.click(if number < 12 { "Next question" } else { "Final scores" })
-  }
+  })
 
   expect asked.size == 12 and tab.count(role(:tab)) == 12
   row = tab.texts(css(".podium .name")).find("Player 1") else panic("not on the podium")
@@ -129,11 +127,7 @@ test "all twelve replays are in view and can be picked, on a laptop and on a pho
   tab.resize(1280, 800)
   expect not tab.overflows_horizontally(css("html"))
   for control in ["12", "Brisk", "Deal the cards"] { tab.click(control) }
-  for number in 1..=12 {
-    wait(30s)
-    tab.click(if number < 12 { "Next question" } else { "Final scores" })
-  }
-
+  play_to_final_scores(tab, 12, _ => wait(30s))
   for width in [1280, 390] {
     tab.resize(width, 800)
     expect not tab.overflows_horizontally(css("html, [role=tablist]"))
@@ -164,19 +158,19 @@ test "the lowest score of all is whole, on a desk and on the podium" {
   windows = [(320, 568), (360, 740), (390, 844), (701, 900), (768, 1024), (1280, 720)]
   tab = open_page()
   for control in ["12", "Brisk", "Deal the cards"] { tab.click(control) }
-  for number in 1..=12 {
+  play_to_final_scores(tab, 12, number => {
     wait(settling_time)
     tab.press("q")
     wait(45s)
-    if number < 12 { tab.click("Next question") }
-  }
+    if number == 12 {
+      expect tab.texts(css(".score"))[0] == "−1200"
+      expect cut_scores(tab, windows) == []
+    }
+  })
 
-  expect tab.texts(css(".score"))[0] == "−1200"
-  on_desks = cut_scores(tab, windows)
-  tab.click("Final scores")
   wait(4s)
   expect tab.texts(css(".podium .score"))[3] == "−1200"
-  expect (on_desks, cut_scores(tab, windows)) == ([], [])
+  expect cut_scores(tab, windows) == []
 }
 
 // A score has least room just past each width at which the layout changes. The height sets the
@@ -195,7 +189,8 @@ test "scores of every length are whole, wherever they're shown and in any window
   if each(false, true) { tab.click("Allow doubts") }
   deal_with(tab, Seed { number: 0 })
   var host = Host(0)
-  for number in 1..=12 {
+  play_to_final_scores(tab, 12, number => {
+    if number > 1 { wait(settling_time) }
     right = host.pick().deal.right_answer()
     press_keys(tab, "q {right + 1} z {answer_keys([:person(""); 4], 1)[(right + 1) % 3]}")
     if number == 1 {
@@ -208,10 +203,7 @@ test "scores of every length are whole, wherever they're shown and in any window
       expect tab.texts(css(".score")) == ["{100 * number}", "−{100 * number}", "−50", "0"]
       expect cut_scores(tab, every_layout) == []
     }
-
-    tab.click(if number < 12 { "Next question" } else { "Final scores" })
-    wait(settling_time)
-  }
+  })
 
   wait(4s)
   expect tab.texts(css(".podium .score")) == ["1200", "0", "−50", "−1200"]

@@ -4,7 +4,7 @@ import random
 import test_tabs { BrowserTab, css, wait }
 import ../helpers {
   NoSeeds, deal, deal_with, face_up, open_page, press_keys, quit, seat_people, seed_for,
-  settling_time,
+  settling_time, sit_out,
 }
 import ../rules/cards { Card, Deck, all_cards }
 import ../rules/deals { suits_fresh_deck }
@@ -167,12 +167,7 @@ fn Sitting.seed(self, hand: [Card]) -> Seed {
 // Plays until `last` cards of the hand are face up, and calls `look` at each card and each move.
 fn Sitting.play(self, tab: BrowserTab, hand: [Card], last: Int, look: fn()) {
   deal_twin(tab, @seed(hand))
-  for _ in 0..@earlier_hands {
-    wait(40s)
-    tab.click("Next question")
-    wait(settling_time)
-  }
-
+  sit_out(tab, @earlier_hands)
   expect tab.is_visible(@question) and tab.count(css(".gone")) == 10 * @earlier_hands
   for turned in 0..=last {
     while tab.count(css(".hand .turned")) < turned { wait(500ms) }

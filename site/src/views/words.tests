@@ -1,8 +1,7 @@
 import random
 import ../rules/cards { Deck }
 import ../rules/deals { Deal }
-import ../rules/games { play_out }
-import ../rules/helpers { eight_recent, question_about, recent_of }
+import ../rules/helpers { eight_recent, play_out, question_about, recent_of, red }
 
 // The cards face up are 4♠ K♥ K♠ 6♣ A♦ 7♣ 6♥ 2♦. The two to come are clubs.
 fn after_eight_cards(words: Str) -> Round {
