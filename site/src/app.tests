@@ -1,6 +1,6 @@
 import test_tabs { BrowserTab, css, role, wait }
 import ./helpers {
-  deal, face_up, open_page, play_to_final_scores, seat_people, settling_time, start_game,
+  deal, face_up, open_page, play_to_final_scores, seat_widest_names, settling_time, start_game,
   start_without_doubts,
 }
 import ./rules/rounds { all_seats }
@@ -132,8 +132,7 @@ fn too_narrow(tab: BrowserTab, selector: Str = "html") -> List<Int> {
 test "every screen has room for all its buttons, with one or four of the widest name" {
   set_time_limit(480s)
   people = all_seats[..each(1, 4)]
-  tab = seat_people(people)
-  for seat in people { tab.type("Name for seat {seat + 1}", "W".repeat(14)) }
+  tab = seat_widest_names(people)
   expect too_narrow(tab) == []
   for control in ["4", "Brisk", "Deal the cards", "Pause"] { tab.click(control) }
   expect too_narrow(tab, selector: "dialog") == []

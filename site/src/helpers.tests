@@ -58,6 +58,13 @@ pub fn seat_people(seats: [Seat]) -> BrowserTab {
   tab
 }
 
+// The lobby, with people who have the widest name that's allowed.
+pub fn seat_widest_names(seats: [Seat]) -> BrowserTab {
+  tab = seat_people(seats)
+  for seat in seats { tab.type("Name for seat {seat + 1}", "W".repeat(14)) }
+  tab
+}
+
 // This is spelled out, so that a change to what's saved fails a test.
 pub fn saved_as(texts: List<Text>) -> Text { "\{\"texts\":{json.encode(texts)}}" }
 
@@ -96,16 +103,25 @@ pub fn deal_with(tab: BrowserTab, seed: Seed) {
   deal(tab)
 }
 
+// Forgets the recent questions first, so that the host holds none back.
+pub fn deal_afresh(tab: BrowserTab, seed: Seed) {
+  tab.store(:local, "recent", none)
+  deal_with(tab, seed)
+}
+
 pub fn play_again(tab: BrowserTab, seed: Seed) {
   Seeds.next.answer_next(seed)
   tab.click("Play again")
 }
 
-// A seed whose first question has these words.
-pub fn seed_for(words: Str) -> Seed {
-  var number = 0
-  while not Host(number).waiting[0].text.contains(words) { number += 1 }
-  Seed { number }
+// A seed whose shuffle puts a question with these words first, and one with `then` second.
+pub fn seed_for(words: Str, then: Str = "") -> Seed {
+  for number in 0..5000 {
+    waiting = Host(number).waiting
+    if waiting[0].text.contains(words) and waiting[1].text.contains(then) { return Seed { number } }
+  }
+
+  panic("no game begins with those questions")
 }
 
 // A first question, and the cards that it's about.
@@ -129,7 +145,9 @@ pub const color_hand = Hand {
   cards: rule_helpers.parse_cards("2♥ 5♠ 9♣ K♦ 7♥ 3♠ J♣ 4♦ 8♠ Q♠"),
 }
 
-pub fn seed_with(hand: Hand) -> Seed { Seed { ..seed_for(hand.question), stacked: hand.cards } }
+pub fn seed_with(hand: Hand, then: Str = "") -> Seed {
+  Seed { ..seed_for(hand.question, then: then), stacked: hand.cards }
+}
 
 // The test has to say `with Seeds = NoSeeds {}`.
 pub fn start_hand(people: [Seat], hand: Hand) -> BrowserTab {

@@ -1,8 +1,8 @@
 import random
 import test_tabs { BrowserTab, css, role, wait }
 import ./helpers {
-  NoSeeds, deal, face_up, finish_game, one_face_hand, open_page, press_keys, quit, settling_time,
-  start_game, start_hand, wait_for_card,
+  NoSeeds, deal, face_up, finish_game, one_face_hand, open_page, press_keys, quit, seat_people,
+  settling_time, start_game, start_hand, wait_for_card,
 }
 import ./rules/rounds { all_seats }
 
@@ -244,8 +244,7 @@ test "the second half of a double click on the deal button doesn't pick an answe
 }
 
 test "keys still work after a click on a button that's then disabled" {
-  tab = open_page()
-  tab.click("Take Hare's seat")
+  tab = seat_people([0, 1])
   deal(tab)
   tab.click("Buzz for Player 1")
   tab.click(css(".answer-name", text: "It won't"))

@@ -1,5 +1,5 @@
 import test_tabs { BrowserTab, css, wait }
-import ../helpers { NoSeeds, deal, one_face_hand, open_page, press_keys, start_game, start_hand }
+import ../helpers { NoSeeds, deal, one_face_hand, press_keys, seat_people, start_game, start_hand }
 import ../seeds { Seeds }
 
 with test_tabs
@@ -7,8 +7,7 @@ with test_tabs
 const first_answer = ".answer:first-child"
 
 fn start_with_two_people() -> BrowserTab {
-  tab = open_page()
-  tab.click("Take Hare's seat")
+  tab = seat_people([0, 1])
   deal(tab)
   tab
 }

@@ -1,8 +1,8 @@
 import random
 import test_tabs { BrowserTab, css, wait }
 import ../helpers {
-  NoSeeds, clashes, deal_with, one_face_hand, press_keys, question_shown, quit, seat_people,
-  sit_out, start_hand, wait_for_card,
+  NoSeeds, clashes, deal_afresh, deal_with, one_face_hand, press_keys, question_shown, quit,
+  seat_widest_names, seed_for, sit_out, start_hand, wait_for_card,
 }
 import ../rules/deals { suits_fresh_deck }
 import ../rules/games { Game }
@@ -15,17 +15,8 @@ import ./words { host_note }
 
 with test_tabs, Seeds = NoSeeds {}
 
-// The host skips a question before this one, and so has more to say.
-fn seed_after_skip(words: Str) -> Seed {
-  for number in 0..5000 {
-    var host = Host(number)
-    if host.waiting[0].text.contains("red kings") and host.waiting[1].text.contains(words) {
-      return Seed { number }
-    }
-  }
-
-  panic("no game begins with those two questions")
-}
+// The host skips this on a fresh deck, and so has more to say before the next question.
+const skipped = "red kings"
 
 const parts = ".stage h2, .prize, .hand, .prompt, .answer kbd, .holder, .answer-name, .so-far,"
   + " .chance, .doubters, .unseen p, .totals div, .unseen li, .seats .portrait, .name, .score,"
@@ -48,10 +39,9 @@ test "four of the widest name have room to doubt one answer, on a laptop and on 
     ("Which ranks", "10 to king"),
     ("second face", "Cards 8 to 10"),
   )
-  tab = seat_people(all_seats)
-  for seat in all_seats { tab.type("Name for seat {seat + 1}", "W".repeat(14)) }
+  tab = seat_widest_names(all_seats)
   tab.click("Show the chances as we play")
-  deal_with(tab, seed_after_skip(question))
+  deal_with(tab, seed_for(skipped, then: question))
   for keys in ["q 3 d v u j o", "8"] {
     press_keys(tab, keys)
     expect_room(tab)
@@ -74,8 +64,7 @@ test "rivals have room for their doubts beside their scores" {
 data Table { people: List<Seat>, allows_doubts: Bool, shows_chances: Bool = true }
 
 fn Table.open(self) -> BrowserTab {
-  tab = seat_people(@people)
-  for seat in @people { tab.type("Name for seat {seat + 1}", "W".repeat(14)) }
+  tab = seat_widest_names(@people)
   tab.click("Brisk")
   if @shows_chances { tab.click("Show the chances as we play") }
   if not @allows_doubts { tab.click("Allow doubts") }
@@ -115,7 +104,7 @@ data Opening { seed: Seed, earlier_hands: Int }
 // can't open a game.
 fn opening_after_skip(question: Question) -> Opening {
   if suits_fresh_deck(question) {
-    return Opening { seed: seed_after_skip(question.text), earlier_hands: 0 }
+    return Opening { seed: seed_for(skipped, then: question.text), earlier_hands: 0 }
   }
 
   for number in 0..5000 {
@@ -132,8 +121,7 @@ fn opening_after_skip(question: Question) -> Opening {
 }
 
 fn Opening.play(self, tab: BrowserTab) {
-  tab.store(:local, "recent", none)
-  deal_with(tab, @seed)
+  deal_afresh(tab, @seed)
   sit_out(tab, @earlier_hands)
 }
 

@@ -1,28 +1,27 @@
 import test_tabs { css, wait }
-import ../helpers { open_page, deal, face_up }
+import ../helpers { deal, face_up, open_page, press_keys, seat_people }
+import ../rules/rounds { all_seats }
 
 with test_tabs
 
 test "four people each have a key, and the first to press theirs picks the answer" {
-  tab = open_page()
-  for rival in ["Hare", "Fox", "Owl"] { tab.click("Take {rival}'s seat") }
+  tab = seat_people(all_seats)
   tab.type("Name for seat 3", " Ada ")
   tab.type("Name for seat 4", "  ")
   deal(tab)
   expect tab.texts(css(".name")) == ["Player 1", "Player 2", "Ada", "Player 4"]
 
   // Nobody has buzzed for the 4, and X's answer is already taken.
-  for key in "4 m p g z x c p 8".words() { tab.press(key) }
+  press_keys(tab, "4 m p g z x c p 8")
   expect tab.texts(css(".doing")) == ["Watching", "Cards 6 to 7", "By card 5", "Cards 8 to 10"]
   wait(6s)
-  for key in "q 4".words() { tab.press(key) }
+  press_keys(tab, "q 4")
   wait(20s)
   expect tab.texts(css(".score")) == ["−90", "−100", "100", "−100"]
 }
 
 test "rivals fill every seat that people leave" {
-  tab = open_page()
-  tab.click("Let Tortoise play")
+  tab = seat_people([])
   deal(tab)
   tab.press("1")
   expect tab.texts(css(".name")) == ["Tortoise", "Hare", "Fox", "Owl"]
@@ -57,8 +56,7 @@ test "a name is kept while a rival has the seat, even through a reload" {
 }
 
 test "the lobby gives each rival's nerve, and explains doubts and their limits if they're allowed" {
-  tab = open_page()
-  tab.click("Let Tortoise play")
+  tab = seat_people([])
   expect tab.texts(css(".chairs h3"))
     == ["Tortoise the Timid", "Hare the Reckless", "Fox the Bold", "Owl the Careful"]
   expect tab.texts(css(".chairs b")) == ["80%", "95%", "45%", "60%", "55%", "70%", "65%", "80%"]

@@ -1,7 +1,7 @@
 import test_tabs { BrowserTab, css, role, wait }
 import ../helpers {
   NoSeeds, clashes, deal_with, finish_game, one_face_hand, open_page, play_to_final_scores,
-  press_keys, seat_people, seed_with, settling_time, wait_for_card,
+  press_keys, seat_people, seat_widest_names, seed_with, settling_time, wait_for_card,
 }
 import ../keys { answer_keys }
 import ../rules/host { Host }
@@ -43,8 +43,7 @@ test "any question can be replayed from the results" {
 
 test "players who are level share the win" {
   set_time_limit(120s)
-  tab = open_page()
-  for rival in ["Hare", "Fox", "Owl"] { tab.click("Take {rival}'s seat") }
+  tab = seat_people(all_seats)
   finish_game(tab, ["z x", "p 9"])
   expect tab.is_visible("Player 2 and Player 4 share the win!") and tab.count(css(".winner")) == 2
   tab.click("Change seats")
@@ -183,8 +182,7 @@ const every_layout: List<(Int, Int)> = [320, 361, 661, 701, 901, 1100, 1920].fla
 test "scores of every length are whole, wherever they're shown and in any window"
     with Seeds = NoSeeds {} {
   set_time_limit(480s)
-  tab = seat_people(all_seats)
-  for seat in all_seats { tab.type("Name for seat {seat + 1}", "W".repeat(14)) }
+  tab = seat_widest_names(all_seats)
   for control in ["12", "Brisk"] { tab.click(control) }
   if each(false, true) { tab.click("Allow doubts") }
   deal_with(tab, Seed { number: 0 })

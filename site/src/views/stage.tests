@@ -3,8 +3,8 @@
 import random
 import test_tabs { BrowserTab, css, wait }
 import ../helpers {
-  NoSeeds, deal, deal_with, face_up, open_page, press_keys, quit, seat_people, seed_for,
-  settling_time, sit_out,
+  NoSeeds, deal_afresh, face_up, press_keys, quit, seat_people, seed_for, settling_time, sit_out,
+  start_game, wait_for_card,
 }
 import ../rules/cards { Card, Deck, all_cards }
 import ../rules/deals { suits_fresh_deck }
@@ -33,23 +33,17 @@ fn answer_to(question: Question, cards: [Card]) -> Int {
   question.rule.judge(question.groups_of(cards[..10]))
 }
 
-// Two people play the Hare and the Fox, with the chances on show.
-fn open_table() -> BrowserTab {
-  tab = open_page()
-  for control in ["Take Owl's seat", "Brisk", "Show the chances as we play"] { tab.click(control) }
+// The chances are on show, so that they're compared too.
+fn open_table(people: [Seat]) -> BrowserTab {
+  tab = seat_people(people)
+  for control in ["Brisk", "Show the chances as we play"] { tab.click(control) }
   tab
-}
-
-// The host would otherwise hold back the question that the other twin has just had.
-fn deal_twin(tab: BrowserTab, seed: Seed) {
-  tab.store(:local, "recent", none)
-  deal_with(tab, seed)
 }
 
 // The screen at every half second, until the first card that the twins don't share. One person
 // buzzes, pauses and answers along the way.
 fn film(tab: BrowserTab, seed: Seed, shared: Int) -> List<Text> {
-  deal_twin(tab, seed)
+  deal_afresh(tab, seed)
   var frames = List<Text>()
   while tab.count(css(".hand .turned")) <= shared {
     frames.push(tab.screen())
@@ -71,7 +65,7 @@ fn film(tab: BrowserTab, seed: Seed, shared: Int) -> List<Text> {
 test "for every question, twins show the same things at the same times" with Seeds = NoSeeds {} {
   set_time_limit(960s)
   shared = each(4, 9)
-  tab = open_table()
+  tab = open_table([0, 3])
   var frames = List<Text>()
   for question in all_questions.filter(suits_fresh_deck) {
     (first, second) = find_twins(question, shared)
@@ -117,9 +111,9 @@ fn markup(tab: BrowserTab, path: Str, earlier: [Text] = []) -> List<Text> {
 
 // One person takes an answer that's right in just one of the games.
 fn markup_at_fourth_card(tab: BrowserTab, seed: Seed, answer: Int) -> List<Text> {
-  deal_twin(tab, seed)
+  deal_afresh(tab, seed)
   for key in ["q", "{answer + 1}"] { tab.press(key) }
-  while tab.count(css(".hand .turned")) < 4 { wait(500ms) }
+  wait_for_card(tab, 4)
   lines = markup(tab, "main")
   expect lines.size == 1 + tab.count(css("main *")) and tab.count(css(".card-face")) == 4
   quit(tab)
@@ -131,7 +125,7 @@ test "twins have the same elements, classes and styles" with Seeds = NoSeeds {} 
   question = rule_helpers.question_about(each("most common", "second face"))
   (first, second) = find_twins(question, 4)
   answer = answer_to(question, first.stacked)
-  tab = open_table()
+  tab = open_table([0, 3])
   expect markup_at_fourth_card(tab, first, answer) == markup_at_fourth_card(tab, second, answer)
 }
 
@@ -166,11 +160,11 @@ fn Sitting.seed(self, hand: [Card]) -> Seed {
 
 // Plays until `last` cards of the hand are face up, and calls `look` at each card and each move.
 fn Sitting.play(self, tab: BrowserTab, hand: [Card], last: Int, look: fn()) {
-  deal_twin(tab, @seed(hand))
+  deal_afresh(tab, @seed(hand))
   sit_out(tab, @earlier_hands)
   expect tab.is_visible(@question) and tab.count(css(".gone")) == 10 * @earlier_hands
   for turned in 0..=last {
-    while tab.count(css(".hand .turned")) < turned { wait(500ms) }
+    wait_for_card(tab, turned)
     expect face_up(tab) == hand[..turned].map(card => card.name())
     look()
     if turned != @buzz_at { continue }
@@ -199,8 +193,7 @@ const more_hearts = rule_helpers.parse_cards("A♣ 3♦ 4♥ 6♠ 10♠ 5♦ 6�
 
 // Each twin shares some of the first hand's cards, and then has the rest of the second's.
 fn Sitting.compare_twins(self, shared_counts: [Int]) {
-  tab = seat_people(@people)
-  for control in ["Brisk", "Show the chances as we play"] { tab.click(control) }
+  tab = open_table(@people)
   var looks = List<Look>(), latest = List<Text>()
   @play(tab, two_hearts, 9, () => {
     latest = markup(tab, "main", earlier: latest)
@@ -247,10 +240,9 @@ test "on every deck, twins look the same through buzzes, doubts and a pause"
 // The answer has been certain since the third card. The Hare doubted it before any card, when it
 // was 67.5% likely to be wrong, and the Fox after one, at 76.8%.
 test "even after nine cards, nothing is marked right or wrong, and the tenth isn't drawn" {
-  tab = open_page()
-  deal(tab)
+  tab = start_game()
   tab.press("1")
-  while tab.count(css(".hand .turned")) < 9 { wait(500ms) }
+  wait_for_card(tab, 9)
   expect tab.count(css(".right, .wrong, .gain, .loss")) == 0
     and tab.texts(css(".score")) == ["0"; 4]
   expect tab.count(css(".card-face")) == 9 and tab.count(css(".gone")) == 9
