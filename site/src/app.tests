@@ -1,9 +1,5 @@
-import test_tabs { BrowserTab, css, role, wait }
-import ./helpers {
-  deal, face_up, open_page, play_to_final_scores, seat_widest_names, settling_time, start_game,
-  start_without_doubts,
-}
-import ./rules/rounds { all_seats }
+import test_tabs { css, role, wait }
+import ./helpers { face_up, start_game, start_without_doubts }
 
 with test_tabs
 
@@ -101,54 +97,6 @@ test "the chart of unseen cards loses just those that are face up" {
   expect tab.texts(css(".unseen li:first-child .gone")) == ["Q"]
   expect tab.texts(css(".unseen li:last-child .gone")) == ["8"] and tab.count(css(".gone")) == 2
   expect tab.is_visible("Face cards so far: 1")
-}
-
-test "the whole table is in view on a phone, a tablet and a small laptop" {
-  set_time_limit(120s)
-  (width, height) = each((390, 740), (844, 390), (820, 1100), (1366, 650))
-  tab = open_page()
-  tab.resize(width, height)
-  expect not tab.overflows_horizontally(css("html"))
-  deal(tab)
-  expect tab.bounding_box(css(".page")).height <= F64(height)
-  expect not tab.overflows_horizontally(css("html"))
-  expect tab.texts(css(".place")).join(" ") == "1 2 3 4 5 6 7 8 9 10"
-}
-
-// The widths of window at which this element has to be scrolled sideways, or a button is off the
-// side.
-fn too_narrow(tab: BrowserTab, selector: Str = "html") -> List<Int> {
-  var widths = List<Int>()
-  for width in [320, 390, 820, 1280] {
-    tab.resize(width, 800)
-    is_button_lost =
-      tab.bounding_boxes(css("button")).any(box => box.x < 0.0 or box.x + box.width > F64(width))
-    if is_button_lost or tab.overflows_horizontally(css(selector)) { widths.push(width) }
-  }
-
-  widths
-}
-
-test "every screen has room for all its buttons, with one or four of the widest name" {
-  set_time_limit(480s)
-  people = all_seats[..each(1, 4)]
-  tab = seat_widest_names(people)
-  expect too_narrow(tab) == []
-  for control in ["4", "Brisk", "Deal the cards", "Pause"] { tab.click(control) }
-  expect too_narrow(tab, selector: "dialog") == []
-  tab.click("Quit this game")
-  expect too_narrow(tab, selector: "dialog, dialog button") == []
-  for control in ["Keep playing", "Resume"] { tab.click(control) }
-  play_to_final_scores(tab, 4, number => {
-    wait(settling_time)
-    tab.press("q")
-    expect too_narrow(tab) == []
-    tab.press(["1", "4", "1", "1"][number - 1])
-    wait(30s)
-    expect too_narrow(tab) == []
-  })
-
-  expect too_narrow(tab) == [] and too_narrow(tab, selector: ":has(> table)") == []
 }
 
 // The second question asks which face card is most common, and its hand begins 9♥ K♠ 9♣.

@@ -19,6 +19,14 @@ pub fn face_up(tab: BrowserTab) -> List<Text> {
   )
 }
 
+// The keys that each item of a list shows.
+pub fn keys_in(tab: BrowserTab, list: Str) -> List<Text> {
+  List.filled_by(
+    tab.count(css("{list} li")),
+    at => tab.texts(css("{list} li:nth-child({at + 1}) kbd kbd")).join(""),
+  )
+}
+
 // Checks that a replay's graph has these cards, which are written as in "A♠ 10♥".
 pub fn expect_replayed_cards(tab: BrowserTab, cards: Str) {
   for at, card in rule_helpers.parse_cards(cards) {

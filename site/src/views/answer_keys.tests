@@ -1,16 +1,8 @@
-import test_tabs { BrowserTab, css }
-import ../helpers { deal, seat_people }
+import test_tabs { css }
+import ../helpers { deal, keys_in, seat_people }
 import ../rules/rounds { all_seats }
 
 with test_tabs
-
-// The keys that each item of a list shows.
-fn keys_in(tab: BrowserTab, list: Str) -> List<Text> {
-  List.filled_by(
-    tab.count(css("{list} li")),
-    at => tab.texts(css("{list} li:nth-child({at + 1}) kbd kbd")).join(""),
-  )
-}
 
 test "the lobby, the table and the pause give each person's keys" {
   tab = seat_people(all_seats)
@@ -51,16 +43,4 @@ test "a pause in someone's turn gives their key for each answer" {
   expect tab.texts(css("dialog dt"))
     == ["By card 5", "Cards 6 to 7", "Cards 8 to 10", "It won't", "Pause or resume"]
   expect tab.texts(css("dialog dd")) == ["X", "C", "V", "B", "Esc"]
-}
-
-test "four people's keys are in view with the whole table, however small the screen" {
-  set_time_limit(120s)
-  tab = seat_people(all_seats)
-  deal(tab)
-  for (width, height) in [(390, 740), (844, 390), (820, 1100), (1366, 650)] {
-    tab.resize(width, height)
-    expect keys_in(tab, ".seats") == ["12345", "XCVBN", "GHJKL", "67890"]
-    expect tab.bounding_box(css(".page")).height <= F64(height)
-    expect not tab.overflows_horizontally(css("html"))
-  }
 }

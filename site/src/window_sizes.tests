@@ -1,19 +1,35 @@
+// The table fits every window that it's promised to, and no screen runs off the side.
 import random
 import test_tabs { BrowserTab, css, wait }
-import ../helpers {
-  NoSeeds, clashes, deal_afresh, deal_with, one_face_hand, press_keys, question_shown, quit,
-  seat_widest_names, seed_for, sit_out, start_hand, wait_for_card,
+import ./helpers {
+  NoSeeds, clashes, deal_afresh, deal_with, early_faces_hand, keys_in, one_face_hand,
+  play_to_final_scores, press_keys, question_shown, quit, seat_people, seat_widest_names, seed_for,
+  seed_with, settling_time, sit_out, start_hand, wait_for_card,
 }
-import ../rules/deals { suits_fresh_deck }
-import ../rules/games { Game }
-import ../rules/helpers as rule_helpers { question_about }
-import ../rules/host { Host }
-import ../rules/questions { Question, all_questions }
-import ../rules/rounds { Seat, all_seats }
-import ../seeds { Seed, Seeds }
-import ./words { host_note }
+import ./rules/deals { suits_fresh_deck }
+import ./rules/games { Game }
+import ./rules/helpers as rule_helpers { question_about }
+import ./rules/host { Host }
+import ./rules/questions { Question, all_questions }
+import ./rules/rounds { Seat, all_seats }
+import ./seeds { RandomSeeds, Seed, Seeds }
+import ./views/words { host_note }
 
 with test_tabs, Seeds = NoSeeds {}
+
+test "the whole table is in view on a phone, a tablet and a small laptop, with everyone's keys" {
+  set_time_limit(120s)
+  (width, height) = each((390, 740), (844, 390), (820, 1100), (1366, 650))
+  (people, keys) = each((1, "12345"), (4, "12345 XCVBN GHJKL 67890"))
+  tab = seat_people(all_seats[..people])
+  tab.resize(width, height)
+  expect not tab.overflows_horizontally(css("html"))
+  deal_with(tab, seed_with(early_faces_hand))
+  expect tab.bounding_box(css(".page")).height <= F64(height)
+  expect not tab.overflows_horizontally(css("html"))
+  expect tab.texts(css(".place")).join(" ") == "1 2 3 4 5 6 7 8 9 10"
+  expect keys_in(tab, ".seats").join(" ").trim() == keys
+}
 
 // The host skips this on a fresh deck, and so has more to say before the next question.
 const skipped = "red kings"
@@ -218,4 +234,41 @@ test "a random table, in a random window, stays in reach from the deal to the la
 
   wait(1s)
   expect table.out_of_reach(tab, width, height) == []
+}
+
+// The widths of window at which this element has to be scrolled sideways, or a button is off the
+// side.
+fn too_narrow(tab: BrowserTab, selector: Str = "html") -> List<Int> {
+  var found = List<Int>()
+  for width in [320, 390, 820, 1280] {
+    tab.resize(width, 800)
+    is_button_lost =
+      tab.bounding_boxes(css("button")).any(box => box.x < 0.0 or box.x + box.width > F64(width))
+    if is_button_lost or tab.overflows_horizontally(css(selector)) { found.push(width) }
+  }
+
+  found
+}
+
+test "every screen has room for all its buttons, with one or four of the widest name"
+    with Seeds = RandomSeeds {} {
+  set_time_limit(480s)
+  people = all_seats[..each(1, 4)]
+  tab = seat_widest_names(people)
+  expect too_narrow(tab) == []
+  for control in ["4", "Brisk", "Deal the cards", "Pause"] { tab.click(control) }
+  expect too_narrow(tab, selector: "dialog") == []
+  tab.click("Quit this game")
+  expect too_narrow(tab, selector: "dialog, dialog button") == []
+  for control in ["Keep playing", "Resume"] { tab.click(control) }
+  play_to_final_scores(tab, 4, number => {
+    wait(settling_time)
+    tab.press("q")
+    expect too_narrow(tab) == []
+    tab.press(["1", "4", "1", "1"][number - 1])
+    wait(30s)
+    expect too_narrow(tab) == []
+  })
+
+  expect too_narrow(tab) == [] and too_narrow(tab, selector: ":has(> table)") == []
 }
