@@ -59,37 +59,6 @@ test "a buzz stops the cards for six seconds, and costs the prize if no answer f
   expect tab.texts(css(".doing"))[0] == "Ran out of time" and tab.texts(css(".score"))[0] == "−100"
 }
 
-test "a rival's key and a number with no answer do nothing" {
-  tab = start_game()
-  tab.press("z")
-  tab.press("5")
-  expect tab.texts(css(".doing")) == ["Watching", "Watching", "Watching", "Watching"]
-}
-
-test "a key that's held down during a rival's turn doesn't buzz when that ends" {
-  tab = start_game()
-  wait(11s)
-  tab.key_down("q")
-  wait(1s)
-  tab.key_repeat("q")
-  expect tab.texts(css(".doing"))[..2] == ["Watching", "By card 5"]
-}
-
-test "someone who leans on Shift doesn't silence the keys" {
-  tab = start_game()
-  tab.key_down("shift")
-  tab.press("q")
-  expect tab.is_visible("Player 1, pick your answer!")
-}
-
-test "someone who leans on Shift doesn't keep a player from answering" {
-  tab = start_game()
-  tab.press("q")
-  tab.key_down("shift")
-  tab.press("!")
-  expect tab.texts(css(".doing"))[0] == "By card 5"
-}
-
 test "the chart of unseen cards loses just those that are face up" {
   tab = start_game()
   wait(9s)

@@ -1,9 +1,8 @@
 // Doubts as they're played on the page.
 import test_tabs { BrowserTab, css, role, wait }
 import ./helpers {
-  Hand, NoSeeds, color_hand, deal_with, early_faces_hand, face_up, one_face_hand,
-  play_to_final_scores, press_keys, quit, seat_people, seed_with, settling_time, start_hand,
-  wait_for_card,
+  Hand, NoSeeds, color_hand, deal_with, early_faces_hand, face_up, one_face_hand, press_keys, quit,
+  seat_people, seed_with, start_hand, wait_for_card,
 }
 import ./rules/rounds { all_seats }
 import ./seeds { Seeds }
@@ -63,18 +62,6 @@ test "two people doubt an answer, and each has only the one buzz" {
     == "Well judged. Player 2 doubted “By card 5” after card 3, when it stood at 40%."
   expect tab.count(css(".buzz-mark")) == 2 and tab.count(css(".doubt-mark")) == 2
   expect tab.is_visible("The answer is “It won't”. Player 4 wins 20.")
-}
-
-test "the final scores count a doubt as a buzz, and judge it by its chance of winning" {
-  set_time_limit(120s)
-  tab = seat_people(all_seats)
-  tab.click("4")
-  deal_with(tab, seed_with(one_face_hand))
-  press_after(tab, 2, "q 1")
-  press_after(tab, 3, "d x u")
-  play_to_final_scores(tab, 4, _ => wait(40s))
-  expect tab.texts(css("td"))[..4] == ["Player 2", "1 of 1", "+7", "+28"]
-  expect tab.texts(css("td"))[8..12] == ["Player 3", "0 of 1", "−35", "0"]
 }
 
 test "a doubt of the right answer loses, and so does a doubt of none" {
@@ -190,33 +177,6 @@ test "with doubts off, a doubt key does nothing, and the choice is remembered" {
   quit(tab)
   tab.reload()
   expect not tab.is_checked("Allow doubts")
-}
-
-test "a doubt key works under Shift, but not when it's held down from before" {
-  tab = start_hand([0, 1], one_face_hand)
-  tab.key_down("d")
-  press_keys(tab, "q 1")
-  tab.key_repeat("d")
-  expect doing(tab)[1] == "Watching"
-  tab.key_up("d")
-  press_keys(tab, "shift+d shift+x")
-  expect doing(tab)[1] == doubts_first
-}
-
-test "nobody can doubt in a pause or just after one, but a doubter can pick by key at once" {
-  tab = start_hand([0, 1], one_face_hand)
-  press_keys(tab, "q 1 escape d escape d")
-  wait(settling_time)
-  expect doing(tab)[1] == "Watching"
-  tab.press("d")
-  wait(4100ms)
-  press_keys(tab, "escape x")
-  expect tab.texts(css("dialog dt, dialog dd")) == ["By card 5", "X", "Pause or resume", "Esc"]
-  wait(1m)
-  tab.press("escape")
-  expect tab.texts(role(:timer)) == ["2"] and not tab.is_visible(css(".totals"))
-  press_keys(tab, "c x")
-  expect doing(tab)[1] == doubts_first
 }
 
 test "a Doubt button works when a doubt is allowed, and then only a taken answer can be clicked" {

@@ -1,6 +1,9 @@
 import random
 import test_tabs { css, wait }
-import ./helpers { NoSeeds, deal, deal_with, press_keys, seat_people, seed_for }
+import ./helpers {
+  NoSeeds, deal, deal_with, one_face_hand, press_keys, seat_people, seed_for, start_game,
+  start_hand,
+}
 import ./seeds { Seeds }
 
 // Each seat's buzzer, and then its keys for the five answers.
@@ -190,4 +193,47 @@ test "just after a pause, only the keys of whoever was choosing work" with test_
   deal(tab)
   press_keys(tab, "z escape escape 1 c")
   expect tab.texts(css(".doing"))[..2] == ["Watching", "Cards 6 to 7"]
+}
+
+test "a rival's key and a number with no answer do nothing" with test_tabs {
+  tab = start_game()
+  tab.press("z")
+  tab.press("5")
+  expect tab.texts(css(".doing")) == ["Watching", "Watching", "Watching", "Watching"]
+}
+
+test "a key that's held down during a rival's turn doesn't buzz when that ends" with test_tabs {
+  tab = start_game()
+  wait(11s)
+  tab.key_down("q")
+  wait(1s)
+  tab.key_repeat("q")
+  expect tab.texts(css(".doing"))[..2] == ["Watching", "By card 5"]
+}
+
+test "someone who leans on Shift doesn't silence the keys" with test_tabs {
+  tab = start_game()
+  tab.key_down("shift")
+  tab.press("q")
+  expect tab.is_visible("Player 1, pick your answer!")
+}
+
+test "someone who leans on Shift doesn't keep a player from answering" with test_tabs {
+  tab = start_game()
+  tab.press("q")
+  tab.key_down("shift")
+  tab.press("!")
+  expect tab.texts(css(".doing"))[0] == "By card 5"
+}
+
+test "a doubt key works under Shift, but not when it's held down from before"
+    with test_tabs, Seeds = NoSeeds {} {
+  tab = start_hand([0, 1], one_face_hand)
+  tab.key_down("d")
+  press_keys(tab, "q 1")
+  tab.key_repeat("d")
+  expect tab.texts(css(".doing"))[1] == "Watching"
+  tab.key_up("d")
+  press_keys(tab, "shift+d shift+x")
+  expect tab.texts(css(".doing"))[1] == "Doubts “By card 5”"
 }

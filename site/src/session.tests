@@ -111,6 +111,23 @@ test "however play resumes, a key works whenever the page asks for an answer" {
   expect tab.texts(css(".doing"))[0] == "Cards 6 to 7"
 }
 
+test "nobody can doubt in a pause or just after one, but a doubter can pick by key at once"
+    with Seeds = NoSeeds {} {
+  tab = start_hand([0, 1], one_face_hand)
+  press_keys(tab, "q 1 escape d escape d")
+  wait(settling_time)
+  expect tab.texts(css(".doing"))[1] == "Watching"
+  tab.press("d")
+  wait(4100ms)
+  press_keys(tab, "escape x")
+  expect tab.texts(css("dialog dt, dialog dd")) == ["By card 5", "X", "Pause or resume", "Esc"]
+  wait(1m)
+  tab.press("escape")
+  expect tab.texts(role(:timer)) == ["2"] and not tab.is_visible(css(".totals"))
+  press_keys(tab, "c x")
+  expect tab.texts(css(".doing"))[1] == "Doubts “By card 5”"
+}
+
 // Whether anything shows that a player could study.
 fn is_table_in_view(tab: BrowserTab) -> Bool {
   tab.is_visible(css(".hand *, .unseen *, .answer, .so-far"))

@@ -88,6 +88,21 @@ test "a buzz with no answer is put down to judgment, and not to luck" {
   expect tab.texts(css("td"))[12..] == ["Player 1", "0 of 1", "−100", "0"]
 }
 
+test "the final scores count a doubt as a buzz, and judge it by its chance of winning"
+    with Seeds = NoSeeds {} {
+  set_time_limit(120s)
+  tab = seat_people(all_seats)
+  tab.click("4")
+  deal_with(tab, seed_with(one_face_hand))
+  wait_for_card(tab, 2)
+  press_keys(tab, "q 1")
+  wait_for_card(tab, 3)
+  press_keys(tab, "d x u")
+  play_to_final_scores(tab, 4, _ => wait(40s))
+  expect tab.texts(css("td"))[..4] == ["Player 2", "1 of 1", "+7", "+28"]
+  expect tab.texts(css("td"))[8..12] == ["Player 3", "0 of 1", "−35", "0"]
+}
+
 // The proofs don't rule out a panic, and only a page test runs the code that's shipped.
 test "the longest game plays to its end, and each score is the sum of the stakes that were shown" {
   set_time_limit(240s)
