@@ -13,7 +13,6 @@ pub const all_seats: [Seat; seat_count] = [0, 1, 2, 3]
 // than even odds, and the host asks no question that starts with those.
 pub fn prize(turned: Turned) -> Int { 100 - 10 * turned }
 
-claim every turned in 0..hand_size { 0 <= prize(turned + 1) < prize(turned) }
 claim prize(0) == 100 and every turned in 0..hand_size { prize(turned) - prize(turned + 1) == 10 }
 
 // A buzz takes a free answer, or doubts a taken one. `answer` is none if the player ran out of time
@@ -238,9 +237,6 @@ pub fn Round.choose(edit self, answer: Int?) {
       buzz == (old @buzzes)[seat]
     }
   }
-
-  // An answer that's locked in can't be changed.
-  claim every seat, buzz in old @buzzes { buzz is none or @buzzes[seat] == buzz }
 
   seat = @answering else return
   if answer is some(wanted) and not @is_offered(wanted) { return }

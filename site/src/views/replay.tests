@@ -116,20 +116,6 @@ test "a doubt's mark has a question mark and no cross, won or lost" with Seeds =
   expect tab.count(css(".doubt-mark svg:not(.portrait), .buzz-mark > :not(.portrait)")) == 0
 }
 
-test "on a phone, no mark covers another or runs off the side" with Seeds = NoSeeds {} {
-  set_time_limit(240s)
-  (first, second) = each((0, 0), (5, 6), (9, 9))
-  tab = start_hand(all_seats, one_face_hand)
-  wait_for_card(tab, first)
-  press_keys(tab, "q 1 d x u g")
-  wait_for_card(tab, second)
-  press_keys(tab, "o 6")
-  wait(30s)
-  tab.resize(390, 740)
-  expect tab.count(css(".doubt-mark")) == 3
-  expect clashes(tab, ".buzz-mark, .doubt-mark, .level span, .axis li", 390.0) == []
-}
-
 fn middle(box: BoundingBox) -> (F64, F64) { (box.x + box.width / 2.0, box.y + box.height / 2.0) }
 
 fn boxes_of(tab: BrowserTab, selector: Str) -> List<BoundingBox> {
@@ -173,7 +159,7 @@ fn misplaced(tab: BrowserTab, spots: [Spot?], width: Int, height: Int) -> List<T
 const seat_rgb = ["255, 209, 102", "255, 158, 196", "111, 220, 210", "183, 168, 255"]
 
 fn expect_marks(tab: BrowserTab, spots: [Spot?]) {
-  for (width, height) in [(390, 844), (1280, 720)] {
+  for (width, height) in [(390, 740), (390, 844), (1280, 720)] {
     expect misplaced(tab, spots, width, height) == []
   }
 }
@@ -191,14 +177,24 @@ test "marks before any card stay over the start, and one after card 1 stays over
   expect tab.texts(css(".stake")) == ["−100", "+50", "+50", "+45"]
 }
 
-test "four marks at 0% stay over their card, and clear of the cards below" with Seeds = NoSeeds {} {
-  set_time_limit(120s)
+// "By card 5" starts at 32.5%, and is out of reach from card 5 on.
+test "an answer's mark and three doubts of it stay over their cards, and clear of the cards below"
+    with Seeds = NoSeeds {} {
+  set_time_limit(240s)
+  (first, last, chance, stakes) = each(
+    (0, 0, 0.3250, "−100 +50 +50 +50"),
+    (5, 6, 0.0, "−50 +25 +25 +20"),
+    (9, 9, 0.0, "−10 +5 +5 +5"),
+  )
   tab = start_hand(all_seats, one_face_hand)
-  wait_for_card(tab, 9)
-  press_keys(tab, "q 1 d x u g o 6")
+  wait_for_card(tab, first)
+  press_keys(tab, "q 1 d x u g")
+  wait_for_card(tab, last)
+  press_keys(tab, "o 6")
   wait(30s)
-  expect_marks(tab, [some(Spot { turned: 9, chance: 0.0 }); 4])
-  expect tab.texts(css(".stake")) == ["−10", "+5", "+5", "+5"]
+  spot = Spot { turned: first, chance }
+  expect_marks(tab, [spot, spot, spot, Spot { turned: last, chance }])
+  expect tab.count(css(".doubt-mark")) == 3 and tab.texts(css(".stake")).join(" ") == stakes
 }
 
 test "a mark by itself is on its answer's line, with nothing to join it" with Seeds = NoSeeds {} {
