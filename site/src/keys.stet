@@ -42,17 +42,17 @@ spec fn do_several_play(game: Game) -> Bool {
 // In a person's turn to doubt, only a taken answer has one.
 pub fn answer_key(game: Game, answer: Int) -> Keys? {
   require 0 <= answer < 5
-  claim if game.chooser() is some(chooser) {
-    if game.play.round.is_doubting and not game.play.round.is_taken(answer) {
+  claim if game.persons_turn() is some(turn) {
+    if turn.is_doubt and not game.play.round.is_taken(answer) {
       result is none
     } else {
-      result == answer_row(if do_several_play(game) { chooser } else { 0 })[answer]
+      result == answer_row(if do_several_play(game) { turn.seat } else { 0 })[answer]
     }
   }
 
-  round = game.play.round
-  if game.chooser() is not none and round.is_doubting and not round.is_taken(answer) { return none }
-  seat = game.only_person() else (try game.chooser())
+  turn = game.persons_turn()
+  if turn?.is_doubt == true and not game.play.round.is_taken(answer) { return none }
+  seat = game.only_person() else (try turn).seat
   answer_keys(game.players, seat)[answer]
 }
 
@@ -65,7 +65,7 @@ pub fn commands(game: Game) -> List<Command<Move>> {
   claim every command in result {
     every seat: Seat {
       if do_several_play(game) and command.id is :choose(_) and is_key_of(seat, command.keys) {
-        game.play.round.answering == seat
+        game.play.round.turn?.seat == seat
       }
     }
   }

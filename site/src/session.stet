@@ -19,8 +19,7 @@ live is_running = @is_question_open and not @is_paused and not settle.running
 // Once a question has been paused, its table is in view only while the clock runs.
 pub live is_covered = @was_question_paused and not @is_running
 
-live is_answer_due =
-  not @is_paused and @game is some(game) and game.play.round.answering is not none
+live is_answer_due = not @is_paused and @game is some(game) and game.play.round.turn is not none
 
 task keep_time {
   run while @is_running

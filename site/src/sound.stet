@@ -17,7 +17,7 @@ var audio: AudioContext? = none
 live cue = session.game.map(game => latest_cue(game.play.round))
 
 fn latest_cue(round: Round) -> Cue {
-  if round.answering is some(seat) { return :buzz(seat) }
+  if round.turn is some(turn) { return :buzz(turn.seat) }
   if round.is_over() {
     return if round.holder(round.deal.right_answer()) is none { :unclaimed } else { :won }
   }
@@ -31,7 +31,7 @@ fn latest_cue(round: Round) -> Cue {
 
 // Until the last card, the choice of sound depends only on the moves, and so gives no card away.
 pub proof fn sounds_hide_the_cards(a: Round, b: Round) {
-  require (a.turned, a.answering, a.buzzes) == (b.turned, b.answering, b.buzzes)
+  require (a.turned, a.turn?.seat, a.buzzes) == (b.turned, b.turn?.seat, b.buzzes)
   claim a.turned == hand_size or latest_cue(a) == latest_cue(b)
 }
 

@@ -1,11 +1,12 @@
 import test_tabs { open_tab, wait }
 import ./helpers { deal }
 import ./rules/helpers as round_helpers
+import ./rules/rounds { Turn }
 
 test "each thing that happens in a round has its own sound" {
   (answer, ending) = each((round_helpers.red, Cue.won), (round_helpers.tie, Cue.unclaimed))
   var round = round_helpers.color_round()
-  round.buzz(2)
+  round.start_turn(Turn { seat: 2 })
   expect latest_cue(round) == :buzz(2)
   round.choose(answer)
   expect latest_cue(round) == :locked_in

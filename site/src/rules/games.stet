@@ -6,7 +6,7 @@ import ./play { Play }
 import ./players { Players }
 import ./questions { Question, all_questions }
 import ./recent { Recent }
-import ./rounds { Buzz, Round, Seat, all_seats }
+import ./rounds { Buzz, Round, Seat, Turn, all_seats }
 
 const time_to_read_question = 2500ms
 const time_to_read_skips = 2500ms
@@ -86,7 +86,7 @@ pub type Game {
   }
 
 spec fn is_untouched(round: Round) -> Bool {
-  round.turned == 0 and round.answering is none and every buzz in round.buzzes { buzz is none }
+  round.turned == 0 and round.turn is none and every buzz in round.buzzes { buzz is none }
 }
 
 spec fn was_asked(question: Question, rounds: [Round]) -> Bool {
@@ -200,7 +200,7 @@ pub fn Game.advance(edit self, time: Duration) { @play.advance(time) }
 
 pub fn Game.buzz(edit self, seat: Seat) {
   claim if @players[seat] is :person(_) and old @play.round.can_buzz(seat) {
-    @play.round.answering == seat and not @play.round.is_doubting
+    @play.round.turn == Turn { seat }
   } else {
     identical(self, old self)
   }
@@ -210,7 +210,7 @@ pub fn Game.buzz(edit self, seat: Seat) {
 
 pub fn Game.doubt(edit self, seat: Seat) {
   claim if @players[seat] is :person(_) and old @play.round.can_doubt(seat) {
-    @play.round.answering == seat and @play.round.is_doubting
+    @play.round.turn == Turn { seat, is_doubt: true }
   } else {
     identical(self, old self)
   }
@@ -220,11 +220,13 @@ pub fn Game.doubt(edit self, seat: Seat) {
 
 // Someone who plays alone needn't buzz for a free answer, since it's plain whose choice it is.
 pub fn Game.choose(edit self, answer: Int) {
+  spec is_doubt = old @play.round.turn?.is_doubt == true
+
   // An answer that's on offer goes to the person who may choose, and nobody else's buzz is touched.
   claim every seat: Seat {
     @play.round.buzzes[seat]
       == if (old self).may_choose(seat) and old @play.round.is_offered(answer) {
-        some(Buzz { turned: old @play.round.turned, answer, is_doubt: old @play.round.is_doubting })
+        some(Buzz { turned: old @play.round.turned, answer, is_doubt })
       } else {
         (old @play.round.buzzes)[seat]
       }
@@ -237,16 +239,21 @@ pub fn Game.choose(edit self, answer: Int) {
 spec fn Game.may_choose(self, seat: Seat) -> Bool {
   is_alone = every other: Seat { other == seat or @players[other] is :rival(_) }
   @players[seat] is :person(_)
-    and (@play.round.answering == seat or (is_alone and @play.round.can_buzz(seat)))
+    and (@play.round.turn?.seat == seat or (is_alone and @play.round.can_buzz(seat)))
 }
 
-// The person who would get an answer that's chosen now.
-pub fn Game.chooser(self) -> Seat? {
-  claim every other: Seat { (result == other) == @may_choose(other) }
+// The turn of the person who would get an answer that's chosen now. Someone who plays alone has one
+// whenever they could buzz.
+pub fn Game.persons_turn(self) -> Turn? {
+  claim every seat: Seat { (result?.seat == seat) == @may_choose(seat) }
+  claim if result is some(turn) { turn.is_doubt == (@play.round.turn?.is_doubt == true) }
 
-  seat = @play.round.answering else (try @only_person())
-  has_choice = @play.round.is_doubting or @play.round.is_in_play(seat)
-  if @play.is_person(seat) and has_choice { seat } else { none }
+  if @play.round.turn is some(turn) {
+    return if @play.is_person(turn.seat) { turn } else { none }
+  }
+
+  seat = try @only_person()
+  if @play.round.can_buzz(seat) { Turn { seat } } else { none }
 }
 
 pub fn Game.only_person(self) -> Seat? {

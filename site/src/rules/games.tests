@@ -21,9 +21,9 @@ test "the score adds up over the questions, and the game stops at the last" {
 test "with two people, an answer counts only after a buzz" {
   var game = Game([ada, timid, ada, timid], 4, 2s, 5)
   game.choose(0)
-  expect game.chooser() is none and game.play.round.holder(0) is none
+  expect game.persons_turn() is none and game.play.round.holder(0) is none
   game.buzz(2)
-  expect game.chooser() == 2
+  expect game.persons_turn()?.seat == 2
   game.choose(0)
   expect game.play.round.holder(0) == 2
 }
@@ -31,7 +31,7 @@ test "with two people, an answer counts only after a buzz" {
 test "alone, reaching for an answer that isn't open doesn't use up the buzz" {
   var game = Game([ada, timid, timid, timid], 4, 2s, 5)
   game.choose(8)
-  expect game.play.round.can_buzz(0) and game.chooser() == 0
+  expect game.play.round.can_buzz(0) and game.persons_turn()?.seat == 0
 }
 
 test "alone, a taken answer is doubted only after a doubt, which can't take a free one" {
@@ -42,7 +42,7 @@ test "alone, a taken answer is doubted only after a doubt, which can't take a fr
   expect game.play.round.can_buzz(0)
   game.doubt(0)
   game.choose(free)
-  expect game.chooser() == 0 and game.play.round.is_open(free)
+  expect game.persons_turn()?.seat == 0 and game.play.round.is_open(free)
   game.choose(taken)
   expect game.play.round.doubters(taken) == [0]
 }

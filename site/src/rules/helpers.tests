@@ -3,7 +3,7 @@ import random
 import ./cards { Card, Deck, all_cards, rank_symbol }
 import ./deals { Deal }
 import ./games { Game }
-import ./rounds { Round }
+import ./rounds { Round, Seat, Turn }
 import ./questions { Question, all_questions }
 import ./recent { Recent }
 
@@ -47,6 +47,16 @@ pub fn color_round() -> Round {
 }
 
 pub fn doubting_round() -> Round { Round(color_round().deal, allows_doubts: true) }
+
+pub fn lock_in(edit round: Round, seat: Seat, answer: Int?) {
+  round.start_turn(Turn { seat })
+  round.choose(answer)
+}
+
+pub fn lock_in_doubt(edit round: Round, seat: Seat, answer: Int?) {
+  round.start_turn(Turn { seat, is_doubt: true })
+  round.choose(answer)
+}
 
 pub const black = 0
 pub const red = 1

@@ -4,7 +4,7 @@ import ./cards { hand_size }
 import ./deals { Deal, Turned }
 import ./players { Players, Rival }
 import ./questions
-import ./rounds { Buzz, Round, Seat, all_seats, keeps_each_buzz }
+import ./rounds { Buzz, Round, Seat, Turn, all_seats, keeps_each_buzz }
 
 part proofs/no_peeking
 
@@ -33,12 +33,8 @@ pub type Play {
   pub readonly card_time: Duration,
 }
   // A rival that has buzzed still has its answer in mind.
-  claim if @round.answering is some(seat) and @players[seat] is :rival(_) {
-    if @round.is_doubting {
-      @rival_doubt(seat) is not none
-    } else {
-      @rival_choice(seat) is not none
-    }
+  claim if @round.turn is some(turn) and @players[turn.seat] is :rival(_) {
+    @rival_answer(turn) is not none
   }
   // No card is hurried while a person could still win, by a free answer or by a doubt.
   claim if has_hope(@round, @players) { @card_timer.length >= @card_time }
@@ -46,9 +42,7 @@ pub type Play {
   claim every method {
     identical(@round.deal, old @round.deal)
       and @round.allows_doubts == old @round.allows_doubts
-      and 0
-        <= @round.turned - old @round.turned
-        <= (if old @round.answering is none { 1 } else { 0 })
+      and 0 <= @round.turned - old @round.turned <= (if old @round.turn is none { 1 } else { 0 })
       and keeps_each_buzz(old @round, @round)
   }
 
@@ -76,7 +70,8 @@ spec fn Play.tempts(self, seat: Seat, answer: Int) -> Bool {
 }
 
 spec fn Play.is_tempted(self, seat: Seat) -> Bool {
-  @round.is_in_play(seat) and any answer in 0..@round.deal.answer_count() { @tempts(seat, answer) }
+  @round.has_answer_to_take(seat)
+    and any answer in 0..@round.deal.answer_count() { @tempts(seat, answer) }
 }
 
 // True if this seat has a rival, and the answer is taken with a chance of being wrong that's above
@@ -88,7 +83,7 @@ spec fn Play.looks_wrong(self, seat: Seat, answer: Int) -> Bool {
 }
 
 spec fn Play.is_doubtful(self, seat: Seat) -> Bool {
-  @round.has_doubt_left(seat)
+  @round.has_answer_to_doubt(seat)
     and any answer in 0..@round.deal.answer_count() { @looks_wrong(seat, answer) }
 }
 
@@ -99,7 +94,7 @@ pub fn Play.new(
   card_time: Duration,
   reading_time: Duration,
 ) -> Play {
-  require round.answering is none, reading_time >= 0s
+  require round.turn is none, reading_time >= 0s
 
   Play { round, card_timer: Timer { length: card_time + reading_time }, players, card_time }
 }
@@ -111,36 +106,35 @@ pub fn Play.is_person(self, seat: Seat) -> Bool { @players[seat] is :person(_) }
 // These three are for people, who can't buzz, doubt or choose for a rival.
 pub fn Play.buzz(edit self, seat: Seat) {
   claim if @players[seat] is :person(_) and old @round.can_buzz(seat) {
-    @round.answering == seat and not @round.is_doubting and @choice_timer == Timer { length: 6s }
+    @round.turn == Turn { seat } and @choice_timer == Timer { length: 6s }
   } else {
     identical(self, old self)
   }
 
-  if @is_person(seat) { @start_choosing(seat, time_to_choose) }
+  if @is_person(seat) { @start_turn(Turn { seat }, time_to_choose) }
 }
 
 pub fn Play.doubt(edit self, seat: Seat) {
   claim if @players[seat] is :person(_) and old @round.can_doubt(seat) {
-    @round.answering == seat and @round.is_doubting and @choice_timer == Timer { length: 6s }
+    @round.turn == Turn { seat, is_doubt: true } and @choice_timer == Timer { length: 6s }
   } else {
     identical(self, old self)
   }
 
-  if @is_person(seat) { @start_doubting(seat, time_to_choose) }
+  if @is_person(seat) { @start_turn(Turn { seat, is_doubt: true }, time_to_choose) }
 }
 
 pub fn Play.choose(edit self, answer: Int) {
-  claim if old @round.answering is some(seat)
-      and @players[seat] is :person(_)
+  claim if old @round.turn is some(turn)
+      and @players[turn.seat] is :person(_)
       and old @round.is_offered(answer) {
-    @round.buzzes[seat]
-      == Buzz { turned: old @round.turned, answer, is_doubt: old @round.is_doubting }
+    @round.buzzes[turn.seat] == Buzz { turned: old @round.turned, answer, is_doubt: turn.is_doubt }
   } else {
     identical(self, old self)
   }
 
-  seat = @round.answering else return
-  if not @is_person(seat) or not @round.is_offered(answer) { return }
+  turn = @round.turn else return
+  if not @is_person(turn.seat) or not @round.is_offered(answer) { return }
   @round.choose(answer)
 
   // Someone may take a hopeless answer during a hurried card, which gives the others one to doubt.
@@ -153,11 +147,11 @@ pub fn Play.choose(edit self, answer: Int) {
 pub fn Play.advance(edit self, time: Duration) {
   // Time makes only a tempted rival buzz, and only a doubtful one that isn't tempted doubt. No card
   // turns until every such rival has.
-  claim if old @round.answering is none and @round.answering is some(seat) {
-    if @round.is_doubting {
-      (old self).is_doubtful(seat) and not (old self).is_tempted(seat)
+  claim if old @round.turn is none and @round.turn is some(turn) {
+    if turn.is_doubt {
+      (old self).is_doubtful(turn.seat) and not (old self).is_tempted(turn.seat)
     } else {
-      (old self).is_tempted(seat)
+      (old self).is_tempted(turn.seat)
     }
   }
 
@@ -182,32 +176,32 @@ pub fn Play.advance(edit self, time: Duration) {
   claim if old @round.is_over() { identical(@round, old @round) }
 
   // A rival never throws its buzz away by giving no answer.
-  claim if old @round.answering is some(seat) and @players[seat] is :rival(_) {
-    @round.answering == seat or @round.buzzes[seat]?.answer is not none
+  claim if old @round.turn is some(turn) and @players[turn.seat] is :rival(_) {
+    @round.turn == turn or @round.buzzes[turn.seat]?.answer is not none
   }
 
   // A turn lasts until its time is up, and no longer.
-  claim if old @round.answering is not none {
+  claim if old @round.turn is not none {
     @choice_timer == Timer { ..old @choice_timer, elapsed: old @choice_timer.elapsed + time }
-      and (@round.answering is none) == (@choice_timer.elapsed >= @choice_timer.length)
+      and (@round.turn is none) == (@choice_timer.elapsed >= @choice_timer.length)
       and @card_timer == old @card_timer
   }
 
   // Unless someone buzzes, a hidden card turns just when its time is up.
-  claim if old @round.answering is none and @round.answering is none and not old @round.is_over() {
+  claim if old @round.turn is none and @round.turn is none and not old @round.is_over() {
     (@round.turned > old @round.turned)
       == (old @card_timer.elapsed + time >= old @card_timer.length)
   }
 
-  claim if old @round.answering is none and @round.turned == old @round.turned {
+  claim if old @round.turn is none and @round.turned == old @round.turned {
     @card_timer == Timer { ..old @card_timer, elapsed: old @card_timer.elapsed + time }
   }
 
-  if @round.answering is some(seat) {
+  if @round.turn is some(turn) {
     @choice_timer.elapsed += time
     if @choice_timer.is_done() {
       spec before = @round
-      @round.choose(if @round.is_doubting { @rival_doubt(seat) } else { @rival_choice(seat) })
+      @round.choose(@rival_answer(turn))
       prove if has_hope(@round, @players) { has_hope(before, @players) }
     }
 
@@ -217,33 +211,20 @@ pub fn Play.advance(edit self, time: Duration) {
   @card_timer.elapsed += time
   prove every seat: Seat { @is_tempted(seat) == (old self).is_tempted(seat) }
   prove every seat: Seat { @is_doubtful(seat) == (old self).is_doubtful(seat) }
-  if all_seats.first_where(seat => @is_rival_ready(seat)) is some(seat) {
-    if @rival_choice(seat) is not none {
-      @start_choosing(seat, rival_time_to_choose)
-    } else {
-      @start_doubting(seat, rival_time_to_choose)
-    }
+  if @rival_turn() is some(turn) {
+    @start_turn(turn, rival_time_to_choose)
   } else if @card_timer.is_done() and not @round.is_over() {
     @round.turn_card()
     @card_timer = Timer { length: next_card_time(@round, @players, @card_time) }
   }
 }
 
-fn Play.start_choosing(edit self, seat: Seat, length: Duration) {
-  proved require @is_person(seat) or @rival_choice(seat) is not none
-  claim if old @round.can_buzz(seat) { @round.answering == seat and not @round.is_doubting }
+fn Play.start_turn(edit self, turn: Turn, length: Duration) {
+  proved require @is_person(turn.seat) or @rival_answer(turn) is not none
+  claim if old @round.can_start(turn) { @round.turn == turn }
 
-  if not @round.can_buzz(seat) { return }
-  @round.buzz(seat)
-  @choice_timer = Timer { length }
-}
-
-fn Play.start_doubting(edit self, seat: Seat, length: Duration) {
-  proved require @is_person(seat) or @rival_doubt(seat) is not none
-  claim if old @round.can_doubt(seat) { @round.answering == seat and @round.is_doubting }
-
-  if not @round.can_doubt(seat) { return }
-  @round.doubt(seat)
+  if not @round.can_start(turn) { return }
+  @round.start_turn(turn)
   @choice_timer = Timer { length }
 }
 
@@ -261,7 +242,7 @@ fn Play.rival_choice(self, seat: Seat) -> Int? {
   }
 
   :rival(rival) = @players[seat] else return none
-  if not @has_reacted(rival) or not @round.is_in_play(seat) { return none }
+  if not @has_reacted(rival) or not @round.has_answer_to_take(seat) { return none }
   rival.choice(@round.odds(), @round.open_answers())
 }
 
@@ -273,12 +254,21 @@ fn Play.rival_doubt(self, seat: Seat) -> Int? {
   }
 
   :rival(rival) = @players[seat] else return none
-  if not @has_reacted(rival) or not @round.has_doubt_left(seat) { return none }
+  if not @has_reacted(rival) or not @round.has_answer_to_doubt(seat) { return none }
   rival.doubt(@round.odds(), @round.taken_answers())
 }
 
-fn Play.is_rival_ready(self, seat: Seat) -> Bool {
-  @rival_choice(seat) is not none or @rival_doubt(seat) is not none
+// The answer that a rival would pick in this turn.
+fn Play.rival_answer(self, turn: Turn) -> Int? {
+  if turn.is_doubt { @rival_doubt(turn.seat) } else { @rival_choice(turn.seat) }
+}
+
+// The turn that a rival wants now. It doubts only if it has no answer to take.
+fn Play.rival_turn(self) -> Turn? {
+  seat = try all_seats.first_where(
+    other => @rival_choice(other) is not none or @rival_doubt(other) is not none
+  )
+  Turn { seat, is_doubt: @rival_choice(seat) is none }
 }
 
 fn next_card_time(round: Round, players: Players, card_time: Duration) -> Duration {
@@ -287,7 +277,7 @@ fn next_card_time(round: Round, players: Players, card_time: Duration) -> Durati
   if round.is_over() { return closing_time }
   if is_doubt_worth_waiting_for(round, players) { return card_time }
   people = all_seats.filter(seat => players[seat] is :person(_))
-  are_people_done = not people.is_empty() and not people.any(seat => round.is_in_play(seat))
+  are_people_done = not people.is_empty() and not people.any(seat => round.has_answer_to_take(seat))
   is_prize_gone = round.open_answers().all(answer => round.odds().chance(answer).is_impossible())
   proof rounds.few_holders_leave_an_answer(round)
   prove if has_hope(round, players) {
@@ -307,7 +297,7 @@ fn is_doubt_worth_waiting_for(round: Round, players: Players) -> Bool {
   claim every seat: Seat {
     every answer in 0..round.deal.answer_count() {
       if players[seat] is :person(_)
-          and round.has_doubt_left(seat)
+          and round.has_answer_to_doubt(seat)
           and round.is_taken(answer)
           and deals[answer] < deals.sum() {
         result
@@ -315,7 +305,7 @@ fn is_doubt_worth_waiting_for(round: Round, players: Players) -> Bool {
     }
   }
 
-  all_seats.any(seat => players[seat] is :person(_) and round.has_doubt_left(seat))
+  all_seats.any(seat => players[seat] is :person(_) and round.has_answer_to_doubt(seat))
     and round.taken_answers().any(answer => not round.odds().chance(answer).is_certain())
 }
 
@@ -326,9 +316,9 @@ spec fn look_alike(a: Play, b: Play) -> Bool {
 
 spec fn have_same_moves(a: Play, b: Play) -> Bool {
   (a.players, a.card_time, a.choice_timer) == (b.players, b.card_time, b.choice_timer)
-    and (a.round.turned, a.round.answering, a.round.buzzes)
-      == (b.round.turned, b.round.answering, b.round.buzzes)
-    and (a.round.allows_doubts, a.round.is_doubting) == (b.round.allows_doubts, b.round.is_doubting)
+    and (a.round.turned, a.round.turn, a.round.buzzes)
+      == (b.round.turned, b.round.turn, b.round.buzzes)
+    and a.round.allows_doubts == b.round.allows_doubts
 }
 
 spec fn show_same_cards(a: Round, b: Round) -> Bool {
@@ -346,14 +336,13 @@ pub fn time_hides_the_cards(edit a: Play, edit b: Play, time: Duration) -> Proof
   spec were_alike = look_alike(a, b)
   proof odds_go_on_agreeing(a, b)
   proof rivals_agree(a, b)
-  spec was_choosing = a.round.answering is not none
+  spec was_choosing = a.round.turn is not none
   a.advance(time)
   b.advance(time)
 
   // First the moves agree. Then, if the same cards are face up, so do the odds and the pace.
   prove if were_alike and was_choosing { have_same_moves(a, b) and a.card_timer == b.card_timer }
-  prove if were_alike and not was_choosing { a.round.answering == b.round.answering }
-  prove if were_alike and not was_choosing { a.round.is_doubting == b.round.is_doubting }
+  prove if were_alike and not was_choosing { a.round.turn == b.round.turn }
   prove if were_alike and not was_choosing { a.round.turned == b.round.turned }
   prove if were_alike and not was_choosing { have_same_moves(a, b) }
   prove if were_alike and a.round.face_up() == b.round.face_up() {

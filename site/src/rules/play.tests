@@ -50,9 +50,9 @@ test "a rival lets its share of a card's time go by, and then takes a second to 
   run(edit play, 1s + 2s * turned + delay - 50ms)
   expect play.round.turned == turned and play.round.can_buzz(1)
   run(edit play, 50ms)
-  expect play.round.answering == 1
+  expect play.round.turn?.seat == 1
   run(edit play, 950ms)
-  expect play.round.answering == 1
+  expect play.round.turn?.seat == 1
   run(edit play, 50ms)
   expect play.round.buzzes[1]?.answer is not none
 }
@@ -69,10 +69,10 @@ test "a quick person can take the answer that a rival wants" {
 test "people can't buzz or choose for a rival" {
   var play = new_play([ada, :rival(:hare), ada, ada])
   play.buzz(1)
-  expect play.round.answering is none
+  expect play.round.turn is none
   run(edit play, 4500ms)
   play.choose(tie)
-  expect play.round.answering == 1
+  expect play.round.turn?.seat == 1
 }
 
 test "buzzing again doesn't buy more time to choose" {
@@ -80,7 +80,7 @@ test "buzzing again doesn't buy more time to choose" {
   play.buzz(2)
   run(edit play, 5950ms)
   play.buzz(each(1, 2))
-  expect play.round.answering == 2
+  expect play.round.turn?.seat == 2
   run(edit play, 50ms)
   expect play.round.buzzes[2] == Buzz { turned: 0, answer: none }
 }
@@ -119,7 +119,7 @@ test "a doubt stops the cards for six seconds, and stays a doubt if no answer fo
   run(edit play, 5950ms)
   play.doubt(each(1, 2))
   lock_in(edit play, 2, black)
-  expect play.round.answering == 2 and play.round.turned == 0
+  expect play.round.turn?.seat == 2 and play.round.turned == 0
   run(edit play, 50ms)
   expect play.round.buzzes[2] == Buzz { turned: 0, answer: none, is_doubt: true }
 }
@@ -128,7 +128,7 @@ test "people can't doubt for a rival" {
   var play = doubting_play([ada, :rival(:hare), ada, ada])
   lock_in(edit play, 0, red)
   play.doubt(1)
-  expect play.round.answering is none
+  expect play.round.turn is none
 }
 
 test "with every answer taken, the cards hurry only once no person has a doubt left" {
@@ -164,11 +164,11 @@ test "a rival doubts as fast as it buzzes" {
   var play = doubting_play([ada, :rival(rival), ada, ada])
   lock_in(edit play, 0, tie)
   run(edit play, delay - 50ms)
-  expect play.round.answering is none
+  expect play.round.turn is none
   run(edit play, 50ms)
-  expect play.round.answering == 1 and play.round.is_doubting
+  expect play.round.turn == Turn { seat: 1, is_doubt: true }
   run(edit play, 950ms)
-  expect play.round.answering == 1
+  expect play.round.turn?.seat == 1
   run(edit play, 50ms)
   expect play.round.doubters(tie) == [1]
 }

@@ -25,39 +25,41 @@ pub fn Buzz.stake(self) -> Int {
   if @is_doubt { prize(@turned) / 2 } else { prize(@turned) }
 }
 
+// A seat that has buzzed, and has yet to pick the answer to take or to doubt.
+pub data Turn { seat: Seat, is_doubt: Bool = false }
+
 pub type Round {
   pub readonly deal: Deal,
   pub readonly allows_doubts: Bool,
   pub readonly turned: Turned = 0,
-  // The seat that has buzzed, and has yet to choose an answer.
-  pub readonly answering: Seat? = none,
-  // Whether that seat's buzz is a doubt.
-  pub readonly is_doubting: Bool = false,
+  pub readonly turn: Turn? = none,
   pub readonly buzzes: [Buzz?; seat_count] = [none; seat_count],
 }
   // No two seats have the same answer.
   claim every a in 0..seat_count {
     every b in 0..a {
-      answer_of(@buzzes[a]) is none or answer_of(@buzzes[a]) != answer_of(@buzzes[b])
+      answer_taken(@buzzes[a]) is none or answer_taken(@buzzes[a]) != answer_taken(@buzzes[b])
     }
   }
   claim every buzz in @buzzes {
-    if answer_of(buzz) is some(answer) { 0 <= answer < @deal.answer_count() }
+    if answer_taken(buzz) is some(answer) { 0 <= answer < @deal.answer_count() }
   }
   // Whoever has the turn has an answer left to choose.
-  claim @answering is none
-    or @is_doubting
-    or @buzzes.count(buzz => answer_of(buzz) is not none) < @deal.answer_count()
-  claim if @is_doubting {
-    @answering is not none and any buzz in @buzzes { answer_of(buzz) is not none }
+  claim if @turn is some(turn) {
+    if turn.is_doubt {
+      any buzz in @buzzes { answer_taken(buzz) is not none }
+    } else {
+      @buzzes.count(buzz => answer_taken(buzz) is not none) < @deal.answer_count()
+    }
   }
   // Only a taken answer is doubted, and none is if doubts aren't allowed.
   claim every buzz in @buzzes {
-    if doubt_of(buzz) is some(answer) { not is_free(@buzzes, answer) }
+    if answer_doubted(buzz) is some(answer) { not is_free(@buzzes, answer) }
   }
-  claim @allows_doubts or (not @is_doubting and every buzz in @buzzes { buzz?.is_doubt != true })
+  claim @allows_doubts
+    or (@turn?.is_doubt != true and every buzz in @buzzes { buzz?.is_doubt != true })
   // Nobody buzzes twice, or after the last card.
-  claim if @answering is some(seat) { @buzzes[seat] is none and @turned < hand_size }
+  claim if @turn is some(turn) { @buzzes[turn.seat] is none and @turned < hand_size }
   claim every buzz in @buzzes {
     if buzz is some(made) { made.turned < hand_size and made.turned <= @turned }
   }
@@ -66,19 +68,18 @@ pub type Round {
 // No buzz is taken back or made again, and one of one kind never becomes the other.
 pub spec fn keeps_each_buzz(was: Round, now: Round) -> Bool {
   (every seat, buzz in was.buzzes { buzz is none or now.buzzes[seat] == buzz })
-    and if was.answering is some(seat) {
-      (now.answering == seat and now.is_doubting == was.is_doubting)
-        or now.buzzes[seat]?.is_doubt == was.is_doubting
+    and if was.turn is some(turn) {
+      now.turn == turn or now.buzzes[turn.seat]?.is_doubt == turn.is_doubt
     }
 }
 
-// The answer that a buzz took. A doubt takes none.
-fn answer_of(buzz: Buzz?) -> Int? {
+// A doubt takes no answer.
+fn answer_taken(buzz: Buzz?) -> Int? {
   made = try buzz
   if made.is_doubt { none } else { made.answer }
 }
 
-fn doubt_of(buzz: Buzz?) -> Int? {
+fn answer_doubted(buzz: Buzz?) -> Int? {
   made = try buzz
   if made.is_doubt { made.answer } else { none }
 }
@@ -101,12 +102,12 @@ pub fn Round.unseen(self) -> [Card] { @deal.cards[@turned..] }
 pub fn Round.odds(self) -> read Odds { @deal.odds[@turned] }
 
 pub fn Round.holder(self, answer: Int) -> Seat? {
-  claim if result is some(seat) { answer_of(@buzzes[seat]) == answer }
+  claim if result is some(seat) { answer_taken(@buzzes[seat]) == answer }
   claim if result is none {
-    every buzz in @buzzes { answer_of(buzz) != answer }
+    every buzz in @buzzes { answer_taken(buzz) != answer }
   }
 
-  try @buzzes.find_where(buzz => answer_of(buzz) == answer)
+  try @buzzes.find_where(buzz => answer_taken(buzz) == answer)
 }
 
 pub fn Round.is_open(self, answer: Int) -> Bool {
@@ -134,123 +135,123 @@ pub fn Round.taken_answers(self) -> List<Int> {
 }
 
 pub fn Round.doubters(self, answer: Int) -> List<Seat> {
-  all_seats.filter(seat => doubt_of(@buzzes[seat]) == answer)
+  all_seats.filter(seat => answer_doubted(@buzzes[seat]) == answer)
 }
 
 // Whether the seat has its buzz left, and a free answer to use it on.
-pub fn Round.is_in_play(self, seat: Seat) -> Bool {
-  taken = @buzzes.count(buzz => answer_of(buzz) is not none)
+pub fn Round.has_answer_to_take(self, seat: Seat) -> Bool {
+  taken = @buzzes.count(buzz => answer_taken(buzz) is not none)
   not @is_over() and @buzzes[seat] is none and taken < @deal.answer_count()
 }
 
-pub fn Round.can_buzz(self, seat: Seat) -> Bool { @answering is none and @is_in_play(seat) }
-
-// Does nothing if the seat can't buzz now.
-pub fn Round.buzz(edit self, seat: Seat) {
-  claim identical(self, Round { ..old self, answering: @answering })
-  claim @answering == if old @can_buzz(seat) { some(seat) } else { old @answering }
-
-  // Whoever buzzed first keeps the turn.
-  claim if old @answering is some(first) { @answering == first }
-
-  // A seat's first buzz gets the turn if a card is still hidden, and an answer is still free.
-  claim if old @answering is none {
-    (@answering == seat)
-      == (@turned < hand_size
-        and @buzzes[seat] is none
-        and any answer in 0..@deal.answer_count() { is_free(@buzzes, answer) })
-  }
-
-  proof few_holders_leave_an_answer(self)
-  if @can_buzz(seat) { @answering = seat }
-}
-
 // Whether the seat has its buzz left, and a taken answer to use it on.
-pub fn Round.has_doubt_left(self, seat: Seat) -> Bool {
-  is_any_taken = @buzzes.any(buzz => answer_of(buzz) is not none)
+pub fn Round.has_answer_to_doubt(self, seat: Seat) -> Bool {
+  is_any_taken = @buzzes.any(buzz => answer_taken(buzz) is not none)
   @allows_doubts and not @is_over() and @buzzes[seat] is none and is_any_taken
 }
+
+pub fn Round.is_in_play(self, seat: Seat) -> Bool {
+  @has_answer_to_take(seat) or @has_answer_to_doubt(seat)
+}
+
+pub fn Round.can_buzz(self, seat: Seat) -> Bool { @turn is none and @has_answer_to_take(seat) }
 
 pub fn Round.can_doubt(self, seat: Seat) -> Bool {
   claim result
     == (@allows_doubts
-      and @answering is none
+      and @turn is none
       and @turned < hand_size
       and @buzzes[seat] is none
       and any answer in 0..@deal.answer_count() { not is_free(@buzzes, answer) })
 
   prove every buzz in @buzzes {
-    if answer_of(buzz) is some(answer) {
+    if answer_taken(buzz) is some(answer) {
       0 <= answer < @deal.answer_count() and not is_free(@buzzes, answer)
     }
   }
 
-  @answering is none and @has_doubt_left(seat)
+  @turn is none and @has_answer_to_doubt(seat)
 }
 
-// Does nothing if the seat can't doubt now.
-pub fn Round.doubt(edit self, seat: Seat) {
-  claim if old @can_doubt(seat) {
-    identical(self, Round { ..old self, answering: seat, is_doubting: true })
-  } else {
-    identical(self, old self)
+pub fn Round.can_start(self, turn: Turn) -> Bool {
+  if turn.is_doubt { @can_doubt(turn.seat) } else { @can_buzz(turn.seat) }
+}
+
+// Does nothing if the seat can't have that turn now.
+pub fn Round.start_turn(edit self, turn: Turn) {
+  claim identical(self, Round { ..old self, turn: @turn })
+  claim @turn == if old @can_start(turn) { some(turn) } else { old @turn }
+
+  // Whoever buzzed first keeps the turn.
+  claim if old @turn is some(first) { @turn == first }
+
+  // A seat's first buzz gets the turn if a card is still hidden, and there's an answer to pick.
+  claim if old @turn is none {
+    (@turn == turn)
+      == (@turned < hand_size
+        and @buzzes[turn.seat] is none
+        and any answer in 0..@deal.answer_count() {
+          if turn.is_doubt {
+            @allows_doubts and not is_free(@buzzes, answer)
+          } else {
+            is_free(@buzzes, answer)
+          }
+        })
   }
 
-  if not @can_doubt(seat) { return }
-  @answering = seat
-  @is_doubting = true
+  proof few_holders_leave_an_answer(self)
+  if @can_start(turn) { @turn = turn }
 }
 
 pub proof fn few_holders_leave_an_answer(round: Round) {
   spec count = round.deal.answer_count()
-  claim (round.buzzes.count(buzz => answer_of(buzz) is not none) < count)
+  claim (round.buzzes.count(buzz => answer_taken(buzz) is not none) < count)
     == any answer in 0..count { is_free(round.buzzes, answer) }
 
   // There are at most five answers, so the prover can try each.
-  prove (round.buzzes.count(buzz => answer_of(buzz) is not none) < count)
+  prove (round.buzzes.count(buzz => answer_taken(buzz) is not none) < count)
     == any answer in [0, 1, 2, 3, 4] { answer < count and is_free(round.buzzes, answer) }
 }
 
 spec fn is_free(buzzes: [Buzz?; seat_count], answer: Int) -> Bool {
-  every buzz in buzzes { answer_of(buzz) != answer }
+  every buzz in buzzes { answer_taken(buzz) != answer }
 }
 
 // A doubt's turn offers just the taken answers. At any other time, just the free ones are on offer.
 pub fn Round.is_offered(self, answer: Int) -> Bool {
-  if @is_doubting { @is_taken(answer) } else { @is_open(answer) }
+  if @turn?.is_doubt == true { @is_taken(answer) } else { @is_open(answer) }
 }
 
 // Whoever has the turn takes or doubts the answer, or with none, ends their turn without one. Does
 // nothing if the answer isn't on offer.
 pub fn Round.choose(edit self, answer: Int?) {
   spec is_allowed = if answer is some(wanted) {
-    if old @is_doubting { old @is_taken(wanted) } else { old @is_open(wanted) }
+    if old @turn?.is_doubt == true { old @is_taken(wanted) } else { old @is_open(wanted) }
   }
 
   claim @turned == old @turned and identical(@deal, old @deal)
   claim @allows_doubts == old @allows_doubts
-  claim @answering == if is_allowed { none } else { old @answering }
+  claim @turn == if is_allowed { none } else { old @turn }
   claim every seat, buzz in @buzzes {
-    if is_allowed and old @answering == seat {
-      buzz == Buzz { turned: @turned, answer, is_doubt: old @is_doubting }
+    if is_allowed and old @turn is some(turn) and turn.seat == seat {
+      buzz == Buzz { turned: @turned, answer, is_doubt: turn.is_doubt }
     } else {
       buzz == (old @buzzes)[seat]
     }
   }
 
-  seat = @answering else return
+  turn = @turn else return
   if answer is some(wanted) and not @is_offered(wanted) { return }
-  @buzzes[seat] = Buzz { turned: @turned, answer, is_doubt: @is_doubting }
-  @answering = none
-  @is_doubting = false
+  @buzzes[turn.seat] = Buzz { turned: @turned, answer, is_doubt: turn.is_doubt }
+  @turn = none
 }
 
 // The cards wait for someone who's choosing, so that a buzz never buys a look at the next one.
 pub fn Round.turn_card(edit self) {
   claim identical(self, Round { ..old self, turned: @turned })
-  claim @turned == if @answering is none { min(old @turned + 1, hand_size) } else { old @turned }
+  claim @turned == if @turn is none { min(old @turned + 1, hand_size) } else { old @turned }
 
-  if @answering is none and not @is_over() { @turned += 1 }
+  if @turn is none and not @is_over() { @turned += 1 }
 }
 
 pub fn Round.points(self, seat: Seat) -> Int {
@@ -266,7 +267,8 @@ pub fn Round.points(self, seat: Seat) -> Int {
   // Nobody else does.
   claim (result > 0)
     == (@is_over()
-      and (@holder(right) == seat or (doubt_of(@buzzes[seat]) is some(answer) and answer != right)))
+      and (@holder(right) == seat
+        or (answer_doubted(@buzzes[seat]) is some(answer) and answer != right)))
 
   buzz = @buzzes[seat] else return 0
   if not @is_over() { return 0 }

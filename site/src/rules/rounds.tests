@@ -1,17 +1,7 @@
-import ./helpers { black, color_round, doubting_round, red, tie }
+import ./helpers { black, color_round, doubting_round, lock_in, lock_in_doubt, red, tie }
 
 fn turn_to(edit round: Round, turned: Int) {
   for _ in round.turned..turned { round.turn_card() }
-}
-
-fn lock_in(edit round: Round, seat: Seat, answer: Int?) {
-  round.buzz(seat)
-  round.choose(answer)
-}
-
-fn lock_in_doubt(edit round: Round, seat: Seat, answer: Int?) {
-  round.doubt(seat)
-  round.choose(answer)
 }
 
 fn all_points(round: Round) -> List<Int> { List.filled_by(4, seat => round.points(seat)) }
@@ -35,24 +25,24 @@ test "a right answer wins the prize at its buzz, and a wrong or missing one lose
 
 test "the first to buzz holds up the cards and the other seats" {
   var round = color_round()
-  round.buzz(3)
-  round.buzz(0)
+  round.start_turn(Turn { seat: 3 })
+  round.start_turn(Turn { seat: 0 })
   round.turn_card()
-  expect round.answering == 3 and round.turned == 0
+  expect round.turn?.seat == 3 and round.turned == 0
 }
 
 test "an answer that's taken or doesn't exist leaves the player choosing" {
   var round = color_round()
   lock_in(edit round, 0, red)
   lock_in(edit round, 1, each(red, 3, -1))
-  expect round.answering == 1 and round.buzzes[1] is none
+  expect round.turn?.seat == 1 and round.buzzes[1] is none
 }
 
 test "nobody can buzz when every answer is taken" {
   var round = color_round()
   for seat, answer in [black, red, tie] { lock_in(edit round, seat, answer) }
-  round.buzz(3)
-  expect round.answering is none
+  round.start_turn(Turn { seat: 3 })
+  expect round.turn is none
 }
 
 test "a buzz is allowed before the last card, but not after it" {
@@ -86,26 +76,26 @@ test "a doubt wins half the prize if its answer is wrong, and loses that if it's
 test "a doubt needs a taken answer, a hidden card, a buzz and nobody choosing" {
   var round = doubting_round()
   lock_in(edit round, 3, none)
-  round.doubt(1)
-  expect round.answering is none
+  round.start_turn(Turn { seat: 1, is_doubt: true })
+  expect round.turn is none
   lock_in(edit round, 0, red)
-  for seat in [0, 3] { round.doubt(seat) }
-  expect round.answering is none
-  round.buzz(2)
-  round.doubt(each(1, 2))
-  expect round.answering == 2 and not round.is_doubting
+  for seat in [0, 3] { round.start_turn(Turn { seat, is_doubt: true }) }
+  expect round.turn is none
+  round.start_turn(Turn { seat: 2 })
+  round.start_turn(Turn { seat: each(1, 2), is_doubt: true })
+  expect round.turn == Turn { seat: 2 }
   round.choose(black)
   turn_to(edit round, 10)
-  round.doubt(1)
-  expect round.answering is none
+  round.start_turn(Turn { seat: 1, is_doubt: true })
+  expect round.turn is none
 }
 
 test "a doubt can't pick a free answer or turn into a buzz for one, and it uses up the buzz" {
   var round = doubting_round()
   lock_in(edit round, 0, red)
-  round.doubt(1)
+  round.start_turn(Turn { seat: 1, is_doubt: true })
   lock_in(edit round, 1, each(black, 3, -1))
-  expect round.answering == 1 and round.is_doubting
+  expect round.turn == Turn { seat: 1, is_doubt: true }
   round.choose(red)
   lock_in(edit round, 1, black)
   expect round.buzzes[1] == Buzz { turned: 0, answer: red, is_doubt: true } and round.is_open(black)
@@ -115,8 +105,8 @@ test "an answer can be doubted when every one is taken, unless doubts aren't all
   allows_doubts = each(true, false)
   var round = Round(color_round().deal, allows_doubts: allows_doubts)
   for seat, answer in [black, red, tie] { lock_in(edit round, seat, answer) }
-  round.doubt(3)
-  expect (round.answering == 3) == allows_doubts
+  round.start_turn(Turn { seat: 3, is_doubt: true })
+  expect (round.turn?.seat == 3) == allows_doubts
 }
 
 test "a doubt's chance is that of its answer being wrong, and it comes after the buzz it doubts" {

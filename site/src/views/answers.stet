@@ -4,7 +4,7 @@ import ../preferences
 import ../rules/games { Game }
 import ../rules/players { Players }
 import ../rules/questions { Question }
-import ../rules/rounds { Seat }
+import ../rules/rounds { Seat, Turn }
 import ../session
 import ./card_art { SuitMark }
 import ./portraits { Portrait }
@@ -35,33 +35,36 @@ pub view Answers(game: Game) {
   </div>
 }
 
+// A finger that has pressed an answer, and whose turn it was at that moment.
+data Touch { finger: Int, turn: Turn? }
+
 view Answer(game: Game, answer: Int) {
   live round = game.play.round
   live question = @round.deal.question
   live is_right = @round.is_over() and @round.deal.right_answer() == answer
-  live can_pick = game.chooser() is not none and @round.is_offered(answer)
+  live turn = game.persons_turn()
+  live can_pick = @turn is not none and @round.is_offered(answer)
 
   // A browser sends no click while another finger is on the screen, as it often is at a shared one.
-  // So this has the finger that pressed the answer, who could choose at that moment, and whether
-  // they were doubting.
-  var touch: (Int, Seat?, Bool)? = none
+  // So a finger picks the answer as it lifts, if it's still the turn in which it came down.
+  var touch: Touch? = none
 
   fn lift(finger: PointerEvent) {
     is_inside = 0.0 <= finger.x <= finger.width and 0.0 <= finger.y <= finger.height
-    is_same_turn = @touch == (finger.id, game.chooser(), @round.is_doubting)
+    is_same_turn = @touch == Touch { finger: finger.id, turn: @turn }
     if is_inside and is_same_turn { session.make_move(:choose(answer)) }
   }
 
   <button
     class="answer"
     class.taken={not @round.is_open(answer)}
-    class.barred={@round.is_doubting and game.chooser() is not none and not @can_pick}
+    class.barred={@turn?.is_doubt == true and not @can_pick}
     class.right={@is_right}
     class.wrong={@round.is_over() and not @is_right}
     style.--tone={answer_color(@question, answer)}
     disabled={not @can_pick}
     on.click={session.make_move(:choose(answer))}
-    on.pointerdown={if event.touch { @touch = (event.id, game.chooser(), @round.is_doubting) }}
+    on.pointerdown={if event.touch { @touch = Touch { finger: event.id, turn: @turn } }}
     on.pointerup={lift(event)}
   >
     <span class="tags">

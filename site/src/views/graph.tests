@@ -1,5 +1,5 @@
 import ../rules/helpers { doubting_round }
-import ../rules/rounds { Buzz }
+import ../rules/rounds { Buzz, Turn }
 
 // Each seat lets up to three cards turn, and then takes this answer, or doubts it if it's taken.
 test "every buzz has one mark, at its own card, and they go from the top down" (
@@ -11,7 +11,7 @@ test "every buzz has one mark, at its own card, and they go from the top down" (
   for seat, (cards, pick) in moves {
     for _ in 0..cards % 4 { round.turn_card() }
     answer = Int(pick % 3)
-    if round.is_taken(answer) { round.doubt(seat) } else { round.buzz(seat) }
+    round.start_turn(Turn { seat, is_doubt: round.is_taken(answer) })
     round.choose(answer)
   }
 

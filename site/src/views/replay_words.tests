@@ -1,6 +1,8 @@
 import random
 import ../rules/cards { Deck }
-import ../rules/helpers { black, color_round, doubting_round, question_about, red, tie }
+import ../rules/helpers {
+  black, color_round, doubting_round, lock_in, lock_in_doubt, question_about, red, tie,
+}
 import ../rules/host { Host }
 
 test "a buzz is judged by its chance, and by whether it won" {
@@ -13,10 +15,8 @@ test "a buzz is judged by its chance, and by whether it won" {
   )
   var round = color_round()
   for _ in 0..turned { round.turn_card() }
-  round.buzz(0)
-  round.choose(answer)
-  round.buzz(1)
-  round.choose(none)
+  lock_in(edit round, 0, answer)
+  lock_in(edit round, 1, none)
   for _ in turned..10 { round.turn_card() }
   expect verdict(round, 0) == expected and verdict(round, 1) == "Too slow."
 }
@@ -31,10 +31,8 @@ test "a doubt is judged by the chance that its answer was wrong" {
   )
   var round = doubting_round()
   for _ in 0..turned { round.turn_card() }
-  round.buzz(0)
-  round.choose(answer)
-  round.doubt(1)
-  round.choose(answer)
+  lock_in(edit round, 0, answer)
+  lock_in_doubt(edit round, 1, answer)
   for _ in turned..10 { round.turn_card() }
   expect verdict(round, 1) == expected
 }
@@ -44,8 +42,7 @@ test "a likely answer that loses is unlucky" {
   var rng = random.new(2)
   var round = Round(Deal(question_about("more black"), Deck.shuffled(edit rng)))
   for _ in 0..4 { round.turn_card() }
-  round.buzz(0)
-  round.choose(red)
+  lock_in(edit round, 0, red)
   for _ in 4..10 { round.turn_card() }
   expect verdict(round, 0) == "Unlucky."
 }
@@ -56,8 +53,7 @@ test "a buzz at exactly even odds isn't called a bad one" {
   var round = Round(Host(37).pick().deal)
   for _ in 0..7 { round.turn_card() }
   expect round.odds().deals[hearts] * 2 == round.odds().total()
-  round.buzz(0)
-  round.choose(hearts)
+  lock_in(edit round, 0, hearts)
   for _ in 7..10 { round.turn_card() }
   expect verdict(round, 0) == "A coin toss."
 }

@@ -20,7 +20,7 @@ view Desk(game: Game, seat: Seat) {
   live points = @round.points(seat)
 
   <li
-    class.answering={@round.answering == seat}
+    class.answering={@round.turn?.seat == seat}
     class.with-doubts={game.allows_doubts}
     class.long-score={score_text(game.score(seat)).char_count() > 3}
     class.has-doubted={@round.buzzes[seat]?.is_doubt else false}

@@ -34,7 +34,7 @@ pub view Stage(game: Game) {
 
 // When someone buzzes, this takes their color and shows the time that they have left.
 view Prompt(game: Game) {
-  live answering = game.play.round.answering
+  live answering = game.play.round.turn?.seat
 
   <div
     class="prompt"

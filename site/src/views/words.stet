@@ -18,11 +18,12 @@ pub fn change_text(points: Int) -> Text {
 pub fn prompt(game: Game) -> Text {
   round = game.play.round
   if round.is_over() { return outcome(round, game.players) }
-  if round.answering is some(seat) {
-    return turn_prompt(game.players[seat].title(), game.play.is_person(seat), round.is_doubting)
+  if round.turn is some(turn) {
+    name = game.players[turn.seat].title()
+    return turn_prompt(name, game.play.is_person(turn.seat), turn.is_doubt)
   }
 
-  if game.chooser() is not none { return "Pick an answer as soon as you dare." }
+  if game.persons_turn() is not none { return "Pick an answer as soon as you dare." }
   people = all_seats.filter(seat => game.play.is_person(seat))
   if people.any(seat => round.can_buzz(seat)) {
     "Buzz as soon as you dare, then pick an answer."
@@ -52,8 +53,8 @@ pub fn outcome(round: Round, players: Players) -> Text {
 
 // What a seat has done with its buzz.
 pub fn seat_status(round: Round, seat: Seat) -> Text {
-  if round.answering == seat { return "Choosing…" }
-  if round.is_in_play(seat) or round.has_doubt_left(seat) { return "Watching" }
+  if round.turn?.seat == seat { return "Choosing…" }
+  if round.is_in_play(seat) { return "Watching" }
   buzz = round.buzzes[seat] else return "No buzz"
   answer = buzz.answer else return "Ran out of time"
   label = round.deal.question.label(answer)
