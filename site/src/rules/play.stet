@@ -5,6 +5,7 @@ import ./deals { Deal, Turned }
 import ./players { Players, Rival }
 import ./questions
 import ./rounds { Buzz, Round, Seat, Turn, all_seats, keeps_each_buzz }
+import ./timer { Timer }
 
 part proofs/no_peeking
 
@@ -16,14 +17,6 @@ const hurried_card_time = 1200ms
 
 // The last card stays up for this long before the replay.
 const closing_time = 2500ms
-
-pub data Timer { length: Duration, elapsed: Duration = 0s } where length > 0s
-
-fn Timer.is_done(self) -> Bool { @elapsed >= @length }
-
-pub fn Timer.seconds_left(self) -> Int { (@length - @elapsed).ms().ceil_div(1000) }
-
-pub fn Timer.fraction_left(self) -> F64 { max(1.0 - F64(@elapsed.ms()) / F64(@length.ms()), 0.0) }
 
 pub type Play {
   pub readonly round: Round,
@@ -307,87 +300,4 @@ fn is_doubt_worth_waiting_for(round: Round, players: Players) -> Bool {
 
   all_seats.any(seat => players[seat] is :person(_) and round.has_answer_to_doubt(seat))
     and round.taken_answers().any(answer => not round.odds().chance(answer).is_certain())
-}
-
-// Two tables that nobody could tell apart, since they differ only in where the unseen cards lie.
-spec fn look_alike(a: Play, b: Play) -> Bool {
-  have_same_moves(a, b) and show_same_cards(a.round, b.round) and a.card_timer == b.card_timer
-}
-
-spec fn have_same_moves(a: Play, b: Play) -> Bool {
-  (a.players, a.card_time, a.choice_timer) == (b.players, b.card_time, b.choice_timer)
-    and (a.round.turned, a.round.turn, a.round.buzzes)
-      == (b.round.turned, b.round.turn, b.round.buzzes)
-    and a.round.allows_doubts == b.round.allows_doubts
-}
-
-spec fn show_same_cards(a: Round, b: Round) -> Bool {
-  a.deal.question == b.deal.question
-    and a.face_up() == b.face_up()
-    and is_permutation(a.unseen(), b.unseen())
-}
-
-// Neither a rival's buzz nor the pace gives away a hidden card. As time passes, the same things
-// happen at two tables that look alike, and they go on looking alike until different cards turn up.
-// Nothing calls this, or the next function. They're here to be proved.
-pub fn time_hides_the_cards(edit a: Play, edit b: Play, time: Duration) -> ProofOnly<Bool> {
-  claim result
-
-  spec were_alike = look_alike(a, b)
-  proof odds_go_on_agreeing(a, b)
-  proof rivals_agree(a, b)
-  spec was_choosing = a.round.turn is not none
-  a.advance(time)
-  b.advance(time)
-
-  // First the moves agree. Then, if the same cards are face up, so do the odds and the pace.
-  prove if were_alike and was_choosing { have_same_moves(a, b) and a.card_timer == b.card_timer }
-  prove if were_alike and not was_choosing { a.round.turn == b.round.turn }
-  prove if were_alike and not was_choosing { a.round.turned == b.round.turned }
-  prove if were_alike and not was_choosing { have_same_moves(a, b) }
-  prove if were_alike and a.round.face_up() == b.round.face_up() {
-    a.round.odds() == b.round.odds()
-  }
-
-  prove if were_alike and a.round.face_up() == b.round.face_up() {
-    show_same_cards(a.round, b.round)
-  }
-
-  proof paces_agree(a, b)
-  prove if were_alike and a.round.face_up() == b.round.face_up() { a.card_timer == b.card_timer }
-  proof_only(
-    if were_alike {
-      have_same_moves(a, b) and (look_alike(a, b) or a.round.face_up() != b.round.face_up())
-    }
-  )
-}
-
-// Nor can a person learn anything from whether a buzz, a doubt or an answer is accepted.
-pub fn moves_hide_the_cards(
-  edit a: Play,
-  edit b: Play,
-  seat: Seat?,
-  doubter: Seat?,
-  answer: Int?,
-) -> ProofOnly<Bool> {
-  claim result
-
-  spec were_alike = look_alike(a, b)
-  proof odds_go_on_agreeing(a, b)
-  if seat is some(buzzer) {
-    a.buzz(buzzer)
-    b.buzz(buzzer)
-  }
-
-  if doubter is some(buzzer) {
-    a.doubt(buzzer)
-    b.doubt(buzzer)
-  }
-
-  if answer is some(chosen) {
-    a.choose(chosen)
-    b.choose(chosen)
-  }
-
-  proof_only(if were_alike { look_alike(a, b) })
 }
