@@ -4,6 +4,7 @@ import ./cards { hand_size }
 import ./deals { Deal, Turned }
 import ./players { Players, Rival }
 import ./questions
+import ./rivals { is_doubtful, is_tempted, looks_wrong, tempts }
 import ./rounds { Buzz, Round, Seat, Turn, all_seats, keeps_each_buzz }
 import ./timer { Timer }
 
@@ -27,7 +28,7 @@ pub type Play {
 }
   // A rival that has buzzed still has its answer in mind.
   claim if @round.turn is some(turn) and @players[turn.seat] is :rival(_) {
-    @rival_answer(turn) is not none
+    rivals.wanted_answer(@round, @players, @card_timer, turn) is not none
   }
   // No card is hurried while a person could still win, by a free answer or by a doubt.
   claim if has_hope(@round, @players) { @card_timer.length >= @card_time }
@@ -53,31 +54,6 @@ spec fn has_hope(round: Round, players: Players) -> Bool {
         round.allows_doubts and deals[answer] < deals.sum()
       }
     }
-}
-
-// True if this seat has a rival, and the answer is open with a chance that's above its nerve.
-spec fn Play.tempts(self, seat: Seat, answer: Int) -> Bool {
-  :rival(rival) = @players[seat] else return false
-  deals = @round.deal.odds[@round.turned].deals
-  @round.is_open(answer) and deals[answer] * 100 > deals.sum() * rival.nerve
-}
-
-spec fn Play.is_tempted(self, seat: Seat) -> Bool {
-  @round.has_answer_to_take(seat)
-    and any answer in 0..@round.deal.answer_count() { @tempts(seat, answer) }
-}
-
-// True if this seat has a rival, and the answer is taken with a chance of being wrong that's above
-// its limit.
-spec fn Play.looks_wrong(self, seat: Seat, answer: Int) -> Bool {
-  :rival(rival) = @players[seat] else return false
-  deals = @round.deal.odds[@round.turned].deals
-  @round.is_taken(answer) and (deals.sum() - deals[answer]) * 100 > deals.sum() * rival.doubt_limit
-}
-
-spec fn Play.is_doubtful(self, seat: Seat) -> Bool {
-  @round.has_answer_to_doubt(seat)
-    and any answer in 0..@round.deal.answer_count() { @looks_wrong(seat, answer) }
 }
 
 // The first card waits for an extra `reading_time`.
@@ -142,15 +118,16 @@ pub fn Play.advance(edit self, time: Duration) {
   // turns until every such rival has.
   claim if old @round.turn is none and @round.turn is some(turn) {
     if turn.is_doubt {
-      (old self).is_doubtful(turn.seat) and not (old self).is_tempted(turn.seat)
+      is_doubtful(old @round, @players, turn.seat)
+        and not is_tempted(old @round, @players, turn.seat)
     } else {
-      (old self).is_tempted(turn.seat)
+      is_tempted(old @round, @players, turn.seat)
     }
   }
 
   claim if @round.turned > old @round.turned {
     every seat: Seat {
-      not (old self).is_tempted(seat) and not (old self).is_doubtful(seat)
+      not is_tempted(old @round, @players, seat) and not is_doubtful(old @round, @players, seat)
     }
   }
 
@@ -158,9 +135,9 @@ pub fn Play.advance(edit self, time: Duration) {
   claim every seat: Seat {
     if (old @round.buzzes)[seat] is none and @round.buzzes[seat]?.answer is some(answer) {
       if @round.buzzes[seat]?.is_doubt == true {
-        (old self).looks_wrong(seat, answer)
+        looks_wrong(old @round, @players, seat, answer)
       } else {
-        (old self).tempts(seat, answer)
+        tempts(old @round, @players, seat, answer)
       }
     }
   }
@@ -194,7 +171,7 @@ pub fn Play.advance(edit self, time: Duration) {
     @choice_timer.elapsed += time
     if @choice_timer.is_done() {
       spec before = @round
-      @round.choose(@rival_answer(turn))
+      @round.choose(rivals.wanted_answer(@round, @players, @card_timer, turn))
       prove if has_hope(@round, @players) { has_hope(before, @players) }
     }
 
@@ -202,9 +179,7 @@ pub fn Play.advance(edit self, time: Duration) {
   }
 
   @card_timer.elapsed += time
-  prove every seat: Seat { @is_tempted(seat) == (old self).is_tempted(seat) }
-  prove every seat: Seat { @is_doubtful(seat) == (old self).is_doubtful(seat) }
-  if @rival_turn() is some(turn) {
+  if rivals.wanted_turn(@round, @players, @card_timer) is some(turn) {
     @start_turn(turn, rival_time_to_choose)
   } else if @card_timer.is_done() and not @round.is_over() {
     @round.turn_card()
@@ -213,55 +188,13 @@ pub fn Play.advance(edit self, time: Duration) {
 }
 
 fn Play.start_turn(edit self, turn: Turn, length: Duration) {
-  proved require @is_person(turn.seat) or @rival_answer(turn) is not none
+  proved require @is_person(turn.seat)
+    or rivals.wanted_answer(@round, @players, @card_timer, turn) is not none
   claim if old @round.can_start(turn) { @round.turn == turn }
 
   if not @round.can_start(turn) { return }
   @round.start_turn(turn)
   @choice_timer = Timer { length }
-}
-
-fn Play.has_reacted(self, rival: Rival) -> Bool {
-  claim if @card_timer.is_done() { result }
-
-  @card_timer.elapsed * 100 >= @card_timer.length * rival.delay
-}
-
-// The answer that a rival in this seat has made up its mind to take.
-fn Play.rival_choice(self, seat: Seat) -> Int? {
-  claim if result is some(answer) { @tempts(seat, answer) and @is_tempted(seat) }
-  claim if result is none and @players[seat] is :rival(rival) and @has_reacted(rival) {
-    not @is_tempted(seat)
-  }
-
-  :rival(rival) = @players[seat] else return none
-  if not @has_reacted(rival) or not @round.has_answer_to_take(seat) { return none }
-  rival.choice(@round.odds(), @round.open_answers())
-}
-
-// The answer that a rival in this seat would doubt, if it had none to take.
-fn Play.rival_doubt(self, seat: Seat) -> Int? {
-  claim if result is some(answer) { @looks_wrong(seat, answer) and @is_doubtful(seat) }
-  claim if result is none and @players[seat] is :rival(rival) and @has_reacted(rival) {
-    not @is_doubtful(seat)
-  }
-
-  :rival(rival) = @players[seat] else return none
-  if not @has_reacted(rival) or not @round.has_answer_to_doubt(seat) { return none }
-  rival.doubt(@round.odds(), @round.taken_answers())
-}
-
-// The answer that a rival would pick in this turn.
-fn Play.rival_answer(self, turn: Turn) -> Int? {
-  if turn.is_doubt { @rival_doubt(turn.seat) } else { @rival_choice(turn.seat) }
-}
-
-// The turn that a rival wants now. It doubts only if it has no answer to take.
-fn Play.rival_turn(self) -> Turn? {
-  seat = try all_seats.first_where(
-    other => @rival_choice(other) is not none or @rival_doubt(other) is not none
-  )
-  Turn { seat, is_doubt: @rival_choice(seat) is none }
 }
 
 fn next_card_time(round: Round, players: Players, card_time: Duration) -> Duration {
