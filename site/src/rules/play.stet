@@ -1,23 +1,15 @@
-// A round as it's played against the clock: when cards turn, when rivals buzz, and how long a
-// person has to choose.
-import ./cards { hand_size }
-import ./deals { Deal, Turned }
-import ./players { Players, Rival }
-import ./questions
+// A round as it's played against the clock, in which turns run out and cards turn. What the rivals
+// want is in rivals.stet, and how long a card is due in pacing.stet.
+import ./pacing { has_hope, time_for_card }
+import ./players { Players }
 import ./rivals { is_doubtful, is_tempted, looks_wrong, tempts }
-import ./rounds { Buzz, Round, Seat, Turn, all_seats, keeps_each_buzz }
+import ./rounds { Buzz, Round, Seat, Turn, keeps_each_buzz }
 import ./timer { Timer }
 
 part proofs/no_peeking
 
 pub const time_to_choose = 6s
 const rival_time_to_choose = 1s
-
-// The cards speed up once no person has anything left to win.
-const hurried_card_time = 1200ms
-
-// The last card stays up for this long before the replay.
-const closing_time = 2500ms
 
 pub type Play {
   pub readonly round: Round,
@@ -39,22 +31,6 @@ pub type Play {
       and 0 <= @round.turned - old @round.turned <= (if old @round.turn is none { 1 } else { 0 })
       and keeps_each_buzz(old @round, @round)
   }
-
-// True if a person has a buzz left, which could win in some deal that's still possible.
-spec fn has_hope(round: Round, players: Players) -> Bool {
-  opaque
-
-  deals = round.deal.odds[round.turned].deals
-  round.turned < hand_size
-    and (any seat: Seat { players[seat] is :person(_) and round.buzzes[seat] is none })
-    and any answer in 0..round.deal.answer_count() {
-      if round.is_open(answer) {
-        deals[answer] > 0
-      } else {
-        round.allows_doubts and deals[answer] < deals.sum()
-      }
-    }
-}
 
 // The first card waits for an extra `reading_time`.
 pub fn Play.new(
@@ -107,9 +83,8 @@ pub fn Play.choose(edit self, answer: Int) {
   @round.choose(answer)
 
   // Someone may take a hopeless answer during a hurried card, which gives the others one to doubt.
-  if is_doubt_worth_waiting_for(@round, @players) {
-    @card_timer.length = max(@card_timer.length, @card_time)
-  }
+  // So the card can gain time, though it never loses any.
+  @card_timer.length = max(@card_timer.length, time_for_card(@round, @players, @card_time))
 }
 
 // At most one thing happens in a call, so `time` should be a small step.
@@ -183,7 +158,7 @@ pub fn Play.advance(edit self, time: Duration) {
     @start_turn(turn, rival_time_to_choose)
   } else if @card_timer.is_done() and not @round.is_over() {
     @round.turn_card()
-    @card_timer = Timer { length: next_card_time(@round, @players, @card_time) }
+    @card_timer = Timer { length: time_for_card(@round, @players, @card_time) }
   }
 }
 
@@ -195,42 +170,4 @@ fn Play.start_turn(edit self, turn: Turn, length: Duration) {
   if not @round.can_start(turn) { return }
   @round.start_turn(turn)
   @choice_timer = Timer { length }
-}
-
-fn next_card_time(round: Round, players: Players, card_time: Duration) -> Duration {
-  claim if has_hope(round, players) { result == card_time }
-
-  if round.is_over() { return closing_time }
-  if is_doubt_worth_waiting_for(round, players) { return card_time }
-  people = all_seats.filter(seat => players[seat] is :person(_))
-  are_people_done = not people.is_empty() and not people.any(seat => round.has_answer_to_take(seat))
-  is_prize_gone = round.open_answers().all(answer => round.odds().chance(answer).is_impossible())
-  proof rounds.few_holders_leave_an_answer(round)
-  prove if has_hope(round, players) {
-    any answer in 0..round.deal.answer_count() {
-      round.is_open(answer) and round.odds().deals[answer] > 0
-    }
-  }
-
-  prove if has_hope(round, players) { not is_prize_gone }
-  prove if has_hope(round, players) { not are_people_done }
-  if are_people_done or is_prize_gone { hurried_card_time } else { card_time }
-}
-
-// Whether a person could still win by a doubt.
-fn is_doubt_worth_waiting_for(round: Round, players: Players) -> Bool {
-  spec deals = round.deal.odds[round.turned].deals
-  claim every seat: Seat {
-    every answer in 0..round.deal.answer_count() {
-      if players[seat] is :person(_)
-          and round.has_answer_to_doubt(seat)
-          and round.is_taken(answer)
-          and deals[answer] < deals.sum() {
-        result
-      }
-    }
-  }
-
-  all_seats.any(seat => players[seat] is :person(_) and round.has_answer_to_doubt(seat))
-    and round.taken_answers().any(answer => not round.odds().chance(answer).is_certain())
 }

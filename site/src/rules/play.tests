@@ -1,6 +1,6 @@
 import ./helpers { black, color_round, doubting_round, red, tie }
 import ./players { Player, Rival }
-import ./rounds { Buzz }
+import ./rounds { Buzz, all_seats }
 
 const ada = Player.person("Ada")
 

@@ -1,6 +1,11 @@
 // Proves that nothing in the play gives away a hidden card, by playing two tables that look alike.
 part of play
 
+import ../cards { hand_size }
+import ../deals { Deal, Turned }
+import ../players { Rival }
+import ../questions
+
 // Two tables that nobody could tell apart, since they differ only in where the unseen cards lie.
 spec fn look_alike(a: Play, b: Play) -> Bool {
   have_same_moves(a, b) and show_same_cards(a.round, b.round) and a.card_timer == b.card_timer
@@ -135,8 +140,7 @@ proof fn rivals_agree(a: Play, b: Play) {
 proof fn paces_agree(a: Play, b: Play) {
   spec are_alike = have_same_moves(a, b) and show_same_cards(a.round, b.round)
   claim if are_alike {
-    next_card_time(a.round, a.players, a.card_time)
-      == next_card_time(b.round, b.players, b.card_time)
+    time_for_card(a.round, a.players, a.card_time) == time_for_card(b.round, b.players, b.card_time)
   }
 
   if are_alike {
