@@ -54,11 +54,14 @@ action settle() {
   await sleep(500ms)
 }
 
-fn show_question() {
+// A question counts as asked as soon as its cards are dealt.
+fn remember_question() {
   if @game is some(game) and not game.is_over {
     preferences.remember(game.play.round.deal.question)
   }
+}
 
+fn uncover_table() {
   @was_question_paused = false
   settle()
 }
@@ -75,7 +78,8 @@ pub fn start() {
     allows_doubts: setup.allows_doubts,
     held_back: preferences.recent,
   )
-  show_question()
+  remember_question()
+  uncover_table()
 }
 
 pub fn make_move(move: Move, is_by_key: Bool = false) {
@@ -92,7 +96,8 @@ pub fn make_move(move: Move, is_by_key: Bool = false) {
 
 pub fn go_on() {
   if edit @game is some(game) { game.go_on() }
-  show_question()
+  remember_question()
+  uncover_table()
 }
 
 pub fn pause() {

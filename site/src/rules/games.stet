@@ -1,15 +1,16 @@
 // A whole game: a series of questions, and the scores.
 import ./cards { Card, all_cards, hand_size }
-import ./deals { Deal, Skip, suits_deck }
-import ./host { Host, a_question_is_left, is_longest_game_counted, longest_game, sure_count }
+import ./deals { suits_deck }
+import ./host { Host, Pick, a_question_is_left, is_longest_game_counted, longest_game, sure_count }
 import ./play { Play }
 import ./players { Players }
 import ./questions { Question, all_questions }
 import ./recent { Recent }
 import ./rounds { Buzz, Round, Seat, Turn, all_seats }
+import ./skips { Skips }
 
 const time_to_read_question = 2500ms
-const time_to_read_skips = 2500ms
+const time_to_read_named_skip = 2500ms
 
 // No game is longer than the host is sure to have questions for.
 pub type QuestionCount = Int where 1 <= it <= longest_game
@@ -19,12 +20,7 @@ pub type Game {
   pub readonly question_count: QuestionCount,
   pub readonly allows_doubts: Bool,
   pub readonly play: Play,
-  // The questions that the host skipped just before this one.
-  pub readonly skips: List<Skip>,
-  // The one of those that it names, unless it has named them all before.
-  pub readonly named_skip: Skip?,
-  // The words of the skipped questions that it named earlier in the game.
-  named_earlier: List<Text> = [],
+  pub readonly skips: Skips,
   // Whether the players have gone on from the last question.
   pub readonly is_over: Bool = false,
   earlier: List<Round> = [],
@@ -51,17 +47,14 @@ pub type Game {
     @host.waiting.has(question) or was_asked(question, @earlier + [@play.round])
   }
   claim are_held_back(@host.held_back, @earlier + [@play.round])
-  // The host names no skipped question twice. It names the first that it hasn't, if there is one.
-  claim @named_earlier.all_distinct(text => text)
-  claim @named_skip == @skips.first_where(skip => not @named_earlier.has(skip.question.text))
-  // It forgets a name only with the game, and remembers none that it didn't give.
+  // The host remembers each skip that it has named, and no other, until the game ends.
   claim every pub method {
     if @earlier.size == (old @earlier).size {
-      (@skips, @named_earlier) == old (@skips, @named_earlier)
-    } else if old @named_skip is some(skip) {
-      @named_earlier == old @named_earlier + [skip.question.text]
+      @skips == old @skips
+    } else if old @skips.named is some(skip) {
+      @skips.named_earlier == old @skips.named_earlier + [skip.question.text]
     } else {
-      @named_earlier == old @named_earlier
+      @skips.named_earlier == old @skips.named_earlier
     }
   }
   // Each hand comes from a whole deck, or from just the cards that the hand before it left.
@@ -96,7 +89,7 @@ spec fn was_asked(question: Question, rounds: [Round]) -> Bool {
 // The first card waits for the question to be read, and as long again only if a skip is named.
 spec fn has_time_to_read(game: Game) -> Bool {
   game.play.card_timer.length
-    == game.card_time + (if game.named_skip is none { 2500ms } else { 5s })
+    == game.card_time + (if game.skips.named is none { 2500ms } else { 5s })
 }
 
 spec fn are_held_back(held_back: Recent, rounds: [Round]) -> Bool {
@@ -148,7 +141,7 @@ pub fn Game.new(
   claim result.allows_doubts == allows_doubts
   claim result.host.held_back == held_back
   claim result.earlier.is_empty() and is_untouched(result.play.round)
-  claim result.named_earlier.is_empty() and has_time_to_read(result)
+  claim result.skips.named_earlier.is_empty() and has_time_to_read(result)
 
   // Whatever was asked lately, no game opens with it.
   claim if is_longest_game_counted() { not held_back.has(result.play.round.deal.question) }
@@ -162,28 +155,22 @@ pub fn Game.new(
     deals.shuffling_is_ignored(question, pick.deal.cards, all_cards)
   }
 
-  Game {
-    players,
-    question_count,
-    allows_doubts,
-    play: start(pick.deal, players, card_time, allows_doubts, not pick.skips.is_empty()),
-    skips: pick.skips,
-    named_skip: pick.skips.first(),
-    host,
-    card_time,
-  }
+  (play, skips) = start_question(pick, Skips(), players, card_time, allows_doubts)
+  Game { players, question_count, allows_doubts, play, skips, host, card_time }
 }
 
-fn start(
-  deal: Deal,
+// Every question starts here, the first one too. `before` has the skips of the question before it.
+fn start_question(
+  take pick: Pick,
+  before: Skips,
   players: Players,
   card_time: Duration,
   allows_doubts: Bool,
-  names_skip: Bool,
-) -> Play {
-  extra_time = if names_skip { time_to_read_skips } else { 0s }
-  round = Round(deal, allows_doubts: allows_doubts)
-  Play(round, players, card_time, time_to_read_question + extra_time)
+) -> (Play, Skips) {
+  skips = before.followed_by(pick.skips)
+  extra_time = if skips.named is none { 0s } else { time_to_read_named_skip }
+  round = Round(pick.deal, allows_doubts: allows_doubts)
+  (Play(round, players, card_time, time_to_read_question + extra_time), skips)
 }
 
 pub fn Game.question_number(self) -> Int { @earlier.size + 1 }
@@ -284,10 +271,7 @@ fn Game.ask_next(edit self) {
 
   pick = @host.pick()
   @earlier.push(@play.round)
-  if @named_skip is some(skip) { @named_earlier.push(skip.question.text) }
-  @named_skip = pick.skips.first_where(skip => not @named_earlier.has(skip.question.text))
-  @play = start(pick.deal, @players, @card_time, @allows_doubts, @named_skip is not none)
-  @skips = pick.skips
+  (@play, @skips) = start_question(pick, @skips, @players, @card_time, @allows_doubts)
 }
 
 pub fn Game.score(self, seat: Seat) -> Int {

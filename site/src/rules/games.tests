@@ -51,14 +51,14 @@ test "alone, a taken answer is doubted only after a doubt, which can't take a fr
 test "the first card waits 2.5 seconds for the question to be read, and as long again for a skip" {
   (seed, skips, time) = each((5, 0, 4500ms), (39, 2, 7s))
   game = Game([timid; 4], 4, 2s, seed)
-  expect game.skips.size == skips and game.play.card_timer.length == time
+  expect game.skips.latest.size == skips and game.play.card_timer.length == time
 }
 
 test "each question comes with the skips that led to it" {
   var game = Game([timid; 4], 12, 2s, 5), host = Host(5), skipped = 0
   while not game.is_over {
-    expect game.skips == host.pick().skips
-    skipped += game.skips.size
+    expect game.skips.latest == host.pick().skips
+    skipped += game.skips.latest.size
     play_out(edit game)
     game.go_on()
   }

@@ -12,7 +12,7 @@ pub view Stage(game: Game) {
   live round = game.play.round
 
   // On a small screen, the lobby or a replay may have been scrolled past where the question goes.
-  task show_question { Window.scroll_to("top") }
+  task scroll_to_question { Window.scroll_to("top") }
 
   <section class="stage" class.covered={session.is_covered}>
     <header>

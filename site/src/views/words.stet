@@ -70,14 +70,14 @@ pub fn host_note(game: Game) -> Text {
     "Same deck, down to {deck_size} cards."
   }
 
-  skip = game.named_skip else return deck
+  skip = game.skips.named else return deck
   favorite = skip.odds.favorite()
   rounded = skip.odds.chance(favorite).text()
 
   // A skipped favorite is above the limit, even if it rounds down to it.
   chance = if rounded == "{favorite_limit}%" { "just over {rounded}" } else { rounded }
   reason = "“{skip.question.label(favorite)}” was already {chance} likely"
-  others = game.skips.size - 1
+  others = game.skips.latest.size - 1
   more = if others == 0 { "" } else { " And {others} more like it." }
   "{deck} I skipped “{skip.question.text}” since {reason}.{more}"
 }

@@ -46,7 +46,7 @@ test "the host says which question was skipped, and why" {
 
 test "the host names the first skip, and counts the others" {
   game = Game([:rival(:owl); 4], 4, 1s, 39)
-  expect game.skips.size == 2
+  expect game.skips.latest.size == 2
   expect host_note(game).ends_with("“Exactly 4” was already 51% likely. And 1 more like it.")
 }
 
@@ -57,7 +57,7 @@ test "a skipped favorite that rounds to 50% is just over it" {
     game.go_on()
   }
 
-  odds = game.skips[0].odds
+  odds = game.skips.latest[0].odds
   expect (odds.deals[0], odds.total()) == (118_147_341_312_000, 234_102_016_512_000)
   expect host_note(game).contains(
     "I skipped “Which ranks will be most common?” since “2 to 5” was already just over 50% likely."
@@ -70,7 +70,7 @@ test "every skip's reason is over 50%, and as near the truth as a whole percenta
   for seed in 0..60 {
     var game = Game([:person("Ada"); 4], 8, 50ms, seed)
     while not game.is_over {
-      if game.named_skip is some(skip) {
+      if game.skips.named is some(skip) {
         share = F64(skip.odds.deals.max() else 0) / F64(skip.odds.deals.sum())
         percent = (share * 100.0).round().to_int() else panic("not a number")
         figure = if percent > 50 { "{percent}%" } else { "just over 50%" }
@@ -94,9 +94,10 @@ test "in any game, the host tells of just the first skip that's new, and counts 
   var game = Game([:person("Ada"); 4], 12, 50ms, seed, held_back: recent), heard = ""
   while not game.is_over {
     note = host_note(game)
-    unheard = game.skips.map(skip => skip.question.text).filter(text => not heard.contains(text))
+    unheard =
+      game.skips.latest.map(skip => skip.question.text).filter(text => not heard.contains(text))
     if unheard.first() is some(text) {
-      others = game.skips.size - 1
+      others = game.skips.latest.size - 1
       expect note.contains("I skipped “{text}”")
       expect note.ends_with(if others == 0 { "likely." } else { "And {others} more like it." })
     } else {
