@@ -3,7 +3,6 @@ part of play
 
 import ../cards { hand_size }
 import ../deals { Deal, Turned }
-import ../players { Rival }
 import ../questions
 
 // Two tables that nobody could tell apart, since they differ only in where the unseen cards lie.
@@ -32,7 +31,8 @@ pub fn time_hides_the_cards(edit a: Play, edit b: Play, time: Duration) -> Proof
 
   spec were_alike = look_alike(a, b)
   proof odds_go_on_agreeing(a, b)
-  proof rivals_agree(a, b)
+  proof rivals_agree(a, b, a.card_timer)
+  proof rivals_agree(a, b, Timer { ..a.card_timer, elapsed: a.card_timer.elapsed + time })
   spec was_choosing = a.round.turn is not none
   a.advance(time)
   b.advance(time)
@@ -86,6 +86,7 @@ pub fn moves_hide_the_cards(
     b.choose(chosen)
   }
 
+  proof paces_agree(a, b)
   proof_only(if were_alike { look_alike(a, b) })
 }
 
@@ -119,20 +120,25 @@ proof fn odds_go_on_agreeing(a: Play, b: Play) {
   if is_next_alike { odds_agree(first, second, next) }
 }
 
-// Each rival would take or doubt the same answer.
-proof fn rivals_agree(a: Play, b: Play) {
+// At any moment of the card, the same rival would want the same turn, and pick the same answer.
+proof fn rivals_agree(a: Play, b: Play, card_timer: Timer) {
+  spec are_answers_alike = every turn: Turn {
+    rivals.wanted_answer(a.round, a.players, card_timer, turn)
+      == rivals.wanted_answer(b.round, b.players, card_timer, turn)
+  }
+
   claim if look_alike(a, b) {
-    every rival: Rival {
-      rival.choice(a.round.odds(), a.round.open_answers())
-          == rival.choice(b.round.odds(), b.round.open_answers())
-        and rival.doubt(a.round.odds(), a.round.taken_answers())
-          == rival.doubt(b.round.odds(), b.round.taken_answers())
-    }
+    are_answers_alike
+      and rivals.wanted_turn(a.round, a.players, card_timer)
+        == rivals.wanted_turn(b.round, b.players, card_timer)
   }
 
   if look_alike(a, b) {
     odds_agree(a.round.deal, b.round.deal, a.round.turned)
+    prove a.round.odds() == b.round.odds()
     prove a.round.open_answers() == b.round.open_answers()
+    prove a.round.taken_answers() == b.round.taken_answers()
+    prove are_answers_alike
   }
 }
 
