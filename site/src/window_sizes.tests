@@ -272,3 +272,20 @@ test "every screen has room for all its buttons, with one or four of the widest 
 
   expect too_narrow(tab) == [] and too_narrow(tab, selector: ":has(> table)") == []
 }
+
+const page_sheet: Str = embed "app.css"
+const stage_sheet: Str = embed "views/stage.css"
+const answers_sheet: Str = embed "views/answers.css"
+const seats_sheet: Str = embed "views/seats.css"
+
+// The query that follows a sheet's comment about a small window.
+fn small_window_query(sheet: Str) -> Text {
+  from_comment = sheet.cut_text("/* A small window").1 else panic("no such comment")
+  from_query = from_comment.cut_text("@media").1 else panic("no such query")
+  from_query.cut('{').0
+}
+
+test "the sheets that pack the table tight agree on what a small window is" {
+  expect small_window_query(each(stage_sheet, answers_sheet, seats_sheet))
+    == small_window_query(page_sheet)
+}

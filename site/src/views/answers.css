@@ -103,17 +103,25 @@ kbd {
   from { opacity: 0; scale: 2 }
 }
 
-/* There's room for just the portraits, so the names are left to screen readers. */
-@media (max-width: 900px) {
-  .doubters { --portrait-size: 1.5em; column-gap: 0.2em; font-size: 0.8em }
+/* A tablet, a phone or a short window has room for just the doubters' portraits, so their names
+   are left to screen readers. */
+@media (max-width: 900px), (max-height: 600px) {
+  .doubters { font-size: 0.8em }
   .doubter span { position: absolute; width: 1px; height: 1px; clip-path: inset(50%) }
 }
 
+/* An upright tablet has room to make those portraits larger. */
+@media (700px < width <= 900px) and (height > 800px) {
+  .doubters { --portrait-size: 1.5em; column-gap: 0.2em }
+}
+
+/* On an upright phone, four answers go two by two, and not three and one. */
 @media (max-width: 660px) {
   .answers:has(> :nth-child(4):last-child) .answer { flex-basis: 40% }
 }
 
-/* An answer has room for its doubters from the start, so that nothing moves under a finger. */
+/* A small window, by the query that app.css explains. An answer has room for its doubters from
+   the start, so that nothing moves under a finger. */
 @media (max-width: 700px), (max-height: 600px), (max-width: 900px) and (max-height: 800px) {
   .answers { gap: 0.85rem 0.4rem; margin-block: 0.4rem }
 
@@ -131,8 +139,7 @@ kbd {
 
   .answer .answer-name { font-size: 1.25em }
   .answer .answer-name, .doubters { flex-basis: 100%; justify-content: center }
-  .doubters { --portrait-size: 1.4em; column-gap: 0.1em; font-size: 0.8em }
-  .doubter span { position: absolute; width: 1px; height: 1px; clip-path: inset(50%) }
+  .doubters { column-gap: 0.1em }
   .holder { --portrait-size: 1.15rem }
   kbd { line-height: 1.4 }
 }

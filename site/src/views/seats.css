@@ -97,15 +97,14 @@ button:disabled { translate: 0 0.2rem; box-shadow: none; opacity: 0.45 }
 .with-doubts .temper { grid-column: 3 / -1 }
 .has-doubted .doing { white-space: normal }
 
+/* A tablet or a phone has smaller desks. */
 @media (max-width: 900px) {
-  .seats { --portrait-size: 2rem; gap: 0.45rem; font-size: 0.85rem }
-  li { gap: 0.25rem 0.4rem; padding: 0.35rem 0.5rem 0.25rem }
+  .seats { --portrait-size: 2rem; column-gap: 0.45rem; font-size: 0.85rem }
+  li { gap: 0.25rem 0.4rem; padding-inline: 0.5rem }
   .score { font-size: 1.15rem }
   .temper { font-size: 0.7rem }
-  .keys :global(kbd kbd) { height: 0.85rem; font-size: 0.7rem }
   .buzzer { width: 2.75rem; height: 2.6rem }
   .doubt { width: 2.5rem; height: 2.6rem; font-size: 0.7rem }
-  .has-doubted p { font-size: 0.75rem }
 
   /* To make room for the second button, the portrait goes under the name. */
   .with-doubts {
@@ -119,31 +118,43 @@ button:disabled { translate: 0 0.2rem; box-shadow: none; opacity: 0.45 }
   .with-doubts .name { grid-area: 1 / 1 / 2 / 3 }
   .with-doubts .score { font-size: 0.95rem }
   .with-doubts :is(button, .temper) { grid-row: 1 / 3 }
-  .with-doubts p { margin-top: 0.25rem }
 
-  /* On a narrow desk, a long score needs the portrait's room too. */
+  /* A desk this narrow has room beside its portrait for a score of `short_score_length`, in
+     seats.stet. A longer one needs the portrait's room too. */
   @container (max-width: 10.5rem) {
     .long-score:has(.doubt) > :global(.portrait) { --portrait-size: 0 }
   }
+
+  /* The narrowest phones have no room for a portrait, whatever the score. */
+  @media (max-width: 360px) {
+    .with-doubts { --portrait-size: 0; column-gap: 0.15rem }
+  }
 }
 
-@media (max-width: 360px) {
-  .with-doubts { --portrait-size: 0; column-gap: 0.15rem }
-}
-
+/* An upright phone has two rows of desks, with room between them for the keys and a doubt's line. */
 @media (max-width: 660px) {
-  .seats { grid-template-columns: repeat(2, minmax(0, 1fr)) }
+  .seats { grid-template-columns: repeat(2, minmax(0, 1fr)); row-gap: 1.1rem }
 }
 
-@media (max-width: 700px), (max-height: 600px), (max-width: 900px) and (max-height: 800px) {
-  .seats { row-gap: 1.1rem }
+/* A tablet, a phone or a short window has smaller keys. */
+@media (max-width: 900px), (max-height: 600px) {
   .keys :global(kbd kbd) { height: 0.85rem; font-size: 0.7rem }
+}
 
-  /* A desk that rose would cover the buttons above it. */
+/* A small window, by the query that app.css explains. A desk that rose would cover the buttons
+   above it. */
+@media (max-width: 700px), (max-height: 600px), (max-width: 900px) and (max-height: 800px) {
   .answering { translate: none }
 }
 
-/* There's no room for the last line, and the answers already show who holds them. */
+/* A tablet keeps a desk's last line, in less room. */
+@media (700px < width <= 900px) and (height > 450px) {
+  li { padding-block: 0.35rem 0.25rem }
+  .with-doubts p { margin-top: 0.25rem }
+  .has-doubted p { font-size: 0.75rem }
+}
+
+/* A phone, either way up, has no room for that line, and the answers already show who holds them. */
 @media (max-width: 700px), (max-height: 450px) {
   li { padding-block: 0.35rem }
   p { display: none }
@@ -157,7 +168,6 @@ button:disabled { translate: 0 0.2rem; box-shadow: none; opacity: 0.45 }
     grid-column: auto;
     gap: 0.3em;
     max-width: 100%;
-    margin: 0;
     padding: 0 0.2em;
     border: 0;
     border-radius: 0.3em;

@@ -8,6 +8,10 @@ import ./portraits { Portrait, seat_color }
 import ./score { Score }
 import ./words { change_text, score_text, seat_status }
 
+// The characters of a score that fit beside the portrait on a narrow desk, whose width is set by
+// the rule for `long-score` in seats.css.
+const short_score_length = 3
+
 pub view Seats(game: Game) {
   <ul class="seats" aria-label="Players">
     for seat in all_seats { <Desk game={game} seat={seat}/> }
@@ -22,7 +26,7 @@ view Desk(game: Game, seat: Seat) {
   <li
     class.answering={@round.turn?.seat == seat}
     class.with-doubts={game.allows_doubts}
-    class.long-score={score_text(game.score(seat)).char_count() > 3}
+    class.long-score={score_text(game.score(seat)).char_count() > short_score_length}
     class.has-doubted={@round.buzzes[seat]?.is_doubt else false}
     style.--seat={seat_color(seat)}
   >

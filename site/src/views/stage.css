@@ -70,6 +70,7 @@ h2 { font-size: clamp(1.25rem, 3vw, 2.2rem); line-height: 1.15; text-wrap: balan
   from { opacity: 0; translate: 0 -0.25em }
 }
 
+/* A small window, by the query that app.css explains. */
 @media (max-width: 700px), (max-height: 600px), (max-width: 900px) and (max-height: 800px) {
   /* The chart goes below the seats, since it's the one thing that can wait for a scroll. */
   .stage { display: contents }
