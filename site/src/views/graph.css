@@ -63,9 +63,10 @@ polyline {
   transition: left 0.12s, top 0.12s;
 }
 
-/* A mark fits its card's column. Four fit one above another, with gaps where their joins show. */
+/* A mark fits its card's column. It also fits the --room that graph.stet gives it, with a gap where
+   its join shows. */
 .pile {
-  --size: min(clamp(1.4rem, 3vw, 2.2rem) + 6px, 2.6rem, 100cqw / 11 - 2px, 25cqh - 11px);
+  --size: min(clamp(1.4rem, 3vw, 2.2rem) + 6px, 2.6rem, 100cqw / 11 - 2px, var(--room) * 1cqh - 11px);
   --step: calc(var(--size) + 10px);
   --inset: 0px;
   --highest: var(--inset);

@@ -4,13 +4,17 @@ import ../rules/cards { hand_size }
 import ../rules/deals { Deal, Turned }
 import ../rules/players { Players }
 import ../rules/questions { Question }
-import ../rules/rounds { Round, Seat, all_seats }
+import ../rules/rounds { Round, Seat, all_seats, seat_count }
 import ./answers { answer_color }
 import ./card_art { CardFace }
 import ./portraits { Portrait }
 
 // There's a column for the start, and one for each card.
 const columns = F64(hand_size + 1)
+
+// The percentage of the graph's height that a mark and its gap may take, so that every seat's fits
+// in one pile. graph.css is given this, and sizes the marks by it.
+const mark_room = 100.0 / F64(seat_count)
 
 // These are percentages of the graph's width and height.
 fn x_at(turned: Int) -> F64 { (F64(turned) + 0.5) * 100.0 / columns }
@@ -127,7 +131,12 @@ view BuzzMarks(round: Round, players: Players) {
   for turned in 0..hand_size {
     marks = marks_at(round, turned)
     if marks.is_empty() { continue }
-    <div class="pile" class.crowded={is_crowded(marks)} style.left="{x_at(turned)}%">
+    <div
+      class="pile"
+      class.crowded={is_crowded(marks)}
+      style.left="{x_at(turned)}%"
+      style.--room={mark_room}
+    >
       <Pile marks={marks} question={round.deal.question} players={players}/>
     </div>
   }
@@ -168,10 +177,10 @@ fn marks_at(round: Round, turned: Turned) -> List<Mark> {
   marks.sorted_by(mark => (mark.y, mark.answer, mark.is_doubt))
 }
 
-// Whether two of these marks might meet. None takes up more than a quarter of the graph's height.
+// Whether two of these marks might meet.
 fn is_crowded(marks: [Mark]) -> Bool {
   for at in 1..marks.size {
-    if marks[at].y - marks[at - 1].y < 25.0 { return true }
+    if marks[at].y - marks[at - 1].y < mark_room { return true }
   }
 
   false
