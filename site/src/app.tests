@@ -1,7 +1,30 @@
 import test_tabs { css, role, wait }
-import ./helpers { face_up, start_game, start_without_doubts }
+import ./helpers {
+  NoSeeds, deal_with, face_up, open_page, seed_for, start_game, start_without_doubts,
+}
+import ./rules/deals { suits_fresh_deck }
+import ./rules/host { longest_game }
+import ./rules/questions { all_questions }
 
 with test_tabs
+
+test "README.md's first question goes as it says, whichever that is" with Seeds = NoSeeds {} {
+  set_time_limit(240s)
+  question = all_questions.filter(suits_fresh_deck)[each(0..longest_game)]
+  tab = open_page()
+  deal_with(tab, seed_for(question.text))
+  expect tab.texts(css(".name")) == ["Player 1", "Hare", "Fox", "Owl"]
+  expect face_up(tab).is_empty() and tab.texts(css(".prize b")) == ["100"]
+  wait(1s)
+  tab.press("q")
+  expect tab.is_visible("Player 1, pick your answer!")
+  tab.press("1")
+  expect tab.texts(css(".stake")) == ["±100"]
+  wait(40s)
+  is_right = tab.has_text(css(".outcome"), "The answer is “{question.label(0)}”.")
+  expect tab.texts(css(".score"))[0] == if is_right { "100" } else { "−100" }
+  expect tab.is_visible("Next question")
+}
 
 test "the cards turn one by one, and the prize falls with each" {
   tab = start_game()
