@@ -70,7 +70,6 @@ pub fn moves_hide_the_cards(
   claim result
 
   spec were_alike = look_alike(a, b)
-  proof odds_go_on_agreeing(a, b)
   if seat is some(buzzer) {
     a.buzz(buzzer)
     b.buzz(buzzer)
